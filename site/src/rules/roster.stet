@@ -1,0 +1,89 @@
+// The samples on the bench, and which of them are in the pool.
+import json { Json }
+import ./tags { Tag }
+import ./units { Boost, Concentration, GenomeSize, Stock, WantedDepth }
+
+pub type Name = Text where not it.is_blank(), "Give the sample a name."
+
+pub data Sample {
+  id: Int = 0,
+  name: Name,
+  tag: Tag,
+  concentration: Concentration,
+  stock: Stock,
+  genome: GenomeSize,
+  wanted: WantedDepth,
+  boost: Boost = 100,
+  is_pooled: Bool = true,
+}
+
+// Samples with the same tag can both be on the bench, but never both in the pool.
+pub type Roster { pub readonly samples: List<Sample> = [], next_id: Int = 1 }
+  // allow(slow-guard): A pool has a few hundred samples, and they come from the person's own hand.
+  claim every i, a in @samples {
+    every j, b in @samples {
+      i == j or not (a.is_pooled and b.is_pooled and a.tag.clashes_with(b.tag))
+    }
+  }
+  // allow(slow-guard): As above.
+  claim every i, a in @samples {
+    a.id < @next_id and every j, b in @samples { i == j or a.id != b.id }
+  }
+
+pub Roster is Json
+
+pub fn Roster.new() -> Roster { Roster {} }
+
+pub fn Roster.find(self, id: Int) -> Sample? { @samples.first_where(sample => sample.id == id) }
+
+// Whether this sample, by being in the pool, keeps the other one out.
+pub fn Sample.blocks(self, other: Sample) -> Bool {
+  @is_pooled and @id != other.id and @tag.clashes_with(other.tag)
+}
+
+pub fn Roster.blocker_of(self, sample: Sample) -> Sample? {
+  @samples.first_where(other => other.blocks(sample))
+}
+
+// The sample gets a new id, which is returned. It's left out of the pool if its tag is taken.
+pub fn Roster.add(edit self, sample: Sample) -> ignorable Int {
+  spec is_taken = old @samples.any(other => other.is_pooled and other.tag.clashes_with(sample.tag))
+  claim @samples
+    == old @samples
+      + [Sample { ..sample, id: result, is_pooled: sample.is_pooled and not is_taken }]
+
+  var added = Sample { ..sample, id: @next_id }
+  if @samples.any(other => other.blocks(added)) { added.is_pooled = false }
+  @samples.push(added)
+  @next_id += 1
+  @next_id - 1
+}
+
+// Replaces the sample that has the same id. It leaves the pool if its tag is taken.
+pub fn Roster.update(edit self, sample: Sample) {
+  spec is_taken = old @samples.any(other => other.blocks(sample))
+  spec updated = Sample { ..sample, is_pooled: sample.is_pooled and not is_taken }
+  claim @samples.size == old @samples.size
+  claim every at, before in old @samples {
+    @samples[at] == if before.id == sample.id { updated } else { before }
+  }
+
+  at = @samples.find_where(other => other.id == sample.id) else return
+  is_blocked = @samples.any(other => other.blocks(sample))
+  @samples[at] = Sample { ..sample, is_pooled: sample.is_pooled and not is_blocked }
+}
+
+// Puts a sample in the pool, and takes out whichever had its tag.
+pub fn Roster.swap_in(edit self, id: Int) {
+  sample = @find(id) else return
+  for blocker in @samples.filter(other => other.blocks(sample)) {
+    @update(Sample { ..blocker, is_pooled: false })
+  }
+
+  @update(Sample { ..sample, is_pooled: true })
+}
+
+pub fn Roster.remove(edit self, id: Int) {
+  at = @samples.find_where(sample => sample.id == id) else return
+  _ = @samples.remove(at)
+}
