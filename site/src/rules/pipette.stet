@@ -1,0 +1,49 @@
+// What a pipette can measure.
+import ./units { Microliters }
+
+pub type Minimum = Microliters where 0.01 <= it <= 50, "Enter a minimum from 0.01 to 50 µL."
+pub type Increment = Microliters where 0.01 <= it <= 10, "Enter an increment from 0.01 to 10 µL."
+
+// `increment` is the finest change that its dial shows.
+pub data Pipette { minimum: Minimum = 1, increment: Increment = 0.1 }
+
+pub spec fn Pipette.can_measure(self, volume: Microliters) -> Bool {
+  volume >= @minimum and volume.units % @increment.units == 0
+}
+
+// The volume at so many clicks of the dial.
+pub fn Pipette.at(self, clicks: Int) -> Microliters {
+  claim result.units == clicks * @increment.units
+  claim if clicks >= @fewest_clicks() { @can_measure(result) }
+
+  @increment * clicks
+}
+
+// The minimum may fall between two clicks, and then it's the higher one that counts.
+pub fn Pipette.fewest_clicks(self) -> Int {
+  claim result >= 1 and result * @increment.units >= @minimum.units
+  claim (result - 1) * @increment.units < @minimum.units
+
+  @minimum.units.ceil_div(@increment.units)
+}
+
+pub fn Pipette.clicks_within(self, volume: Microliters) -> Int {
+  claim result * @increment.units <= volume.units < (result + 1) * @increment.units
+
+  volume.units.floor_div(@increment.units)
+}
+
+// Whether there's enough in a tube to take anything from it.
+pub fn Pipette.can_draw_from(self, held: Microliters) -> Bool {
+  @clicks_within(held) >= @fewest_clicks()
+}
+
+// The setting that comes nearest to moving `amount` of a liquid, even if that's below the minimum.
+pub fn Pipette.clicks_for(self, amount: Int, strength: Int) -> Int {
+  require amount >= 0 and strength >= 1
+  spec per_click = strength * @increment.units
+  claim -per_click <= 2 * (result * per_click - amount) <= per_click
+
+  each_click = strength * @increment.units
+  (amount + each_click / 2) / each_click
+}

@@ -1,0 +1,149 @@
+// How one sample gets from its own tube into the pool.
+//
+// A strength is a concentration in millionths of 0.01 nM, which keeps it a whole number through
+// three dilutions. An amount of DNA is a strength times a volume in hundredths of a microliter.
+import ./pipette { Pipette }
+import ./roster { Sample }
+import ./units { Concentration, Microliters }
+
+pub const most_dilutions = 3
+
+// Each of these divides 100.
+const strongest_fold = 100
+const folds = [2, 5, 10, 20, 50, strongest_fold]
+
+// No step comes near these limits, which follow from those on what's entered.
+pub type Poured = Microliters where 0.01 <= it <= 20_000
+pub type Strength = Int where 0 <= it <= 1_000_000_000_000
+
+// A new tube, which gets `aliquot` from the tube before it, and `buffer`.
+pub data Dilution { aliquot: Poured, buffer: Poured }
+
+// `volume` goes into the pool from the last dilution, or else straight from the sample.
+pub data Portion { sample: Sample, dilutions: List<Dilution>, volume: Poured }
+
+pub fn strength_of(concentration: Concentration) -> Strength { concentration.units * 1_000_000 }
+
+// The strength of the mixture, going only by the volumes that were mixed.
+fn Dilution.weaken(self, strength: Strength) -> Strength {
+  strength * @aliquot.units / (@aliquot + @buffer).units
+}
+
+// The strength of the last tube in a series.
+pub fn strength_after(concentration: Concentration, dilutions: [Dilution]) -> Strength {
+  decreases dilutions.size
+
+  last = dilutions.last() else return strength_of(concentration)
+  last.weaken(strength_after(concentration, dilutions[..dilutions.size - 1]))
+}
+
+pub fn Portion.strength(self) -> Strength { strength_after(@sample.concentration, @dilutions) }
+
+// How much DNA reaches the pool.
+pub fn Portion.amount(self) -> Int { @strength() * @volume.units }
+
+// The tubes are numbered along the series, and the sample's own is 0.
+pub fn Portion.held_in(self, tube: Size) -> Microliters {
+  if tube == 0 { @sample.stock } else { @dilutions[tube - 1].aliquot + @dilutions[tube - 1].buffer }
+}
+
+pub fn Portion.drawn_from(self, tube: Size) -> Microliters {
+  if tube < @dilutions.size { @dilutions[tube].aliquot } else { @volume }
+}
+
+// Every volume can be set on the pipette, and no tube gives more than it holds.
+pub spec fn Portion.is_doable(self, pipette: Pipette) -> Bool {
+  @dilutions.all(it => pipette.can_measure(it.aliquot) and pipette.can_measure(it.buffer))
+    and pipette.can_measure(@volume)
+    and every tube in 0..=@dilutions.size { @drawn_from(tube) <= @held_in(tube) }
+}
+
+// Whether the volume is the setting that comes nearest to `amount`.
+pub spec fn Portion.is_nearest_to(self, amount: Int, pipette: Pipette) -> Bool {
+  per_click = @strength() * pipette.increment.units
+  -per_click <= 2 * (@amount() - amount) <= per_click
+}
+
+// Whether the sample gives all that can be drawn from it, undiluted.
+pub fn Portion.is_drained(self, pipette: Pipette) -> Bool {
+  @dilutions.is_empty() and @volume + pipette.increment > @sample.stock
+}
+
+// Whether it's as little as can be given: the smallest volume, after every dilution.
+pub fn Portion.is_least(self, pipette: Pipette) -> Bool {
+  @dilutions.size == most_dilutions and @volume == pipette.at(pipette.fewest_clicks())
+}
+
+// The mildest dilution that makes `amount` measurable, or failing that the strongest.
+fn fold_for(amount: Int, strength: Int, pipette: Pipette) -> Int {
+  require amount >= 0 and strength >= strongest_fold
+  claim result is 2 | 5 | 10 | 20 | 50 | 100
+
+  folds.first_where(fold => pipette.clicks_for(amount, strength / fold) >= pipette.fewest_clicks())
+    else strongest_fold
+}
+
+fn dilution(clicks: Int, fold: Int, pipette: Pipette) -> Dilution {
+  proved require clicks >= pipette.fewest_clicks() and fold is 2 | 5 | 10 | 20 | 50 | 100
+  claim pipette.can_measure(result.aliquot) and pipette.can_measure(result.buffer)
+  claim result.aliquot.units == clicks * pipette.increment.units
+  claim (result.aliquot + result.buffer).units == result.aliquot.units * fold
+  claim every strength: Strength { result.weaken(strength) == strength / fold }
+
+  Dilution { aliquot: pipette.at(clicks), buffer: pipette.at(clicks * (fold - 1)) }
+}
+
+// Works out how to put `amount` of a sample in the pool, or as near to it as the bench allows.
+pub fn measure_out(sample: Sample, amount: Int, pipette: Pipette) -> Portion {
+  proved require amount >= 0 and pipette.can_draw_from(sample.stock)
+  claim result.sample == sample and result.is_doable(pipette)
+  claim result.strength() >= 1
+  claim result.is_nearest_to(amount, pipette)
+    or (result.amount() < amount and result.is_drained(pipette))
+    or (result.amount() > amount and result.is_least(pipette))
+
+  fewest = pipette.fewest_clicks()
+  var portion = Portion { sample, dilutions: [], volume: pipette.at(fewest) }
+  var strength = strength_of(sample.concentration)
+  var clicks_held = pipette.clicks_within(sample.stock)
+  while portion.dilutions.size < most_dilutions and pipette.clicks_for(amount, strength) < fewest {
+    spec count = portion.dilutions.size
+
+    invariant portion.sample == sample and count <= most_dilutions
+    invariant strength == portion.strength() and strength >= 1 and strength % grain(count) == 0
+    invariant clicks_held >= fewest
+      and clicks_held * pipette.increment.units <= portion.held_in(count).units
+    invariant if count == 0 {
+      clicks_held == pipette.clicks_within(sample.stock)
+    } else {
+      amount <= clicks_held * pipette.increment.units * strength
+    }
+
+    invariant portion.dilutions.all(
+      it => pipette.can_measure(it.aliquot) and pipette.can_measure(it.buffer)
+    )
+    invariant every tube in 0..count { portion.drawn_from(tube) <= portion.held_in(tube) }
+
+    // A pipette is least accurate at its minimum, so take twice that if there's enough.
+    clicks = min(2 * fewest, clicks_held)
+    fold = fold_for(amount, strength, pipette)
+    portion.dilutions.push(dilution(clicks, fold, pipette))
+    prove amount <= clicks * pipette.increment.units * strength
+    prove strength / fold * fold == strength
+    strength /= fold
+    clicks_held = clicks * fold
+  }
+
+  portion.volume = pipette.at(pipette.clicks_for(amount, strength).clamp(fewest, clicks_held))
+  portion
+}
+
+// What a strength is still a multiple of, after so many dilutions.
+spec fn grain(dilutions: Int) -> Int {
+  match dilutions {
+    0 => 1_000_000
+    1 => 10_000
+    2 => 100
+    else => 1
+  }
+}
