@@ -1,3 +1,4 @@
+import ./plan { Plan }
 import ./roster { Roster, Sample }
 import ./tags { Tag }
 
@@ -13,3 +14,5 @@ pub fn roster_of(samples: [Sample]) -> Roster {
   for sample in samples { roster.add(sample) }
   roster
 }
+
+pub fn plan_of(samples: [Sample]) -> Plan { Plan { roster: roster_of(samples) } }

@@ -19,8 +19,9 @@ pub type Strength = Int where 0 <= it <= 1_000_000_000_000
 // A new tube, which gets `aliquot` from the tube before it, and `buffer`.
 pub data Dilution { aliquot: Poured, buffer: Poured }
 
-// `volume` goes into the pool from the last dilution, or else straight from the sample.
-pub data Portion { sample: Sample, dilutions: List<Dilution>, volume: Poured }
+// `volume` goes into the pool from the last dilution, or else straight from the sample. `aim` is
+// the amount that was asked for, which no prediction uses.
+pub data Portion { sample: Sample, aim: Int, dilutions: List<Dilution>, volume: Poured }
 
 pub fn strength_of(concentration: Concentration) -> Strength { concentration.units * 1_000_000 }
 
@@ -44,6 +45,8 @@ pub fn Portion.amount(self) -> Int { @strength() * @volume.units }
 
 // The tubes are numbered along the series, and the sample's own is 0.
 pub fn Portion.held_in(self, tube: Size) -> Microliters {
+  require tube <= @dilutions.size
+
   if tube == 0 { @sample.stock } else { @dilutions[tube - 1].aliquot + @dilutions[tube - 1].buffer }
 }
 
@@ -58,10 +61,9 @@ pub spec fn Portion.is_doable(self, pipette: Pipette) -> Bool {
     and every tube in 0..=@dilutions.size { @drawn_from(tube) <= @held_in(tube) }
 }
 
-// Whether the volume is the setting that comes nearest to `amount`.
-pub spec fn Portion.is_nearest_to(self, amount: Int, pipette: Pipette) -> Bool {
-  per_click = @strength() * pipette.increment.units
-  -per_click <= 2 * (@amount() - amount) <= per_click
+// Whether it's within half a click of its aim.
+pub fn Portion.is_on_aim(self, pipette: Pipette) -> Bool {
+  2 * (i128(@amount()) - @aim).abs() <= @strength() * pipette.increment.units
 }
 
 // Whether the sample gives all that can be drawn from it, undiluted.
@@ -72,6 +74,13 @@ pub fn Portion.is_drained(self, pipette: Pipette) -> Bool {
 // Whether it's as little as can be given: the smallest volume, after every dilution.
 pub fn Portion.is_least(self, pipette: Pipette) -> Bool {
   @dilutions.size == most_dilutions and @volume == pipette.at(pipette.fewest_clicks())
+}
+
+// A portion only misses its aim when the bench allows nothing nearer.
+pub spec fn Portion.is_nearest(self, pipette: Pipette) -> Bool {
+  @is_on_aim(pipette)
+    or (@amount() < @aim and @is_drained(pipette))
+    or (@amount() > @aim and @is_least(pipette))
 }
 
 // The mildest dilution that makes `amount` measurable, or failing that the strongest.
@@ -96,20 +105,17 @@ fn dilution(clicks: Int, fold: Int, pipette: Pipette) -> Dilution {
 // Works out how to put `amount` of a sample in the pool, or as near to it as the bench allows.
 pub fn measure_out(sample: Sample, amount: Int, pipette: Pipette) -> Portion {
   proved require amount >= 0 and pipette.can_draw_from(sample.stock)
-  claim result.sample == sample and result.is_doable(pipette)
-  claim result.strength() >= 1
-  claim result.is_nearest_to(amount, pipette)
-    or (result.amount() < amount and result.is_drained(pipette))
-    or (result.amount() > amount and result.is_least(pipette))
+  claim result.sample == sample and result.aim == amount and result.strength() >= 1
+  claim result.is_doable(pipette) and result.is_nearest(pipette)
 
   fewest = pipette.fewest_clicks()
-  var portion = Portion { sample, dilutions: [], volume: pipette.at(fewest) }
+  var portion = Portion { sample, aim: amount, dilutions: [], volume: pipette.at(fewest) }
   var strength = strength_of(sample.concentration)
   var clicks_held = pipette.clicks_within(sample.stock)
   while portion.dilutions.size < most_dilutions and pipette.clicks_for(amount, strength) < fewest {
     spec count = portion.dilutions.size
 
-    invariant portion.sample == sample and count <= most_dilutions
+    invariant portion.sample == sample and portion.aim == amount and count <= most_dilutions
     invariant strength == portion.strength() and strength >= 1 and strength % grain(count) == 0
     invariant clicks_held >= fewest
       and clicks_held * pipette.increment.units <= portion.held_in(count).units

@@ -1,0 +1,62 @@
+// A plan turned into volumes.
+import ./pipette { Pipette }
+import ./plan { Goal, Plan }
+import ./portion { Portion, measure_out, strength_of }
+import ./shares { share_of, total_weight, weight }
+import ./units { Microliters, Nanomolar }
+
+// Only this file can make one, so every recipe that the page shows keeps these rules. `buffer`
+// tops the pool up, and is 0 if there's none to add.
+pub type Recipe {
+  pub readonly pipette: Pipette,
+  pub readonly portions: List<Portion>,
+  pub readonly buffer: Microliters,
+}
+  claim every portion in @portions { portion.is_doable(@pipette) and portion.strength() >= 1 }
+  claim @buffer == 0 or @pipette.can_measure(@buffer)
+  claim every i, a in @portions {
+    every j, b in @portions { i == j or not a.sample.tag.clashes_with(b.sample.tag) }
+  }
+
+fn amount_in(goal: Goal) -> Int { strength_of(goal.concentration) * goal.volume.units }
+
+pub fn Recipe.of(plan: Plan) -> Recipe {
+  spec sharing = plan.members()
+  claim result.pipette == plan.pipette and result.portions.size == sharing.size
+  claim every at, portion in result.portions {
+    portion.sample == sharing[at]
+      and portion.aim == share_of(amount_in(plan.goal), weight(sharing[at]), total_weight(sharing))
+      and portion.is_nearest(plan.pipette)
+  }
+
+  members = plan.members()
+  total = total_weight(members)
+  portions = members.map(
+    sample => measure_out(
+      sample,
+      share_of(amount_in(plan.goal), weight(sample), total),
+      plan.pipette,
+    )
+  )
+  Recipe { pipette: plan.pipette, buffer: top_up(portions, plan.goal, plan.pipette), portions }
+}
+
+pub fn total_amount(portions: [Portion]) -> i128 { portions.sum(portion => i128(portion.amount())) }
+
+// The machine is loaded by concentration, so the buffer aims for that, and lets the volume drift.
+fn top_up(portions: [Portion], goal: Goal, pipette: Pipette) -> Microliters {
+  claim result == 0 or pipette.can_measure(result)
+
+  full = Microliters.units(Int(total_amount(portions) / strength_of(goal.concentration)))
+  missing = full - portions.sum(portion => portion.volume)
+  clicks = pipette.clicks_within(missing + pipette.increment.div(2, :down))
+  if clicks < pipette.fewest_clicks() { 0 } else { pipette.at(clicks) }
+}
+
+pub fn Recipe.volume(self) -> Microliters { @portions.sum(portion => portion.volume) + @buffer }
+
+pub fn Recipe.concentration(self) -> Nanomolar {
+  if @portions.is_empty() { return 0 }
+  per_unit = i128(@volume().units) * strength_of(0.01)
+  Nanomolar.units(Int((total_amount(@portions) + per_unit / 2) / per_unit))
+}
