@@ -1,0 +1,79 @@
+// What each sample will get from a run. It goes only by a recipe's rounded volumes, and never by
+// the shares that were aimed for.
+import ./plan { Run }
+import ./recipe { Recipe, total_amount }
+import ./roster { Sample }
+import ./units { Depth }
+
+pub const highest_yield = 120
+
+// What a run really gives, as a percentage of what was expected.
+pub type Yield = Int where 0 <= it <= highest_yield
+
+// The sample is `amount` of the `total` DNA in the pool, and `output` is the run's.
+pub type Forecast { pub readonly sample: Sample, amount: Int, total: i128, output: Int }
+  where 1 <= amount <= total <= 1_000_000_000_000_000_000_000_000_000_000
+    and 1 <= output <= 1_000_000_000_000
+
+// Rounded down, so that it never promises too much.
+pub fn Forecast.depth_at(self, percent: Yield) -> Depth {
+  spec bases = @output * percent * @amount
+  spec per_depth = @total * @sample.genome.units
+  claim result.units * per_depth <= bases < (result.units + 1) * per_depth
+
+  Depth.units(Int(i128(@output) * percent * @amount / (@total * @sample.genome.units)))
+}
+
+pub fn Forecast.is_enough_at(self, percent: Yield) -> Bool { @depth_at(percent) >= @sample.wanted }
+
+// The lowest yield that gives the sample its wanted depth, if there is one.
+pub fn Forecast.lowest_yield(self) -> Yield? {
+  for percent in 0..=highest_yield {
+    if @is_enough_at(percent) { return percent }
+  }
+
+  none
+}
+
+// Its fraction of the reads, from 0 to 1.
+pub fn Forecast.share(self) -> F64 { F64(@amount) / F64(@total) }
+
+pub fn forecast(recipe: Recipe, run: Run) -> List<Forecast> {
+  claim result.size == recipe.portions.size
+  claim every at, portion in recipe.portions {
+    result[at].sample == portion.sample
+      and result[at].amount == portion.amount()
+      and result[at].total == total_amount(recipe.portions)
+      and result[at].output == run.output()
+  }
+
+  total = total_amount(recipe.portions)
+  recipe.portions.map(portion => Forecast {
+    sample: portion.sample,
+    amount: portion.amount(),
+    total,
+    output: run.output(),
+  })
+}
+
+// The depths never add up to more bases than the run gives.
+pub proof fn never_promises_too_much(
+  forecasts: [Forecast],
+  output: Int,
+  total: i128,
+  percent: Yield,
+) {
+  require every it in forecasts { it.output == output and it.total == total }
+  claim forecasts.sum(it => it.depth_at(percent).units * it.sample.genome.units) * total
+    <= output * percent * forecasts.sum(it => it.amount)
+
+  if forecasts.size > 0 {
+    never_promises_too_much(forecasts[..forecasts.size - 1], output, total, percent)
+  }
+}
+
+// A run that gives less never makes a sample deeper.
+pub proof fn less_yield_is_never_deeper(it: Forecast, lower: Yield, higher: Yield) {
+  require lower <= higher
+  claim it.depth_at(lower) <= it.depth_at(higher)
+}
