@@ -7,7 +7,7 @@
   --font-heading: "Iowan Old Style", Charter, Georgia, "Liberation Serif", serif;
 }
 
-body { background: var(--sidebar); }
+html, body { background: var(--sidebar); }
 
 main {
   display: grid;
@@ -18,7 +18,8 @@ main {
   padding: 1.25rem clamp(0.75rem, 2.5vw, 2rem) 4rem;
 }
 
-h2 { font-size: 1.3rem; }
+h1, h2, h3, p, dl, figure { margin: 0; }
+h2 { font-family: var(--font-heading); font-size: 1.35rem; }
 
 /* A white sheet with a heading, and sometimes buttons beside that. */
 .panel {
@@ -30,6 +31,7 @@ h2 { font-size: 1.3rem; }
   border: 1px solid var(--border);
   border-radius: 14px;
   background: var(--card);
+  --background: var(--card);
 
   & > header {
     display: flex;
@@ -55,3 +57,7 @@ h2 { font-size: 1.3rem; }
 .tag { font-family: ui-monospace, "DejaVu Sans Mono", monospace; font-size: 0.75rem; }
 
 input:user-invalid { border-color: var(--destructive); }
+
+/* The table of samples has many columns, so they sit closer than usual. */
+.samples :is(th, td) { padding: 0.3rem 0.35rem; }
+.samples .depth-cell { width: 20%; padding-inline-start: 1rem; }

@@ -1,12 +1,98 @@
 // The plan that's being worked on, which is saved in the browser, and what follows from it.
 import storage
+import extra/undo
+import widgets/toasts
 import ../example
 import ../rules/forecast { forecast }
 import ../rules/plan { Plan }
 import ../rules/recipe { Recipe }
+import ../rules/roster { Sample }
+import ../rules/tags { Tag }
+import ../rules/units { Boost }
 
-live store = storage.slot("plan", example.plan())
+var history = undo.History<Plan>.new(max_steps: 200)
+
+// The sample whose slider is being dragged. The whole drag is one step to undo.
+var dragged: Int? = none
+
+// After another tab has changed the plan, Undo here would erase its work.
+live store = storage.slot("plan", example.plan(), on.outside_change: forget_history())
 
 pub live plan: Plan = @store.value
 pub live recipe = Recipe.of(@plan)
 pub live forecasts = forecast(@recipe, @plan.run)
+pub live can_undo = @history.can_undo()
+pub live can_redo = @history.can_redo()
+
+fn forget_history() {
+  @history.clear()
+  @dragged = none
+}
+
+pub fn change(make_change: pure fn(edit Plan)) {
+  before = copy @plan
+  @store.change(make_change)
+  @dragged = none
+  if @plan != before { @history.record(before) }
+}
+
+pub fn undo_change() {
+  var current = copy @plan
+  if @history.undo(edit current) { @store.set(current) }
+  @dragged = none
+}
+
+pub fn redo_change() {
+  var current = copy @plan
+  if @history.redo(edit current) { @store.set(current) }
+  @dragged = none
+}
+
+// Another tab may have removed the sample, and then nothing happens.
+fn update_sample(edit plan: Plan, id: Int, make_change: pure fn(edit Sample)) {
+  var sample = plan.roster.find(id) else return
+  make_change(edit sample)
+  plan.roster.update(sample)
+}
+
+pub fn change_sample(id: Int, make_change: pure fn(edit Sample)) {
+  change(it => update_sample(edit it, id, make_change))
+}
+
+pub fn drag_boost(id: Int, boost: Boost) {
+  if @dragged == id {
+    @store.change(it => update_sample(edit it, id, sample => sample.boost = boost))
+  } else {
+    change_sample(id, sample => sample.boost = boost)
+    @dragged = id
+  }
+}
+
+pub fn end_drag() { @dragged = none }
+
+// A sample that was kept out only by its old tag joins the pool if the new one is free.
+pub fn retag(id: Int, tag: Tag) {
+  sample = @plan.roster.find(id) else return
+  is_pooled = sample.is_pooled or @plan.roster.blocker_of(sample) is not none
+  change(it => it.roster.update(Sample { ..sample, tag, is_pooled }))
+  if is_pooled { warn_if_blocked(id) }
+}
+
+fn warn_if_blocked(id: Int) {
+  sample = @plan.roster.find(id) else return
+  other = @plan.roster.blocker_of(sample) else return
+  toasts.show("{sample.name} is out of the pool, since {other.name} has that tag.", kind: :warning)
+}
+
+pub fn put_in_pool(id: Int) {
+  sample = @plan.roster.find(id) else return
+  displaced = @plan.roster.samples.filter(other => other.blocks(sample)).map(other => other.name)
+  change(it => it.roster.swap_in(id))
+  if not displaced.is_empty() {
+    toasts.show(
+      "{sample.name} took the place of {displaced.join(" and ")}, which has the same tag."
+    )
+  }
+}
+
+pub fn remove_sample(id: Int) { change(it => it.roster.remove(id)) }

@@ -1,12 +1,15 @@
 // The table of samples.
 import fields
+import icons { Icon }
 import extra/data_table
+import widgets/toasts
 import ../rules/forecast { Forecast }
 import ../rules/plan { Plan }
 import ../rules/roster { Name, Sample }
+import ../rules/tags { Tag, tag_rule }
 import ../rules/units { Boost, Concentration, Depth, GenomeSize, Stock, WantedDepth }
 import ../state/bench
-import ./format { hue_of, percent, tidy }
+import ./format { hue_of, percent }
 
 data Row {
   id: Int,
@@ -33,6 +36,7 @@ const columns = [
   data_table.column("stock", "Have µL", searchable: false),
   data_table.column("genome", "Genome Mb", searchable: false),
   data_table.column("wanted", "Want ×", searchable: false),
+  data_table.column("boost", "Boost", sortable: false, searchable: false),
   data_table.column("share", "Share", sortable: false, searchable: false),
   data_table.column(
     "depth",
@@ -41,6 +45,7 @@ const columns = [
     cell_class: "depth-cell",
     searchable: false,
   ),
+  data_table.actions_column("Remove"),
 ]
 
 fn row_for(sample: Sample, plan: Plan, forecast: Forecast?) -> Row {
@@ -80,15 +85,107 @@ pub view Samples() {
 
 view Cell(row: Row, field: Str) {
   match field {
+    "name" => <NameCell row={row}/>
+    "tag" => <input
+      class="tag"
+      aria-label="Tag of {row.name}"
+      spellcheck="false"
+      value={row.tag}
+      on.change={retag(row.id, value)}
+    />
+    "concentration" => <input
+      inputmode="decimal"
+      aria-label="Concentration of {row.name}"
+      value={row.concentration}
+      on.change={bench.change_sample(row.id, it => it.concentration = value)}
+    />
+    "stock" => <input
+      inputmode="decimal"
+      aria-label="Volume of {row.name}"
+      value={row.stock}
+      on.change={bench.change_sample(row.id, it => it.stock = value)}
+    />
+    "genome" => <input
+      class="long"
+      inputmode="decimal"
+      aria-label="Genome size of {row.name}"
+      value={row.genome}
+      on.change={bench.change_sample(row.id, it => it.genome = value)}
+    />
+    "wanted" => <input
+      inputmode="decimal"
+      aria-label="Wanted depth of {row.name}"
+      value={row.wanted}
+      on.change={bench.change_sample(row.id, it => it.wanted = value)}
+    />
+    "boost" => <BoostSlider row={row}/>
     "share" => if row.share is some(share) { <span class="share">{percent(share)}</span> }
     "depth" => <Predicted row={row}/>
-    "name" => "{row.name}"
-    "tag" => <span class="tag">{row.tag}</span>
-    "concentration" => "{tidy(row.concentration)}"
-    "stock" => "{tidy(row.stock)}"
-    "genome" => "{tidy(row.genome)}"
-    else => "{tidy(row.wanted)}"
+    else => <button
+      class="ghost icon small"
+      aria-label="Remove {row.name}"
+      on.click={bench.remove_sample(row.id)}
+    >
+      <Icon name={icons.x}/>
+    </button>
   }
+}
+
+fn retag(id: Int, typed: Str) {
+  if Tag.parse(typed) is some(tag) {
+    bench.retag(id, tag)
+  } else {
+    toasts.show(tag_rule, kind: :error)
+  }
+}
+
+view NameCell(row: Row) {
+  fn set_pooled(is_pooled: Bool) {
+    if is_pooled {
+      bench.put_in_pool(row.id)
+    } else {
+      bench.change_sample(row.id, it => it.is_pooled = false)
+    }
+  }
+
+  <span class="name hued" style.--hue={hue_of(row.id)}>
+    <input
+      type="checkbox"
+      aria-label="Pool {row.name}"
+      checked={row.is_pooled}
+      on.change={set_pooled(checked)}
+    />
+    <input
+      aria-label="Name of {row.name}"
+      value={row.name}
+      on.change={bench.change_sample(row.id, it => it.name = copy value)}
+    />
+  </span>
+}
+
+// The stops are closest near the middle, where there's no boost.
+const boosts: List<Boost> = [
+  25, 30, 35, 40, 50, 60, 70, 80, 90, 95, 100, 105, 110, 120, 130, 150, 175, 200, 250, 300, 400,
+]
+
+view BoostSlider(row: Row) {
+  live stop: Int = boosts.count(boost => boost < row.boost)
+
+  <span class="boost hued" class.moved={row.boost != 100} style.--hue={hue_of(row.id)}>
+    <input
+      type="range"
+      min="0"
+      max={boosts.size - 1}
+      aria-label="Boost of {row.name}"
+      aria-valuetext="{row.boost}%"
+      disabled={row.share is none}
+      value={@stop}
+      on.input={bench.drag_boost(row.id, boosts[value])}
+      on.change={bench.end_drag()}
+      on.blur={bench.end_drag()}
+    />
+    <small aria-hidden="true">"{row.boost}%"</small>
+  </span>
 }
 
 // The bar's notch is the wanted depth, which is halfway along.

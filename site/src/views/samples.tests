@@ -1,0 +1,96 @@
+import test_tabs { css, open_tab }
+import ../driving { depths, enter, shares }
+
+with test_tabs
+
+test "raising one sample's boost thins all the rest" {
+  tab = open_tab("/")
+  tab.type("Boost of Bread wheat", "17")
+  expect tab.attribute("Boost of Bread wheat", "aria-valuetext") == "200%"
+  expect shares(tab) == ["4.3%", "12.1%", "14.2%", "7.7%", "11.9%", "33.4%", "5.0%", "3.3%", "8.0%"]
+}
+
+test "each field changes its own part of the sample" {
+  tab = open_tab("/")
+  enter(tab, "Genome size of Rice", "780")
+  enter(tab, "Wanted depth of Tomato", "5")
+  enter(tab, "Concentration of Maize", "50")
+  enter(tab, "Volume of Cassava", "1.55")
+  enter(tab, "Name of Duckweed", "Lemna")
+  tab.reload()
+  expect tab.value("Tag of Lemna") == "TAATGCGC"
+  expect depths(tab)[..9]
+    == ["39.24×", "38.79×", "6.33×", "38.71×", "6.34×", "1.28×", "12.95×", "24.85×", "8.11×"]
+  expect tab.texts(css(".short .depth")) == ["8.11×"]
+}
+
+test "an entry that can't be right changes nothing" {
+  tab = open_tab("/")
+  before = depths(tab)
+  enter(tab, "Concentration of Rice", each("0", "-3", "lots", "", "1.234"))
+  enter(tab, "Name of Rice", " ")
+  enter(tab, "Tag of Rice", "?")
+  expect tab.is_visible(tag_rule) and tab.value("Tag of Rice") == "TCCGGAGA"
+  expect depths(tab) == before and tab.is_disabled("Undo")
+}
+
+test "pooling a sample takes out the one that has its tag" {
+  tab = open_tab("/")
+  tab.click("Pool Barley")
+  expect tab.is_checked("Pool Barley") and not tab.is_checked("Pool Maize")
+  expect tab.is_visible("Barley took the place of Maize, which has the same tag.")
+  expect depths(tab)[4] == "Same tag as Barley"
+}
+
+test "a sample leaves the pool for a tag that's taken, and returns with one that's free" {
+  tab = open_tab("/")
+  enter(tab, "Tag of Rice", "attactcg")
+  expect tab.is_visible("Rice is out of the pool, since Arabidopsis has that tag.")
+  expect depths(tab)[1] == "Same tag as Arabidopsis"
+  enter(tab, "Tag of Rice", "TCCGGAGA")
+  expect depths(tab)[1] == "38.87×"
+}
+
+test "a sample that's unticked, or nearly empty, says why it has no depth" {
+  tab = open_tab("/")
+  tab.click("Pool Rice")
+  enter(tab, "Tag of Rice", "GGGGGGGG")
+  enter(tab, "Volume of Tomato", "0.5")
+  expect depths(tab)[1..3] == ["Left out", "Too little to pipette"]
+}
+
+test "changes are undone and redone in order, by the buttons or the keys" {
+  tab = open_tab("/")
+  before = depths(tab)
+  tab.click("Remove Rice")
+  without_rice = depths(tab)
+  tab.type("Boost of Tomato", "20")
+  tab.type("Boost of Tomato", "0")
+  tab.click("Undo")
+  expect tab.attribute("Boost of Tomato", "aria-valuetext") == "400%"
+  tab.click("Undo")
+  tab.press("control+z")
+  expect depths(tab) == before and tab.is_disabled("Undo")
+  tab.click("Redo")
+  expect depths(tab) == without_rice and without_rice.size == 9
+}
+
+test "a whole drag of a slider is one step to undo" {
+  tab = open_tab("/")
+  tab.point_at("Boost of Rice", 55, 8)
+  tab.pointer_down()
+  for x in [65.0, 80.0, 100.0] { tab.point_at("Boost of Rice", x, 8) }
+  tab.pointer_up()
+  expect depths(tab)[1] != "38.87×"
+  tab.click("Undo")
+  expect depths(tab)[1] == "38.87×" and tab.is_disabled("Undo")
+}
+
+test "two tabs keep each other's changes, and neither can undo the other's" {
+  first = open_tab("/")
+  second = open_tab("/")
+  first.click("Remove Rice")
+  second.click("Remove Tomato")
+  expect depths(first) == depths(second) and depths(first).size == 8
+  expect first.is_disabled("Undo")
+}
