@@ -31,7 +31,6 @@ h2 { font-family: var(--font-heading); font-size: 1.35rem; }
   border: 1px solid var(--border);
   border-radius: 14px;
   background: var(--card);
-  --background: var(--card);
 
   & > header {
     display: flex;

@@ -20,3 +20,11 @@ h1 {
 .undo { display: flex; margin-inline-start: auto; }
 
 @media print { .top { display: none; } }
+
+.design {
+  display: grid;
+  grid-template-columns: minmax(0, 1fr);
+  gap: 1.25rem;
+
+  @media (min-width: 60rem) { grid-template-columns: minmax(0, 1fr) 23rem; }
+}

@@ -4,7 +4,9 @@ import widgets/shortcuts
 import widgets/toasts
 import widgets/tooltips
 import ./state/bench
+import ./views/overview { Overview }
 import ./views/samples { Samples }
+import ./views/settings { Settings }
 
 type Command = undo | redo
 
@@ -28,10 +30,18 @@ view Page() {
       <h1><Icon name={icons.sprout}/>"Pool Shares"</h1>
       <UndoButtons/>
     </header>
-    <main><Samples/></main>
+    <main><Design/></main>
     <toasts.ToastList/>
     <tooltips.Tooltips/>
   </div>
+}
+
+view Design() {
+  <div class="design">
+    <Overview/>
+    <Settings/>
+  </div>
+  <Samples/>
 }
 
 view UndoButtons() {

@@ -28,11 +28,14 @@ pub fn Forecast.is_enough_at(self, percent: Yield) -> Bool { @depth_at(percent) 
 
 // The lowest yield that gives the sample its wanted depth, if there is one.
 pub fn Forecast.lowest_yield(self) -> Yield? {
-  for percent in 0..=highest_yield {
-    if @is_enough_at(percent) { return percent }
+  claim every percent: Yield {
+    @is_enough_at(percent) == (result is some(lowest) and lowest <= percent)
   }
 
-  none
+  per_percent = i128(@output) * @amount
+  needed = @total * @sample.genome.units * @sample.wanted.units
+  if needed > per_percent * highest_yield { return none }
+  Int((needed + per_percent - 1) / per_percent)
 }
 
 // Its fraction of the reads, from 0 to 1.

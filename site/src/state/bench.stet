@@ -7,6 +7,7 @@ import ../rules/forecast { forecast }
 import ../rules/plan { Plan }
 import ../rules/recipe { Recipe }
 import ../rules/roster { Sample }
+import ../rules/summary { summarize }
 import ../rules/tags { Tag }
 import ../rules/units { Boost }
 
@@ -21,6 +22,7 @@ live store = storage.slot("plan", example.plan(), on.outside_change: forget_hist
 pub live plan: Plan = @store.value
 pub live recipe = Recipe.of(@plan)
 pub live forecasts = forecast(@recipe, @plan.run)
+pub live summary = summarize(@plan, @forecasts)
 pub live can_undo = @history.can_undo()
 pub live can_redo = @history.can_redo()
 

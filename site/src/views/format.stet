@@ -1,4 +1,5 @@
 // How numbers and samples are shown.
+import ../rules/units { Depth, Megabases }
 
 // A decimal with its thousands marked, and no zeros at the end.
 pub fn tidy<D: Decimal>(number: D) -> Text { number.text().without_trailing_zeros().with_commas() }
@@ -10,3 +11,13 @@ pub fn percent(fraction: F64) -> Text {
 
 // Turning by the golden angle keeps neighbors apart, however many samples there are.
 pub fn hue_of(id: Int) -> Int { (id * 137 + 15) % 360 }
+
+pub fn times(depth: Depth) -> Text { "{depth.text().with_commas()}×" }
+
+pub fn bases(size: Megabases) -> Text {
+  if size < 1_000 {
+    "{tidy(size)} Mb"
+  } else {
+    "{(F64(size) / 1000.0).to_fixed(1).without_trailing_zeros().with_commas()} Gb"
+  }
+}

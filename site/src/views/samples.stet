@@ -9,7 +9,7 @@ import ../rules/roster { Name, Sample }
 import ../rules/tags { Tag, tag_rule }
 import ../rules/units { Boost, Concentration, Depth, GenomeSize, Stock, WantedDepth }
 import ../state/bench
-import ./format { hue_of, percent }
+import ./format { hue_of, percent, times }
 
 data Row {
   id: Int,
@@ -194,7 +194,7 @@ view Predicted(row: Row) {
     filled = min(100.0, 50.0 * F64(depth) / F64(row.wanted))
     <span class="predicted hued" class.short={depth < row.wanted} style.--hue={hue_of(row.id)}>
       <span class="gauge"><span style.width="{filled.round()}%"></span></span>
-      <b class="depth">"{depth.text().with_commas()}×"</b>
+      <b class="depth">{times(depth)}</b>
       if depth < row.wanted { <span class="sr-only">" is short"</span> }
     </span>
   } else {

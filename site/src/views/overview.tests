@@ -1,0 +1,56 @@
+import test_tabs { BrowserTab, css, open_tab }
+import ../driving { depths, enter }
+
+with test_tabs
+
+fn figures(tab: BrowserTab) -> List<Text> { tab.texts(css(".figures dd")) }
+
+test "the figures leave out a sample that isn't in the pool" {
+  expect figures(open_tab("/")) == ["9 of 9", "81%", "79.4 Gb of 102 Gb", "100.6 µL at 4 nM"]
+}
+
+test "a sample that's too scarce to pipette counts as one that isn't deep enough" {
+  tab = open_tab("/")
+  enter(tab, "Volume of Rice", "0")
+  expect figures(tab)[..2] == ["8 of 9", "Out of reach"]
+}
+
+test "the drawing's widths are the shares and the volumes" {
+  tab = open_tab("/")
+  for name in [
+    "Arabidopsis", "Wild strawberry", "Maize", "Bread wheat", "Herbarium moss", "Duckweed",
+    "Cassava",
+  ] {
+    tab.click("Pool {name}")
+  }
+
+  // Rice gives 9.9 µL at 18.7 nM, and tomato 22.9 µL at 9.35 nM, in a pool of 99.8 µL.
+  expect tab.texts(css(".reads b")) == ["46.4%", "53.6%"]
+  expect tab.texts(css(".tube > div")) == ["9.9", "22.9", "Buffer 67"]
+  expect (tab.attribute(css(".reads .segment:last-child"), "style") else "").contains("53.63%")
+  expect (tab.attribute(css(".tube .segment:first-child"), "style") else "").contains("9.92%")
+  expect tab.attribute(css("figure path:last-child"), "d")
+    == "M46.37 0C46.37 5 9.92 5 9.92 10H32.87C32.87 5 100.00 5 100.00 0Z"
+}
+
+test "a machine fills in the run, and other figures are the person's own" {
+  tab = open_tab("/")
+  tab.type("Machine", "MiSeq v3, 2×300")
+  expect figures(tab)[..3] == ["0 of 9", "Out of reach", "79.4 Gb of 12.8 Gb"]
+  enter(tab, "Reads, millions", "200")
+  enter(tab, "Bases per read", "500")
+  enter(tab, "Usable, %", "75")
+  expect tab.is_visible("My own figures")
+  expect figures(tab)[..3] == ["0 of 9", "109%", "79.4 Gb of 75 Gb"]
+}
+
+test "the pool's size and the pipette change the volumes, and so the depths" {
+  tab = open_tab("/")
+  enter(tab, "Volume, µL", "60")
+  enter(tab, "Concentration, nM", "5")
+  enter(tab, "Minimum, µL", "2")
+  enter(tab, "Increment, µL", "0.5")
+  expect depths(tab)[..9]
+    == ["38.48×", "39.91×", "19.02×", "40.01×", "6.38×", "1.22×", "12.67×", "24.95×", "13.58×"]
+  expect figures(tab)[3] == "61.5 µL at 4.98 nM"
+}

@@ -1,0 +1,24 @@
+fieldset {
+  display: flex;
+  flex-flow: row wrap;
+  align-items: end;
+  gap: 0.5rem;
+  min-width: 0;
+  margin: 0;
+  padding: 0;
+  border: 0;
+}
+
+legend { margin-bottom: 0.3rem; padding: 0; font-weight: 600; }
+select { width: 100%; }
+
+label {
+  flex: 1 1 0;
+  gap: 0.15rem;
+  min-width: 0;
+  color: var(--muted-foreground);
+  font-size: 0.8rem;
+  font-weight: 400;
+}
+
+input { width: 100%; color: var(--foreground); }

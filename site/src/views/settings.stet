@@ -1,0 +1,116 @@
+// The run, the pool that's wanted and the pipette.
+import ../rules/plan { MillionReads, ReadLength }
+import ../state/bench
+
+// These are the makers' nominal figures for paired reads.
+table Machine  | label: Str                | million_reads: MillionReads | read_length: ReadLength {
+  miseq        | "MiSeq v3, 2×300"         | 25                          | 600
+  nextseq_p1   | "NextSeq P1, 2×150"       | 100                         | 300
+  nextseq_p2   | "NextSeq P2, 2×150"       | 400                         | 300
+  nextseq_p3   | "NextSeq P3, 2×150"       | 1_200                       | 300
+  novaseq_lane | "NovaSeq S4 lane, 2×150"  | 2_500                       | 300
+  novaseq      | "NovaSeq S4 whole, 2×150" | 10_000                      | 300
+}
+
+pub view Settings() {
+  <aside class="panel" aria-label="Settings">
+    <RunFields/>
+    <GoalFields/>
+    <PipetteFields/>
+  </aside>
+}
+
+fn choose(machine: Machine?) {
+  chosen = machine else return
+  bench.change(it => {
+    it.run.million_reads = chosen.million_reads
+    it.run.read_length = chosen.read_length
+  })
+}
+
+view RunFields() {
+  live run = bench.plan.run
+  live machine = Machine.all.first_where(
+    it => it.million_reads == @run.million_reads and it.read_length == @run.read_length
+  )
+
+  <fieldset>
+    <legend>"The run"</legend>
+    <select aria-label="Machine" value={@machine} on.change={choose(value)}>
+      if @machine is none { <option value="">"My own figures"</option> }
+      for choice in Machine.all { <option value={choice.name}>{choice.label}</option> }
+    </select>
+    <label>
+      "Reads, millions"
+      <input
+        inputmode="numeric"
+        value={@run.million_reads}
+        on.change={bench.change(it => it.run.million_reads = value)}
+      />
+    </label>
+    <label data-tip="Count both ends of a pair, so 2×150 is 300">
+      "Bases per read"
+      <input
+        inputmode="numeric"
+        value={@run.read_length}
+        on.change={bench.change(it => it.run.read_length = value)}
+      />
+    </label>
+    <label data-tip="What's left after duplicates, controls and trimming">
+      "Usable, %"
+      <input
+        inputmode="numeric"
+        value={@run.usable}
+        on.change={bench.change(it => it.run.usable = value)}
+      />
+    </label>
+  </fieldset>
+}
+
+view GoalFields() {
+  live goal = bench.plan.goal
+
+  <fieldset>
+    <legend>"The pool to make"</legend>
+    <label>
+      "Volume, µL"
+      <input
+        inputmode="decimal"
+        value={@goal.volume}
+        on.change={bench.change(it => it.goal.volume = value)}
+      />
+    </label>
+    <label>
+      "Concentration, nM"
+      <input
+        inputmode="decimal"
+        value={@goal.concentration}
+        on.change={bench.change(it => it.goal.concentration = value)}
+      />
+    </label>
+  </fieldset>
+}
+
+view PipetteFields() {
+  live pipette = bench.plan.pipette
+
+  <fieldset>
+    <legend>"Your pipette"</legend>
+    <label>
+      "Minimum, µL"
+      <input
+        inputmode="decimal"
+        value={@pipette.minimum}
+        on.change={bench.change(it => it.pipette.minimum = value)}
+      />
+    </label>
+    <label data-tip="Every volume is rounded to a multiple of this">
+      "Increment, µL"
+      <input
+        inputmode="decimal"
+        value={@pipette.increment}
+        on.change={bench.change(it => it.pipette.increment = value)}
+      />
+    </label>
+  </fieldset>
+}
