@@ -4,6 +4,7 @@ import widgets/shortcuts
 import widgets/toasts
 import widgets/tooltips
 import ./state/bench
+import ./views/notices { Notices }
 import ./views/overview { Overview }
 import ./views/samples { Samples }
 import ./views/settings { Settings }
@@ -42,6 +43,7 @@ view Design() {
     <Settings/>
   </div>
   <Samples/>
+  <Notices/>
 }
 
 view UndoButtons() {

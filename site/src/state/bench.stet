@@ -3,6 +3,7 @@ import storage
 import extra/undo
 import widgets/toasts
 import ../example
+import ../rules/concerns { concerns_of }
 import ../rules/forecast { forecast }
 import ../rules/plan { Plan }
 import ../rules/recipe { Recipe }
@@ -23,6 +24,7 @@ pub live plan: Plan = @store.value
 pub live recipe = Recipe.of(@plan)
 pub live forecasts = forecast(@recipe, @plan.run)
 pub live summary = summarize(@plan, @forecasts)
+pub live concerns = concerns_of(@plan, @recipe, @forecasts)
 pub live can_undo = @history.can_undo()
 pub live can_redo = @history.can_redo()
 

@@ -21,3 +21,10 @@ pub fn bases(size: Megabases) -> Text {
     "{(F64(size) / 1000.0).to_fixed(1).without_trailing_zeros().with_commas()} Gb"
   }
 }
+
+// Names the first few, and counts the rest.
+pub fn listed(names: [Text]) -> Text {
+  if names.size > 5 { return "{names[..4].join(", ")} and {names.size - 4} more" }
+  if names.size < 2 { return names.join("") }
+  "{names[..names.size - 1].join(", ")} and {names[names.size - 1]}"
+}

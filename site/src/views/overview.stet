@@ -1,6 +1,7 @@
 // The pool at a glance.
 import ../state/bench
 import ./format { bases, tidy }
+import ./notices { NoticesLink }
 import ./ribbons { Ribbons }
 
 pub view Overview() {
@@ -13,6 +14,7 @@ pub view Overview() {
         value={bench.plan.name}
         on.change={bench.change(it => it.name = value.trim())}
       />
+      <div class="row"><NoticesLink/></div>
     </header>
     if bench.recipe.portions.is_empty() {
       <p class="empty">

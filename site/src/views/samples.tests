@@ -27,7 +27,7 @@ test "each field changes its own part of the sample" {
 test "an entry that can't be right changes nothing" {
   tab = open_tab("/")
   before = depths(tab)
-  enter(tab, "Concentration of Rice", each("0", "-3", "lots", "", "1.234"))
+  for typed in ["0", "-3", "lots", "", "1.234"] { enter(tab, "Concentration of Rice", typed) }
   enter(tab, "Name of Rice", " ")
   enter(tab, "Tag of Rice", "?")
   expect tab.is_visible(tag_rule) and tab.value("Tag of Rice") == "TCCGGAGA"

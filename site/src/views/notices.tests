@@ -1,0 +1,66 @@
+import test_tabs { BrowserTab, css, open_tab }
+import ../driving { depths, enter }
+
+with test_tabs
+
+fn problems(tab: BrowserTab) -> List<Text> { tab.texts(css(".notices b")) }
+
+// Opens the example without its one concern.
+fn open_clear() -> BrowserTab {
+  tab = open_tab("/")
+  expect problems(tab) == ["Kept out by a tag that's taken: Barley."]
+  expect tab.is_visible("1 to check")
+  tab.click("Remove Barley")
+  expect problems(tab).is_empty()
+  tab
+}
+
+test "a sample that runs out is named, and a smaller pool mends that" {
+  tab = open_clear()
+  enter(tab, "Volume of Herbarium moss", "5")
+  expect problems(tab) == [
+    "Not enough for a full share: Herbarium moss.",
+    "Short of the wanted depth: Herbarium moss.",
+  ]
+
+  // A pool of 100 µL needs 11.25 µL of it.
+  tab.click("Make 44 µL instead")
+  expect tab.value("Volume, µL") == "44.00" and problems(tab).is_empty()
+}
+
+test "a sample with just enough isn't said to run out" {
+  tab = open_clear()
+  enter(tab, "Volume of Herbarium moss", "11.2")
+  expect problems(tab).is_empty()
+}
+
+test "scarce samples and close tags are named" {
+  tab = open_clear()
+  enter(tab, "Volume of Maize", "0.99")
+  enter(tab, "Tag of Tomato", "TCCGGATT")
+  expect problems(tab)
+    == ["Too little to pipette: Maize.", "Tags only a letter or two apart: Rice with Tomato."]
+}
+
+test "a pool that can't reach its concentration says what it comes to" {
+  tab = open_clear()
+  enter(tab, "Volume, µL", "20")
+  enter(tab, "Concentration, nM", "20")
+
+  // It's the example's 402.6 fmol, in 43.6 µL with no buffer.
+  expect problems(tab) == ["The pool comes to 9.23 nM, and not 20 nM."]
+}
+
+test "a share that no dilution can reach is named" {
+  tab = open_clear()
+  enter(tab, "Genome size of Duckweed", "0.01")
+  enter(tab, "Wanted depth of Duckweed", "0.01")
+  expect problems(tab) == ["Over its share after three dilutions: Duckweed."]
+}
+
+test "a long list of names is cut short" {
+  tab = open_clear()
+  enter(tab, "Usable, %", "10")
+  expect problems(tab)
+    == ["Short of the wanted depth: Arabidopsis, Rice, Tomato, Wild strawberry and 5 more."]
+}
