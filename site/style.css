@@ -10,12 +10,16 @@
 html, body { background: var(--sidebar); }
 
 main {
-  display: grid;
-  grid-template-columns: minmax(0, 1fr);
-  gap: 1.25rem;
   max-width: 84rem;
   margin-inline: auto;
   padding: 1.25rem clamp(0.75rem, 2.5vw, 2rem) 4rem;
+}
+
+.screen {
+  display: grid;
+  grid-template-columns: minmax(0, 1fr);
+  gap: 1.25rem;
+  padding: 0;
 }
 
 h1, h2, h3, p, dl, figure { margin: 0; }
@@ -60,3 +64,8 @@ input:user-invalid { border-color: var(--destructive); }
 /* The table of samples has many columns, so they sit closer than usual. */
 .samples :is(th, td) { padding: 0.3rem 0.35rem; }
 .samples .depth-cell { width: 20%; padding-inline-start: 1rem; }
+
+@media print {
+  html, body { background: none; }
+  main { padding: 0; }
+}

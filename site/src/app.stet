@@ -1,13 +1,21 @@
 // Divides a sequencing run among samples, and turns the shares into volumes to pipette.
 import icons { Icon }
+import widgets/dialog
 import widgets/shortcuts
+import widgets/tabs
 import widgets/toasts
 import widgets/tooltips
 import ./state/bench
+import ./views/checklist { Checklist }
 import ./views/notices { Notices }
 import ./views/overview { Overview }
 import ./views/samples { Samples }
 import ./views/settings { Settings }
+
+table Screen | label: Str {
+  design     | "Design"
+  sheet      | "Bench sheet"
+}
 
 type Command = undo | redo
 
@@ -24,14 +32,32 @@ fn run(command: Command) {
 }
 
 view Page() {
+  var screen = Screen.design
   var listener = shortcuts.Listener()
 
   <div on.keydown={if @listener.press(event, commands) is some(command) { run(command) }}>
     <header class="top">
       <h1><Icon name={icons.sprout}/>"Pool Shares"</h1>
+      <tabs.Tabs
+        id="screens"
+        aria-label="Screens"
+        items={Screen.all}
+        selected={@screen}
+        on.select={@screen = value}
+      >
+        view label(tab) { {tab.label} }
+      </tabs.Tabs>
       <UndoButtons/>
     </header>
-    <main><Design/></main>
+    <main>
+      <tabs.Panel id="screens" class="screen">
+        match @screen {
+          :design => <Design/>
+          :sheet => <Checklist/>
+        }
+      </tabs.Panel>
+    </main>
+    <dialog.ConfirmDialog/>
     <toasts.ToastList/>
     <tooltips.Tooltips/>
   </div>

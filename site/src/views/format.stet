@@ -1,4 +1,5 @@
 // How numbers and samples are shown.
+import ../rules/plan { Plan }
 import ../rules/units { Depth, Megabases }
 
 // A decimal with its thousands marked, and no zeros at the end.
@@ -27,4 +28,8 @@ pub fn listed(names: [Text]) -> Text {
   if names.size > 5 { return "{names[..4].join(", ")} and {names.size - 4} more" }
   if names.size < 2 { return names.join("") }
   "{names[..names.size - 1].join(", ")} and {names[names.size - 1]}"
+}
+
+pub fn title_of(plan: Plan) -> Text {
+  if plan.name.is_blank() { "Untitled pool" } else { plan.name }
 }

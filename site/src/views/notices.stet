@@ -38,7 +38,7 @@ fn explain(concern: Concern, plan: Plan) -> (Text, Text) {
     )
     :same_tags(names) => (
       "Kept out by a tag that's taken: {listed(names)}.",
-      "Change the tag, or tick the sample to swap it in.",
+      "In the table of samples, change the tag, or tick the sample to swap it in.",
     )
   }
 }
@@ -46,7 +46,7 @@ fn explain(concern: Concern, plan: Plan) -> (Text, Text) {
 pub view Notices() {
   if bench.concerns.is_empty() { return }
 
-  <ul class="notices" id="notices" aria-label="Things to check">
+  <ul class="concerns" id="concerns" aria-label="Things to check">
     for at, concern in bench.concerns key at {
       (problem, advice) = explain(concern, bench.plan)
       <li>
@@ -66,7 +66,7 @@ pub view Notices() {
 pub view NoticesLink() {
   if bench.concerns.is_empty() { return }
 
-  <button class="ghost count" on.click={Window.scroll_into_view("notices")}>
+  <button class="ghost count" on.click={Window.scroll_into_view("concerns")}>
     <Icon name={icons.triangle_alert}/>
     "{bench.concerns.size} to check"
   </button>

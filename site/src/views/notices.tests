@@ -3,7 +3,7 @@ import ../driving { depths, enter }
 
 with test_tabs
 
-fn problems(tab: BrowserTab) -> List<Text> { tab.texts(css(".notices b")) }
+fn problems(tab: BrowserTab) -> List<Text> { tab.texts(css(".concerns b")) }
 
 // Opens the example without its one concern.
 fn open_clear() -> BrowserTab {

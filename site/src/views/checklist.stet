@@ -1,0 +1,129 @@
+// The bench sheet, to tick off on the screen or to print.
+import icons { Icon }
+import widgets/dialog
+import ../state/bench
+import ../state/ticks
+import ../text/bench_sheet { Line, Part }
+import ./download { download_csv }
+import ./format { bases, hue_of, tidy, times, title_of }
+import ./notices { Notices }
+
+pub view Checklist() {
+  <section class="panel sheet">
+    <Heading/>
+    <Notices/>
+    if ticks.sheet.parts.is_empty() {
+      <p class="empty">
+        "There's nothing to pipette yet. Put some samples in the pool, under Design."
+      </p>
+    } else {
+      <Progress/>
+      <ol class="parts">
+        if not ticks.sheet.buffer.is_empty() {
+          <li class="part">
+            <h3><span class="dot water"></span>"Buffer"</h3>
+            <Lines lines={ticks.sheet.buffer}/>
+          </li>
+        }
+        for part in ticks.sheet.parts key part.sample.id { <SamplePart part={part}/> }
+      </ol>
+      <p class="result">
+        "Mix well. The pool is "
+        <b>"{bench.recipe.volume()} µL at {bench.recipe.concentration()} nM"</b>
+        "."
+      </p>
+    }
+  </section>
+}
+
+view Heading() {
+  live pipette = bench.plan.pipette
+  live is_empty = ticks.sheet.parts.is_empty()
+
+  <header>
+    <hgroup>
+      <h2>{title_of(bench.plan)}</h2>
+      <p class="muted">
+        "For a pipette that takes {tidy(@pipette.minimum)} µL or more, by {tidy(@pipette.increment)} µL. "
+        "Depths are for a run with {bases(bench.summary.usable)} usable."
+      </p>
+    </hgroup>
+    <div class="row screen-only">
+      <button
+        disabled={@is_empty}
+        on.click={download_csv("{title_of(bench.plan)} steps", ticks.sheet.to_csv())}
+      >
+        <Icon name={icons.download}/>"Download CSV"
+      </button>
+      <button class="primary" disabled={@is_empty} on.click={Window.print()}>
+        <Icon name={icons.printer}/>"Print"
+      </button>
+    </div>
+  </header>
+}
+
+action clear_ticks() {
+  skip if running
+
+  if await dialog.confirm("Clear all the ticks?", accept: "Clear") { ticks.clear() }
+}
+
+view Progress() {
+  if ticks.outdated_count > 0 {
+    <p class="alert danger screen-only" role="alert">
+      "The volumes have changed since you ticked {ticks.outdated_count.with_noun("step")}. "
+      "If you're partway through that pool, undo the change and the ticks will come back."
+    </p>
+  }
+  <div class="progress screen-only">
+    <progress
+      aria-label="Steps done"
+      value={ticks.done.size}
+      max={ticks.sheet.line_count}
+    ></progress>
+    <span role="status">
+      "{ticks.done.size} of {ticks.sheet.line_count.with_noun("step")} done"
+    </span>
+    <button
+      class="ghost small"
+      disabled={ticks.done.size + ticks.outdated_count == 0}
+      on.click={clear_ticks()}
+    >
+      "Clear ticks"
+    </button>
+  </div>
+}
+
+view SamplePart(part: Part) {
+  <li class="part hued" style.--hue={hue_of(part.sample.id)}>
+    <h3>
+      <span class="dot"></span>
+      <span>{part.sample.name} <small class="tag">{part.sample.tag.spelling}</small></span>
+    </h3>
+    <Lines lines={part.lines}/>
+    <p class="outcome">
+      <b class.danger={part.depth < part.sample.wanted}>{times(part.depth)}</b>
+      " for {tidy(part.sample.wanted)}× wanted"
+      <small>"{part.left_over} µL left over"</small>
+    </p>
+  </li>
+}
+
+view Lines(lines: [Line]) {
+  <div class="lines">
+    for line in lines {
+      <label class="line" class.done={ticks.done.has(line.number)}>
+        <input
+          type="checkbox"
+          checked={ticks.done.has(line.number)}
+          on.change={ticks.set_done(line.number, checked)}
+        />
+        <b>"{line.volume} µL"</b>
+        <span>
+          " {line.from} " <span class="muted">"into"</span> " {line.into}"
+          if not line.hint.is_empty() { " " <span class="badge">{line.hint}</span> }
+        </span>
+      </label>
+    }
+  </div>
+}

@@ -1,0 +1,101 @@
+import test_tabs { BrowserTab, css, open_tab }
+import ../driving { depths, enter }
+
+with test_tabs
+
+fn open_sheet() -> BrowserTab {
+  tab = open_tab("/")
+  tab.click("Bench sheet")
+  tab
+}
+
+fn set_on_design(tab: BrowserTab, label: Str, text: Str) {
+  tab.click("Design")
+  enter(tab, label, text)
+  tab.click("Bench sheet")
+}
+
+// Each step, with single spaces between its words.
+fn lines(tab: BrowserTab) -> List<Text> {
+  tab.texts(css(".line")).map(line => line.words().list().join(" "))
+}
+
+test "the example's sheet has every step, with its dilutions" {
+  tab = open_sheet()
+  expect lines(tab) == [
+    "57.00 µL buffer into pool",
+    "8.00 µL buffer into Arabidopsis 1:5 new tube",
+    "2.00 µL Arabidopsis into Arabidopsis 1:5 mix",
+    "1.60 µL Arabidopsis 1:5 into pool",
+    "3.20 µL Rice into pool",
+    "7.30 µL Tomato into pool",
+    "2.00 µL buffer into Wild strawberry 1:2 new tube",
+    "2.00 µL Wild strawberry into Wild strawberry 1:2 mix",
+    "1.80 µL Wild strawberry 1:2 into pool",
+    "4.60 µL Maize into pool",
+    "10.30 µL Bread wheat into pool",
+    "11.20 µL Herbarium moss into pool",
+    "18.00 µL buffer into Duckweed 1:10 new tube",
+    "2.00 µL Duckweed into Duckweed 1:10 mix",
+    "1.10 µL Duckweed 1:10 into pool",
+    "2.50 µL Cassava into pool",
+  ]
+  expect tab.texts(css(".result b")) == ["100.60 µL at 4.00 nM"]
+  expect tab.texts(css(".outcome small"))[..2] == ["23.00 µL left over", "26.80 µL left over"]
+
+  printed = tab.texts(css(".outcome b"))
+  tab.click("Design")
+  expect printed == depths(tab)[..9]
+}
+
+test "a series names each tube for the whole dilution so far" {
+  tab = open_sheet()
+  set_on_design(tab, "Concentration of Arabidopsis", "5000")
+
+  // The aim is 0.00408 µL of the sample itself.
+  expect lines(tab)[1..6] == [
+    "198.00 µL buffer into Arabidopsis 1:100 new tube",
+    "2.00 µL Arabidopsis into Arabidopsis 1:100 mix",
+    "8.00 µL buffer into Arabidopsis 1:500 new tube",
+    "2.00 µL Arabidopsis 1:100 into Arabidopsis 1:500 mix",
+    "2.00 µL Arabidopsis 1:500 into pool",
+  ]
+}
+
+test "ticks outlast a reload and a change of name, and can be cleared" {
+  tab = open_sheet()
+  tab.click(css(".part:nth-child(1) input"))
+  tab.click(css(".part:nth-child(3) input"))
+  tab.click(css(".part:nth-child(1) input"))
+  tab.reload()
+  set_on_design(tab, "Name of Rice", "Paddy")
+  expect tab.texts(css(".done > b")) == ["3.20 µL"] and tab.is_visible("1 of 16 steps done")
+  tab.click("Clear ticks")
+  tab.click("Clear")
+  expect tab.is_visible("0 of 16 steps done")
+}
+
+test "ticks don't carry over to other volumes, and return if the change is undone" {
+  tab = open_sheet()
+  tab.click(css(".part:nth-child(3) input"))
+  set_on_design(tab, "Wanted depth of Rice", "40")
+  expect tab.count(css(".done")) == 0
+  expect tab.has_text(css(".alert"), "The volumes have changed since you ticked 1 step.")
+  tab.click("Undo")
+  expect tab.count(css(".done")) == 1 and tab.count(css(".alert")) == 0
+}
+
+test "the download has the same steps" {
+  tab = open_sheet()
+  tab.click("Download CSV")
+  file = copy tab.downloads()[0]
+  rows = file.body.utf8_lossy().lines()
+  expect file.name == "Glasshouse survey steps.csv" and rows.size == 17
+  expect rows[1..6] == [
+    "1,57.00,buffer,pool,,,",
+    "2,8.00,buffer,Arabidopsis 1:5,new tube,ATTACTCG,37.47",
+    "3,2.00,Arabidopsis,Arabidopsis 1:5,mix,ATTACTCG,37.47",
+    "4,1.60,Arabidopsis 1:5,pool,,ATTACTCG,37.47",
+    "5,3.20,Rice,pool,,TCCGGAGA,38.87",
+  ]
+}
