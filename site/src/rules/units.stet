@@ -21,3 +21,16 @@ pub type WantedDepth = Depth where 0.01 <= it <= 100_000, "Enter a depth from 0.
 
 // A percentage of the share that a sample's genome and wanted depth alone would earn it.
 pub type Boost = Int where 25 <= it <= 400
+
+// The mass of one base pair, in grams per mole.
+const base_pair_mass = 660.0
+
+// Converts a fluorometer's reading, given the fragments' average length in base pairs.
+pub fn molarity(nanograms_per_microliter: F64, length: F64) -> Concentration? {
+  if length <= 0.0 { return none }
+  nanomolar = nanograms_per_microliter * 1_000_000.0 / (base_pair_mass * length)
+  Concentration.of(try Nanomolar.from_float(nanomolar, :half_up))
+}
+
+expect molarity(3.3, 500.0) == 10 and molarity(1.0, 350.0) == 4.33
+expect molarity(3.3, 0.0) is none and molarity(-3.3, -500.0) is none

@@ -99,4 +99,9 @@ pub fn put_in_pool(id: Int) {
   }
 }
 
+pub fn add_sample(sample: Sample) {
+  change(it => it.roster.add(sample))
+  if @plan.roster.samples.last() is some(added) { warn_if_blocked(added.id) }
+}
+
 pub fn remove_sample(id: Int) { change(it => it.roster.remove(id)) }

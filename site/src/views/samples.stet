@@ -9,6 +9,7 @@ import ../rules/roster { Name, Sample }
 import ../rules/tags { Tag, tag_rule }
 import ../rules/units { Boost, Concentration, Depth, GenomeSize, Stock, WantedDepth }
 import ../state/bench
+import ./new_sample { NewSample }
 import ./format { hue_of, percent, times }
 
 data Row {
@@ -67,6 +68,7 @@ fn why_out(sample: Sample, plan: Plan) -> Text {
 }
 
 pub view Samples() {
+  var is_adding = false
   live forecasts = Map.of(bench.forecasts, it => (it.sample.id, it))
   live rows = bench.plan.roster.samples.map(it => row_for(it, bench.plan, @forecasts.get(it.id)))
   live table = data_table.table(@rows, row => "{row.id}", columns)
@@ -74,12 +76,16 @@ pub view Samples() {
   <section class="panel samples">
     <header>
       <h2>"Samples"</h2>
-      <div class="row"><data_table.Search table={@table}/></div>
+      <div class="row">
+        <data_table.Search table={@table}/>
+        <button on.click={@is_adding = true}><Icon name={icons.plus}/>"Add sample"</button>
+      </div>
     </header>
     <data_table.Table table={@table} label="Samples" empty="There are no samples yet.">
       view cell(row, field) { <Cell row={row} field={field}/> }
     </data_table.Table>
     if @rows.size > 10 { <data_table.Footer table={@table}/> }
+    if @is_adding { <NewSample on.close={@is_adding = false}/> }
   </section>
 }
 
