@@ -10,3 +10,8 @@ pub fn enter(tab: BrowserTab, label: Str, text: Str) {
 pub fn depths(tab: BrowserTab) -> List<Text> { tab.texts(css(".samples .depth")) }
 
 pub fn shares(tab: BrowserTab) -> List<Text> { tab.texts(css(".samples .share")) }
+
+pub fn save_as(tab: BrowserTab, name: Str) {
+  tab.click("Save pool")
+  enter(tab, "Save as", name)
+}

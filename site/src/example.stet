@@ -2,6 +2,7 @@
 // have one tag in common.
 import ./rules/plan { Plan }
 import ./rules/roster { Roster, Sample }
+import ./rules/shelf { Shelf }
 import ./rules/tags { Tag }
 import ./rules/units { Concentration, GenomeSize, Stock, WantedDepth }
 
@@ -26,4 +27,21 @@ pub fn plan() -> Plan {
   }
 
   Plan { name: "Glasshouse survey", roster }
+}
+
+// Two other ways to pool the same samples, so that there's something to compare.
+pub fn shelf() -> Shelf {
+  var rare_first = Plan { ..plan(), name: "Rare plants first" }
+  var without_wheat = Plan { ..plan(), name: "Wheat waits" }
+  for sample in plan().roster.samples {
+    if sample.name is "Herbarium moss" | "Wild strawberry" | "Duckweed" {
+      rare_first.roster.update(Sample { ..sample, boost: 200 })
+    }
+
+    if sample.name == "Bread wheat" {
+      without_wheat.roster.update(Sample { ..sample, is_pooled: false })
+    }
+  }
+
+  Shelf { plans: [rare_first, without_wheat] }
 }

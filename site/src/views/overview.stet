@@ -3,6 +3,7 @@ import ../state/bench
 import ./format { bases, tidy }
 import ./notices { NoticesLink }
 import ./ribbons { Ribbons }
+import ./saving { NewButton, SaveButton }
 
 pub view Overview() {
   <section class="panel overview">
@@ -14,7 +15,7 @@ pub view Overview() {
         value={bench.plan.name}
         on.change={bench.change(it => it.name = value.trim())}
       />
-      <div class="row"><NoticesLink/></div>
+      <div class="row"><NoticesLink/><NewButton/><SaveButton/></div>
     </header>
     if bench.recipe.portions.is_empty() {
       <p class="empty">

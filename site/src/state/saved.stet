@@ -1,0 +1,33 @@
+// The pools that are saved in the browser.
+import storage
+import widgets/dialog
+import widgets/toasts
+import ../example
+import ../rules/plan { Plan }
+import ../rules/shelf { Shelf }
+import ./bench
+
+live store = storage.slot("pools", example.shelf())
+
+pub live shelf: Shelf = @store.value
+pub live has_current = @shelf.plans.has(bench.plan)
+
+pub fn save_as(name: Str) {
+  bench.change(it => it.name = name)
+  plan = copy bench.plan
+  @store.change(it => it.save(plan))
+  if not @store.has_failed { toasts.show("Saved “{name}”.", kind: :success) }
+}
+
+// Undo brings the old design back, but only until the page is closed, so this asks first.
+pub fn open(plan: Plan) -> Bool {
+  is_safe = @has_current or bench.plan.roster.samples.is_empty() or bench.plan == example.plan()
+  if not is_safe {
+    detail = "It has changes that aren't in a saved pool."
+    is_sure = await dialog.confirm("Replace the current design?", detail: detail, accept: "Replace")
+    if not is_sure { return false }
+  }
+
+  bench.change(it => it = copy plan)
+  true
+}
