@@ -7,6 +7,7 @@ import widgets/toasts
 import widgets/tooltips
 import ./state/bench
 import ./views/checklist { Checklist }
+import ./views/compare { Compare }
 import ./views/notices { Notices }
 import ./views/overview { Overview }
 import ./views/samples { Samples }
@@ -15,6 +16,7 @@ import ./views/settings { Settings }
 table Screen | label: Str {
   design     | "Design"
   sheet      | "Bench sheet"
+  compare    | "Compare"
 }
 
 type Command = undo | redo
@@ -54,6 +56,7 @@ view Page() {
         match @screen {
           :design => <Design/>
           :sheet => <Checklist/>
+          :compare => <Compare on.open={@screen = :design}/>
         }
       </tabs.Panel>
     </main>

@@ -31,3 +31,12 @@ pub fn open(plan: Plan) -> Bool {
   bench.change(it => it = copy plan)
   true
 }
+
+pub action delete(name: Text) {
+  overlap if running
+
+  (at, plan) = @store.change(it => it.remove(name)) else return
+  if await toasts.show_with_button("Deleted “{name}”.", "Bring it back") {
+    @store.change(it => it.restore(at, plan))
+  }
+}

@@ -19,11 +19,7 @@ pub view NewButton() {
 pub view SaveButton() {
   var is_asking = false
 
-  <button
-    class="primary"
-    disabled={bench.plan.roster.samples.is_empty()}
-    on.click={@is_asking = true}
-  >
+  <button class="primary" disabled={bench.summary.pooled == 0} on.click={@is_asking = true}>
     <Icon name={if saved.has_current { icons.bookmark_check } else { icons.bookmark }}/>"Save pool"
   </button>
   if @is_asking { <SaveForm on.close={@is_asking = false}/> }

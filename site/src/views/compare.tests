@@ -1,0 +1,74 @@
+import test_tabs { BrowserTab, css, open_tab }
+import ../driving { depths, enter, save_as }
+
+with test_tabs
+
+fn open_compare() -> BrowserTab {
+  tab = open_tab("/")
+  tab.click("Compare")
+  tab
+}
+
+fn titles(tab: BrowserTab) -> List<Text> { tab.texts(css(".lane h3")) }
+
+fn scores(tab: BrowserTab) -> List<Text> { tab.texts(css(".score b")) }
+
+fn verdict_at(tab: BrowserTab, typed: Str) -> Text {
+  tab.type("Yield", typed)
+  tab.texts(css(".verdict")).join("")
+}
+
+test "each pool is scored at the chosen yield" {
+  tab = open_compare()
+  expect titles(tab) == ["Current design", "Rare plants first", "Wheat waits"]
+  expect scores(tab) == ["0 of 9", "3 of 9", "8 of 8"]
+  expect tab.texts(css(".score small"))[0] == "from 71.4 Gb"
+  expect tab.texts(css(".about small")) == [81, 95, 65].map(it => "All are deep enough from {it}%")
+  tab.type("Yield", "78")
+  expect scores(tab) == ["4 of 9", "3 of 9", "8 of 8"]
+}
+
+test "the verdict names the best pool, a tie, or none" {
+  tab = open_compare()
+  expect verdict_at(tab, "46") == "“Rare plants first” keeps the most deep enough, with 1 sample."
+  expect verdict_at(tab, "45") == "No sample is deep enough in any pool."
+  expect verdict_at(tab, "100")
+    == "“Current design” and “Rare plants first” each keep 9 samples deep enough."
+}
+
+test "a stripe begins at the yield that its sample needs, and fades below that" {
+  tab = open_compare()
+  lane = "article:nth-of-type(2)"
+  expect tab.attribute(css("{lane} rect:nth-child(3)"), "data-tip") == "Herbarium moss needs 49%"
+  expect tab.attribute(css("{lane} rect:nth-child(3)"), "x") == "49"
+  expect tab.attribute(css("{lane} .chosen"), "x1") == "70"
+  expect tab.count(css("{lane} .faded")) == 6
+}
+
+test "a saved pool stays as it was saved, and opens again" {
+  tab = open_tab("/")
+  before = depths(tab)
+  save_as(tab, "June")
+  tab.click("Compare")
+  expect titles(tab) == ["Rare plants first", "Wheat waits", "June"]
+
+  tab.click("Design")
+  enter(tab, "Usable, %", "100")
+  tab.reload()
+  tab.click("Compare")
+  expect scores(tab) == ["9 of 9", "3 of 9", "8 of 8", "0 of 9"]
+  tab.click("Open June")
+  tab.click("Replace")
+  expect depths(tab) == before
+}
+
+test "deleted pools can each be brought back, while another tab saves its own" {
+  tab = open_compare()
+  tab.click("Delete Rare plants first")
+  tab.click("Delete Wheat waits")
+  expect titles(tab) == ["Current design"]
+  save_as(open_tab("/"), "June")
+  tab.click(css(".toast:last-child button", text: "Bring it back"))
+  tab.click("Bring it back")
+  expect titles(tab).sorted() == ["June", "Rare plants first", "Wheat waits"]
+}
