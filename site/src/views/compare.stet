@@ -4,6 +4,7 @@ import ../rules/comparison { Contender, contender, leaders }
 import ../rules/forecast { Forecast, Yield, highest_yield }
 import ../state/bench
 import ../state/saved
+import ./depth_table { DepthTable }
 import ./format { bases, hue_of, listed }
 
 var percent: Yield = 70
@@ -50,6 +51,9 @@ pub view Compare(on.open) {
       }
     </p>
   </section>
+  if not @contenders.is_empty() {
+    <DepthTable contenders={@contenders} percent={@percent}/>
+  }
 }
 
 view YieldSlider() {

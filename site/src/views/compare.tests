@@ -72,3 +72,18 @@ test "deleted pools can each be brought back, while another tab saves its own" {
   tab.click("Bring it back")
   expect titles(tab).sorted() == ["June", "Rare plants first", "Wheat waits"]
 }
+
+test "the table has each sample's depth in each pool, at the chosen yield" {
+  tab = open_compare()
+  expect tab.texts(css(".depths td:nth-child(2) .depth"))
+    == ["26.23×", "27.21×", "13.45×", "27.40×", "4.46×", "0.89×", "8.89×", "18.27×", "9.04×"]
+  expect tab.texts(css(".depths td:nth-child(3) .depth"))
+    == ["23.15×", "22.30×", "11.33×", "46.07×", "3.82×", "0.75×", "14.42×", "30.16×", "7.66×"]
+  expect tab.texts(css(".depths td:nth-child(4) .depth"))
+    == ["33.13×", "33.51×", "16.94×", "33.84×", "5.69×", "Not in it", "11.31×", "21.82×", "11.33×"]
+  expect tab.count(css(".depths .short")) == 9 + 6
+
+  tab.click("Delete Rare plants first")
+  tab.type("Yield", "100")
+  expect tab.texts(css(".depths tr:first-child .depth")) == ["37.47×", "47.34×"]
+}

@@ -9,8 +9,9 @@ import ../rules/roster { Name, Sample }
 import ../rules/tags { Tag, tag_rule }
 import ../rules/units { Boost, Concentration, Depth, GenomeSize, Stock, WantedDepth }
 import ../state/bench
+import ./format { hue_of, percent }
+import ./gauge { Gauge, NoDepth }
 import ./new_sample { NewSample }
-import ./format { hue_of, percent, times }
 
 data Row {
   id: Int,
@@ -194,16 +195,10 @@ view BoostSlider(row: Row) {
   </span>
 }
 
-// The bar's notch is the wanted depth, which is halfway along.
 view Predicted(row: Row) {
   if row.depth is some(depth) {
-    filled = min(100.0, 50.0 * F64(depth) / F64(row.wanted))
-    <span class="predicted hued" class.short={depth < row.wanted} style.--hue={hue_of(row.id)}>
-      <span class="gauge"><span style.width="{filled.round()}%"></span></span>
-      <b class="depth">{times(depth)}</b>
-      if depth < row.wanted { <span class="sr-only">" is short"</span> }
-    </span>
+    <Gauge id={row.id} depth={depth} wanted={row.wanted}/>
   } else {
-    <span class="depth why-out">{row.why_out}</span>
+    <NoDepth reason={row.why_out}/>
   }
 }
