@@ -1,0 +1,74 @@
+import ../rules/fixtures { plain, tag }
+
+const headings = "Sample\tTag\tConc. (nM)\tVolume (µL)\tGenome (Mb)\tDepth\n"
+
+fn problems_in(text: Str) -> List<Text> { read_samples(text).problems }
+
+test "columns are found by their headings, in any order, and others are ignored" {
+  reading = read_samples(
+    "Depth,Well,genome size mb,NAME,index,nM,volume\n10,A1,100,Oat,Oat,10,50\n,,,,,,\n"
+  )
+  expect reading == Reading { samples: [plain("Oat")] }
+}
+
+test "two indexes make one tag, and ng/µL, Gb and decimal commas are converted" {
+  text = "Sample;i7;i5;ng/µL;Size (bp);Volume;Genome (Gb);Coverage\nOat;ACGT;TTGA;3,3;500;19,9999;0,125;10"
+  expect read_samples(text).samples
+    == [Sample { ..plain("Oat"), tag: tag("ACGT+TTGA"), stock: 19.99, genome: 125 }]
+}
+
+test "a unit is never guessed" {
+  expect problems_in("Sample,Tag,Concentration,Volume,Genome,Depth\nOat,A1,1,2,3,4")
+    == ["The first line needs a heading for “Conc. (nM)”, “Genome (Mb)”."]
+  expect problems_in("Sample,Tag,ng/ul,Volume,Genome Mb,Depth")
+    == ["The first line needs a heading for “Fragment (bp)”."]
+  expect problems_in("Sample,Tag,Index") == ["Two columns could be “Tag”. Remove or rename one."]
+}
+
+test "each bad line is named, with its reason" {
+  lines = [
+    "Oat\tA1\t10\t50\t16,000\t10",
+    "Rye\tA2\tlow\t50\t100\t10",
+    "Pea\tA3\t10\t-1\t100\t10",
+    "Fig\t\t10\t50\t100\t10",
+    "Yam\tA5\t0\t50\t100\t10",
+    "Ash\tA6\t10\t5\t50\t100\t10",
+    "Elm\tA7\t10\t50\t100",
+  ]
+  expect problems_in(headings + lines.join("\n")) == [
+    "Line 2: “16,000” could be read two ways. Write it without the comma.",
+    "Line 3: “Conc. (nM)” has “low”, which isn't a number.",
+    "Line 4: “Volume (µL)” is out of range.",
+    "Line 5: “Tag” is blank.",
+    "Line 6: The concentration has to come to between 0.01 and 10,000 nM.",
+    "Line 7: It has more cells than there are headings.",
+    "Line 8: “Depth” is blank.",
+  ]
+}
+
+test "what's written reads back" (
+  concentration: Concentration,
+  stock: Stock,
+  genome: GenomeSize,
+  wanted: WantedDepth,
+  boost: Boost,
+  is_pooled: Bool,
+) {
+  samples = ["Oat", "=1+1", "Rye, \"wild\"; µ"].map(name => Sample {
+    name,
+    tag: tag("-A1"),
+    concentration,
+    stock,
+    genome,
+    wanted,
+    boost,
+    is_pooled,
+  })
+
+  expect read_samples(write_samples(samples)) == Reading { samples }
+}
+
+test "no text makes the reader panic" (text: Text) {
+  _ = read_samples(text)
+  _ = read_samples(headings + text)
+}
