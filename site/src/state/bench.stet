@@ -7,7 +7,7 @@ import ../rules/concerns { concerns_of }
 import ../rules/forecast { forecast }
 import ../rules/plan { Plan }
 import ../rules/recipe { Recipe }
-import ../rules/roster { Sample }
+import ../rules/roster { Roster, Sample }
 import ../rules/summary { summarize }
 import ../rules/tags { Tag }
 import ../rules/units { Boost }
@@ -102,6 +102,22 @@ pub fn put_in_pool(id: Int) {
 pub fn add_sample(sample: Sample) {
   change(it => it.roster.add(sample))
   if @plan.roster.samples.last() is some(added) { warn_if_blocked(added.id) }
+}
+
+pub fn import_samples(samples: [Sample], replaces: Bool) {
+  change(it => {
+    if replaces { it.roster = Roster() }
+    for sample in samples { it.roster.add(sample) }
+  })
+
+  added = @plan.roster.samples[@plan.roster.samples.size - samples.size..]
+  kept_out = samples.count(it => it.is_pooled) - added.count(it => it.is_pooled)
+  news = "Imported {samples.size.with_noun("sample")}."
+  if kept_out == 0 {
+    toasts.show(news, kind: :success)
+  } else {
+    toasts.show("{news} A tag that's taken keeps {kept_out} out of the pool.", kind: :warning)
+  }
 }
 
 pub fn remove_sample(id: Int) { change(it => it.roster.remove(id)) }

@@ -9,8 +9,11 @@ import ../rules/roster { Name, Sample }
 import ../rules/tags { Tag, tag_rule }
 import ../rules/units { Boost, Concentration, Depth, GenomeSize, Stock, WantedDepth }
 import ../state/bench
-import ./format { hue_of, percent }
+import ../text/sample_list { write_samples }
+import ./download { download_csv }
+import ./format { hue_of, percent, title_of }
 import ./gauge { Gauge, NoDepth }
+import ./importing { ImportDialog }
 import ./new_sample { NewSample }
 
 data Row {
@@ -69,7 +72,6 @@ fn why_out(sample: Sample, plan: Plan) -> Text {
 }
 
 pub view Samples() {
-  var is_adding = false
   live forecasts = Map.of(bench.forecasts, it => (it.sample.id, it))
   live rows = bench.plan.roster.samples.map(it => row_for(it, bench.plan, @forecasts.get(it.id)))
   live table = data_table.table(@rows, row => "{row.id}", columns)
@@ -79,15 +81,34 @@ pub view Samples() {
       <h2>"Samples"</h2>
       <div class="row">
         <data_table.Search table={@table}/>
-        <button on.click={@is_adding = true}><Icon name={icons.plus}/>"Add sample"</button>
+        <Buttons/>
       </div>
     </header>
     <data_table.Table table={@table} label="Samples" empty="There are no samples yet.">
       view cell(row, field) { <Cell row={row} field={field}/> }
     </data_table.Table>
     if @rows.size > 10 { <data_table.Footer table={@table}/> }
-    if @is_adding { <NewSample on.close={@is_adding = false}/> }
   </section>
+}
+
+view Buttons() {
+  var is_adding = false
+  var is_importing = false
+  live samples = bench.plan.roster.samples
+
+  <button
+    class="ghost"
+    disabled={@samples.is_empty()}
+    on.click={download_csv("{title_of(bench.plan)} samples", write_samples(@samples))}
+  >
+    <Icon name={icons.download}/>"Export"
+  </button>
+  <button class="ghost" on.click={@is_importing = true}>
+    <Icon name={icons.clipboard_paste}/>"Import"
+  </button>
+  <button on.click={@is_adding = true}><Icon name={icons.plus}/>"Add sample"</button>
+  if @is_importing { <ImportDialog on.close={@is_importing = false}/> }
+  if @is_adding { <NewSample on.close={@is_adding = false}/> }
 }
 
 view Cell(row: Row, field: Str) {

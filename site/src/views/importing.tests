@@ -1,0 +1,66 @@
+import test_tabs { BrowserTab, css, open_tab }
+import ../driving { depths, import_many }
+
+with test_tabs
+
+const two_samples =
+  "Sample,Tag,nM,Volume,Genome (Mb),Depth\nOat,GGGGAAAA,10,50,1000,10\nRye,TCCGGAGA,20,50,3000,10"
+
+fn open_with(list: Str) -> BrowserTab {
+  tab = open_tab("/")
+  tab.click("Import")
+  tab.paste("List of samples", list)
+  tab
+}
+
+test "a pasted list can replace the samples, as one step to undo" {
+  tab = open_with(two_samples)
+  expect tab.is_visible("Found 2 samples. The first is Oat: 50 µL at 10 nM, for 10× of 1 Gb.")
+  tab.click("Replace all")
+  expect depths(tab) == ["25.50×", "25.50×"]
+  tab.click("Undo")
+  expect depths(tab).size == 10
+}
+
+test "an added sample whose tag is taken stays out of the pool" {
+  tab = open_with(two_samples)
+  tab.click("Add these")
+  expect tab.is_visible("Imported 2 samples. A tag that's taken keeps 1 out of the pool.")
+  expect depths(tab)[11] == "Same tag as Rice"
+}
+
+test "nothing is imported while a line is wrong" {
+  tab = open_with(two_samples + "\nPea,CCCC,,1,1,1")
+  expect tab.is_visible("Line 4: “Conc. (nM)” is blank.")
+  expect tab.is_disabled("Add these") and tab.is_disabled("Replace all")
+}
+
+test "an exported file is imported as it was, and one that isn't text is refused" {
+  tab = open_tab("/")
+  tab.type("Boost of Rice", "15")
+  tab.click("Pool Tomato")
+  before = depths(tab)
+  tab.click("Export")
+  tab.add_file("samples.csv", "text/csv", tab.downloads()[0].body)
+  tab.add_file("photo.jpg", "image/jpeg", [0xff, 0xd8, 0xff])
+  tab.click("Remove Maize")
+
+  tab.click("Import")
+  tab.drop_files(css(".drop-zone"), ["photo.jpg"])
+  expect tab.has_text(css("dialog"), "That file couldn't be read.")
+  tab.drop_files(css(".drop-zone"), ["samples.csv"])
+  tab.click("Replace all")
+  expect depths(tab) == before
+}
+
+test "a plate of 384 samples is pooled whole" {
+  set_time_limit(120s)
+
+  tab = open_tab("/")
+  import_many(tab, 384)
+
+  // That's 76 rounds of five genomes that add up to 900 Mb, and 640 Mb more, all read twice.
+  expect tab.texts(css(".figures dd"))[2] == "138.1 Gb of 102 Gb"
+  tab.click("Bench sheet")
+  expect tab.count(css(".outcome")) == 384
+}
