@@ -61,9 +61,9 @@ h2 { font-family: var(--font-heading); font-size: 1.35rem; }
 
 input:user-invalid { border-color: var(--destructive); }
 
-/* The table of samples has many columns, so they sit closer than usual. */
-.samples :is(th, td) { padding: 0.3rem 0.35rem; }
-.samples .depth-cell { width: 20%; padding-inline-start: 1rem; }
+/* A table takes its panel's color. */
+.panel tr:not(:hover) { --row-background: var(--card); }
+.panel th { background: var(--card); }
 
 @media print {
   html, body { background: none; }

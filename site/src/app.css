@@ -17,6 +17,9 @@ h1 {
   font-size: 1.4rem;
 }
 
+.tagline { flex: 1; text-align: end; }
+@media (max-width: 62rem) { .tagline { display: none; } }
+
 .undo { display: flex; margin-inline-start: auto; }
 
 @media print { .top { display: none; } }

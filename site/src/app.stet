@@ -49,6 +49,7 @@ view Page() {
       >
         view label(tab) { {tab.label} }
       </tabs.Tabs>
+      <p class="tagline muted">"Divide a sequencing run, and get volumes that you can pipette."</p>
       <UndoButtons/>
     </header>
     <main>

@@ -12,3 +12,20 @@ test "a first visit shows the example's shares and depths" {
     "Same tag as Maize",
   ]
 }
+
+test "every screen fits a phone, a tablet and a laptop" {
+  set_time_limit(120s)
+
+  tab = open_tab("/")
+  for width in [360, 820, 1200] {
+    tab.resize(width, 800)
+    for screen in ["Bench sheet", "Compare", "Design"] {
+      tab.click(screen)
+      expect not tab.overflows_horizontally(css("html"))
+    }
+
+    // The table would scroll sideways by itself, so look at where its last button ends.
+    (button, panel) = (tab.bounding_box("Remove Rice"), tab.bounding_box(css(".samples")))
+    expect button.x + button.width < panel.x + panel.width - 10.0
+  }
+}

@@ -26,7 +26,7 @@ pub fn plan() -> Plan {
     roster.add(Sample { name, tag, concentration, stock, genome, wanted })
   }
 
-  Plan { name: "Glasshouse survey", roster }
+  Plan { name: "Example survey", roster }
 }
 
 // Two other ways to pool the same samples, so that there's something to compare.

@@ -70,7 +70,7 @@ action clear_ticks() {
 
 view Progress() {
   if ticks.outdated_count > 0 {
-    <p class="alert danger screen-only" role="alert">
+    <p class="alert warning screen-only" role="alert">
       "The volumes have changed since you ticked {ticks.outdated_count.with_noun("step")}. "
       "If you're partway through that pool, undo the change and the ticks will come back."
     </p>

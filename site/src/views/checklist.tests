@@ -90,7 +90,7 @@ test "the download has the same steps" {
   tab.click("Download CSV")
   file = copy tab.downloads()[0]
   rows = file.body.utf8_lossy().lines()
-  expect file.name == "Glasshouse survey steps.csv" and rows.size == 17
+  expect file.name == "Example survey steps.csv" and rows.size == 17
   expect rows[1..6] == [
     "1,57.00,buffer,pool,,,",
     "2,8.00,buffer,Arabidopsis 1:5,new tube,ATTACTCG,37.47",

@@ -56,4 +56,6 @@ line { stroke: var(--foreground); vector-effect: non-scaling-stroke; pointer-eve
   .lane { grid-template-columns: minmax(0, 1fr) auto; padding-inline: 0.4rem; }
   .axis, svg[preserveAspectRatio] { grid-area: 2 / 1 / 3 / 3; }
   .score { text-align: end; }
+  .verdict { min-height: 3em; }
+  .lanes { gap: 1.25rem; }
 }

@@ -83,6 +83,12 @@ test "the table has each sample's depth in each pool, at the chosen yield" {
     == ["33.13×", "33.51×", "16.94×", "33.84×", "5.69×", "Not in it", "11.31×", "21.82×", "11.33×"]
   expect tab.count(css(".depths .short")) == 9 + 6
 
+  // The notch is at 50%. Arabidopsis has 26.23× and 33.13× of the 30× that it wants.
+  bars = [2, 4].map(
+    n => tab.attribute(css(".depths tr:first-child td:nth-child({n}) .gauge span"), "style") else ""
+  )
+  expect bars[0].contains("44%") and bars[1].contains("55%")
+
   tab.click("Delete Rare plants first")
   tab.type("Yield", "100")
   expect tab.texts(css(".depths tr:first-child .depth")) == ["37.47×", "47.34×"]

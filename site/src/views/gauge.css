@@ -7,7 +7,7 @@
 .gauge {
   position: relative;
   flex: 1;
-  min-width: 5rem;
+  min-width: 4rem;
   height: 0.6rem;
   border-radius: 0.3rem;
   background: var(--secondary);
@@ -17,7 +17,6 @@
     height: 100%;
     border-radius: inherit;
     background: var(--sample);
-    transition: width 120ms;
   }
 
   &::after {

@@ -2,9 +2,11 @@
 import ../rules/units { Depth, WantedDepth }
 import ./format { hue_of, tidy, times }
 
-// The bar's notch is the wanted depth, which is halfway along. `id` is the sample's.
+// The bar's notch is the wanted depth, which is halfway along. Past that the scale shrinks, so that
+// the bar is never full. `id` is the sample's.
 pub view Gauge(id: Int, depth: Depth, wanted: WantedDepth) {
-  filled = min(100.0, 50.0 * F64(depth) / F64(wanted))
+  ratio = F64(depth) / F64(wanted)
+  filled = if ratio <= 1.0 { 50.0 * ratio } else { 100.0 - 50.0 / ratio }
 
   <span class="predicted hued" class.short={depth < wanted} style.--hue={hue_of(id)}>
     <span class="gauge" data-tip="The notch is the {tidy(wanted)}× that's wanted">

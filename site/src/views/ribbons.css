@@ -2,9 +2,7 @@ figure {
   display: flex;
   flex-direction: column;
   padding-inline-start: 0.9rem;
-  --seam: 1px;
 
-  &.crowded { --seam: 0px; }
   & > small { margin-block: 0.3rem; color: var(--muted-foreground); font-size: 0.8rem; }
   &:has(.pointed) .segment:not(.pointed) { opacity: 0.4; }
 }
@@ -24,23 +22,29 @@ path {
 
 /* The tube lies on its side, with its cap on the left. */
 .tube {
-  position: relative;
+  overflow: hidden;
   border-radius: 0 4rem 4rem 0 / 0 50% 50% 0;
   outline: 2px solid var(--input);
+}
 
-  & > :last-child { border-radius: inherit; }
+.cap {
+  position: relative;
 
   &::before {
     content: "";
     position: absolute;
-    inset: -0.4rem 100% -0.4rem -0.9rem;
+    top: -0.4rem;
+    right: 100%;
+    width: 0.9rem;
+    height: 3.9rem;
     border-radius: 4px;
     background: repeating-linear-gradient(var(--input) 0 4px, var(--muted-foreground) 4px 6px);
   }
 }
 
-.segment, .buffer {
+.label, .buffer {
   display: grid;
+  height: 100%;
   align-content: center;
   overflow: hidden;
   container-type: inline-size;
@@ -53,10 +57,11 @@ path {
 .segment {
   flex: none;
   background: var(--sample);
-  box-shadow: calc(-1 * var(--seam)) 0 var(--card) inset;
   color: #16201b;
   transition: opacity 120ms;
 }
+
+.label { box-shadow: -1px 0 var(--card) inset; }
 
 .buffer {
   flex: 1;

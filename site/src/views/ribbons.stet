@@ -5,6 +5,9 @@ import ../rules/recipe { Recipe }
 import ../state/bench
 import ./format { hue_of, percent, tidy }
 
+// No screen has room for a label in less, and hundreds of hidden ones are slow to lay out.
+const narrowest_label = 2.0
+
 // Both are percentages of the drawing's width.
 data Span { start: F64 = 0.0, width: F64 = 0.0 }
 
@@ -31,7 +34,7 @@ fn bands_of(recipe: Recipe, forecasts: [Forecast]) -> List<Band> {
     (name, share, volume) =
       (portion.sample.name, percent(forecasts[at].share()), tidy(portion.volume))
     diluted = if portion.dilutions.is_empty() { "" } else { " of its dilution" }
-    tip = "{name}: {share} of the reads, from {volume} µL{diluted}"
+    tip = "{name}: {share} of the reads, from {volume}\u{a0}µL{diluted}"
     bands.push(Band { id: portion.sample.id, name, share, volume, tip, reads, liquid })
   }
 
@@ -51,7 +54,6 @@ pub view Ribbons() {
   <figure
     role="img"
     aria-label="Each sample's share of the reads, joined to its volume in the tube"
-    class.crowded={@bands.size > 40}
     on.pointerleave={@pointed = none}
   >
     <small>"Share of the reads"</small>
@@ -79,6 +81,7 @@ pub view Ribbons() {
         />
       }
     </svg>
+    <div class="cap"></div>
     <div class="tube">
       for band in @bands {
         <Segment
@@ -107,8 +110,9 @@ view Segment(band: Band, span: Span, is_pointed: Bool, on.point, children: view(
     style.--hue={hue_of(band.id)}
     style.width="{span.width.round_to(2)}%"
     data-tip={band.tip}
+    data-tip-side="top"
     on.pointerenter={on.point()}
   >
-    children()
+    if span.width >= narrowest_label { <div class="label">children()</div> }
   </div>
 }

@@ -1,6 +1,6 @@
 /* The fields look like a table's cells until they're pointed at. */
 input:not([type]) {
-  width: 4.75rem;
+  width: 4.4rem;
   min-height: 2rem;
   height: 2rem;
   padding: 0 0.4rem;
@@ -10,11 +10,12 @@ input:not([type]) {
   box-shadow: none;
   font-variant-numeric: tabular-nums;
 
-  &:hover, &:focus { border-color: var(--input); }
+  &:hover { border-color: var(--input); }
+  &:focus { outline: 2px solid var(--ring); outline-offset: -1px; }
   &:user-invalid { border-color: var(--destructive); }
   &[inputmode] { text-align: end; }
-  &.long { width: 6rem; }
-  &.tag { width: 9.5rem; }
+  &.long { width: 5.6rem; }
+  &.tag { width: 9.75rem; }
 }
 
 .name, .boost {
@@ -23,11 +24,72 @@ input:not([type]) {
   gap: 0.5rem;
 }
 
-.name input:not([type]) { flex: 1; min-width: 9rem; font-weight: 600; }
+.name input:not([type]) { flex: 1; min-width: 8.25rem; font-weight: 600; }
 .name [type=checkbox]:checked { border-color: transparent; background-color: var(--sample); }
 
 .boost {
-  & input { flex: 1; width: 7rem; accent-color: var(--sample); }
+  & input { flex: 1; width: 5.5rem; }
   & small { width: 2.4rem; color: var(--muted-foreground); text-align: end; }
   &.moved small { color: var(--foreground); font-weight: 600; }
+}
+
+.caption { display: none; color: var(--muted-foreground); font-size: 0.75rem; }
+
+/* There are many columns, so they sit closer than usual. */
+.samples :global(:is(th, td)) { padding: 0.3rem 0.35rem; }
+
+@media (min-width: 75rem) {
+  .samples :global(td:nth-child(9)) { width: 18%; padding-inline-start: 0.75rem; }
+}
+
+/* Without room for a row, each sample is a card whose fields have captions. */
+@media (max-width: 74.99rem) {
+  .samples :global(:is(table, tbody)) { display: block; min-width: 0; }
+  .samples :global(thead) { display: none; }
+
+  .samples :global(tbody tr) {
+    display: grid;
+    grid-template-columns: repeat(4, minmax(0, 1fr));
+    grid-template-areas:
+      "name name name remove"
+      "tag tag boost boost"
+      "conc stock genome want"
+      "share depth depth depth";
+    padding: 0.6rem 0;
+    border-bottom: 1px solid var(--border);
+  }
+
+  .samples :global(td) {
+    display: block;
+    width: auto;
+    height: auto;
+    padding: 0.2rem 0.3rem;
+    border: 0;
+    text-align: start;
+  }
+
+  .samples :global(td:only-child) { grid-area: 1 / 1 / -1 / -1; }
+  .samples :global(td:nth-child(1):not(:only-child)) { grid-area: name; }
+  .samples :global(td:nth-child(2)) { grid-area: tag; }
+  .samples :global(td:nth-child(3)) { grid-area: conc; }
+  .samples :global(td:nth-child(4)) { grid-area: stock; }
+  .samples :global(td:nth-child(5)) { grid-area: genome; }
+  .samples :global(td:nth-child(6)) { grid-area: want; }
+  .samples :global(td:nth-child(7)) { grid-area: boost; }
+  .samples :global(td:nth-child(8)) { grid-area: share; }
+  .samples :global(td:nth-child(9)) { grid-area: depth; }
+  .samples :global(td:nth-child(10)) { grid-area: remove; text-align: end; }
+  .caption { display: block; }
+  .samples input:not([type]):is([inputmode], .tag) { width: 100%; }
+  .boost input { width: 0; }
+}
+
+@media (min-width: 44rem) and (max-width: 74.99rem) {
+  .samples :global(tbody tr) {
+    grid-template-columns: repeat(8, minmax(0, 1fr));
+    grid-template-areas:
+      "name name name boost boost share depth depth"
+      "tag tag tag conc stock genome want remove";
+    align-items: end;
+  }
 }

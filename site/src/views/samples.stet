@@ -43,13 +43,7 @@ const columns = [
   data_table.column("wanted", "Want ×", searchable: false),
   data_table.column("boost", "Boost", sortable: false, searchable: false),
   data_table.column("share", "Share", sortable: false, searchable: false),
-  data_table.column(
-    "depth",
-    "Predicted depth",
-    sortable: false,
-    cell_class: "depth-cell",
-    searchable: false,
-  ),
+  data_table.column("depth", "Predicted depth", sortable: false, searchable: false),
   data_table.actions_column("Remove"),
 ]
 
@@ -78,14 +72,29 @@ pub view Samples() {
 
   <section class="panel samples">
     <header>
-      <h2>"Samples"</h2>
+      <hgroup>
+        <h2>"Samples"</h2>
+        <p>
+          "Depth is how many times each position gets read. Boost one sample, and the rest thin."
+        </p>
+      </hgroup>
       <div class="row">
         <data_table.Search table={@table}/>
         <Buttons/>
       </div>
     </header>
-    <data_table.Table table={@table} label="Samples" empty="There are no samples yet.">
-      view cell(row, field) { <Cell row={row} field={field}/> }
+    <data_table.Table
+      table={@table}
+      label="Samples"
+      cards={false}
+      empty="There are no samples yet."
+    >
+      view cell(row, field) {
+        if field is not "name" | "actions" and @table.column_for(field) is some(column) {
+          <small class="caption" aria-hidden="true">{column.label}</small>
+        }
+        <Cell row={row} field={field}/>
+      }
     </data_table.Table>
     if @rows.size > 10 { <data_table.Footer table={@table}/> }
   </section>
@@ -199,7 +208,7 @@ const boosts: List<Boost> = [
 view BoostSlider(row: Row) {
   live stop: Int = boosts.count(boost => boost < row.boost)
 
-  <span class="boost hued" class.moved={row.boost != 100} style.--hue={hue_of(row.id)}>
+  <span class="boost" class.moved={row.boost != 100}>
     <input
       type="range"
       min="0"
