@@ -59,8 +59,6 @@ h2 { font-family: var(--font-heading); font-size: 1.35rem; }
 
 .tag { font-family: ui-monospace, "DejaVu Sans Mono", monospace; font-size: 0.75rem; }
 
-input:user-invalid { border-color: var(--destructive); }
-
 /* A table takes its panel's color. */
 .panel tr:not(:hover) { --row-background: var(--card); }
 .panel th { background: var(--card); }

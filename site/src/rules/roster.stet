@@ -3,7 +3,7 @@ import json { Json }
 import ./tags { Tag }
 import ./units { Boost, Concentration, GenomeSize, Stock, WantedDepth }
 
-pub type Name = Text where not it.is_blank(), "Give the sample a name."
+pub type Name = Text where not it.is_blank()
 
 pub data Sample {
   id: Int = 0,

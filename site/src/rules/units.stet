@@ -20,10 +20,12 @@ pub type GenomeSize = Megabases
 pub type WantedDepth = Depth where 0.01 <= it <= 100_000, "Enter a depth from 0.01 to 100,000."
 
 // A percentage of the share that a sample's genome and wanted depth alone would earn it.
-pub type Boost = Int where 25 <= it <= 400
+pub type Boost = Int where 25 <= it <= 400, "Enter a boost from 25 to 400%."
 
 // The mass of one base pair, in grams per mole.
 const base_pair_mass = 660.0
+
+pub const molarity_rule = "The concentration has to come to between 0.01 and 10,000 nM."
 
 // Converts a fluorometer's reading, given the fragments' average length in base pairs.
 pub fn molarity(nanograms_per_microliter: F64, length: F64) -> Concentration? {

@@ -2,8 +2,9 @@
 import csv
 import ../rules/roster { Name, Sample }
 import ../rules/tags { Tag, tag_rule }
-import ../rules/units { Boost, Concentration, Depth, GenomeSize, Megabases, Microliters, Nanomolar }
-import ../rules/units { Stock, WantedDepth, molarity }
+import ../rules/units { Boost, Concentration, GenomeSize, Microliters, Stock, WantedDepth }
+import ../rules/units { molarity, molarity_rule }
+import ./numbers { Problem, read_number, with_point }
 
 // A heading is matched by its ASCII letters and digits alone, so "Volume (µL)" is "volumel". A
 // concentration or a genome size has to name its unit, since a wrong guess would go unnoticed.
@@ -23,8 +24,6 @@ table Column | heading: Str    | spellings: Str {
 }
 
 pub data Reading { samples: List<Sample> = [], problems: List<Text> = [] }
-
-data Problem { message: Text }
 
 // One row's cells, by their columns. Blank ones are left out.
 type Cells = Map<Column, Text>
@@ -94,25 +93,29 @@ fn cells_of(row: [Text], columns: [Column?]) -> Cells {
 
   var cells = Cells()
   for at, cell in row {
-    if at < columns.size and columns[at] is some(column) and not cell.is_blank() {
-      cells[column] = csv.unescape_formula(cell.trim())
+    text = csv.unescape_formula(cell.trim())
+    if at < columns.size and columns[at] is some(column) and not text.is_blank() {
+      cells[column] = text
     }
   }
 
   cells
 }
 
+// A spreadsheet's numbers may have more places than a field takes, so they're rounded first.
 fn read_sample(cells: Cells) -> Sample {
   Sample {
-    name: Name.of(text_in(cells, :name)) else fail out_of_range(:name),
+    name: Name.of(text_in(cells, :name)) else panic("blank cells are left out"),
     tag: read_tag(cells),
-    concentration: read_concentration(cells)
-      else fail Problem { message: "The concentration has to come to between 0.01 and 10,000 nM." },
-    stock: read_stock(cells) else fail out_of_range(:stock),
-    genome: read_genome(cells)
-      else fail Problem { message: "The genome has to be from 0.01 to 1,000,000 Mb." },
-    wanted: read_depth(cells) else fail out_of_range(:wanted),
-    boost: read_boost(cells) else fail out_of_range(:boost),
+    concentration: read_concentration(cells),
+    stock: read_stock(cells),
+    genome: read_number<GenomeSize>(megabases_in(cells).to_fixed(2)),
+    wanted: read_number<WantedDepth>(number_in(cells, :wanted).to_fixed(2)),
+    boost: if cells.has(:boost) {
+      read_number<Boost>(number_in(cells, :boost).to_fixed(0))
+    } else {
+      100
+    },
     is_pooled: (cells.get(:is_pooled) else "").lower_ascii() is not "no" | "n" | "false" | "0",
   }
 }
@@ -123,54 +126,37 @@ fn read_tag(cells: Cells) -> Tag {
   Tag.parse(spelling) else fail Problem { message: tag_rule }
 }
 
-fn read_concentration(cells: Cells) -> Concentration? {
-  if cells.has(:nanograms) and not cells.has(:nanomolar) {
-    return molarity(number_in(cells, :nanograms), number_in(cells, :length))
+fn read_concentration(cells: Cells) -> Concentration {
+  if cells.has(:nanomolar) or not cells.has(:nanograms) {
+    return read_number<Concentration>(number_in(cells, :nanomolar).to_fixed(2))
   }
 
-  Concentration.of(try Nanomolar.from_float(number_in(cells, :nanomolar), :half_up))
+  molarity(number_in(cells, :nanograms), number_in(cells, :length))
+    else fail Problem { message: molarity_rule }
 }
 
-fn read_genome(cells: Cells) -> GenomeSize? {
-  size = if cells.has(:gigabases) {
+// Rounded down, so that no step counts on liquid that isn't there.
+fn read_stock(cells: Cells) -> Stock {
+  volume = Microliters.from_float(number_in(cells, :stock), :down)
+    else fail Problem { message: "The volume is too large." }
+  read_number<Stock>(volume.text())
+}
+
+fn megabases_in(cells: Cells) -> F64 {
+  if cells.has(:gigabases) {
     1000.0 * number_in(cells, :gigabases)
   } else {
     number_in(cells, :megabases)
   }
-
-  GenomeSize.of(try Megabases.from_float(size, :half_up))
-}
-
-// Rounded down, so that no step counts on liquid that isn't there.
-fn read_stock(cells: Cells) -> Stock? {
-  Stock.of(try Microliters.from_float(number_in(cells, :stock), :down))
-}
-
-fn read_depth(cells: Cells) -> WantedDepth? {
-  WantedDepth.of(try Depth.from_float(number_in(cells, :wanted), :half_up))
-}
-
-fn read_boost(cells: Cells) -> Boost? {
-  if not cells.has(:boost) { return 100 }
-  Boost.of(try number_in(cells, :boost).round().to_int())
-}
-
-fn out_of_range(column: Column) -> Problem {
-  Problem { message: "“{column.heading}” is out of range." }
 }
 
 fn text_in(cells: Cells, column: Column) -> Text {
   cells.get(column) else fail Problem { message: "“{column.heading}” is blank." }
 }
 
-// A comma is taken for a decimal mark, unless it could just as well mark thousands.
 fn number_in(cells: Cells, column: Column) -> F64 {
   text = text_in(cells, column)
-  if text.cut(',') is (whole, some(rest)) and rest.size == 3 and whole != "0" {
-    fail Problem { message: "“{text}” could be read two ways. Write it without the comma." }
-  }
-
-  text.replace(",", ".").to_float()
+  with_point(text).to_float()
     else fail Problem { message: "“{column.heading}” has “{text}”, which isn't a number." }
 }
 

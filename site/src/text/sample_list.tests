@@ -38,9 +38,9 @@ test "each bad line is named, with its reason" {
   expect problems_in(headings + lines.join("\n")) == [
     "Line 2: “16,000” could be read two ways. Write it without the comma.",
     "Line 3: “Conc. (nM)” has “low”, which isn't a number.",
-    "Line 4: “Volume (µL)” is out of range.",
+    "Line 4: Enter a volume from 0 to 10,000 µL.",
     "Line 5: “Tag” is blank.",
-    "Line 6: The concentration has to come to between 0.01 and 10,000 nM.",
+    "Line 6: Enter a concentration from 0.01 to 10,000 nM.",
     "Line 7: It has more cells than there are headings.",
     "Line 8: “Depth” is blank.",
   ]

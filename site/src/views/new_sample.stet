@@ -1,11 +1,13 @@
 // The form for one new sample.
+import fields
 import widgets/combobox
 import widgets/dialog
 import ../rules/roster { Name, Sample }
 import ../rules/tags { Tag, tag_rule }
-import ../rules/units { Concentration, GenomeSize, Stock, WantedDepth, molarity }
+import ../rules/units { Concentration, GenomeSize, Stock, WantedDepth, molarity, molarity_rule }
 import ../species
 import ../state/bench
+import ../text/numbers { Problem, read_number }
 import ./format { tidy }
 
 type Unit = nanomolar | nanograms
@@ -15,34 +17,41 @@ data Entries {
   name: Text = "",
   tag: Text = "",
   unit: Unit = :nanomolar,
-  nanomolar: Concentration? = none,
-  nanograms: F64? = none,
-  length: F64? = none,
-  stock: Stock? = none,
-  genome: GenomeSize? = none,
-  wanted: WantedDepth? = 30,
+  concentration: Text = "",
+  length: Text = "",
+  stock: Text = "",
+  genome: Text = "",
+  wanted: Text = "30",
 }
 
-data Missing { message: Text }
+fn read_field<T: fields.Fields + Owned + Copy>(label: Str, typed: Str) -> T {
+  read_number<T>(typed) catch problem { fail Problem { message: "{label}: {problem.message}" } }
+}
 
-fn Entries.concentration(self) -> Concentration? {
-  match @unit {
-    :nanomolar => @nanomolar
-    :nanograms => molarity(try @nanograms, try @length)
+fn Entries.nanomolar(self) -> Concentration {
+  if @unit == :nanomolar {
+    return read_field<Concentration>("Concentration", @concentration)
   }
+
+  nanograms = read_field<F64>("Concentration", @concentration)
+  molarity(nanograms, read_field<F64>("Fragments", @length))
+    else fail Problem { message: molarity_rule }
 }
 
 fn Entries.to_sample(self) -> Sample {
   Sample {
-    name: Name.of(@name.trim()) else fail Missing { message: "Give the sample a name." },
-    tag: Tag.parse(@tag) else fail Missing { message: tag_rule },
-    concentration: @concentration() else fail Missing {
-      message: "Give a concentration that comes to between 0.01 and 10,000 nM.",
-    },
-    stock: @stock else fail Missing { message: "Say how much of it there is." },
-    genome: @genome else fail Missing { message: "Give the genome's size." },
-    wanted: @wanted else fail Missing { message: "Give the depth that you want." },
+    name: Name.of(@name.trim()) else fail Problem { message: "Give the sample a name." },
+    tag: Tag.parse(@tag) else fail Problem { message: tag_rule },
+    concentration: @nanomolar(),
+    stock: read_field<Stock>("Volume", @stock),
+    genome: read_field<GenomeSize>("Genome", @genome),
+    wanted: read_field<WantedDepth>("Wanted depth", @wanted),
   }
+}
+
+fn Entries.conversion(self) -> Text {
+  converted = @nanomolar() catch _ { return "" }
+  "That's {tidy(converted)} nM."
 }
 
 pub view NewSample(on.close) {
@@ -50,8 +59,8 @@ pub view NewSample(on.close) {
   var problem = ""
 
   fn submit() {
-    sample = @entries.to_sample() catch missing {
-      @problem = missing.message
+    sample = @entries.to_sample() catch refusal {
+      @problem = refusal.message
       return
     }
 
@@ -88,7 +97,10 @@ view IdentityFields(edit entries: Entries) {
       options={species.matching(@entries.name)}
       no_options=""
       on.input={@entries.name = value}
-      on.pick={(@entries.name, @entries.genome) = (value.name, value.genome)}
+      on.pick={
+        (@entries.name, @entries.genome) =
+          (value.name, value.genome.text().without_trailing_zeros())
+      }
     >
       view row(plant) {
         "{plant.name} "
@@ -116,13 +128,11 @@ view ConcentrationFields(edit entries: Entries) {
       </select>
     </label>
     if @entries.unit == :nanomolar {
-      <label>"Conc., nM" <input inputmode="decimal" value={edit @entries.nanomolar}/></label>
+      <label>"Conc., nM" <input inputmode="decimal" value={edit @entries.concentration}/></label>
     } else {
-      <label>"Conc., ng/µL" <input inputmode="decimal" value={edit @entries.nanograms}/></label>
+      <label>"Conc., ng/µL" <input inputmode="decimal" value={edit @entries.concentration}/></label>
       <label>"Fragments, bp" <input inputmode="numeric" value={edit @entries.length}/></label>
     }
   </div>
-  if @entries.unit == :nanograms and @entries.concentration() is some(converted) {
-    <p class="muted">"That's {tidy(converted)} nM."</p>
-  }
+  if @entries.unit == :nanograms { <p class="muted">{@entries.conversion()}</p> }
 }

@@ -23,10 +23,10 @@ test "a plant's name fills in its genome, and ng/µL is converted" {
   ])
   expect tab.is_visible("That's 12.5 nM.")
   tab.click("Add")
-  expect tab.value("Genome size of Soybean") == "1100.00"
-  expect tab.value("Concentration of Soybean") == "12.50"
-  expect tab.value("Volume of Soybean") == "20.00"
-  expect tab.value("Wanted depth of Soybean") == "30.00"
+  expect tab.value("Genome size of Soybean") == "1100"
+  expect tab.value("Concentration of Soybean") == "12.5"
+  expect tab.value("Volume of Soybean") == "20"
+  expect tab.value("Wanted depth of Soybean") == "30"
   expect tab.is_checked("Pool Soybean") and tab.count(css("dialog")) == 0
 }
 
@@ -36,7 +36,7 @@ test "a half-filled form says what's missing, and Cancel adds nothing" {
   expect tab.is_visible("Give the sample a name.")
   fill(tab, [("Name", "Fern 7"), ("Tag", "F7"), ("Conc., nM", "5"), ("Genome, Mb", "9000")])
   tab.click("Add")
-  expect tab.is_visible("Say how much of it there is.")
+  expect tab.is_visible("Volume: Enter a number, with at most two decimal places.")
   tab.click("Cancel")
   expect depths(tab).size == 10 and tab.is_disabled("Undo")
 }

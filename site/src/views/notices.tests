@@ -25,7 +25,7 @@ test "a sample that runs out is named, and a smaller pool mends that" {
 
   // A pool of 100 µL needs 11.25 µL of it.
   tab.click("Make 44 µL instead")
-  expect tab.value("Volume, µL") == "44.00" and problems(tab).is_empty()
+  expect tab.value("Volume, µL") == "44" and problems(tab).is_empty()
 }
 
 test "a sample with just enough isn't said to run out" {

@@ -12,8 +12,7 @@ input:not([type]) {
 
   &:hover { border-color: var(--input); }
   &:focus { outline: 2px solid var(--ring); outline-offset: -1px; }
-  &:user-invalid { border-color: var(--destructive); }
-  &[inputmode] { text-align: end; }
+  &.number { text-align: end; }
   &.long { width: 5.6rem; }
   &.tag { width: 9.75rem; }
 }
@@ -80,7 +79,7 @@ input:not([type]) {
   .samples :global(td:nth-child(9)) { grid-area: depth; }
   .samples :global(td:nth-child(10)) { grid-area: remove; text-align: end; }
   .caption { display: block; }
-  .samples input:not([type]):is([inputmode], .tag) { width: 100%; }
+  .samples input:not([type]):is(.number, .tag) { width: 100%; }
   .boost input { width: 0; }
 }
 

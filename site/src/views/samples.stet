@@ -15,10 +15,11 @@ import ./format { hue_of, percent, title_of }
 import ./gauge { Gauge, NoDepth }
 import ./importing { ImportDialog }
 import ./new_sample { NewSample }
+import ./number_field { NumberField }
 
 data Row {
   id: Int,
-  name: Name,
+  name: Text,
   tag: Text,
   concentration: Concentration,
   stock: Stock,
@@ -130,30 +131,29 @@ view Cell(row: Row, field: Str) {
       value={row.tag}
       on.change={retag(row.id, value)}
     />
-    "concentration" => <input
-      inputmode="decimal"
+    "concentration" => <NumberField
+      class="number"
       aria-label="Concentration of {row.name}"
-      value={row.concentration}
-      on.change={bench.change_sample(row.id, it => it.concentration = value)}
+      number={row.concentration}
+      on.enter={bench.change_sample(row.id, it => it.concentration = value)}
     />
-    "stock" => <input
-      inputmode="decimal"
+    "stock" => <NumberField
+      class="number"
       aria-label="Volume of {row.name}"
-      value={row.stock}
-      on.change={bench.change_sample(row.id, it => it.stock = value)}
+      number={row.stock}
+      on.enter={bench.change_sample(row.id, it => it.stock = value)}
     />
-    "genome" => <input
-      class="long"
-      inputmode="decimal"
+    "genome" => <NumberField
+      class="number long"
       aria-label="Genome size of {row.name}"
-      value={row.genome}
-      on.change={bench.change_sample(row.id, it => it.genome = value)}
+      number={row.genome}
+      on.enter={bench.change_sample(row.id, it => it.genome = value)}
     />
-    "wanted" => <input
-      inputmode="decimal"
+    "wanted" => <NumberField
+      class="number"
       aria-label="Wanted depth of {row.name}"
-      value={row.wanted}
-      on.change={bench.change_sample(row.id, it => it.wanted = value)}
+      number={row.wanted}
+      on.enter={bench.change_sample(row.id, it => it.wanted = value)}
     />
     "boost" => <BoostSlider row={row}/>
     "share" => if row.share is some(share) { <span class="share">{percent(share)}</span> }
@@ -168,11 +168,19 @@ view Cell(row: Row, field: Str) {
   }
 }
 
+fn rename(id: Int, typed: Str) {
+  if Name.of(typed.trim()) is some(name) {
+    bench.change_sample(id, it => it.name = copy name)
+  } else {
+    toasts.show("A sample needs a name.", kind: :warning)
+  }
+}
+
 fn retag(id: Int, typed: Str) {
   if Tag.parse(typed) is some(tag) {
     bench.retag(id, tag)
   } else {
-    toasts.show(tag_rule, kind: :error)
+    toasts.show(tag_rule, kind: :warning)
   }
 }
 
@@ -192,11 +200,7 @@ view NameCell(row: Row) {
       checked={row.is_pooled}
       on.change={set_pooled(checked)}
     />
-    <input
-      aria-label="Name of {row.name}"
-      value={row.name}
-      on.change={bench.change_sample(row.id, it => it.name = copy value)}
-    />
+    <input aria-label="Name of {row.name}" value={row.name} on.change={rename(row.id, value)}/>
   </span>
 }
 

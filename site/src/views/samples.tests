@@ -28,7 +28,10 @@ test "an entry that can't be right changes nothing" {
   tab = open_tab("/")
   before = depths(tab)
   for typed in ["0", "-3", "lots", "", "1.234"] { enter(tab, "Concentration of Rice", typed) }
+  expect tab.is_visible("“0” wasn't kept. Enter a concentration from 0.01 to 10,000 nM.")
+  expect tab.value("Concentration of Rice") == "18.7"
   enter(tab, "Name of Rice", " ")
+  expect tab.is_visible("A sample needs a name.")
   enter(tab, "Tag of Rice", "?")
   expect tab.is_visible(tag_rule) and tab.value("Tag of Rice") == "TCCGGAGA"
   expect depths(tab) == before and tab.is_disabled("Undo")

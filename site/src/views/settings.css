@@ -21,4 +21,4 @@ label {
   font-weight: 400;
 }
 
-input { width: 100%; color: var(--foreground); }
+label :global(input) { width: 100%; color: var(--foreground); }

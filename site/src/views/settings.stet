@@ -1,6 +1,7 @@
 // The run, the pool that's wanted and the pipette.
 import ../rules/plan { MillionReads, ReadLength }
 import ../state/bench
+import ./number_field { NumberField }
 
 // These are the makers' nominal figures for paired reads.
 table Machine  | label: Str                | million_reads: MillionReads | read_length: ReadLength {
@@ -42,27 +43,21 @@ view RunFields() {
     </select>
     <label>
       "Reads, millions"
-      <input
-        inputmode="numeric"
-        value={@run.million_reads}
-        on.change={bench.change(it => it.run.million_reads = value)}
+      <NumberField
+        number={@run.million_reads}
+        on.enter={bench.change(it => it.run.million_reads = value)}
       />
     </label>
     <label data-tip="Count both ends of a pair, so 2×150 is 300">
       "Bases per read"
-      <input
-        inputmode="numeric"
-        value={@run.read_length}
-        on.change={bench.change(it => it.run.read_length = value)}
+      <NumberField
+        number={@run.read_length}
+        on.enter={bench.change(it => it.run.read_length = value)}
       />
     </label>
     <label data-tip="What's left after duplicates, controls and trimming">
       "Usable, %"
-      <input
-        inputmode="numeric"
-        value={@run.usable}
-        on.change={bench.change(it => it.run.usable = value)}
-      />
+      <NumberField number={@run.usable} on.enter={bench.change(it => it.run.usable = value)}/>
     </label>
   </fieldset>
 }
@@ -74,18 +69,13 @@ view GoalFields() {
     <legend>"The pool to make"</legend>
     <label>
       "Volume, µL"
-      <input
-        inputmode="decimal"
-        value={@goal.volume}
-        on.change={bench.change(it => it.goal.volume = value)}
-      />
+      <NumberField number={@goal.volume} on.enter={bench.change(it => it.goal.volume = value)}/>
     </label>
     <label>
       "Concentration, nM"
-      <input
-        inputmode="decimal"
-        value={@goal.concentration}
-        on.change={bench.change(it => it.goal.concentration = value)}
+      <NumberField
+        number={@goal.concentration}
+        on.enter={bench.change(it => it.goal.concentration = value)}
       />
     </label>
   </fieldset>
@@ -98,18 +88,16 @@ view PipetteFields() {
     <legend>"Your pipette"</legend>
     <label>
       "Minimum, µL"
-      <input
-        inputmode="decimal"
-        value={@pipette.minimum}
-        on.change={bench.change(it => it.pipette.minimum = value)}
+      <NumberField
+        number={@pipette.minimum}
+        on.enter={bench.change(it => it.pipette.minimum = value)}
       />
     </label>
     <label data-tip="Every volume is rounded to a multiple of this">
       "Increment, µL"
-      <input
-        inputmode="decimal"
-        value={@pipette.increment}
-        on.change={bench.change(it => it.pipette.increment = value)}
+      <NumberField
+        number={@pipette.increment}
+        on.enter={bench.change(it => it.pipette.increment = value)}
       />
     </label>
   </fieldset>
