@@ -24,6 +24,8 @@ h1 {
 
 @media print { .top { display: none; } }
 
+.alert { margin-bottom: 1.25rem; }
+
 .design {
   display: grid;
   grid-template-columns: minmax(0, 1fr);

@@ -29,3 +29,34 @@ test "every screen fits a phone, a tablet and a laptop" {
     expect button.x + button.width < panel.x + panel.width - 10.0
   }
 }
+
+test "saved text that pools one tag twice isn't used, and the page says so" {
+  tab = open_tab("/")
+  tab.click("Remove Rice")
+  text = tab.stored(:local, "plan") else panic("the change was saved")
+  expect tab.count(css(".alert")) == 0
+  tab.store(:local, "plan", text.replace("CGCTCATT", "ATTACTCG"))
+  tab.reload()
+  expect tab.has_text(css(".alert"), "couldn't be read")
+  expect tab.value("Tag of Tomato") == "CGCTCATT"
+}
+
+test "with no samples and no saved pools, each screen says what to do" {
+  tab = open_tab("/")
+  tab.click("New pool")
+  expect tab.has_text(css(".overview"), "The pool is empty.")
+  tab.click("Bench sheet")
+  expect tab.has_text(css(".sheet"), "There's nothing to pipette yet.") and tab.is_disabled("Print")
+  tab.click("Compare")
+  tab.click("Delete Wheat waits")
+  tab.click("Delete Rare plants first")
+  expect tab.has_text(css("main"), "Save a pool under Design") and tab.count(css("article")) == 0
+}
+
+test "clicking and typing at random never breaks a screen" {
+  set_time_limit(120s)
+
+  tab = open_tab("/")
+  tab.click(each("Design", "Bench sheet", "Compare"))
+  tab.run_random_steps(60)
+}

@@ -25,6 +25,7 @@ pub live recipe = Recipe.of(@plan)
 pub live forecasts = forecast(@recipe, @plan.run)
 pub live summary = summarize(@plan, @forecasts)
 pub live concerns = concerns_of(@plan, @recipe, @forecasts)
+pub live is_unreadable = @store.is_unreadable
 pub live can_undo = @history.can_undo()
 pub live can_redo = @history.can_redo()
 
@@ -101,7 +102,12 @@ pub fn put_in_pool(id: Int) {
 
 pub fn add_sample(sample: Sample) {
   change(it => it.roster.add(sample))
-  if @plan.roster.samples.last() is some(added) { warn_if_blocked(added.id) }
+  added = @plan.roster.samples.last() else return
+  if added.is_pooled {
+    toasts.show("Added {added.name}.", kind: :success)
+  } else {
+    warn_if_blocked(added.id)
+  }
 }
 
 pub fn import_samples(samples: [Sample], replaces: Bool) {

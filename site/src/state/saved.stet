@@ -10,6 +10,7 @@ import ./bench
 live store = storage.slot("pools", example.shelf())
 
 pub live shelf: Shelf = @store.value
+pub live is_unreadable = @store.is_unreadable
 pub live has_current = @shelf.plans.has(bench.plan)
 
 pub fn save_as(name: Str) {

@@ -23,6 +23,7 @@ test "a plant's name fills in its genome, and ng/µL is converted" {
   ])
   expect tab.is_visible("That's 12.5 nM.")
   tab.click("Add")
+  expect tab.is_visible("Added Soybean.")
   expect tab.value("Genome size of Soybean") == "1100"
   expect tab.value("Concentration of Soybean") == "12.5"
   expect tab.value("Volume of Soybean") == "20"

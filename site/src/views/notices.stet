@@ -27,7 +27,7 @@ fn explain(concern: Concern, plan: Plan) -> (Text, Text) {
     :off_concentration(actual) => (
       "The pool comes to {tidy(actual)} nM, and not {tidy(plan.goal.concentration)} nM.",
       if actual < plan.goal.concentration {
-        "The samples and their dilutions are too weak for that. The shares aren't affected."
+        "The samples, once diluted enough to pipette, are too weak for that. The shares aren't affected. A larger pool needs fewer dilutions."
       } else {
         "The buffer that it needs is too little to pipette. Make a larger pool."
       },
