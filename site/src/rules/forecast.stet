@@ -50,28 +50,38 @@ pub fn forecast(recipe: Recipe, run: Run) -> List<Forecast> {
       and result[at].output == run.output()
   }
 
+  // The depths never add up to more bases than the run gives.
+  claim every percent: Yield { bases_promised(result, percent) <= run.output() * percent }
+
   total = total_amount(recipe.portions)
-  recipe.portions.map(portion => Forecast {
+  forecasts = recipe.portions.map(portion => Forecast {
     sample: portion.sample,
     amount: portion.amount(),
     total,
     output: run.output(),
   })
+
+  prove forecasts.sum(it => it.amount) == total
+  prove every percent: Yield {
+    bases_promised(forecasts, percent) * total <= run.output() * percent * total
+  } by {
+    promised_within_share(forecasts, run.output(), total, percent)
+  }
+
+  forecasts
 }
 
-// The depths never add up to more bases than the run gives.
-pub proof fn never_promises_too_much(
-  forecasts: [Forecast],
-  output: Int,
-  total: i128,
-  percent: Yield,
-) {
+spec fn bases_promised(forecasts: [Forecast], percent: Yield) -> Int {
+  forecasts.sum(it => it.depth_at(percent).units * it.sample.genome.units)
+}
+
+proof fn promised_within_share(forecasts: [Forecast], output: Int, total: i128, percent: Yield) {
   require every it in forecasts { it.output == output and it.total == total }
-  claim forecasts.sum(it => it.depth_at(percent).units * it.sample.genome.units) * total
+  claim bases_promised(forecasts, percent) * total
     <= output * percent * forecasts.sum(it => it.amount)
 
   if forecasts.size > 0 {
-    never_promises_too_much(forecasts[..forecasts.size - 1], output, total, percent)
+    promised_within_share(forecasts[..forecasts.size - 1], output, total, percent)
   }
 }
 

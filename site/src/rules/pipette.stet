@@ -35,6 +35,11 @@ pub fn Pipette.clicks_within(self, volume: Microliters) -> Int {
 
 // Whether there's enough in a tube to take anything from it.
 pub fn Pipette.can_draw_from(self, held: Microliters) -> Bool {
+  claim if result { held >= @minimum }
+  claim every volume: Microliters {
+    if @can_measure(volume) and volume <= held { result }
+  }
+
   @clicks_within(held) >= @fewest_clicks()
 }
 

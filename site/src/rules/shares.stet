@@ -25,11 +25,11 @@ pub proof fn raising_one_thins_the_rest(
   whole: Int,
   raised: Int,
   other: Int,
-  total: Int,
+  total: i128,
   extra: Int,
 ) {
   require whole >= 0 and raised >= 1 and other >= 1 and raised + other <= total
-  require extra >= 0 and total + extra <= Int.max_value()
+  require extra >= 0 and raised + extra <= Int.max_value() and total <= i128.max_value() - extra
   claim share_of(whole, raised + extra, total + extra) >= share_of(whole, raised, total)
   claim share_of(whole, other, total + extra) <= share_of(whole, other, total)
 }

@@ -35,6 +35,9 @@ pub fn Tag.parse(typed: Str) -> Tag? {
 // of another, as a single index is of a pair that begins with it.
 pub fn Tag.clashes_with(self, other: Tag) -> Bool {
   claim if @letters == other.letters { result }
+  claim if result {
+    @letters.starts_with(other.letters) or other.letters.starts_with(@letters)
+  }
 
   if @is_sequence and other.is_sequence {
     @letters.starts_with(other.letters) or other.letters.starts_with(@letters)
