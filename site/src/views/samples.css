@@ -1,37 +1,3 @@
-/* The fields look like a table's cells until they're pointed at. */
-input:not([type]) {
-  width: 4.4rem;
-  min-height: 2rem;
-  height: 2rem;
-  padding: 0 0.4rem;
-  border-color: transparent;
-  border-radius: 6px;
-  background: var(--muted);
-  box-shadow: none;
-  font-variant-numeric: tabular-nums;
-
-  &:hover { border-color: var(--input); }
-  &:focus { outline: 2px solid var(--ring); outline-offset: -1px; }
-  &.number { text-align: end; }
-  &.long { width: 5.6rem; }
-  &.tag { width: 9.75rem; }
-}
-
-.name, .boost {
-  display: flex;
-  align-items: center;
-  gap: 0.5rem;
-}
-
-.name input:not([type]) { flex: 1; min-width: 8.25rem; font-weight: 600; }
-.name [type=checkbox]:checked { border-color: transparent; background-color: var(--sample); }
-
-.boost {
-  & input { flex: 1; width: 5.5rem; }
-  & small { width: 2.4rem; color: var(--muted-foreground); text-align: end; }
-  &.moved small { color: var(--foreground); font-weight: 600; }
-}
-
 .caption { display: none; color: var(--muted-foreground); font-size: 0.75rem; }
 
 /* There are many columns, so they sit closer than usual. */
@@ -79,8 +45,6 @@ input:not([type]) {
   .samples :global(td:nth-child(9)) { grid-area: depth; }
   .samples :global(td:nth-child(10)) { grid-area: remove; text-align: end; }
   .caption { display: block; }
-  .samples input:not([type]):is(.number, .tag) { width: 100%; }
-  .boost input { width: 0; }
 }
 
 @media (min-width: 44rem) and (max-width: 74.99rem) {

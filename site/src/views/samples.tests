@@ -1,5 +1,6 @@
 import test_tabs { css, open_tab }
 import ../driving { depths, enter, shares }
+import ../rules/tags { tag_rule }
 
 with test_tabs
 
