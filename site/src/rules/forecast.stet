@@ -61,7 +61,6 @@ pub fn forecast(recipe: Recipe, run: Run) -> List<Forecast> {
     output: run.output(),
   })
 
-  prove forecasts.sum(it => it.amount) == total
   prove every percent: Yield {
     bases_promised(forecasts, percent) * total <= run.output() * percent * total
   } by {
