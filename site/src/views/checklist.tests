@@ -48,6 +48,17 @@ test "the example's sheet has every step, with its dilutions" {
   expect printed == depths(tab)[..9]
 }
 
+test "a sample that runs out gives what it has, and its depth is marked as short" {
+  tab = open_sheet()
+  set_on_design(tab, "Volume of Tomato", "3.65")
+
+  // That's 33.66 fmol, in a pool that's down from 402.568 to 367.973.
+  expect lines(tab)[5] == "3.60 µL Tomato into pool"
+  expect tab.texts(css(".outcome .danger")) == ["10.36×"]
+  expect tab.has_text(css(".part:nth-child(4) .outcome"), "for 15× wanted")
+  expect tab.texts(css(".outcome small"))[2] == "0.05 µL left over"
+}
+
 test "a series names each tube for the whole dilution so far" {
   tab = open_sheet()
   set_on_design(tab, "Concentration of Arabidopsis", "5000")

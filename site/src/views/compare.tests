@@ -40,7 +40,10 @@ test "a stripe begins at the yield that its sample needs, and fades below that" 
   tab = open_compare()
   lane = "article:nth-of-type(2)"
   expect tab.attribute(css("{lane} rect:nth-child(3)"), "data-tip") == "Herbarium moss needs 49%"
-  expect tab.attribute(css("{lane} rect:nth-child(3)"), "x") == "49"
+  box = ["x", "y", "width"].map(
+    name => tab.attribute(css("{lane} rect:nth-child(3)"), name) else ""
+  )
+  expect box == ["49", "6", "71"]
   expect tab.attribute(css("{lane} .chosen"), "x1") == "70"
   expect tab.count(css("{lane} .faded")) == 6
 }
@@ -60,6 +63,13 @@ test "a saved pool stays as it was saved, and opens again" {
   tab.click("Open June")
   tab.click("Replace")
   expect depths(tab) == before
+}
+
+test "saving under a name that's taken replaces that pool" {
+  tab = open_tab("/")
+  save_as(tab, "wheat waits")
+  tab.click("Compare")
+  expect titles(tab) == ["Rare plants first", "wheat waits"] and scores(tab) == ["3 of 9", "0 of 9"]
 }
 
 test "deleted pools can each be brought back, while another tab saves its own" {

@@ -33,6 +33,11 @@ test "the drawing's widths are the shares and the volumes" {
     == "M46.37 0C46.37 5 9.92 5 9.92 10H32.87C32.87 5 100.00 5 100.00 0Z"
 }
 
+test "a band's tooltip has its share and its volume" {
+  expect open_tab("/").attribute(css(".tube .segment:first-child"), "data-tip")
+    == "Arabidopsis: 5.0% of the reads, from 1.6\u{a0}µL of its dilution"
+}
+
 test "a machine fills in the run, and other figures are the person's own" {
   tab = open_tab("/")
   tab.type("Machine", "MiSeq v3, 2×300")
