@@ -32,8 +32,8 @@ The rest is only tested: all that the page draws and prints, the buffer's volume
 ## Where the brief was silent
 
 - The whole run is always shared out. A sample's weight is its genome size × its wanted depth × its boost, so a boost buys a margin without changing what counts as deep enough.
-- Tags are the same if their letters and digits are, whatever their case. A sequence also clashes with one that it's the start of. Sequences that differ in just one or two letters get a warning. The page can't know that a kit's name, such as UDI-017, stands for a sequence that's also in the list.
-- A sample whose tag is taken stays in the table, out of the pool. Ticking it swaps it in.
+- Tags are the same if their letters and digits are, whatever their case. Sequences are compared one index at a time, and only as far as the shorter index goes, so ATTACTCG+TATAGCCT clashes with ATTACTCGAT+TATAGCCTGT and with ATTACTCG. They also clash if all the letters of one are the start of the other's. A pair is divided at its plus, or failing that at its first other mark or space. Sequences that differ in just one or two letters get a warning. The page can't know that a kit's name, such as UDI-017, stands for a sequence that's also in the list.
+- A sample whose tag is taken stays in the table, out of the pool. Ticking it swaps it in. If a pool was saved before pairs were compared by index, and has two that now clash, the later one is left out as it's read.
 - A sample that runs out gives what it has, and the page offers a smaller pool if that would give it its share. No dead volume is set aside, so enter what can really be drawn.
 - A dilution is the mildest of 1:2, 1:5, 1:10, 1:20, 1:50 and 1:100 that's enough, with up to three in a series.
 - Buffer aims for the pool's concentration, and lets its volume drift. If the concentration is more than 5% off, the page says so.

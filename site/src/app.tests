@@ -41,6 +41,32 @@ test "saved text that pools one tag twice isn't used, and the page says so" {
   expect tab.value("Tag of Tomato") == "CGCTCATT"
 }
 
+// A plan as the first release saved it, when these two pairs could share a pool.
+const first_release_plan = """
+  \{"name":"May","roster":\{"next_id":3,"samples":[
+    \{"id":1,"name":"Oat","tag":"ATTACTCG+TATAGCCT",
+      "concentration":10,"stock":50,"genome":1000,"wanted":10},
+    \{"id":2,"name":"Rye","tag":"ATTACTCGAT+TATAGCCTGT",
+      "concentration":10,"stock":50,"genome":1000,"wanted":10}
+  ]}}
+  """
+
+test "pools that were saved with clashing pairs are kept, with the later sample left out" {
+  tab = open_tab("/")
+  tab.store(:local, "plan", first_release_plan)
+  tab.store(:local, "pools", "\{\"plans\":[{first_release_plan.replace("May", "June")}]}")
+  tab.reload()
+  expect tab.count(css(".alert")) == 0
+  expect tab.texts(css(".depth")) == ["102.00×", "Same tag as Oat"]
+  tab.click("Compare")
+  expect tab.texts(css(".lane h3")) == ["Current design", "June"]
+  expect tab.texts(css(".score b")) == ["1 of 1", "1 of 1"]
+
+  tab.store(:local, "plan", first_release_plan.replace("ATTACTCGAT+TATAGCCTGT", "attactcg"))
+  tab.reload()
+  expect tab.has_text(css(".alert"), "couldn't be read")
+}
+
 test "with no samples and no saved pools, each screen says what to do" {
   tab = open_tab("/")
   tab.click("New pool")

@@ -31,7 +31,7 @@ pub data Plan {
   pipette: Pipette = Pipette {},
 }
 
-pub Plan is Json
+pub Plan is Json { is_saved = true }
 
 // The samples that get a share: those in the pool, of which there's enough to pipette.
 pub fn Plan.members(self) -> List<Sample> {

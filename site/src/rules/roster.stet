@@ -30,7 +30,48 @@ pub type Roster { pub readonly samples: List<Sample> = [], next_id: Int = 1 }
     a.id < @next_id and every j, b in @samples { i == j or a.id != b.id }
   }
 
-pub Roster is Json
+pub Roster is Json {
+  version = 2
+
+  // Of two samples that turn out to clash, the later one leaves the pool. Refusing the roster
+  // would lose every saved pool along with it.
+  fn upgrade(take old: RosterV1) -> Roster {
+    Roster { samples: without_clashes(old.samples), next_id: old.next_id }
+  }
+}
+
+// A roster as it was saved when a pair of indexes was only compared as one joined string.
+type RosterV1 { samples: List<Sample> = [], next_id: Int = 1 }
+  // allow(slow-guard): As for a Roster.
+  claim every i, a in @samples {
+    every j, b in @samples {
+      i == j or not (a.is_pooled and b.is_pooled and a.tag.clashes_when_joined(b.tag))
+    }
+  }
+  // allow(slow-guard): As for a Roster.
+  claim every i, a in @samples {
+    a.id < @next_id and every j, b in @samples { i == j or a.id != b.id }
+  }
+
+pub RosterV1 is Json
+
+fn without_clashes(samples: [Sample]) -> List<Sample> {
+  claim result.size == samples.size
+  claim every at, it in samples {
+    result[at] == Sample { ..it, is_pooled: it.is_pooled and not has_tag_of(result[..at], it) }
+  }
+
+  var kept = List<Sample>()
+  for it in samples {
+    kept.push(Sample { ..it, is_pooled: it.is_pooled and not has_tag_of(kept, it) })
+  }
+
+  kept
+}
+
+fn has_tag_of(samples: [Sample], sample: Sample) -> Bool {
+  samples.any(other => other.is_pooled and other.tag.clashes_with(sample.tag))
+}
 
 pub fn Roster.new() -> Roster { Roster {} }
 

@@ -43,3 +43,8 @@ test "a saved roster reads back, unless it has been edited to pool one tag twice
   expect json.try_decode<Roster>(saved) == roster
   expect json.try_decode<Roster>(saved.replace("TTTT", "acgt")) is none
 }
+
+test "pairs whose indexes each start the other's don't share a pool" {
+  roster = roster_of([tagged("Oat", "ATTACTCG+TATAGCCT"), tagged("Rye", "ATTACTCGAT+TATAGCCTGT")])
+  expect pooled_names(roster) == ["Oat"]
+}

@@ -4,7 +4,7 @@ import unicode
 import ./plan { Plan }
 
 pub data Shelf { plans: List<Plan> = [] }
-pub Shelf is Json
+pub Shelf is Json { is_saved = true }
 
 pub fn Shelf.position_of(self, name: Str) -> Size? {
   wanted = unicode.name_key(name)

@@ -10,52 +10,150 @@ const safe_differences = 3
 
 pub const tag_rule = "A tag is made of the letters A to Z and digits, with + or - between parts."
 
-// `letters` is what's compared, so that "acgt-ttga" and "ACGT+TTGA" are the same tag.
-pub type Tag { pub readonly spelling: Text, pub readonly letters: List<u8>, is_sequence: Bool }
-  claim @letters == letters_of(@spelling)
+// `letters` is what's compared, so that "acgt-ttga" and "ACGT+TTGA" are the same tag. The machine
+// reads a pair's two indexes separately, so those letters are also kept as `first` and `second`.
+// A single index has an empty `second`.
+pub type Tag {
+  pub readonly spelling: Text,
+  pub readonly letters: List<u8>,
+  first: List<u8>,
+  second: List<u8>,
+  is_sequence: Bool,
+}
+  claim @letters == letters_of(@spelling) and @letters == @first + @second
+  claim @is_sequence == (@letters.size >= 4 and @letters.all(it => it is 'A' | 'C' | 'G' | 'T'))
 
-fn letters_of(spelling: Str) -> List<u8> {
-  spelling.bytes.upper_ascii().filter(byte => byte is 'A'..='Z' | '0'..='9')
+// What one typed character counts for: a capital, a digit or nothing.
+spec fn counted(byte: u8) -> [u8] {
+  match byte {
+    'A'..='Z' | '0'..='9' => [byte]
+    'a'..='z' => [byte - 'a' + 'A']
+    else => []
+  }
+}
+
+fn letters_of(spelling: [u8]) -> List<u8> {
+  claim result == spelling.flat_map(counted)
+
+  spelling.upper_ascii().filter(byte => byte is 'A'..='Z' | '0'..='9')
+}
+
+fn is_mark(byte: u8) -> Bool { byte is '+' | '-' | '_' | '.' | '/' | ' ' }
+
+// Where the first index ends: at a plus, or failing that at any other mark that follows a letter.
+fn divider_in(spelling: [u8]) -> Size {
+  start = spelling.find_where(byte => not is_mark(byte)) else return spelling.size
+  rest = spelling[start..]
+  start + (rest.find('+') else rest.find_where(is_mark) else rest.size)
 }
 
 // Other alphabets are refused, since a Cyrillic "А" would pass for a different tag than "A".
-fn is_allowed(byte: u8) -> Bool {
-  byte is 'A'..='Z' | 'a'..='z' | '0'..='9' | '+' | '-' | '_' | '.' | '/' | ' '
-}
+fn is_allowed(byte: u8) -> Bool { byte is 'A'..='Z' | 'a'..='z' | '0'..='9' or is_mark(byte) }
 
 pub fn Tag.parse(typed: Str) -> Tag? {
+  claim (result is none)
+    == (letters_of(typed.trim()).is_empty() or not typed.trim().bytes.all(is_allowed))
+  claim if result is some(tag) { tag.spelling == typed.trim() }
+
   spelling = typed.trim()
   letters = letters_of(spelling)
   if letters.is_empty() or not spelling.bytes.all(is_allowed) { return none }
   is_sequence = letters.size >= shortest_sequence and letters.all(it => it is 'A' | 'C' | 'G' | 'T')
-  Tag { spelling, letters, is_sequence }
+  divider = divider_in(spelling)
+  first = letters_of(spelling.bytes[..divider])
+  second = letters_of(spelling.bytes[divider..])
+  Tag { spelling, letters, first, second, is_sequence }
 }
 
-// Whether the machine couldn't tell the two apart. That includes a sequence that's just the start
-// of another, as a single index is of a pair that begins with it.
-pub fn Tag.clashes_with(self, other: Tag) -> Bool {
-  claim if @letters == other.letters { result }
-  claim if result {
-    @letters.starts_with(other.letters) or other.letters.starts_with(@letters)
-  }
+// No letter tells the two apart, as far as the shorter one goes.
+spec fn agree(a: [u8], b: [u8]) -> Bool {
+  every at in 0..min(a.size, b.size) { a[at] == b[at] }
+}
 
+fn one_starts_other(a: [u8], b: [u8]) -> Bool {
+  claim result == agree(a, b)
+
+  a.starts_with(b) or b.starts_with(a)
+}
+
+// Whether the machine couldn't tell the two apart. It compares each index only as far as the
+// shorter one goes, so a single index also clashes with a pair that begins with it.
+pub fn Tag.clashes_with(self, other: Tag) -> Bool {
+  spec indexes_agree = agree(@first, other.first) and agree(@second, other.second)
+  claim if @letters == other.letters { result }
+  claim result
+    == if @is_sequence and other.is_sequence {
+      indexes_agree or agree(@letters, other.letters)
+    } else {
+      @letters == other.letters
+    }
+
+  @clashes_when_joined(other)
+    or (@is_sequence
+      and other.is_sequence
+      and one_starts_other(@first, other.first)
+      and one_starts_other(@second, other.second))
+}
+
+// This ignores where a pair is divided, since that may have been typed in the wrong place.
+pub fn Tag.clashes_when_joined(self, other: Tag) -> Bool {
   if @is_sequence and other.is_sequence {
-    @letters.starts_with(other.letters) or other.letters.starts_with(@letters)
+    one_starts_other(@letters, other.letters)
   } else {
     @letters == other.letters
   }
 }
 
+spec fn is_index(text: Str) -> Bool {
+  text.size >= 2 and text.bytes.all(it => it is 'A' | 'C' | 'G' | 'T')
+}
+
+// A pair that's typed with a plus is divided there.
+pub proof fn pairs_are_read_as_typed(first: Str, second: Str, typed: Str) {
+  require is_index(first) and is_index(second) and typed == "{first}+{second}"
+  claim if Tag.parse(typed) returns parsed {
+    parsed is some(tag)
+      and tag.is_sequence
+      and tag.first == first.bytes
+      and tag.second == second.bytes
+  }
+
+  prove typed.trim() == typed
+  prove typed.bytes[..first.size] == first.bytes
+  prove typed.bytes[first.size..] == ['+'] + second.bytes
+  prove divider_in(typed) == first.size
+
+  bases_count_as_typed(first)
+  bases_count_as_typed(second)
+  prove typed.bytes[first.size..].flat_map(counted) == second.bytes
+  prove typed.bytes.flat_map(counted) == first.bytes + second.bytes
+}
+
+proof fn bases_count_as_typed(bases: [u8]) {
+  require bases.all(it => it is 'A' | 'C' | 'G' | 'T')
+  claim bases.flat_map(counted) == bases
+}
+
 // Whether a misread letter or two could turn one sequence into the other.
 pub fn Tag.is_close_to(self, other: Tag) -> Bool {
   if not (@is_sequence and other.is_sequence) { return false }
-  var differences = 0
-  for at in 0..min(@letters.size, other.letters.size) {
-    if @letters[at] != other.letters[at] { differences += 1 }
-    if differences >= safe_differences { return false }
+  in_first = differences(@first, other.first)
+
+  // The letters start with the first index, so this settles both ways of comparing them.
+  if in_first >= safe_differences { return false }
+  in_first + differences(@second, other.second) < safe_differences
+    or differences(@letters, other.letters) < safe_differences
+}
+
+// It stops counting once there are enough to be safe.
+fn differences(a: [u8], b: [u8]) -> Int {
+  var count = 0
+  for at in 0..min(a.size, b.size) {
+    if a[at] != b[at] { count += 1 }
+    if count >= safe_differences { break }
   }
 
-  true
+  count
 }
 
 // A tag is saved as it was spelled.

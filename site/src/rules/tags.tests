@@ -23,3 +23,27 @@ test "sequences are close when fewer than three letters differ" {
   expect not tag("AAAAAAAA").is_close_to(tag("CAAAAACC"))
   expect not tag("UDI-017").is_close_to(tag("UDI-018"))
 }
+
+test "a pair is compared one index at a time, whatever divides it" {
+  mark = each("+", "-", "_", "/", ".", " ", " + ")
+  short = tag("ATTACTCG{mark}TATAGCCT")
+  for longer in ["ATTACTCGAT+TATAGCCTGT", "ATTACTCGAT+TATAGC", "ATTACTCGAT"] {
+    expect short.clashes_with(tag(longer)) and tag(longer).clashes_with(short)
+  }
+
+  expect not short.clashes_with(tag("ATTACTCGAT+ATAGAGGCGT"))
+  expect not short.clashes_with(tag("TCCGGAGAAT+TATAGCCTGT"))
+}
+
+test "a stray mark doesn't hide a clash, or make one" {
+  expect tag("ATTA CTCG+TATA GCCT").clashes_with(tag("ATTACTCGAT+TATAGCCTGT"))
+  expect tag("-ATTACTCG-TATAGCCT").clashes_with(tag("ATTACTCGAT+TATAGCCTGT"))
+  expect tag("ATTACTC+GTATAGCCT").clashes_with(tag("ATTACTCG+TATAGCCT"))
+  expect not tag("+ATTACTCG").clashes_with(tag("TCCGGAGA"))
+}
+
+test "pairs of different lengths are close if their indexes are" {
+  expect tag("ATTACTCG+TATAGCCT").is_close_to(tag("ATTACTCAAT+TATAGCCAGT"))
+  expect not tag("ATTACTCG+TATAGCCT").is_close_to(tag("ATTACTCAAT+TATAGCGAGT"))
+  expect tag("ATTACTCG+TATAGCCT").is_close_to(tag("ATTACTC+GTATAGCCA"))
+}
