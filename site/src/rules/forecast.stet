@@ -24,7 +24,12 @@ pub fn Forecast.depth_at(self, percent: Yield) -> Depth {
   Depth.units(Int(i128(@output) * percent * @amount / (@total * @sample.genome.units)))
 }
 
-pub fn Forecast.is_enough_at(self, percent: Yield) -> Bool { @depth_at(percent) >= @sample.wanted }
+pub fn Forecast.is_enough_at(self, percent: Yield) -> Bool {
+  claim result
+    == (@output * percent * @amount >= @total * @sample.genome.units * @sample.wanted.units)
+
+  @depth_at(percent) >= @sample.wanted
+}
 
 // The lowest yield that gives the sample its wanted depth, if there is one.
 pub fn Forecast.lowest_yield(self) -> Yield? {
@@ -46,6 +51,7 @@ pub fn forecast(recipe: Recipe, run: Run) -> List<Forecast> {
   claim every at, portion in recipe.portions {
     result[at].sample == portion.sample
       and result[at].amount == portion.amount()
+      and portion.delivers(result[at].amount)
       and result[at].total == total_amount(recipe.portions)
       and result[at].output == run.output()
   }

@@ -11,6 +11,16 @@ pub spec fn Pipette.can_measure(self, volume: Microliters) -> Bool {
   volume >= @minimum and volume.units % @increment.units == 0
 }
 
+// The least that it can measure, in hundredths of a microliter.
+pub spec fn Pipette.least(self) -> Int {
+  claim result >= @minimum.units and result % @increment.units == 0
+  claim every volume: Microliters {
+    if @can_measure(volume) { result <= volume.units }
+  }
+
+  @minimum.units.ceil_div(@increment.units) * @increment.units
+}
+
 // The volume at so many clicks of the dial.
 pub fn Pipette.at(self, clicks: Int) -> Microliters {
   claim result.units == clicks * @increment.units
@@ -23,6 +33,7 @@ pub fn Pipette.at(self, clicks: Int) -> Microliters {
 pub fn Pipette.fewest_clicks(self) -> Int {
   claim result >= 1 and result * @increment.units >= @minimum.units
   claim (result - 1) * @increment.units < @minimum.units
+  claim result * @increment.units == @least()
 
   @minimum.units.ceil_div(@increment.units)
 }
@@ -35,6 +46,7 @@ pub fn Pipette.clicks_within(self, volume: Microliters) -> Int {
 
 // Whether there's enough in a tube to take anything from it.
 pub fn Pipette.can_draw_from(self, held: Microliters) -> Bool {
+  claim result == (held.units >= @least())
   claim if result { held >= @minimum }
   claim every volume: Microliters {
     if @can_measure(volume) and volume <= held { result }

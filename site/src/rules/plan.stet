@@ -18,7 +18,13 @@ pub data Run {
 }
 
 // The usable output, in hundredths of a megabase, as a genome's size is.
-pub fn Run.output(self) -> Int { @million_reads * @read_length * @usable }
+pub fn Run.output(self) -> Int {
+  spec bases_read = @million_reads * 1_000_000 * @read_length
+  spec usable_bases = bases_read * @usable / 100
+  claim result * 10_000 == usable_bases
+
+  @million_reads * @read_length * @usable
+}
 
 // The pool that's wanted.
 pub data Goal { volume: PoolVolume = 100, concentration: Concentration = 4 }
@@ -35,5 +41,7 @@ pub Plan is Json { is_saved = true }
 
 // The samples that get a share: those in the pool, of which there's enough to pipette.
 pub fn Plan.members(self) -> List<Sample> {
+  claim result == @roster.samples.filter(it => it.is_pooled and it.stock.units >= @pipette.least())
+
   @roster.samples.filter(sample => sample.is_pooled and @pipette.can_draw_from(sample.stock))
 }

@@ -27,6 +27,10 @@ pub fn strength_of(concentration: Concentration) -> Strength { concentration.uni
 
 // The strength of the mixture, going only by the volumes that were mixed.
 fn Dilution.weaken(self, strength: Strength) -> Strength {
+  // The new tube has the DNA that the aliquot brought, less any rounding.
+  spec liquid = @aliquot.units + @buffer.units
+  claim result * liquid <= strength * @aliquot.units < (result + 1) * liquid
+
   strength * @aliquot.units / (@aliquot + @buffer).units
 }
 
@@ -42,6 +46,28 @@ pub fn Portion.strength(self) -> Strength { strength_after(@sample.concentration
 
 // How much DNA reaches the pool.
 pub fn Portion.amount(self) -> Int { @strength() * @volume.units }
+
+// A series leaves `carried` parts of the sample in `mixed` parts of liquid. These two are the
+// claims' own account of it, and share nothing with `strength_after`.
+spec fn carried(dilutions: [Dilution]) -> Int {
+  claim result >= 1
+
+  last = dilutions.last() else return 1
+  carried(dilutions[..dilutions.size - 1]) * last.aliquot.units
+}
+
+spec fn mixed(dilutions: [Dilution]) -> Int {
+  claim result >= 1
+
+  last = dilutions.last() else return 1
+  mixed(dilutions[..dilutions.size - 1]) * (last.aliquot.units + last.buffer.units)
+}
+
+// Whether its volumes bring just this amount of DNA to the pool, with nothing lost to rounding.
+pub spec fn Portion.delivers(self, amount: Int) -> Bool {
+  amount * mixed(@dilutions)
+    == @sample.concentration.units * 1_000_000 * carried(@dilutions) * @volume.units
+}
 
 // The tubes are numbered along the series, and the sample's own is 0.
 pub fn Portion.held_in(self, tube: Size) -> Microliters {
@@ -63,17 +89,22 @@ pub spec fn Portion.is_doable(self, pipette: Pipette) -> Bool {
 
 // Whether it's within half a click of its aim.
 pub fn Portion.is_on_aim(self, pipette: Pipette) -> Bool {
+  spec per_click = @strength() * pipette.increment.units
+  claim result == (-per_click <= 2 * (@amount() - @aim) <= per_click)
+
   2 * (i128(@amount()) - @aim).abs() <= @strength() * pipette.increment.units
 }
 
 // Whether the sample gives all that can be drawn from it, undiluted.
-pub fn Portion.is_drained(self, pipette: Pipette) -> Bool {
+pub spec fn Portion.is_drained(self, pipette: Pipette) -> Bool {
   @dilutions.is_empty() and @volume + pipette.increment > @sample.stock
 }
 
-// Whether it's as little as can be given: the smallest volume, after every dilution.
-pub fn Portion.is_least(self, pipette: Pipette) -> Bool {
-  @dilutions.size == most_dilutions and @volume == pipette.at(pipette.fewest_clicks())
+// Whether it's as little as can be given: the smallest volume, after three dilutions of 1:100.
+pub spec fn Portion.is_least(self, pipette: Pipette) -> Bool {
+  @dilutions.size == 3
+    and @strength() == @sample.concentration.units
+    and @volume.units == pipette.least()
 }
 
 // A portion only misses its aim when the bench allows nothing nearer.
@@ -87,6 +118,7 @@ pub spec fn Portion.is_nearest(self, pipette: Pipette) -> Bool {
 fn fold_for(amount: Int, strength: Int, pipette: Pipette) -> Int {
   require amount >= 0 and strength >= strongest_fold
   claim result is 2 | 5 | 10 | 20 | 50 | 100
+  claim result == 100 or pipette.clicks_for(amount, strength / result) >= pipette.fewest_clicks()
 
   folds.first_where(fold => pipette.clicks_for(amount, strength / fold) >= pipette.fewest_clicks())
     else strongest_fold
@@ -107,6 +139,7 @@ pub fn measure_out(sample: Sample, amount: Int, pipette: Pipette) -> Portion {
   proved require amount >= 0 and pipette.can_draw_from(sample.stock)
   claim result.sample == sample and result.aim == amount and result.strength() >= 1
   claim result.is_doable(pipette) and result.is_nearest(pipette)
+  claim result.delivers(result.amount()) and result.dilutions.size <= 3
 
   fewest = pipette.fewest_clicks()
   var portion = Portion { sample, aim: amount, dilutions: [], volume: pipette.at(fewest) }
@@ -117,6 +150,12 @@ pub fn measure_out(sample: Sample, amount: Int, pipette: Pipette) -> Portion {
 
     invariant portion.sample == sample and portion.aim == amount and count <= most_dilutions
     invariant strength == portion.strength() and strength >= 1 and strength % grain(count) == 0
+    invariant strength * mixed(portion.dilutions)
+      == strength_of(sample.concentration) * carried(portion.dilutions)
+    invariant if pipette.clicks_for(amount, strength) < fewest {
+      strength == sample.concentration.units * grain(count)
+    }
+
     invariant clicks_held >= fewest
       and clicks_held * pipette.increment.units <= portion.held_in(count).units
     invariant if count == 0 {
@@ -133,15 +172,44 @@ pub fn measure_out(sample: Sample, amount: Int, pipette: Pipette) -> Portion {
     // A pipette is least accurate at its minimum, so take twice that if there's enough.
     clicks = min(2 * fewest, clicks_held)
     fold = fold_for(amount, strength, pipette)
+    spec before = portion.dilutions
     portion.dilutions.push(dilution(clicks, fold, pipette))
     prove amount <= clicks * pipette.increment.units * strength
     prove strength / fold * fold == strength
+    proof diluting_loses_nothing(
+      before,
+      portion.dilutions,
+      strength,
+      fold,
+      strength_of(sample.concentration),
+    )
     strength /= fold
     clicks_held = clicks * fold
   }
 
   portion.volume = pipette.at(pipette.clicks_for(amount, strength).clamp(fewest, clicks_held))
   portion
+}
+
+proof fn diluting_loses_nothing(
+  before: [Dilution],
+  after: [Dilution],
+  strength: Int,
+  fold: Int,
+  undiluted: Int,
+) {
+  require after.size == before.size + 1 and identical(after[..before.size], before)
+
+  spec last = after[before.size]
+
+  require fold >= 1 and strength / fold * fold == strength
+  require last.aliquot.units + last.buffer.units == last.aliquot.units * fold
+  require strength * mixed(before) == undiluted * carried(before)
+
+  claim strength / fold * mixed(after) == undiluted * carried(after)
+
+  prove mixed(after) == mixed(before) * (last.aliquot.units * fold)
+  prove carried(after) == carried(before) * last.aliquot.units
 }
 
 // What a strength is still a multiple of, after so many dilutions.

@@ -13,12 +13,17 @@ pub type Recipe {
   pub readonly buffer: Microliters,
 }
   claim every portion in @portions { portion.is_doable(@pipette) and portion.strength() >= 1 }
+  claim every portion in @portions { portion.delivers(portion.amount()) }
   claim @buffer == 0 or @pipette.can_measure(@buffer)
   claim every i, a in @portions {
     every j, b in @portions { i == j or not a.sample.tag.clashes_with(b.sample.tag) }
   }
 
-fn amount_in(goal: Goal) -> Int { strength_of(goal.concentration) * goal.volume.units }
+fn amount_in(goal: Goal) -> Int {
+  claim result == goal.concentration.units * 1_000_000 * goal.volume.units
+
+  strength_of(goal.concentration) * goal.volume.units
+}
 
 pub fn Recipe.of(plan: Plan) -> Recipe {
   spec sharing = plan.members()
@@ -41,7 +46,11 @@ pub fn Recipe.of(plan: Plan) -> Recipe {
   Recipe { pipette: plan.pipette, buffer: top_up(portions, plan.goal, plan.pipette), portions }
 }
 
-pub fn total_amount(portions: [Portion]) -> i128 { portions.sum(portion => i128(portion.amount())) }
+pub fn total_amount(portions: [Portion]) -> i128 {
+  claim result == portions.sum(portion => portion.amount())
+
+  portions.sum(portion => i128(portion.amount()))
+}
 
 // The machine is loaded by concentration, so the buffer aims for that, and lets the volume drift.
 fn top_up(portions: [Portion], goal: Goal, pipette: Pipette) -> Microliters {

@@ -9,7 +9,11 @@ pub fn weight(sample: Sample) -> Int {
   sample.genome.units * sample.wanted.units * sample.boost
 }
 
-pub fn total_weight(samples: [Sample]) -> i128 { samples.sum(sample => i128(weight(sample))) }
+pub fn total_weight(samples: [Sample]) -> i128 {
+  claim result == samples.sum(it => it.genome.units * it.wanted.units * it.boost)
+
+  samples.sum(sample => i128(weight(sample)))
+}
 
 // The part of `whole` that goes with one weight, out of `total`.
 pub fn share_of(whole: Int, own: Int, total: i128) -> Int {
