@@ -34,6 +34,8 @@ pub fn Recipe.of(plan: Plan) -> Recipe {
       and portion.is_nearest(plan.pipette)
   }
 
+  claim tops_up(result.buffer, result.portions, plan.goal, plan.pipette)
+
   members = plan.members()
   total = total_weight(members)
   portions = members.map(
@@ -52,19 +54,56 @@ pub fn total_amount(portions: [Portion]) -> i128 {
   portions.sum(portion => i128(portion.amount()))
 }
 
+// Whether `buffer` is as near as the pipette gets to bringing the portions to a concentration. It's
+// within half an increment, or else it's 0 since what's needed would round to less than the
+// minimum.
+pub spec fn tops_up(
+  buffer: Microliters,
+  portions: [Portion],
+  goal: Goal,
+  pipette: Pipette,
+) -> Bool {
+  strength = goal.concentration.units * 1_000_000
+  dna = portions.sum(it => it.amount())
+  liquid = portions.sum(it => it.volume.units)
+  excess = dna - strength * (liquid + buffer.units)
+  per_click = strength * pipette.increment.units
+  if buffer == 0 {
+    2 * excess < 2 * strength * pipette.least() - per_click
+  } else {
+    -per_click <= 2 * excess <= per_click
+  }
+}
+
 // The machine is loaded by concentration, so the buffer aims for that, and lets the volume drift.
 fn top_up(portions: [Portion], goal: Goal, pipette: Pipette) -> Microliters {
   claim result == 0 or pipette.can_measure(result)
+  claim tops_up(result, portions, goal, pipette)
 
-  full = Microliters.units(Int(total_amount(portions) / strength_of(goal.concentration)))
-  missing = full - portions.sum(portion => portion.volume)
-  clicks = pipette.clicks_within(missing + pipette.increment.div(2, :down))
+  strength = i128(strength_of(goal.concentration))
+  excess = total_amount(portions) - strength * portions.sum(portion => portion.volume).units
+  if excess <= 0 { return 0 }
+  per_click = strength * pipette.increment.units
+  clicks = Int((excess + per_click / 2) / per_click)
   if clicks < pipette.fewest_clicks() { 0 } else { pipette.at(clicks) }
 }
 
-pub fn Recipe.volume(self) -> Microliters { @portions.sum(portion => portion.volume) + @buffer }
+pub fn Recipe.volume(self) -> Microliters {
+  claim result.units == @buffer.units + @portions.sum(it => it.volume.units)
+
+  @portions.sum(portion => portion.volume) + @buffer
+}
 
 pub fn Recipe.concentration(self) -> Nanomolar {
+  // It's the DNA over the liquid, to the nearest 0.01 nM.
+  spec dna = @portions.sum(it => it.amount())
+  spec liquid = 1_000_000 * (@buffer.units + @portions.sum(it => it.volume.units))
+  claim if @portions.is_empty() {
+    result == 0
+  } else {
+    -liquid <= 2 * (result.units * liquid - dna) <= liquid
+  }
+
   if @portions.is_empty() { return 0 }
   per_unit = i128(@volume().units) * strength_of(0.01)
   Nanomolar.units(Int((total_amount(@portions) + per_unit / 2) / per_unit))

@@ -49,6 +49,13 @@ test "buffer that's below the pipette's minimum is left out" {
     == "Oat 99.50, buffer 0.00"
 }
 
+test "buffer is rounded once, to the nearest click" {
+  // 57.14 µL at 7 nM makes 99.995 µL at 4 nM, so it needs 42.855 µL.
+  var plan = plan_of([Sample { ..plain("Oat"), concentration: 7, stock: 500 }])
+  plan.pipette = Pipette { increment: 0.01 }
+  expect volumes(Recipe.of(plan)) == "Oat 57.14, buffer 42.86"
+}
+
 test "an empty pool has nothing to pipette" {
   recipe = Recipe.of(plan_of([]))
   expect recipe.volume() == 0 and recipe.concentration() == 0
