@@ -24,7 +24,7 @@ These are proved for every input, in site/src/rules, of any calculation that fin
 3. **Samples with the same tag never share a pool.** Saved data that breaks this is refused as it's read. Reducing a tag to the letters that are compared is only tested, and so is the clash between a sequence and one that it's the start of.
 4. **Predicted depths come from the rounded volumes.** The steps have the very volumes that the prediction uses. A depth is the sample's part of the pooled DNA, times the run's bases, over its genome, rounded down. The depths never add up to more bases than the run gives. Working out the DNA in a diluted volume, and the run's bases, is only tested.
 5. **Each volume is within half an increment of the sample's share,** unless the sample gives all that can be drawn from it, or is still too strong after three dilutions. Choosing which samples take part, and weighing them, is only tested.
-6. **Raising one sample's weight never raises the share that another is aimed at.** After rounding, another's depth can still move up a little.
+6. **Raising one sample's boost never lowers its own aim, and never raises another's.** No other sample puts more DNA in the pool than before, beyond half an increment's worth in each recipe. A depth is a part of the whole pool, though, so another's can still rise. While no sample runs out, the pool has all the DNA that's wanted, less rounding, and so only rounding can raise it. If the boosted sample has run out, it has no more to give, so the pool shrinks, and another that has run out can get much deeper.
 7. **The lowest yield that's given for a sample is exact.** At any whole percentage up to 120, the sample reaches its wanted depth just when the yield is at least that.
 
 The rest is only tested: all that the page draws and prints, the buffer's volume beyond rule 1, the warnings, the counts under Compare, saving, undo, and importing and exporting. One test follows the steps of generated plans on a plain model of the bench, and compares what reaches the pool with the predicted depths. Page tests read the figures, steps and drawings back, and compare them with answers that were worked out separately.

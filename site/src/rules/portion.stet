@@ -114,6 +114,23 @@ pub spec fn Portion.is_nearest(self, pipette: Pipette) -> Bool {
     or (@amount() > @aim and @is_least(pipette))
 }
 
+// Whether it's more than half a click below its aim.
+pub spec fn Portion.falls_short(self, pipette: Pipette) -> Bool {
+  2 * (@aim - @amount()) > @strength() * pipette.increment.units
+}
+
+// All the DNA that the pipette can draw from a sample's own tube.
+pub spec fn most_from(sample: Sample, pipette: Pipette) -> Int {
+  clicks = sample.stock.units / pipette.increment.units
+  sample.concentration.units * 1_000_000 * clicks * pipette.increment.units
+}
+
+// Diluting never makes DNA out of nothing, and goes no further than a millionth.
+pub spec fn Portion.is_within_reach(self, pipette: Pipette) -> Bool {
+  @sample.concentration.units <= @strength() <= @sample.concentration.units * 1_000_000
+    and @amount() <= most_from(@sample, pipette)
+}
+
 // The mildest dilution that makes `amount` measurable, or failing that the strongest.
 fn fold_for(amount: Int, strength: Int, pipette: Pipette) -> Int {
   require amount >= 0 and strength >= strongest_fold
@@ -140,6 +157,7 @@ pub fn measure_out(sample: Sample, amount: Int, pipette: Pipette) -> Portion {
   claim result.sample == sample and result.aim == amount and result.strength() >= 1
   claim result.is_doable(pipette) and result.is_nearest(pipette)
   claim result.delivers(result.amount()) and result.dilutions.size <= 3
+  claim result.is_within_reach(pipette)
 
   fewest = pipette.fewest_clicks()
   var portion = Portion { sample, aim: amount, dilutions: [], volume: pipette.at(fewest) }
@@ -156,6 +174,10 @@ pub fn measure_out(sample: Sample, amount: Int, pipette: Pipette) -> Portion {
       strength == sample.concentration.units * grain(count)
     }
 
+    invariant sample.concentration.units * grain(count)
+      <= strength
+      <= strength_of(sample.concentration)
+    invariant strength * clicks_held * pipette.increment.units <= most_from(sample, pipette)
     invariant clicks_held >= fewest
       and clicks_held * pipette.increment.units <= portion.held_in(count).units
     invariant if count == 0 {

@@ -13,13 +13,15 @@ pub type Recipe {
   pub readonly buffer: Microliters,
 }
   claim every portion in @portions { portion.is_doable(@pipette) and portion.strength() >= 1 }
-  claim every portion in @portions { portion.delivers(portion.amount()) }
+  claim every portion in @portions {
+    portion.delivers(portion.amount()) and portion.is_within_reach(@pipette)
+  }
   claim @buffer == 0 or @pipette.can_measure(@buffer)
   claim every i, a in @portions {
     every j, b in @portions { i == j or not a.sample.tag.clashes_with(b.sample.tag) }
   }
 
-fn amount_in(goal: Goal) -> Int {
+pub fn amount_in(goal: Goal) -> Int {
   claim result == goal.concentration.units * 1_000_000 * goal.volume.units
 
   strength_of(goal.concentration) * goal.volume.units
