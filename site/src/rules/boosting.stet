@@ -2,7 +2,7 @@
 import ./pipette { Pipette }
 import ./plan { Plan }
 import ./portion { Portion }
-import ./recipe { Recipe, amount_in }
+import ./recipe { Recipe, amount_in, is_divided }
 import ./roster { Sample }
 import ./shares { weight }
 import ./units { Boost }

@@ -1,10 +1,14 @@
 // What a technician should know about a plan before making it.
 import ./forecast { Forecast }
-import ./plan { Plan, PoolVolume }
+import ./pipette { Pipette }
+import ./plan { Goal, Plan, PoolVolume }
 import ./portion { Portion }
-import ./recipe { Recipe }
+import ./recipe { Recipe, is_divided }
 import ./roster { Sample }
+import ./shares { weight }
 import ./units { Microliters, Nanomolar }
+
+part proofs/concerns
 
 // Each list has the names of the samples, or the pairs of them, that it's about.
 pub type Concern =
@@ -20,15 +24,26 @@ pub type Concern =
 const tolerance = 5
 
 pub fn concerns_of(plan: Plan, recipe: Recipe, forecasts: [Forecast]) -> List<Concern> {
+  // Every sample that gets less than its share is named, with the smaller pool to offer.
+  spec short = recipe.portions.filter(it => it.falls_short(plan.pipette))
+  claim short.size == 0 or result.any(it => it is :runs_out(_, _))
+  claim every concern in result {
+    if concern is :runs_out(about, volume) {
+      about == short.map(it => it.sample.name) and is_right_offer(volume, plan, short)
+    }
+  }
+
   samples = plan.roster.samples
   off_aim = recipe.portions.filter(it => not it.is_on_aim(plan.pipette))
-  drained = off_aim.filter(it => it.amount() < it.aim)
+  drained = running_out(recipe.portions, plan.pipette)
+  offer = smaller_pool(plan, drained)
+  prove is_right_offer(offer, plan, short)
 
   all: List<Concern> = [
     :too_scarce(
       names(samples.filter(it => it.is_pooled and not plan.pipette.can_draw_from(it.stock)))
     ),
-    :runs_out(drained.map(it => it.sample.name), smaller_pool(plan, drained)),
+    :runs_out(drained.map(it => it.sample.name), offer),
     :too_strong(off_aim.filter(it => it.amount() > it.aim).map(it => it.sample.name)),
     :too_shallow(forecasts.filter(it => not it.is_enough_at(100)).map(it => it.sample.name)),
     :off_concentration(recipe.concentration()),
@@ -37,6 +52,12 @@ pub fn concerns_of(plan: Plan, recipe: Recipe, forecasts: [Forecast]) -> List<Co
       names(samples.filter(it => not it.is_pooled and plan.roster.blocker_of(it) is not none))
     ),
   ]
+
+  prove every concern in all {
+    if concern is :runs_out(about, volume) {
+      about == short.map(it => it.sample.name) and volume == offer
+    }
+  }
 
   all.filter(concern => applies(concern, plan, recipe))
 }
@@ -55,10 +76,19 @@ fn applies(concern: Concern, plan: Plan, recipe: Recipe) -> Bool {
   }
 }
 
+fn running_out(portions: [Portion], pipette: Pipette) -> List<Portion> {
+  claim identical(result, portions.filter(it => it.falls_short(pipette)))
+
+  portions.filter(it => it.amount() < it.aim and not it.is_on_aim(pipette))
+}
+
 fn names(samples: [Sample]) -> List<Text> { samples.map(sample => sample.name) }
 
 // The most whole microliters of pool that could be made without any of these running out.
 fn smaller_pool(plan: Plan, drained: [Portion]) -> PoolVolume? {
+  proved require every it in drained { it.amount() < it.aim }
+  claim is_right_offer(result, plan, drained)
+
   units = try drained.map(it => Int(i128(plan.goal.volume.units) * it.amount() / it.aim)).min()
   PoolVolume.of(Microliters.units(units.round_down(100)))
 }
@@ -74,4 +104,63 @@ fn close_pairs(portions: [Portion]) -> List<Text> {
   }
 
   pairs
+}
+
+// Whether each of these would have its share of a pool of so many hundredths of a microliter.
+spec fn are_enough_for(volume: Int, plan: Plan, short: [Portion]) -> Bool {
+  every it in short { it.aim * volume <= it.amount() * plan.goal.volume.units }
+}
+
+spec fn is_right_offer(offer: PoolVolume?, plan: Plan, short: [Portion]) -> Bool {
+  volume = offer else return short.size == 0 or not are_enough_for(100, plan, short)
+  volume < plan.goal.volume
+    and volume.units % 100 == 0
+    and are_enough_for(volume.units, plan, short)
+    and not are_enough_for(volume.units + 100, plan, short)
+}
+
+// After "Make … µL instead", no sample is short of its share.
+pub proof fn the_smaller_pool_leaves_none_short(
+  plan: Plan,
+  forecasts: [Forecast],
+  about: List<Text>,
+  volume: PoolVolume,
+) {
+  spec smaller = Plan { ..plan, goal: Goal { ..plan.goal, volume } }
+  claim if Recipe.of(plan) returns recipe
+      and concerns_of(plan, recipe, forecasts) returns concerns
+      and concerns.has(:runs_out(about, volume))
+      and Recipe.of(smaller) returns mended {
+    not mended.portions.any(it => it.falls_short(plan.pipette))
+  } by {
+    spec recipe = Recipe.of(plan)
+    spec mended = Recipe.of(smaller)
+    spec short = recipe.portions.filter(it => it.falls_short(plan.pipette))
+    spec members = plan.members()
+    spec strength = plan.goal.concentration.units * 1_000_000
+    prove is_right_offer(volume, plan, short)
+    prove identical(smaller.members(), members)
+    prove is_divided(recipe, members, strength * plan.goal.volume.units)
+    prove is_divided(mended, members, strength * volume.units)
+    prove every at, it in mended.portions { not it.falls_short(plan.pipette) } by {
+      spec was = recipe.portions[at]
+      prove if was.falls_short(plan.pipette) { short.has(was) }
+      prove if was.falls_short(plan.pipette) {
+        was.aim * volume.units <= was.amount() * plan.goal.volume.units
+      }
+
+      prove members.sum(weight) >= 1
+      aims_scale(
+        strength,
+        plan.goal.volume.units,
+        volume.units,
+        weight(members[at]),
+        members.sum(weight),
+        was.aim,
+        it.aim,
+        was.amount(),
+      )
+      a_smaller_aim_is_met(was, it, plan.pipette)
+    }
+  }
 }

@@ -2,6 +2,7 @@
 import ./pipette { Pipette }
 import ./plan { Goal, Plan }
 import ./portion { Portion, measure_out, strength_of }
+import ./roster { Sample }
 import ./shares { share_of, total_weight, weight }
 import ./units { Microliters, Nanomolar }
 
@@ -27,6 +28,18 @@ pub fn amount_in(goal: Goal) -> Int {
   strength_of(goal.concentration) * goal.volume.units
 }
 
+// Whether each member has a portion that's aimed at its part of `whole`, and comes as near as it
+// can.
+pub spec fn is_divided(recipe: Recipe, members: [Sample], whole: Int) -> Bool {
+  total = members.sum(weight)
+  recipe.portions.size == members.size and every at, it in recipe.portions {
+    it.sample == members[at]
+      and it.is_nearest(recipe.pipette)
+      and it.aim >= 0
+      and it.aim * total <= whole * weight(members[at]) < (it.aim + 1) * total
+  }
+}
+
 pub fn Recipe.of(plan: Plan) -> Recipe {
   spec sharing = plan.members()
   claim result.pipette == plan.pipette and result.portions.size == sharing.size
@@ -36,6 +49,11 @@ pub fn Recipe.of(plan: Plan) -> Recipe {
       and portion.is_nearest(plan.pipette)
   }
 
+  claim is_divided(
+    result,
+    sharing,
+    plan.goal.concentration.units * 1_000_000 * plan.goal.volume.units,
+  )
   claim tops_up(result.buffer, result.portions, plan.goal, plan.pipette)
 
   members = plan.members()

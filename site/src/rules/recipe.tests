@@ -1,5 +1,4 @@
 import ./fixtures { plain, plan_of, tag }
-import ./roster { Sample }
 
 // Unless a test says otherwise, the pool is 100 µL at 4 nM, which takes 40 µL of plain samples.
 fn volumes(recipe: Recipe) -> Text {

@@ -14,16 +14,6 @@ spec fn takes_part(sample: Sample, least: Int) -> Bool {
   sample.is_pooled and sample.stock.units >= least
 }
 
-spec fn is_divided(recipe: Recipe, members: [Sample], whole: Int) -> Bool {
-  total = members.sum(weight)
-  recipe.portions.size == members.size and every at, it in recipe.portions {
-    it.sample == members[at]
-      and it.is_nearest(recipe.pipette)
-      and it.aim >= 0
-      and it.aim * total <= whole * weight(members[at]) < (it.aim + 1) * total
-  }
-}
-
 proof fn only_that_member_changes(samples: [Sample], at: Size, changed: Sample, least: Int) {
   require at < samples.size and takes_part(changed, least) == takes_part(samples[at], least)
 
