@@ -7,13 +7,38 @@ import ./units { Megabases }
 // `thresholds` has the lowest yield that's enough, for each sample that has one.
 pub data Summary { pooled: Size, thresholds: List<Yield>, wanted: Megabases, usable: Megabases }
 
+// How many of the depths that are shown at this yield reach the depth that's wanted.
+pub spec fn deep_enough(forecasts: [Forecast], percent: Yield) -> Int {
+  forecasts.count(it => it.depth_at(percent) >= it.sample.wanted)
+}
+
 pub fn summarize(plan: Plan, forecasts: [Forecast]) -> Summary {
+  claim result.pooled == plan.roster.samples.count(it => it.is_pooled)
+  claim result.usable.units == plan.run.output()
+  claim result.thresholds.size <= forecasts.size
+  claim every percent: Yield { result.enough_at(percent) == deep_enough(forecasts, percent) }
+
+  thresholds = forecasts.filter_map(it => it.lowest_yield())
+  prove every percent: Yield { thresholds.count(it => it <= percent) == deep_enough(forecasts, percent) } by {
+    thresholds_count_depths(forecasts, percent)
+  }
+
   pooled = plan.roster.samples.filter(sample => sample.is_pooled)
   Summary {
     pooled: pooled.size,
-    thresholds: forecasts.filter_map(it => it.lowest_yield()),
+    thresholds,
     wanted: pooled.sum(it => it.genome.mul(it.wanted, :half_up) else panic("both are limited")),
     usable: Megabases.units(plan.run.output()),
+  }
+}
+
+proof fn thresholds_count_depths(forecasts: [Forecast], percent: Yield) {
+  require every it in forecasts { it.lowest_yield() returns _ }
+  claim forecasts.filter_map(it => it.lowest_yield()).count(it => it <= percent) == deep_enough(forecasts, percent)
+
+  if forecasts.last() is some(last) {
+    thresholds_count_depths(forecasts[..forecasts.size - 1], percent)
+    prove last.is_enough_at(percent) == (last.lowest_yield() is some(lowest) and lowest <= percent)
   }
 }
 
@@ -22,5 +47,11 @@ pub fn Summary.enough_at(self, percent: Yield) -> Size { @thresholds.count(it =>
 
 // The lowest yield at which all of them do.
 pub fn Summary.safe_down_to(self) -> Yield? {
+  claim every percent: Yield {
+    if @thresholds.size <= @pooled {
+      (result is some(lowest) and lowest <= percent) == (0 < @enough_at(percent) == @pooled)
+    }
+  }
+
   if @thresholds.size < @pooled { none } else { @thresholds.max() }
 }

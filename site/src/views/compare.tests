@@ -36,6 +36,15 @@ test "the verdict names the best pool, a tie, or none" {
     == "“Current design” and “Rare plants first” each keep 9 samples deep enough."
 }
 
+test "a sample that's too scarce to pipette counts against its pool" {
+  tab = open_tab("/")
+  enter(tab, "Volume of Rice", "0.5")
+  tab.click("Compare")
+  expect verdict_at(tab, "120") == "“Rare plants first” keeps the most deep enough, with 9 samples."
+  expect scores(tab) == ["8 of 9", "9 of 9", "8 of 8"]
+  expect tab.texts(css(".about small"))[0] == "Some are short even at 120%"
+}
+
 test "a stripe begins at the yield that its sample needs, and fades below that" {
   tab = open_compare()
   lane = "article:nth-of-type(2)"
