@@ -43,7 +43,11 @@ pub fn leaders(contenders: [Contender], percent: Yield) -> (List<Text>, Size)? {
 
   most = try contenders.map(it => it.summary.enough_at(percent)).max()
   if most == 0 { return none }
-  proof filter_same(contenders, it => it.summary.enough_at(percent) == most, it => deep_enough(it.forecasts, percent) == most)
+  proof filter_same(
+    contenders,
+    it => it.summary.enough_at(percent) == most,
+    it => deep_enough(it.forecasts, percent) == most,
+  )
   (contenders.filter(it => it.summary.enough_at(percent) == most).map(it => it.title), most)
 }
 

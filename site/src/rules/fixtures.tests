@@ -1,6 +1,8 @@
-import ./plan { Plan }
+import ./pipette { Pipette }
+import ./plan { Goal, Plan, Run }
 import ./roster { Roster, Sample }
 import ./tags { Tag }
+import ./units { Boost, Concentration, GenomeSize, Stock, WantedDepth }
 
 pub fn tag(spelling: Str) -> Tag { Tag.parse(spelling) else panic("that isn't a tag") }
 
@@ -16,3 +18,22 @@ pub fn roster_of(samples: [Sample]) -> Roster {
 }
 
 pub fn plan_of(samples: [Sample]) -> Plan { Plan { roster: roster_of(samples) } }
+
+// What a generated test enters for one sample.
+pub data Entry {
+  concentration: Concentration,
+  stock: Stock,
+  genome: GenomeSize,
+  wanted: WantedDepth,
+  boost: Boost,
+}
+
+pub fn plan_with(entries: [Entry], run: Run, goal: Goal, pipette: Pipette) -> Plan {
+  var samples = List<Sample>()
+  for at, entry in entries {
+    Entry { concentration, stock, genome, wanted, boost } = entry
+    samples.push(Sample { ..plain("S{at}"), concentration, stock, genome, wanted, boost })
+  }
+
+  Plan { roster: roster_of(samples), run, goal, pipette }
+}

@@ -1,27 +1,8 @@
-import ./fixtures { plain, roster_of }
+import ./fixtures { Entry, plan_with }
 import ./forecast { forecast }
 import ./plan { Goal, Plan, Run }
 import ./recipe { Recipe }
-import ./roster { Sample }
-import ./units { Boost, Concentration, GenomeSize, Stock, WantedDepth }
-
-data Entry {
-  concentration: Concentration,
-  stock: Stock,
-  genome: GenomeSize,
-  wanted: WantedDepth,
-  boost: Boost,
-}
-
-fn plan_with(entries: [Entry], run: Run, goal: Goal, pipette: Pipette) -> Plan {
-  var samples = List<Sample>()
-  for at, entry in entries {
-    Entry { concentration, stock, genome, wanted, boost } = entry
-    samples.push(Sample { ..plain("S{at}"), concentration, stock, genome, wanted, boost })
-  }
-
-  Plan { roster: roster_of(samples), run, goal, pipette }
-}
+import ./units { Concentration, Stock }
 
 // A plain model of the bench, in floats. It follows the steps as a technician would, and returns
 // the femtomoles that reach the pool.

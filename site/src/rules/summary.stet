@@ -19,7 +19,9 @@ pub fn summarize(plan: Plan, forecasts: [Forecast]) -> Summary {
   claim every percent: Yield { result.enough_at(percent) == deep_enough(forecasts, percent) }
 
   thresholds = forecasts.filter_map(it => it.lowest_yield())
-  prove every percent: Yield { thresholds.count(it => it <= percent) == deep_enough(forecasts, percent) } by {
+  prove every percent: Yield {
+    thresholds.count(it => it <= percent) == deep_enough(forecasts, percent)
+  } by {
     thresholds_count_depths(forecasts, percent)
   }
 
@@ -34,7 +36,8 @@ pub fn summarize(plan: Plan, forecasts: [Forecast]) -> Summary {
 
 proof fn thresholds_count_depths(forecasts: [Forecast], percent: Yield) {
   require every it in forecasts { it.lowest_yield() returns _ }
-  claim forecasts.filter_map(it => it.lowest_yield()).count(it => it <= percent) == deep_enough(forecasts, percent)
+  claim forecasts.filter_map(it => it.lowest_yield()).count(it => it <= percent)
+    == deep_enough(forecasts, percent)
 
   if forecasts.last() is some(last) {
     thresholds_count_depths(forecasts[..forecasts.size - 1], percent)

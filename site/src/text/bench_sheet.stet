@@ -1,5 +1,6 @@
 // A recipe in words, for the page and for a spreadsheet.
 import csv
+import unicode
 import ../rules/forecast { Forecast }
 import ../rules/portion { Portion, strength_after, strength_of }
 import ../rules/recipe { Recipe }
@@ -23,8 +24,9 @@ pub fn sheet_of(recipe: Recipe, forecasts: [Forecast]) -> Sheet {
     sheet.line_count = 1
   }
 
+  names = tube_names(recipe.portions.map(portion => portion.sample))
   for at, portion in recipe.portions {
-    lines = lines_of(portion, sheet.line_count + 1)
+    lines = lines_of(portion, names[at], sheet.line_count + 1)
     sheet.line_count += lines.size
     left_over = portion.held_in(0) - portion.drawn_from(0)
     sheet.parts.push(Part {
@@ -38,14 +40,28 @@ pub fn sheet_of(recipe: Recipe, forecasts: [Forecast]) -> Sheet {
   sheet
 }
 
-fn lines_of(portion: Portion, first_number: Int) -> List<Line> {
+// What each sample's own tube is called. That's its name, unless the name could mean another tube,
+// and then its tag is added, which no other sample in the pool has.
+fn tube_names(samples: [Sample]) -> List<Text> {
+  keys = samples.map(sample => unicode.name_key(sample.name))
+  var uses = Map<Text, Int>()
+  for key in keys + ["buffer", "pool"] { uses.get_or_insert(key, 0) += 1 }
+
+  List.filled_by(samples.size, at => {
+    Sample { name, tag, .. } = samples[at]
+    is_clear = uses.get(keys[at]) == 1 and not name.contains(" 1:") and not name.ends_with("]")
+    if is_clear { name } else { "{name} [{tag.spelling}]" }
+  })
+}
+
+fn lines_of(portion: Portion, name: Str, first_number: Int) -> List<Line> {
   var lines = List<Line>()
   for at, step in steps_of(portion) {
     lines.push(Line {
       number: first_number + at,
       volume: step.volume,
-      from: label(portion, step.from),
-      into: label(portion, step.into),
+      from: label(portion, name, step.from),
+      into: label(portion, name, step.into),
       hint: if step.from is :buffer { "new tube" } else if step.into is :pool { "" } else { "mix" },
     })
   }
@@ -54,8 +70,8 @@ fn lines_of(portion: Portion, first_number: Int) -> List<Line> {
 }
 
 // A dilution is named for how much weaker it is than the sample, as in "Rice 1:10".
-fn label(portion: Portion, vessel: Vessel) -> Text {
-  Sample { name, concentration, .. } = portion.sample
+fn label(portion: Portion, name: Str, vessel: Vessel) -> Text {
+  concentration = portion.sample.concentration
   match vessel {
     :buffer => "buffer"
     :pool => "pool"

@@ -1,0 +1,162 @@
+import sim
+import ../rules/fixtures { Entry, plain, plan_of, plan_with, tag }
+import ../rules/forecast { forecast }
+import ../rules/pipette { Pipette }
+import ../rules/plan { Goal, Plan, Run }
+import ../rules/roster { Name }
+
+fn sheet_for(plan: Plan) -> Sheet {
+  recipe = Recipe.of(plan)
+  sheet_of(recipe, forecast(recipe, plan.run))
+}
+
+// A plain model of the bench, in floats. It knows a tube only by what's written on it. `dna` is the
+// femtomoles of each sample.
+data Tube { labels: List<Text>, liquid: Microliters, dna: List<F64> }
+
+fn empty_tube(written: Str, samples: [Sample]) -> Tube {
+  Tube { labels: [written], liquid: 0, dna: List.filled(samples.size, 0.0) }
+}
+
+// The samples' own tubes come first, and then the buffer and the pool.
+fn set_out(samples: [Sample]) -> List<Tube> {
+  var tubes = List<Tube>()
+  for at, it in samples {
+    var tube = Tube { ..empty_tube(it.name, samples), liquid: it.stock }
+    tube.labels.push("{it.name} [{it.tag.spelling}]")
+    tube.dna[at] = F64(it.stock) * F64(it.concentration)
+    tubes.push(tube)
+  }
+
+  tubes.push(Tube { ..empty_tube("buffer", samples), liquid: 1_000_000_000_000 })
+  tubes.push(empty_tube("pool", samples))
+  tubes
+}
+
+// A sample goes by its bare name only if nothing else on the bench does.
+fn find_tube(tubes: [Tube], cell: Str) -> Size {
+  written = csv.unescape_formula(cell)
+  if tubes.count(it => it.labels.last() == written) == 1 {
+    return tubes.find_where(it => it.labels.last() == written) else never
+  }
+
+  expect tubes.count(it => it.labels.has(written)) == 1
+  tubes.find_where(it => it.labels.has(written)) else never
+}
+
+fn pour(edit tubes: List<Tube>, from: Size, into: Size, volume: Microliters) {
+  expect volume <= tubes[from].liquid
+  fraction = F64(volume) / F64(tubes[from].liquid)
+  for at in 0..tubes[from].dna.size {
+    moved = tubes[from].dna[at] * fraction
+    tubes[from].dna[at] -= moved
+    tubes[into].dna[at] += moved
+  }
+
+  tubes[from].liquid -= volume
+  tubes[into].liquid += volume
+}
+
+// Follows the downloaded rows as a technician would, and returns the tubes as they're left.
+fn follow(rows: [List<Text>], samples: [Sample], pipette: Pipette) -> List<Tube> {
+  var tubes = set_out(samples)
+  for at, row in rows {
+    [number, amount, source, target, note, _, _] = row else panic("a row has seven cells")
+    volume = Microliters.read(amount) else panic("a volume is a plain number")
+    expect number == "{at + 1}"
+    expect volume >= pipette.minimum and volume.units % pipette.increment.units == 0
+    if note == "new tube" {
+      tubes.push(empty_tube(csv.unescape_formula(target), samples))
+    }
+
+    (from, into) = (find_tube(tubes, source), find_tube(tubes, target))
+    pour(edit tubes, from, into, volume)
+
+    // Nothing goes back into a sample or the buffer, and a dilution is as weak as its name says.
+    expect into > samples.size and (note == "") == (into == samples.size + 1)
+    if note == "mix" {
+      own = tubes[into].dna.find_where(it => it > 0.0) else panic("it has some of a sample")
+      fold = F64(samples[own].concentration) * F64(tubes[into].liquid) / tubes[into].dna[own]
+      expect target.ends_with(" 1:{fold.to_fixed(0).with_commas()}")
+    }
+  }
+
+  tubes
+}
+
+fn expect_sheet_is_true(plan: Plan) {
+  sheet = sheet_for(plan)
+  samples = sheet.parts.map(part => part.sample)
+  all_rows = csv.rows(sheet.to_csv(), ',')
+  rows = all_rows[1..]
+  tubes = follow(rows, samples, plan.pipette)
+  pool = tubes[samples.size + 1]
+  expect rows.size == sheet.line_count and pool.liquid == Recipe.of(plan).volume()
+
+  megabases = F64(plan.run.million_reads * plan.run.read_length) * F64(plan.run.usable) / 100.0
+  for at, part in sheet.parts {
+    depth = megabases * pool.dna[at] / pool.dna.sum() / F64(part.sample.genome)
+    expect depth * (1.0 - 1e-9) - 0.01 < F64(part.depth) <= depth * (1.0 + 1e-9)
+    expect part.left_over == tubes[at].liquid
+
+    own_rows = rows.filter(row => row[5] == part.sample.tag.spelling)
+    expect own_rows.map(row => row[6]) == List.filled(part.lines.size, "{part.depth}")
+  }
+
+  // The buffer brings the pool to its concentration, as nearly as the pipette can.
+  missing = pool.dna.sum() / F64(plan.goal.concentration) - F64(pool.liquid)
+  slack = F64(plan.pipette.increment) / 2.0 + 1e-4
+  if sheet.buffer.is_empty() {
+    expect missing < F64(plan.pipette.minimum) + slack
+  } else {
+    expect missing.abs() <= slack
+  }
+}
+
+// Names that could be taken for each other or for another tube, or that a CSV has to escape.
+const awkward_names: List<Name> = [
+  "Rice", "rice", "Rice 1:10", "Rice 1:100", "Rice [S0]", "Rice [S1]", "buffer", "pool", "=A1",
+  "Oat, \"wild\"",
+]
+
+test "following the downloaded sheet gives what it says" (
+  entries: List<Entry>,
+  run: Run,
+  goal: Goal,
+  pipette: Pipette,
+) {
+  var plan = plan_with(entries, run, goal, pipette)
+  for sample in copy plan.roster.samples {
+    plan.roster.update(Sample { ..sample, name: awkward_names[Sim.below(awkward_names.size)] })
+  }
+
+  expect_sheet_is_true(plan)
+}
+
+test "so it does with none to three dilutions, and a sample that runs out" {
+  var plan = plan_of([
+    plain("Oat"),
+    Sample { ..plain("Rye"), concentration: 333.33 },
+    Sample { ..plain("Pea"), concentration: 9_999, wanted: 1 },
+    Sample { ..plain("Fig"), concentration: 9_999, wanted: 0.01, stock: 2.55 },
+    Sample { ..plain("Yam"), stock: 3.33 },
+  ])
+  plan.pipette = Pipette { increment: each(0.01, 0.05, 0.1) }
+  expect sheet_for(plan).parts.map(part => part.lines.size) == [1, 3, 5, 7, 1]
+  expect_sheet_is_true(plan)
+}
+
+fn sources(names: [Name]) -> List<Text> {
+  var samples = List<Sample>()
+  for at, name in names { samples.push(Sample { ..plain("S{at}"), name }) }
+  expect_sheet_is_true(plan_of(samples))
+  sheet_for(plan_of(samples)).parts.map(part => part.lines[0].from)
+}
+
+test "a sample goes by its tag too, if its name could mean another tube" {
+  expect sources(["Rice", "Oat", "Rice"]) == ["Rice [S0]", "Oat", "Rice [S2]"]
+  expect sources(["Rice", "RICE"]) == ["Rice [S0]", "RICE [S1]"]
+  expect sources(["buffer", "Pool", "Pool 2"]) == ["buffer [S0]", "Pool [S1]", "Pool 2"]
+  expect sources(["Rice", "Rice 1:10"]) == ["Rice", "Rice 1:10 [S1]"]
+  expect sources(["Rice", "Rice", "Rice [S0]"]) == ["Rice [S0]", "Rice [S1]", "Rice [S0] [S2]"]
+}
