@@ -16,8 +16,9 @@ const folds = [2, 5, 10, 20, 50, strongest_fold]
 pub type Poured = Microliters where 0.01 <= it <= 20_000
 pub type Strength = Int where 0 <= it <= 1_000_000_000_000
 
-// A new tube, which gets `aliquot` from the tube before it, and `buffer`.
-pub data Dilution { aliquot: Poured, buffer: Poured }
+// A new tube, which gets `aliquot` from the tube before it, and `buffer`. It's always a whole
+// number of times weaker.
+pub data Dilution { aliquot: Poured, buffer: Poured } where buffer.units % aliquot.units == 0
 
 // `volume` goes into the pool from the last dilution, or else straight from the sample. `aim` is
 // the amount that was asked for, which no prediction uses.
@@ -49,18 +50,27 @@ pub fn Portion.amount(self) -> Int { @strength() * @volume.units }
 
 // A series leaves `carried` parts of the sample in `mixed` parts of liquid. These two are the
 // claims' own account of it, and share nothing with `strength_after`.
-spec fn carried(dilutions: [Dilution]) -> Int {
+pub spec fn carried(dilutions: [Dilution]) -> Int {
   claim result >= 1
 
   last = dilutions.last() else return 1
   carried(dilutions[..dilutions.size - 1]) * last.aliquot.units
 }
 
-spec fn mixed(dilutions: [Dilution]) -> Int {
+pub spec fn mixed(dilutions: [Dilution]) -> Int {
   claim result >= 1
 
   last = dilutions.last() else return 1
   mixed(dilutions[..dilutions.size - 1]) * (last.aliquot.units + last.buffer.units)
+}
+
+// How many times weaker than the sample the last tube in a series is.
+pub fn fold_of(dilutions: [Dilution]) -> Int {
+  decreases dilutions.size
+  claim result * carried(dilutions) == mixed(dilutions)
+
+  last = dilutions.last() else return 1
+  fold_of(dilutions[..dilutions.size - 1]) * (last.buffer.units / last.aliquot.units + 1)
 }
 
 // Whether its volumes bring just this amount of DNA to the pool, with nothing lost to rounding.

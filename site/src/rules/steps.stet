@@ -8,7 +8,7 @@ pub type Vessel = buffer | tube(Size) | pool
 
 pub data Step { volume: Microliters, from: Vessel, into: Vessel }
 
-spec fn taken_from(steps: [Step], vessel: Vessel) -> Int {
+pub spec fn taken_from(steps: [Step], vessel: Vessel) -> Int {
   steps.sum(step => if step.from == vessel { step.volume.units } else { 0 })
 }
 
@@ -27,6 +27,8 @@ pub fn steps_of(portion: Portion) -> List<Step> {
   }
 
   claim result[2 * count] == Step { volume: portion.volume, from: :tube(count), into: :pool }
+
+  claim taken_from(result, :tube(0)) == portion.drawn_from(0).units
 
   // Someone who follows them is never asked for the impossible.
   claim every pipette: Pipette {

@@ -11,7 +11,7 @@ Ticks is Json
 
 live store = storage.slot("ticks", Ticks {})
 
-pub live sheet = sheet_of(bench.recipe, bench.forecasts)
+pub live sheet = sheet_of(bench.recipe, bench.plan.run)
 live signature = @sheet.signature()
 live is_current = @store.value.signature == @signature
 
