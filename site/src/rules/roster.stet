@@ -109,6 +109,15 @@ pub fn Roster.update(edit self, sample: Sample) {
     @samples[at] == if before.id == sample.id { updated } else { before }
   }
 
+  // A change to its numbers or its name never takes a sample out of the pool.
+  claim every at, before in old @samples {
+    if before.id == sample.id
+        and before.tag == sample.tag
+        and before.is_pooled == sample.is_pooled {
+      @samples[at] == sample
+    }
+  }
+
   at = @samples.find_where(other => other.id == sample.id) else return
   is_blocked = @samples.any(other => other.blocks(sample))
   @samples[at] = Sample { ..sample, is_pooled: sample.is_pooled and not is_blocked }
@@ -116,15 +125,27 @@ pub fn Roster.update(edit self, sample: Sample) {
 
 // Puts a sample in the pool, and takes out whichever had its tag.
 pub fn Roster.swap_in(edit self, id: Int) {
-  sample = @find(id) else return
-  for blocker in @samples.filter(other => other.blocks(sample)) {
-    @update(Sample { ..blocker, is_pooled: false })
+  claim @samples.size == old @samples.size
+  claim if (old self).find(id) is some(chosen) {
+    every at, it in old @samples {
+      @samples[at] == Sample {
+        ..it,
+        is_pooled: it.id == id or (it.is_pooled and not it.tag.clashes_with(chosen.tag)),
+      }
+    }
+  } else {
+    identical(self, old self)
   }
+
+  sample = @find(id) else return
+  @samples = @samples.map(it => Sample { ..it, is_pooled: it.is_pooled and not it.blocks(sample) })
 
   @update(Sample { ..sample, is_pooled: true })
 }
 
 pub fn Roster.remove(edit self, id: Int) {
+  claim @samples == (old @samples).filter(it => it.id != id)
+
   at = @samples.find_where(sample => sample.id == id) else return
   _ = @samples.remove(at)
 }

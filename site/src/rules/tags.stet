@@ -134,12 +134,28 @@ proof fn bases_count_as_typed(bases: [u8]) {
   claim bases.flat_map(counted) == bases
 }
 
+spec fn mismatches(a: [u8], b: [u8]) -> Int {
+  range_list(0, min(a.size, b.size)).count(at => a[at] != b[at])
+}
+
+proof fn longer_has_no_fewer(a: [u8], b: [u8], longer_a: [u8], longer_b: [u8]) {
+  require a.is_prefix_of(longer_a) and b.is_prefix_of(longer_b)
+  claim mismatches(a, b) <= mismatches(longer_a, longer_b)
+}
+
 // Whether a misread letter or two could turn one sequence into the other.
 pub fn Tag.is_close_to(self, other: Tag) -> Bool {
+  claim result
+    == (@is_sequence
+      and other.is_sequence
+      and (mismatches(@first, other.first) + mismatches(@second, other.second) <= 2
+        or mismatches(@letters, other.letters) <= 2))
+
   if not (@is_sequence and other.is_sequence) { return false }
   in_first = differences(@first, other.first)
 
   // The letters start with the first index, so this settles both ways of comparing them.
+  proof longer_has_no_fewer(@first, other.first, @letters, other.letters)
   if in_first >= safe_differences { return false }
   in_first + differences(@second, other.second) < safe_differences
     or differences(@letters, other.letters) < safe_differences
@@ -147,8 +163,12 @@ pub fn Tag.is_close_to(self, other: Tag) -> Bool {
 
 // It stops counting once there are enough to be safe.
 fn differences(a: [u8], b: [u8]) -> Int {
+  claim result == min(mismatches(a, b), safe_differences)
+
   var count = 0
   for at in 0..min(a.size, b.size) {
+    invariant count == range_list(0, at).count(i => a[i] != b[i]) and count < safe_differences
+
     if a[at] != b[at] { count += 1 }
     if count >= safe_differences { break }
   }
