@@ -1,5 +1,6 @@
+import csv
 import test_tabs { BrowserTab, css, open_tab }
-import ../driving { depths, enter }
+import ../driving { depths, enter, import_many }
 
 with test_tabs
 
@@ -109,4 +110,25 @@ test "the download has the same steps" {
     "4,1.60,Arabidopsis 1:5,pool,,ATTACTCG,37.47",
     "5,3.20,Rice,pool,,TCCGGAGA,38.87",
   ]
+}
+
+// The download is followed step by step in bench_sheet.tests, so this ties the page to that.
+test "for a plate of samples, the page shows the download's every step and depth" {
+  tab = open_tab("/")
+  import_many(tab, 24)
+  enter(tab, "Name of Line 2", "Line 1")
+  enter(tab, "Usable, %", "60")
+  designed = depths(tab)
+  tab.click("Bench sheet")
+  tab.click("Download CSV")
+  all_rows = csv.rows(tab.downloads()[0].body.utf8_lossy(), ',')
+  rows = all_rows[1..]
+  expect rows.any(row => row[4] == "mix")
+    and rows.any(row => row[2] == "Line 1 [AAAAAAAA+AAAAAAAA]")
+  expect lines(tab) == rows.map(row => copy "{row[1]} µL {row[2]} into {row[3]} {row[4]}".trim())
+
+  poured = rows.filter(row => row[3] == "pool" and row[2] != "buffer")
+  expect tab.texts(css(".part .tag")) == poured.map(row => row[5])
+  expect tab.texts(css(".outcome b")) == poured.map(row => "{row[6]}×")
+  expect tab.texts(css(".outcome b")) == designed
 }
