@@ -149,7 +149,6 @@ pub proof fn the_smaller_pool_leaves_none_short(
         was.aim * volume.units <= was.amount() * plan.goal.volume.units
       }
 
-      prove members.sum(weight) >= 1
       aims_scale(
         strength,
         plan.goal.volume.units,

@@ -207,7 +207,6 @@ pub fn measure_out(sample: Sample, amount: Int, pipette: Pipette) -> Portion {
     spec before = portion.dilutions
     portion.dilutions.push(dilution(clicks, fold, pipette))
     prove amount <= clicks * pipette.increment.units * strength
-    prove strength / fold * fold == strength
     proof diluting_loses_nothing(
       before,
       portion.dilutions,

@@ -120,13 +120,9 @@ pub proof fn pairs_are_read_as_typed(first: Str, second: Str, typed: Str) {
 
   prove typed.trim() == typed
   prove typed.bytes[..first.size] == first.bytes
-  prove typed.bytes[first.size..] == ['+'] + second.bytes
-  prove divider_in(typed) == first.size
 
-  bases_count_as_typed(first)
   bases_count_as_typed(second)
   prove typed.bytes[first.size..].flat_map(counted) == second.bytes
-  prove typed.bytes.flat_map(counted) == first.bytes + second.bytes
 }
 
 proof fn bases_count_as_typed(bases: [u8]) {

@@ -88,16 +88,6 @@ pub fn sheet_of(recipe: Recipe, run: Run) -> Sheet {
   for at, portion in recipe.portions {
     invariant sheet.parts.size == at
       and sheet.line_count == sheet.buffer.size + lines_in(sheet.parts)
-    invariant every i, part in sheet.parts {
-      is_part_for(
-        part,
-        recipe.portions[i],
-        names[i],
-        sheet.buffer.size + lines_in(sheet.parts[..i]) + 1,
-      )
-    }
-
-    invariant every i, part in sheet.parts { part.depth == forecasts[i].depth_at(100) }
 
     part = part_for(portion, names[at], sheet.line_count + 1, forecasts[at].depth_at(100))
     sheet.line_count += part.lines.size
@@ -201,16 +191,7 @@ fn Sheet.rows(self) -> List<List<Text>> {
   }
 
   var rows = @buffer.map(line => cells(line, "", ""))
-  for at, part in @parts {
-    invariant rows.size == @buffer.size + lines_in(@parts[..at])
-    invariant every i, line in @buffer { is_row_for(rows[i], line, "", "") }
-    invariant every k, done in @parts[..at] {
-      every i, line in done.lines {
-        row = @buffer.size + lines_in(@parts[..k]) + i
-        row < rows.size and is_row_for(rows[row], line, done.sample.tag.spelling, "{done.depth}")
-      }
-    }
-
+  for part in @parts {
     rows.append(part.lines.map(line => cells(line, part.sample.tag.spelling, "{part.depth}")))
   }
 

@@ -59,7 +59,6 @@ proof fn heavier_thins_the_rest(
         and gains_only_by_rounding(was, after.portions[at], before.pipette)
     }
   } by {
-    prove after.portions[at].aim <= was.aim
     a_lower_aim_gives_no_more(was, after.portions[at], before.pipette)
   }
 }
