@@ -73,28 +73,26 @@ pub proof fn a_boost_thins_the_rest(low: Plan, high: Plan, at: Size, boost: Boos
   }
 }
 
-// While no sample runs out, the pool has all the DNA that's wanted, less rounding. So a boost can
-// then only deepen another sample by rounding.
-pub proof fn the_pool_is_full_unless_one_runs_out(plan: Plan) {
-  claim if Recipe.of(plan) returns recipe
-      and recipe.portions.size > 0
-      and not recipe.portions.any(it => it.falls_short(plan.pipette)) {
-    2 * amount_in(plan.goal) <= recipe.portions.sum(
-      it => 2 * it.amount() + it.strength() * plan.pipette.increment.units + 2
-    )
+spec fn rounding_in(portions: [Portion], pipette: Pipette) -> Int {
+  portions.sum(it => it.strength() * pipette.increment.units + 2)
+}
+
+// The pool has less DNA than is wanted only if a sample runs out, and more only if one is too
+// strong, give or take half a click of each. So otherwise only rounding can deepen another sample.
+pub proof fn the_pool_has_the_dna_that_is_wanted(plan: Plan) {
+  claim if Recipe.of(plan) returns recipe and recipe.portions.size > 0 {
+    excess = recipe.portions.sum(it => it.amount()) - amount_in(plan.goal)
+    rounding = rounding_in(recipe.portions, plan.pipette)
+    (-rounding <= 2 * excess or recipe.portions.any(it => it.falls_short(plan.pipette)))
+      and (2 * excess <= rounding or recipe.portions.any(it => it.is_least(plan.pipette)))
   } by {
-    spec recipe = Recipe.of(plan)
+    spec portions = Recipe.of(plan).portions
     spec members = plan.members()
     spec whole = amount_in(plan.goal)
-    spec total = members.sum(weight)
-    prove is_divided(recipe, members, whole)
-    aims_add_up(recipe.portions, members, whole, total)
-    prove total >= 1
-    prove whole <= recipe.portions.sum(it => it.aim + 1)
-    sum_le(
-      recipe.portions,
-      it => 2 * (it.aim + 1),
-      it => 2 * it.amount() + it.strength() * plan.pipette.increment.units + 2,
-    )
+    prove is_divided(Recipe.of(plan), members, whole)
+    aims_add_up(portions, members, whole, members.sum(weight))
+    prove members.sum(weight) >= 1
+    prove portions.sum(it => it.aim) <= whole <= portions.sum(it => it.aim + 1)
+    misses_add_up(portions, plan.pipette)
   }
 }

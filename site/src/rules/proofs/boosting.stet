@@ -2,12 +2,29 @@ part of boosting
 
 proof fn aims_add_up(portions: [Portion], members: [Sample], whole: Int, total: Int) {
   require portions.size == members.size
-  require every at, it in portions { whole * weight(members[at]) < (it.aim + 1) * total }
-  claim whole * members.sum(weight) <= portions.sum(it => it.aim + 1) * total
+  require every at, it in portions {
+    it.aim * total <= whole * weight(members[at]) < (it.aim + 1) * total
+  }
+
+  claim portions.sum(it => it.aim) * total
+    <= whole * members.sum(weight)
+    <= portions.sum(it => it.aim + 1) * total
 
   if portions.size > 0 {
     aims_add_up(portions[..portions.size - 1], members[..members.size - 1], whole, total)
   }
+}
+
+proof fn misses_add_up(portions: [Portion], pipette: Pipette) {
+  require every it in portions { it.is_nearest(pipette) }
+
+  spec dna = portions.sum(it => it.amount())
+  claim 2 * (portions.sum(it => it.aim + 1) - dna) <= rounding_in(portions, pipette)
+    or portions.any(it => it.falls_short(pipette))
+  claim 2 * (dna - portions.sum(it => it.aim)) <= rounding_in(portions, pipette)
+    or portions.any(it => it.is_least(pipette))
+
+  if portions.size > 0 { misses_add_up(portions[..portions.size - 1], pipette) }
 }
 
 spec fn takes_part(sample: Sample, least: Int) -> Bool {
