@@ -17,17 +17,21 @@ A first visit shows an example, and **New pool** clears it.
 
 ## The rules that it keeps
 
-These are proved for every input, in site/src/rules, of any calculation that finishes. It isn't proved that none panics, though tests try the ends of every range.
+These are proved for every input, of any calculation that finishes. It isn't proved that none panics, though tests try the ends of every range. The proofs stop at the values that the views are given, and at the rows that the CSV's writer is given.
 
-1. **No step asks for less than the pipette's minimum.** That includes dilutions and buffer, and every volume is a multiple of the pipette's increment.
-2. **No step takes more liquid than there is,** from a sample or from a dilution of it.
-3. **Samples with the same tag never share a pool.** Saved data that breaks this is refused as it's read. Reducing a tag to the letters that are compared is only tested, and so is the clash between a sequence and one that it's the start of.
-4. **Predicted depths come from the rounded volumes.** The steps have the very volumes that the prediction uses. A depth is the sample's part of the pooled DNA, times the run's bases, over its genome, rounded down. The depths never add up to more bases than the run gives. Working out the DNA in a diluted volume, and the run's bases, is only tested.
-5. **Each volume is within half an increment of the sample's share,** unless the sample gives all that can be drawn from it, or is still too strong after three dilutions. Choosing which samples take part, and weighing them, is only tested.
-6. **Raising one sample's boost never lowers its own aim, and never raises another's.** No other sample puts more DNA in the pool than before, beyond half an increment's worth in each recipe. A depth is a part of the whole pool, though, so another's can still rise. While no sample runs out, the pool has all the DNA that's wanted, less rounding, and so only rounding can raise it. If the boosted sample has run out, it has no more to give, so the pool shrinks, and another that has run out can get much deeper.
+1. **No step asks for less than the pipette's minimum.** That's every line of the bench sheet, including dilutions and buffer, and every volume is a multiple of the pipette's increment.
+2. **No step takes more liquid than there is,** from a sample or from a dilution of it. What the sheet says is left over is the sample's volume, less what its steps take.
+3. **Samples with the same tag never share a pool.** Tags clash just when [the rule below](#where-the-brief-was-silent) says so, and only their letters and digits count. Saved data that breaks this is checked and refused as it's read. A pair that's typed as capitals around a plus is divided there. Dividing one that's typed any other way is only tested.
+4. **Predicted depths come from the rounded volumes.** The sheet and the CSV's rows have the very volumes that the prediction uses, in order, with each sample's own depth. The DNA in a diluted volume is worked out exactly from what was mixed. A depth is the sample's part of the pooled DNA, times the run's usable bases, over its genome, rounded down. The depths never add up to more bases than the run gives.
+5. **Each volume is within half an increment of the sample's share,** unless the sample gives all that can be drawn from it, or is still too strong after three dilutions of 1:100. Every sample in the pool gets a share if the pipette can draw anything from it, in proportion to its genome size × wanted depth × boost.
+6. **Raising one sample's boost never lowers the share that it's aimed at, and never raises another's.** No other sample puts more DNA in the pool than it did, beyond half an increment's worth in each of the two recipes. Another's *depth* can still rise, since that's its part of the whole pool. Without either of rule 5's exceptions, the pool has the DNA that's wanted, give or take rounding, so only rounding can raise it. With them, it can rise a lot. Say that A and B have both run out. Boosting A gets no more from A, but takes less of the rest, so B's part grows: from 13× to 24× in one test.
 7. **The lowest yield that's given for a sample is exact.** At any whole percentage up to 120, the sample reaches its wanted depth just when the yield is at least that.
+8. **The buffer is within half an increment of what gives the pool its concentration.** There's none only if what's needed would round to less than the pipette can take. The pool's volume is the sum of what goes in, and its concentration is right to the nearest 0.01 nM.
+9. **Every sample that runs out is listed in a warning, and after "Make … µL instead" none is short of its share.** That's the most whole microliters that their DNA would cover, and it's offered unless that's under 1 µL. A smaller pool can leave another sample too strong, which then gets its own warning.
+10. **Compare counts the samples whose depth reaches what's wanted,** out of all in the pool, including any that's too scarce to pipette. "All are deep enough from" is exact. The verdict has just the pools with the highest count, and none if that's 0.
+11. **A dilution's name says exactly how much weaker it is than its sample,** and each step names the tubes that it uses. That no two tubes have the same name is only tested.
 
-The rest is only tested: all that the page draws and prints, the buffer's volume beyond rule 1, the warnings, the counts under Compare, saving, undo, and importing and exporting. One test follows the steps of generated plans on a plain model of the bench, and compares what reaches the pool with the predicted depths. Page tests read the figures, steps and drawings back, and compare them with answers that were worked out separately.
+The rest is only tested: all that the page draws and prints, the CSV's quoting, the steps' notes, the share in percent, the bases wanted, the other warnings, matching samples between pools, ticks, saving, undo, and importing and exporting. One test follows the downloaded CSV of generated plans on a plain model of the bench, which knows a tube only by its name. It compares what reaches the pool, and what's left over, with what the sheet says. Page tests read the figures, steps and drawings back, and compare them with that download and with answers that were worked out separately.
 
 ## Where the brief was silent
 
@@ -45,7 +49,7 @@ The rest is only tested: all that the page draws and prints, the buffer's volume
 
 ## The code
 
-In site/src, rules/ has the arithmetic and its claims, text/ reads and writes text, state/ has what's saved, and views/ draws it.
+In site/src, rules/ has the arithmetic and its claims, with the longer proofs' lemmas in rules/proofs/. text/ reads and writes text, and has the bench sheet's claims. state/ has what's saved, and views/ draws it.
 
 The page uses Stet's look, data_table, dialog, toasts, tabs, tooltips, shortcuts, combobox, uploads, icons and undo. It leaves these:
 
