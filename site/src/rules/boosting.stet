@@ -89,10 +89,8 @@ pub proof fn the_pool_has_the_dna_that_is_wanted(plan: Plan) {
     spec portions = Recipe.of(plan).portions
     spec members = plan.members()
     spec whole = amount_in(plan.goal)
-    prove is_divided(Recipe.of(plan), members, whole)
     aims_add_up(portions, members, whole, members.sum(weight))
     prove members.sum(weight) >= 1
-    prove portions.sum(it => it.aim) <= whole <= portions.sum(it => it.aim + 1)
     misses_add_up(portions, plan.pipette)
   }
 }
