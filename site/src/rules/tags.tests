@@ -47,3 +47,16 @@ test "pairs of different lengths are close if their indexes are" {
   expect not tag("ATTACTCG+TATAGCCT").is_close_to(tag("ATTACTCAAT+TATAGCGAGT"))
   expect tag("ATTACTCG+TATAGCCT").is_close_to(tag("ATTACTC+GTATAGCCA"))
 }
+
+// Whether both would be taken as tags, and be let into one pool.
+fn can_share(one: Str, other: Str) -> Bool {
+  Tag.parse(one) is some(a) and Tag.parse(other) is some(b) and not a.clashes_with(b)
+}
+
+test "no way of writing a sequence lets it share a pool with itself" {
+  expect not can_share("ATTACTCG+N/A", "ATTACTCG")
+  expect not can_share("D701-ATTACTCG", "ATTACTCG")
+  expect not can_share("ATTACTCGNNNNNNNNN+TATAGCCT", "ATTACTCG+TATAGCCT")
+  expect not can_share("ATTA CTCG-TATA GCCT", "ATTACTCGAT+TATAGCCTGT")
+  expect not can_share("ATTA CTCG", "ATTACT+TATAGC")
+}
