@@ -1,3 +1,4 @@
+import sim
 import ./fixtures { tag }
 
 test "case, spaces and punctuation don't make a different tag" {
@@ -59,4 +60,67 @@ test "no way of writing a sequence lets it share a pool with itself" {
   expect not can_share("ATTACTCGNNNNNNNNN+TATAGCCT", "ATTACTCG+TATAGCCT")
   expect not can_share("ATTA CTCG-TATA GCCT", "ATTACTCGAT+TATAGCCTGT")
   expect not can_share("ATTA CTCG", "ATTACT+TATAGC")
+}
+
+type Base = a | c | g | t
+type IndexLength = Int where 6 <= it <= 10
+
+// A tag as the machine reads it. A kit has from 6 to 10 of each index's letters.
+data Indexes { first: [Base; 10], second: [Base; 10] }
+
+// How one sample's tag is written down. A single index has no `second`.
+data Writing { first: IndexLength, second: IndexLength?, group: IndexLength }
+
+fn index_text(bases: [Base], length: IndexLength, group: Int, gap: Str) -> Text {
+  bases[..length].chunks(group).map(run => run.map(it => it.name).join("")).join(gap).upper_ascii()
+}
+
+fn bare(indexes: Indexes, writing: Writing, divider: Str, group: Int = 10, gap: Str = "") -> Text {
+  first = index_text(indexes.first, writing.first, group, gap)
+  length = writing.second else return first
+  "{first}{divider}{index_text(indexes.second, length, group, gap)}"
+}
+
+// The ways that people and other programs write the same indexes.
+fn spellings(indexes: Indexes, writing: Writing) -> List<Text> {
+  var all = List<Text>()
+  for divider in ["+", "-", " "] {
+    plain = bare(indexes, writing, divider)
+    all.append([plain, plain.lower_ascii(), "+{plain}", "{plain}+", "D701{divider}{plain}"])
+    for extra in ["N/A", "none", "1", "NNNNNNNN"] { all.push("{plain}{divider}{extra}") }
+    for gap in [" ", "-"] {
+      all.push(bare(indexes, writing, divider, writing.group - 3, gap))
+    }
+  }
+
+  all
+}
+
+test "tags with the same indexes never share a pool, however they're written" (
+  indexes: Indexes,
+  one: Writing,
+  other: Writing,
+) {
+  for a in spellings(indexes, one) {
+    for b in spellings(indexes, other) { expect (a, b, can_share(a, b)) == (a, b, false) }
+  }
+}
+
+test "plainly written tags share a pool if a letter of either index differs" (
+  indexes: Indexes,
+  one: Writing,
+  other: Writing,
+) {
+  var changed = copy indexes
+  edit index = if one.second is none or other.second is none or Sim.below(2) == 0 {
+    changed.first
+  } else {
+    changed.second
+  }
+
+  at = Sim.below(6)
+  index[at] = if index[at] == :a { :c } else { :a }
+  for divider in ["+", "-", " ", " + "] {
+    expect can_share(bare(indexes, one, divider), bare(changed, other, divider))
+  }
 }
