@@ -1,4 +1,5 @@
 import test_tabs { css, open_tab }
+import ./driving { enter }
 
 with test_tabs
 
@@ -65,6 +66,17 @@ test "pools that were saved with clashing pairs are kept, with the later sample 
   tab.store(:local, "plan", first_release_plan.replace("ATTACTCGAT+TATAGCCTGT", "attactcg"))
   tab.reload()
   expect tab.has_text(css(".alert"), "couldn't be read")
+}
+
+test "a saved tag that would now be refused is kept, with a warning until it's mended" {
+  tab = open_tab("/")
+  tab.store(:local, "plan", first_release_plan.replace("ATTACTCGAT+TATAGCCTGT", "GGCTCTGA+N/A"))
+  tab.reload()
+  expect tab.texts(css(".concerns b")) == ["A tag that can't be checked against the others: Rye."]
+  enter(tab, "Tag of Rye", "GGCTCTGA+none")
+  expect tab.value("Tag of Rye") == "GGCTCTGA+N/A"
+  enter(tab, "Tag of Rye", "GGCTCTGA")
+  expect tab.count(css(".concerns")) == 0
 }
 
 test "with no samples and no saved pools, each screen says what to do" {

@@ -18,6 +18,7 @@ pub type Concern =
   | too_shallow(List<Text>)
   | off_concentration(Nanomolar)
   | close_tags(List<Text>)
+  | unclear_tags(List<Text>)
   | same_tags(List<Text>)
 
 // How far, in percent, the pool's concentration can be from the goal without a warning.
@@ -48,6 +49,7 @@ pub fn concerns_of(plan: Plan, recipe: Recipe, forecasts: [Forecast]) -> List<Co
     :too_shallow(forecasts.filter(it => not it.is_enough_at(100)).map(it => it.sample.name)),
     :off_concentration(recipe.concentration()),
     :close_tags(close_pairs(recipe.portions)),
+    :unclear_tags(names(samples.filter(it => it.is_pooled and not it.tag.is_clear()))),
     :same_tags(
       names(samples.filter(it => not it.is_pooled and plan.roster.blocker_of(it) is not none))
     ),
@@ -72,6 +74,7 @@ fn applies(concern: Concern, plan: Plan, recipe: Recipe) -> Bool {
       | :too_strong(about)
       | :too_shallow(about)
       | :close_tags(about)
+      | :unclear_tags(about)
       | :same_tags(about) => not about.is_empty()
   }
 }

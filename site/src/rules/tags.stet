@@ -4,11 +4,15 @@
 // Anything shorter is taken for a name, even if it's spelled with A, C, G and T.
 const shortest_sequence = 4
 
+// No kit's index is shorter than this, and no kit's name has so many of A, C, G and T in a row.
+const shortest_index = 6
+
 // Software that sorts reads usually forgives one misread letter, so two tags need three
 // differences to be safe from each other.
 const safe_differences = 3
 
-pub const tag_rule = "A tag is made of the letters A to Z and digits, with + or - between parts."
+pub const tag_rule =
+  "A tag is a kit's name, in A to Z and digits, or a sequence alone, with a + between its indexes."
 
 // `letters` is what's compared, so that "acgt-ttga" and "ACGT+TTGA" are the same tag. The machine
 // reads a pair's two indexes separately, so those letters are also kept as `first` and `second`.
@@ -50,7 +54,34 @@ fn divider_in(spelling: [u8]) -> Size {
 // Other alphabets are refused, since a Cyrillic "А" would pass for a different tag than "A".
 fn is_allowed(byte: u8) -> Bool { byte is 'A'..='Z' | 'a'..='z' | '0'..='9' or is_mark(byte) }
 
+// Reads a tag that's being entered.
 pub fn Tag.parse(typed: Str) -> Tag? {
+  claim result == if read_tag(typed) is some(tag) and tag.is_clear() { tag } else { none }
+
+  tag = try read_tag(typed)
+  if tag.is_clear() { tag } else { none }
+}
+
+// Whether it's certain which indexes it stands for, if it has any. Otherwise it could be pooled
+// with the same ones, as "ATTACTCG+N/A" could if it were taken for a name.
+pub fn Tag.is_clear(self) -> Bool {
+  if @letters
+      .split_where(it => it is not 'A' | 'C' | 'G' | 'T')
+      .all(it => it.size < shortest_index) {
+    return true
+  }
+
+  if not @is_sequence { return false }
+  if @spelling.bytes.get(divider_in(@spelling)) == '+' and not @second.is_empty() {
+    return @spelling.bytes.count(it => it == '+') == 1
+  }
+
+  // Any other mark might only be there to make one index easier to read.
+  groups = @spelling.bytes.split_where(is_mark).count(it => not it.is_empty())
+  groups == 1 or (groups == 2 and min(@first.size, @second.size) >= shortest_index)
+}
+
+fn read_tag(typed: Str) -> Tag? {
   claim (result is none)
     == (letters_of(typed.trim()).is_empty() or not typed.trim().bytes.all(is_allowed))
   claim if result is some(tag) { tag.spelling == typed.trim() }
@@ -123,6 +154,15 @@ pub proof fn pairs_are_read_as_typed(first: Str, second: Str, typed: Str) {
 
   bases_count_as_typed(second)
   prove typed.bytes[first.size..].flat_map(counted) == second.bytes
+  prove first.bytes.count(it => it == '+') == 0 and second.bytes.count(it => it == '+') == 0
+  prove typed.bytes.count(it => it == '+') == 1
+  prove divider_in(typed) == first.size
+  prove if read_tag(typed) returns found {
+    found is some(tag)
+      and tag.is_sequence
+      and tag.first == first.bytes
+      and tag.second == second.bytes
+  }
 }
 
 proof fn bases_count_as_typed(bases: [u8]) {
@@ -172,9 +212,10 @@ fn differences(a: [u8], b: [u8]) -> Int {
   count
 }
 
-// A tag is saved as it was spelled.
+// A tag is saved as it was spelled. One that isn't clear is still read, and gets a warning, since
+// refusing it would lose every saved pool along with it.
 pub Tag is StandIn {
   fn stand_in(self) -> Text { @spelling }
 
-  fn from_stand_in(take spelling: Text) -> Tag? { Tag.parse(spelling) }
+  fn from_stand_in(take spelling: Text) -> Tag? { read_tag(spelling) }
 }

@@ -60,6 +60,11 @@ test "no way of writing a sequence lets it share a pool with itself" {
   expect not can_share("ATTACTCGNNNNNNNNN+TATAGCCT", "ATTACTCG+TATAGCCT")
   expect not can_share("ATTA CTCG-TATA GCCT", "ATTACTCGAT+TATAGCCTGT")
   expect not can_share("ATTA CTCG", "ATTACT+TATAGC")
+  expect not can_share("ATTACT-TATAGC+", "ATTACTCG")
+}
+
+test "a kit's name is taken, even with some of a sequence's letters" {
+  expect Tag.parse(each("UDI-017", "TAG-A", "GATC 12", "SI-GA-A1", "D701+D501")) is not none
 }
 
 type Base = a | c | g | t

@@ -36,6 +36,10 @@ fn explain(concern: Concern, plan: Plan) -> (Text, Text) {
       "Tags only a letter or two apart: {listed(pairs)}.",
       "A misread letter could give one sample's reads to the other.",
     )
+    :unclear_tags(names) => (
+      "A tag that can't be checked against the others: {listed(names)}.",
+      "Write its sequence alone, with a + between its indexes.",
+    )
     :same_tags(names) => (
       "Kept out by a tag that's taken: {listed(names)}.",
       "In the table of samples, change the tag, or tick the sample to swap it in.",
