@@ -132,3 +132,33 @@ test "for a plate of samples, the page shows the download's every step and depth
   expect tab.texts(css(".outcome b")) == poured.map(row => "{row[6]}×")
   expect tab.texts(css(".outcome b")) == designed
 }
+
+// Every plate has the same tags and numbers, as it does when a lab has one kit and one species.
+fn import_plate(tab: BrowserTab, plate: Str) {
+  tab.click("Design")
+  tab.click("Import")
+  tab.paste(
+    "List of samples",
+    "Sample,Tag,nM,Volume,Genome (Mb),Depth\n{plate} 1,A1,10,50,390,30\n{plate} 2,A2,10,50,390,30",
+  )
+  tab.click("Replace all")
+  tab.click("Bench sheet")
+}
+
+test "the next plate starts with no ticks, though its tags and volumes are the same" {
+  tab = open_tab("/")
+  import_plate(tab, "May")
+  tab.click(css(".part:nth-child(2) input"))
+  expect tab.is_visible("1 of 3 steps done")
+  import_plate(tab, "June")
+  expect tab.is_visible("0 of 3 steps done")
+}
+
+test "a pool's ticks outlast ticks on another pool" {
+  tab = open_sheet()
+  tab.click(css(".part:nth-child(3) input"))
+  import_plate(tab, "May")
+  tab.click(css(".part:nth-child(2) input"))
+  tab.click("Undo")
+  expect tab.texts(css(".done > b")) == ["3.20 µL"]
+}
