@@ -125,7 +125,11 @@ test "plainly written tags share a pool if a letter of either index differs" (
 
   at = Sim.below(6)
   index[at] = if index[at] == :a { :c } else { :a }
+
+  // Indexes of different lengths may still join up as the same letters, which counts as a clash.
+  (a, b) = (bare(indexes, one, ""), bare(changed, other, ""))
+  are_apart = not a.starts_with(b) and not b.starts_with(a)
   for divider in ["+", "-", " ", " + "] {
-    expect can_share(bare(indexes, one, divider), bare(changed, other, divider))
+    expect can_share(bare(indexes, one, divider), bare(changed, other, divider)) == are_apart
   }
 }
