@@ -162,3 +162,61 @@ test "a pool's ticks outlast ticks on another pool" {
   tab.click("Undo")
   expect tab.texts(css(".done > b")) == ["3.20 µL"]
 }
+
+type Place = Int where 1 <= it <= 3
+type Action = next_plate | add_by_hand | resize | toggle(Place) | clear | undo | reload
+type Actions = List<Action> where it.size <= 12
+
+fn add_by_hand(tab: BrowserTab, name: Str) {
+  tab.click("Design")
+  tab.click("Add sample")
+  tab.type("Name", name)
+  for label in ["Tag", "Conc., nM", "Have, µL", "Genome, Mb"] { tab.type(label, "20") }
+  tab.click("Add")
+  tab.click("Bench sheet")
+}
+
+// No name is used twice, so the model knows a pool by the words of its steps.
+fn expect_own_ticks(actions: [Action]) {
+  tab = open_tab("/")
+  import_plate(tab, "First")
+  var ticked = Map<List<Text>, Set<Text>>()
+  for at, action in actions {
+    shown = lines(tab)
+    edit own = ticked.get_or_insert(shown, Set())
+    match action {
+      :next_plate => import_plate(tab, "Plate {at}")
+      :add_by_hand => add_by_hand(tab, "Extra {at}")
+      :resize => set_on_design(tab, "Volume, µL", if at % 2 == 0 { "80" } else { "100" })
+      :toggle(place) => {
+        line = ".part:nth-child({place}) .line:first-child"
+        words = tab.texts(css(line))[0].words().list().join(" ")
+        if own.has(words) { _ = own.swap_remove(words) } else { own.add(words) }
+        tab.click(css("{line} input"))
+      }
+      :clear => if not tab.is_disabled("Clear ticks") {
+        tab.click("Clear ticks")
+        tab.click("Clear")
+        own = Set()
+      }
+      :undo => if not tab.is_disabled("Undo") { tab.click("Undo") }
+      :reload => {
+        tab.reload()
+        tab.click("Bench sheet")
+      }
+    }
+
+    done = tab.texts(css(".done")).map(line => line.words().list().join(" "))
+    expect done.sorted() == (ticked.get(lines(tab)) else Set()).keys().sorted()
+  }
+}
+
+test "a sheet shows the ticks that were made on it, and no others" (actions: Actions) {
+  set_time_limit(120s)
+
+  expect_own_ticks(actions)
+}
+
+test "so it does when one sample is undone, and another like it is added" {
+  expect_own_ticks([:add_by_hand, :toggle(2), :undo, :add_by_hand])
+}
