@@ -5,8 +5,12 @@ import ./units { Boost, Concentration, GenomeSize, Stock, WantedDepth }
 
 pub type Name = Text where not it.is_blank()
 
+// An id is used again in the next pool. `batch` is drawn at random each time that samples are
+// entered, so the two together stand for one tube. It's 0 if it was saved before there were
+// batches.
 pub data Sample {
   id: Int = 0,
+  batch: Int = 0,
   name: Name,
   tag: Tag,
   concentration: Concentration,

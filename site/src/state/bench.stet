@@ -100,8 +100,16 @@ pub fn put_in_pool(id: Int) {
   }
 }
 
+fn enter_batch(samples: [Sample], replaces: Bool) {
+  batch = 1 + Random.below(1_000_000_000)
+  change(it => {
+    if replaces { it.roster = Roster() }
+    for sample in samples { it.roster.add(Sample { ..sample, batch }) }
+  })
+}
+
 pub fn add_sample(sample: Sample) {
-  change(it => it.roster.add(sample))
+  enter_batch([sample], false)
   added = @plan.roster.samples.last() else return
   if added.is_pooled {
     toasts.show("Added {added.name}.", kind: :success)
@@ -111,11 +119,7 @@ pub fn add_sample(sample: Sample) {
 }
 
 pub fn import_samples(samples: [Sample], replaces: Bool) {
-  change(it => {
-    if replaces { it.roster = Roster() }
-    for sample in samples { it.roster.add(sample) }
-  })
-
+  enter_batch(samples, replaces)
   added = @plan.roster.samples[@plan.roster.samples.size - samples.size..]
   kept_out = samples.count(it => it.is_pooled) - added.count(it => it.is_pooled)
   news = "Imported {samples.size.with_noun("sample")}."

@@ -1,30 +1,51 @@
 // Which steps of the bench sheet have been done.
 import json { Json }
 import storage
+import xxh
 import ../text/bench_sheet { sheet_of }
 import ./bench
 
 // Ticks count only for the sheet that they were made on. On another, they would say that a volume
-// had been pipetted when it hadn't.
-data Ticks { signature: Text = "", numbers: List<Int> = [] }
+// had been pipetted when it hadn't. `signature` and `numbers` are for the last sheet that was
+// ticked, and `earlier` has the others' numbers.
+data Ticks { signature: Text = "", numbers: List<Int> = [], earlier: Map<Text, List<Int>> = Map() }
 Ticks is Json
+
+// A whole signature for every plate would soon fill the browser's storage.
+fn key_for(signature: Str) -> Text { xxh.xxh64(signature).hex(16) }
+
+fn Ticks.made_on(self, signature: Str) -> List<Int> {
+  if signature == @signature { @numbers } else { @earlier.get(key_for(signature)) else [] }
+}
+
+fn Ticks.turn_to(edit self, signature: Str) {
+  if signature == @signature { return }
+  if not @numbers.is_empty() { @earlier[key_for(@signature)] = @numbers }
+  @numbers = @earlier.swap_remove(key_for(signature)) else []
+  @signature = signature
+}
 
 live store = storage.slot("ticks", Ticks {})
 
 pub live sheet = sheet_of(bench.recipe, bench.plan.run)
 live signature = @sheet.signature()
-live is_current = @store.value.signature == @signature
 
-pub live done = if @is_current { Set.of(@store.value.numbers) } else { Set<Int>() }
-pub live outdated_count = if @is_current { 0 } else { @store.value.numbers.size }
+pub live done = Set.of(@store.value.made_on(@signature))
+pub live outdated_count = if @done.is_empty() { @store.value.numbers.size } else { 0 }
 
-pub fn set_done(number: Int, is_done: Bool) {
+fn change(make_change: pure fn(edit List<Int>)) {
   shown = copy @signature
   @store.change(it => {
-    if it.signature != shown { it = Ticks { signature: shown } }
-    it.numbers.retain(other => other != number)
-    if is_done { it.numbers.push(number) }
+    it.turn_to(shown)
+    make_change(edit it.numbers)
   })
 }
 
-pub fn clear() { @store.set(Ticks {}) }
+pub fn set_done(number: Int, is_done: Bool) {
+  change(numbers => {
+    numbers.retain(other => other != number)
+    if is_done { numbers.push(number) }
+  })
+}
+
+pub fn clear() { change(numbers => numbers.clear()) }

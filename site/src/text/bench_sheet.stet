@@ -155,8 +155,14 @@ fn label(portion: Portion, name: Str, vessel: Vessel) -> Text {
 
 // Two sheets have the same signature if they move the same volumes of the same samples.
 pub fn Sheet.signature(self) -> Text {
-  parts = @parts.map(part => "{part.sample.id} {part.sample.tag.spelling} {volumes(part.lines)}")
+  parts = @parts.map(part => "{tube_of(part.sample)} {volumes(part.lines)}")
   "{volumes(@buffer)};{parts.join(";")}"
+}
+
+// Ticks that were saved before there were batches still have to match.
+fn tube_of(sample: Sample) -> Text {
+  batch = if sample.batch == 0 { "" } else { "{sample.batch}/" }
+  "{batch}{sample.id} {sample.tag.spelling}"
 }
 
 fn volumes(lines: [Line]) -> Text { lines.map(line => "{line.volume}").join(",") }

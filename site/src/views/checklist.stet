@@ -65,13 +65,13 @@ view Heading() {
 action clear_ticks() {
   skip if running
 
-  if await dialog.confirm("Clear all the ticks?", accept: "Clear") { ticks.clear() }
+  if await dialog.confirm("Clear this sheet's ticks?", accept: "Clear") { ticks.clear() }
 }
 
 view Progress() {
   if ticks.outdated_count > 0 {
     <p class="alert warning screen-only" role="alert">
-      "The volumes have changed since you ticked {ticks.outdated_count.with_noun("step")}. "
+      "The sheet has changed since you ticked {ticks.outdated_count.with_noun("step")}. "
       "If you're partway through that pool, undo the change and the ticks will come back."
     </p>
   }

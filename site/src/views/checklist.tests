@@ -1,4 +1,5 @@
 import csv
+import random
 import test_tabs { BrowserTab, css, open_tab }
 import ../driving { depths, enter, import_many }
 
@@ -92,7 +93,7 @@ test "ticks don't carry over to other volumes, and return if the change is undon
   tab.click(css(".part:nth-child(3) input"))
   set_on_design(tab, "Wanted depth of Rice", "40")
   expect tab.count(css(".done")) == 0
-  expect tab.has_text(css(".alert"), "The volumes have changed since you ticked 1 step.")
+  expect tab.has_text(css(".alert"), "The sheet has changed since you ticked 1 step.")
   tab.click("Undo")
   expect tab.count(css(".done")) == 1 and tab.count(css(".alert")) == 0
 }
@@ -165,7 +166,8 @@ test "a pool's ticks outlast ticks on another pool" {
 
 type Place = Int where 1 <= it <= 3
 type Action = next_plate | add_by_hand | resize | toggle(Place) | clear | undo | reload
-type Actions = List<Action> where it.size <= 12
+
+const moves: List<Action> = [:next_plate, :add_by_hand, :resize, :clear, :undo, :undo, :reload]
 
 fn add_by_hand(tab: BrowserTab, name: Str) {
   tab.click("Design")
@@ -211,12 +213,34 @@ fn expect_own_ticks(actions: [Action]) {
   }
 }
 
-test "a sheet shows the ticks that were made on it, and no others" (actions: Actions) {
+// A session takes seconds, so there are a few long ones, and not hundreds of short ones.
+test "a sheet shows the ticks that were made on it, and no others" {
   set_time_limit(120s)
+
+  var rng = random.new(each(0..8))
+  var actions = List<Action>()
+  for _ in 0..12 {
+    actions.append([:toggle(1 + rng.below(3)), moves[rng.below(moves.size)]])
+  }
 
   expect_own_ticks(actions)
 }
 
 test "so it does when one sample is undone, and another like it is added" {
   expect_own_ticks([:add_by_hand, :toggle(2), :undo, :add_by_hand])
+}
+
+test "ticks that the first release saved still count" {
+  tab = open_tab("/")
+  tab.store(
+    :local,
+    "plan",
+    """
+      \{"roster":\{"next_id":2,"samples":[\{"id":1,"name":"Oat","tag":"A1",
+        "concentration":10,"stock":50,"genome":1000,"wanted":10}]}}
+      """,
+  )
+  tab.store(:local, "ticks", `{"signature":"60.00;1 A1 40.00","numbers":[2]}`)
+  tab.click("Bench sheet")
+  expect tab.texts(css(".done > b")) == ["40.00 µL"]
 }

@@ -30,7 +30,7 @@ pub data Row {
 pub Row is fields.Fields
 
 pub fn row_for(sample: Sample, plan: Plan, forecast: Forecast?) -> Row {
-  Sample { id, name, tag, concentration, stock, genome, wanted, boost, is_pooled } = sample
+  Sample { id, name, tag, concentration, stock, genome, wanted, boost, is_pooled, .. } = sample
   row = Row { id, name, tag: tag.spelling, concentration, stock, genome, wanted, boost, is_pooled }
   match forecast {
     some(found) => Row { ..row, share: found.share(), depth: found.depth_at(100) }
