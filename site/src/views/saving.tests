@@ -33,3 +33,13 @@ test "a new pool asks before it drops unsaved work, keeps the settings, and can 
   tab.click("Undo")
   expect depths(tab).size == 10
 }
+
+test "a design that the browser refused to save isn't dropped without asking" {
+  tab = open_tab("/")
+  tab.click("Remove Rice")
+  tab.set_storage_full(true)
+  save_as(tab, "June")
+  tab.set_storage_full(false)
+  tab.click("New pool")
+  expect tab.is_visible("Replace the current design?")
+}
