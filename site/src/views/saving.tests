@@ -1,4 +1,4 @@
-import test_tabs { css, open_tab }
+import test_tabs { BrowserTab, css, open_tab, wait }
 import ../driving { depths, save_as }
 
 with test_tabs
@@ -42,4 +42,40 @@ test "a design that the browser refused to save isn't dropped without asking" {
   tab.set_storage_full(false)
   tab.click("New pool")
   expect tab.is_visible("Replace the current design?")
+}
+
+type Shelving = save | delete | delete_and_bring_back
+
+// Each step is taken with the storage full or not.
+fn shelve(tab: BrowserTab, step: Shelving, is_full: Bool) {
+  tab.set_storage_full(is_full)
+  if step == :save {
+    save_as(tab, "June")
+  } else {
+    tab.click("Compare")
+    if tab.is_visible("Delete June") {
+      tab.click("Delete June")
+      if step == :delete_and_bring_back { tab.click("Bring it back") }
+      wait(1m)
+    }
+
+    tab.click("Design")
+  }
+
+  tab.set_storage_full(false)
+}
+
+test "a new pool asks first whenever the design wouldn't be there after a reload" {
+  tab = open_tab("/")
+  tab.click("Remove Rice")
+  shelve(tab, :save, each(false, true))
+  is_full = each(false, true)
+  shelve(tab, each(:save, :delete, :delete_and_bring_back), is_full)
+  tab.click("New pool")
+  did_ask = tab.is_visible("Replace the current design?")
+  tab.reload()
+  tab.click("Compare")
+  is_kept = tab.texts(css(".lane h3")).has("June") and not tab.is_visible("Not saved")
+  expect did_ask or is_kept
+  if not is_full { expect did_ask != is_kept }
 }
