@@ -11,7 +11,9 @@ live store = storage.slot("pools", example.shelf())
 
 pub live shelf: Shelf = @store.value
 pub live is_unreadable = @store.is_unreadable
-pub live has_current = @shelf.plans.has(bench.plan)
+
+// After a save that the browser refused, the shelf has pools that won't outlast a reload.
+pub live has_current = not @store.has_failed and @shelf.plans.has(bench.plan)
 
 pub fn save_as(name: Str) {
   bench.change(it => it.name = name)
