@@ -72,3 +72,19 @@ test "no text makes the reader panic" (text: Text) {
   _ = read_samples(text)
   _ = read_samples(headings + text)
 }
+
+test "a point that may mark thousands isn't taken for a decimal point" {
+  expect problems_in(headings + "Wheat\tA1\t8\t35\t16.000\t1")
+    == ["Line 2: “16.000” could be read two ways. Write it without the point, or to two places."]
+}
+
+test "a word under In pool that isn't yes or no is refused" {
+  expect problems_in(headings.trim() + "\tIn pool\nOat\tA1\t10\t50\t100\t10\texcluded")
+    == ["Line 2: “In pool” has “excluded”, which isn't yes or no."]
+}
+
+test "ditto marks don't swallow the lines between them" {
+  lines = ["Oat\tA1\t10\t50\t100\t10\t\"", "Rye\tA2\t10\t50\t100\t10\t\""]
+  expect problems_in(headings.trim() + "\tNote\n" + lines.join("\n"))
+    == ["Line 2: A quote mark here runs on into the next line. Remove it."]
+}
