@@ -88,3 +88,54 @@ test "ditto marks don't swallow the lines between them" {
   expect problems_in(headings.trim() + "\tNote\n" + lines.join("\n"))
     == ["Line 2: A quote mark here runs on into the next line. Remove it."]
 }
+
+// A list has one of these at a time, so that refusing it for one doesn't hide another.
+type Oddity = nothing | decimal_comma | thousands_comma | thousands_point | notes | answers
+
+type Note = blank | word | ditto | inches | two_lines
+type Answer = yes | no | excluded | nein
+type Whole = Int where 1 <= it <= 9_999
+
+// A line of somebody's own spreadsheet.
+data Written { stock: Whole, genome: Whole, wanted: Whole, note: Note, answer: Answer }
+
+fn with_marks(number: Text, oddity: Oddity) -> Text {
+  match oddity {
+    :decimal_comma => number.replace(".", ",")
+    :thousands_comma => number.with_commas()
+    :thousands_point => number.with_commas().replace(",", "_").replace(".", ",").replace("_", ".")
+    else => number
+  }
+}
+
+table note_text(note: Note) -> Str {
+  :blank     => ""
+  :word      => "dry"
+  :ditto     => "\""
+  :inches    => "5\" pot"
+  :two_lines => "\"dry,\nold\""
+}
+
+test "a spreadsheet is read as what it means, or else refused" (lines: List<Written>) {
+  oddity = each(Oddity.all)
+  var text = "{headings.trim()}\tNote\tIn pool\n", meant = List<Sample>()
+  for at, line in lines {
+    numbers = ["7.5", "{line.stock}", "{line.genome}", "{line.wanted}"]
+    note = if oddity == :notes or line.note == :two_lines { line.note } else { :word }
+    answer = if oddity == :answers or line.answer == :no { line.answer } else { :yes }
+    text += "S{at}\tS{at}\t{numbers.map(it => with_marks(it, oddity)).join("\t")}\t"
+    text += "{note_text(note)}\t{answer.name}\n"
+    meant.push(Sample {
+      ..plain("S{at}"),
+      concentration: 7.5,
+      stock: read_number<Stock>(numbers[1]),
+      genome: read_number<GenomeSize>(numbers[2]),
+      wanted: read_number<WantedDepth>(numbers[3]),
+      is_pooled: answer == :yes,
+    })
+  }
+
+  reading = read_samples(text)
+  if reading.problems.is_empty() { expect reading.samples == meant }
+  if oddity is :nothing | :decimal_comma { expect reading.problems == [] }
+}
