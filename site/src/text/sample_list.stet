@@ -4,7 +4,7 @@ import ../rules/roster { Name, Sample }
 import ../rules/tags { Tag, tag_rule }
 import ../rules/units { Boost, Concentration, GenomeSize, Microliters, Stock, WantedDepth }
 import ../rules/units { molarity, molarity_rule }
-import ./numbers { Problem, read_number, with_point }
+import ./numbers { Problem, read_number, refuse_thousands_point, with_point }
 
 // A heading is matched by its ASCII letters and digits alone, so "Volume (µL)" is "volumel". A
 // concentration or a genome size has to name its unit, since a wrong guess would go unnoticed.
@@ -45,15 +45,56 @@ fn read_into(edit reading: Reading, text: Str) {
   repaired = csv.repair(text, separator)
   var reader = csv.reader(repaired, separator)
   if not reader.next() { return }
+  refuse_swallowed_lines(reader.row, separator)
   columns = read_headings(reader.row)
+  var rows = List<(Size, List<Text>)>()
   while reader.next() {
-    if reader.row.all(cell => cell.is_blank()) { continue }
-    sample = read_sample(cells_of(reader.row, columns)) catch problem {
-      reading.problems.push("Line {reader.line}: {problem.message}")
+    if reader.row.any(cell => not cell.is_blank()) { rows.push((reader.line, reader.row)) }
+  }
+
+  has_commas = rows.any(((_, row)) => has_decimal_comma(row, columns))
+  for (line, row) in rows {
+    sample = {
+      refuse_swallowed_lines(row, separator)
+      cells = cells_of(row, columns)
+      refuse_unclear_points(cells, has_commas)
+      read_sample(cells)
+    } catch problem {
+      reading.problems.push("Line {line}: {problem.message}")
       continue
     }
 
     reading.samples.push(sample)
+  }
+}
+
+// All that's between two stray quotes, such as ditto marks, is read as one cell. A note can have
+// several lines, but hardly enough separators for a sample's six cells too.
+fn refuse_swallowed_lines(row: [Text], separator: csv.Separator) {
+  if row.any(cell => cell.has('\n') and cell.bytes.count(byte => byte == separator) >= 5) {
+    fail Problem { message: "A quote mark here runs on into the next line. Remove it." }
+  }
+}
+
+fn Column.is_number(self) -> Bool { self is not :name | :tag | :second_tag | :is_pooled }
+
+fn has_decimal_comma(row: [Text], columns: [Column?]) -> Bool {
+  for at, cell in row {
+    if at < columns.size and columns[at] is some(column) and column.is_number() and cell.has(',') {
+      return true
+    }
+  }
+
+  false
+}
+
+// A concentration often has three places, so its point is only in doubt if the list has decimal
+// commas too. Megabases and base pairs are far likelier to be in the thousands.
+fn refuse_unclear_points(cells: Cells, has_commas: Bool) {
+  for column, text in cells {
+    if column is :megabases | :length or (has_commas and column.is_number()) {
+      refuse_thousands_point(text)
+    }
   }
 }
 
@@ -116,7 +157,16 @@ fn read_sample(cells: Cells) -> Sample {
     } else {
       100
     },
-    is_pooled: (cells.get(:is_pooled) else "").lower_ascii() is not "no" | "n" | "false" | "0",
+    is_pooled: read_is_pooled(cells),
+  }
+}
+
+fn read_is_pooled(cells: Cells) -> Bool {
+  answer = cells.get(:is_pooled) else return true
+  match answer.lower_ascii() {
+    "yes" | "y" | "true" | "1" => true
+    "no" | "n" | "false" | "0" => false
+    else => fail Problem { message: "“In pool” has “{answer}”, which isn't yes or no." }
   }
 }
 

@@ -78,6 +78,13 @@ test "a point that may mark thousands isn't taken for a decimal point" {
     == ["Line 2: “16.000” could be read two ways. Write it without the point, or to two places."]
 }
 
+test "a concentration can have three places, unless the list has decimal commas" {
+  line = "Oat\tA1\t7.853\t50\t100\t10\n"
+  expect read_samples(headings + line).samples.map(it => it.concentration) == [7.85]
+  expect problems_in(headings + line + "Rye\tA2\t7,5\t50\t100\t10")
+    == ["Line 2: “7.853” could be read two ways. Write it without the point, or to two places."]
+}
+
 test "a word under In pool that isn't yes or no is refused" {
   expect problems_in(headings.trim() + "\tIn pool\nOat\tA1\t10\t50\t100\t10\texcluded")
     == ["Line 2: “In pool” has “excluded”, which isn't yes or no."]

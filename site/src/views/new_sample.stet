@@ -7,7 +7,7 @@ import ../rules/tags { Tag, tag_rule }
 import ../rules/units { Concentration, GenomeSize, Stock, WantedDepth, molarity, molarity_rule }
 import ../species
 import ../state/bench
-import ../text/numbers { Problem, read_number }
+import ../text/numbers { Problem, read_number, refuse_thousands_point }
 import ./format { tidy }
 
 type Unit = nanomolar | nanograms
@@ -34,6 +34,7 @@ fn Entries.nanomolar(self) -> Concentration {
   }
 
   nanograms = read_field<F64>("Concentration", @concentration)
+  refuse_thousands_point(@length)
   molarity(nanograms, read_field<F64>("Fragments", @length))
     else fail Problem { message: molarity_rule }
 }

@@ -22,6 +22,10 @@ test "a plant's name fills in its genome, and ng/µL is converted" {
     ("Fragments, bp", "400"), ("Have, µL", "20"),
   ])
   expect tab.is_visible("That's 12.5 nM.")
+  tab.type("Fragments, bp", "1.200")
+  tab.click("Add")
+  expect tab.has_text(css("dialog .alert"), "“1.200” could be read two ways.")
+  tab.type("Fragments, bp", "400")
   tab.click("Add")
   expect tab.is_visible("Added Soybean.")
   expect tab.value("Genome size of Soybean") == "1100"
