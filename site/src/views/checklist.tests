@@ -244,3 +244,11 @@ test "ticks that the first release saved still count" {
   tab.click("Bench sheet")
   expect tab.texts(css(".done > b")) == ["40.00 µL"]
 }
+
+test "a step doesn't go by a name that another tube on the bench has too" {
+  tab = open_sheet()
+  set_on_design(tab, "Name of Barley", "Rice")
+  set_on_design(tab, "Name of Tomato", "Bread  wheat")
+  expect lines(tab)[4..6]
+    == ["3.20 µL Rice [TCCGGAGA] into pool", "7.30 µL Bread wheat [CGCTCATT] into pool"]
+}
