@@ -10,8 +10,11 @@ fn sheet_for(plan: Plan) -> Sheet { sheet_of(Recipe.of(plan), plan.run) }
 // femtomoles of each sample.
 data Tube { labels: List<Text>, liquid: Microliters, dna: List<F64> }
 
+// Nobody can see how many spaces are between two words, or what kind they are.
+fn as_seen(written: Str) -> Text { written.replace("\u{a0}", " ").words().list().join(" ") }
+
 fn empty_tube(written: Str, samples: [Sample]) -> Tube {
-  Tube { labels: [written], liquid: 0, dna: List.filled(samples.size, 0.0) }
+  Tube { labels: [as_seen(written)], liquid: 0, dna: List.filled(samples.size, 0.0) }
 }
 
 // The samples' own tubes come first, and then the buffer and the pool.
@@ -19,7 +22,7 @@ fn set_out(samples: [Sample]) -> List<Tube> {
   var tubes = List<Tube>()
   for at, it in samples {
     var tube = Tube { ..empty_tube(it.name, samples), liquid: it.stock }
-    tube.labels.push("{it.name} [{it.tag.spelling}]")
+    tube.labels.push(as_seen("{it.name} [{it.tag.spelling}]"))
     tube.dna[at] = F64(it.stock) * F64(it.concentration)
     tubes.push(tube)
   }
@@ -31,7 +34,7 @@ fn set_out(samples: [Sample]) -> List<Tube> {
 
 // A sample goes by its bare name only if nothing else on the bench does.
 fn find_tube(tubes: [Tube], cell: Str) -> Size {
-  written = csv.unescape_formula(cell)
+  written = as_seen(csv.unescape_formula(cell))
   if tubes.count(it => it.labels.last() == written) == 1 {
     return tubes.find_where(it => it.labels.last() == written) else never
   }
@@ -82,7 +85,10 @@ fn follow(rows: [List<Text>], samples: [Sample], pipette: Pipette) -> List<Tube>
 
 fn expect_sheet_is_true(plan: Plan) {
   sheet = sheet_for(plan)
-  samples = sheet.parts.map(part => part.sample)
+  used = sheet.parts.map(part => part.sample)
+
+  // The samples that aren't in the pool are on the bench too.
+  samples = used + plan.roster.samples.filter(it => not used.has(it))
   all_rows = csv.rows(sheet.to_csv(), ',')
   rows = all_rows[1..]
   tubes = follow(rows, samples, plan.pipette)
@@ -112,7 +118,7 @@ fn expect_sheet_is_true(plan: Plan) {
 // Names that could be taken for each other or for another tube, or that a CSV has to escape.
 const awkward_names: List<Name> = [
   "Rice", "rice", "Rice 1:10", "Rice 1:100", "Rice [S0]", "Rice [S1]", "buffer", "pool", "=A1",
-  "Oat, \"wild\"",
+  "Oat, \"wild\"", "Oat,  \"wild\"", "Rice\u{a0}1:100",
 ]
 
 test "following the downloaded sheet gives what it says" (
@@ -123,7 +129,8 @@ test "following the downloaded sheet gives what it says" (
 ) {
   var plan = plan_with(entries, run, goal, pipette)
   for sample in copy plan.roster.samples {
-    plan.roster.update(Sample { ..sample, name: awkward_names[Sim.below(awkward_names.size)] })
+    name = awkward_names[Sim.below(awkward_names.size)]
+    plan.roster.update(Sample { ..sample, name, is_pooled: Sim.below(4) < 3 })
   }
 
   expect_sheet_is_true(plan)
