@@ -41,7 +41,7 @@ The rest is only tested: all that the page draws and prints, the CSV's quoting, 
 - A sample whose tag is taken stays in the table, out of the pool. Ticking it swaps it in. If a pool was saved before pairs were compared by index, and has two that now clash, the later one is left out as it's read.
 - A sample that runs out gives what it has, and the page offers a smaller pool if that would give it its share. No dead volume is set aside, so enter what can really be drawn.
 - A dilution is the mildest of 1:2, 1:5, 1:10, 1:20, 1:50 and 1:100 that's enough, with up to three in a series.
-- On the bench sheet, a sample whose name could mean another tube goes by its tag too, as in "Rice [ATTACTCG]".
+- On the bench sheet, a sample whose name could mean another tube, even one that's left out of the pool, goes by its tag too, as in "Rice [ATTACTCG]". If one that's left out has both the same name and the same tag, the sheet can't tell them apart.
 - Buffer aims for the pool's concentration, and lets its volume drift. If the concentration is more than 5% off, the page says so.
 - Ticks on the bench sheet count only for the samples and volumes that they were made on, and each sheet keeps its own until they're cleared. A renamed sample is the same one. One that's added or imported again is a new one.
 - A saved pool keeps what was entered, including its own run, and its volumes are worked out afresh. Samples are matched between pools by name and tag.

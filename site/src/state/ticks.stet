@@ -27,7 +27,7 @@ fn Ticks.turn_to(edit self, signature: Str) {
 
 live store = storage.slot("ticks", Ticks {})
 
-pub live sheet = sheet_of(bench.recipe, bench.plan.run)
+pub live sheet = sheet_of(bench.recipe, bench.plan)
 live signature = @sheet.signature()
 
 pub live done = Set.of(@store.value.made_on(@signature))

@@ -2,7 +2,7 @@
 import csv
 import unicode
 import ../rules/forecast { forecast }
-import ../rules/plan { Run }
+import ../rules/plan { Plan }
 import ../rules/portion { Portion, carried, fold_of, mixed }
 import ../rules/recipe { Recipe }
 import ../rules/roster { Sample }
@@ -53,9 +53,9 @@ spec fn is_part_for(part: Part, portion: Portion, name: Str, first_number: Int) 
 
 spec fn lines_in(parts: [Part]) -> Int { parts.sum(part => part.lines.size) }
 
-pub fn sheet_of(recipe: Recipe, run: Run) -> Sheet {
-  spec called = tube_names(recipe.portions.map(portion => portion.sample))
-  spec predicted = forecast(recipe, run)
+pub fn sheet_of(recipe: Recipe, plan: Plan) -> Sheet {
+  spec called = tube_names(recipe.portions.map(portion => portion.sample), plan.roster.samples)
+  spec predicted = forecast(recipe, plan.run)
   claim result.buffer
     == if recipe.buffer == 0 {
       []
@@ -83,8 +83,8 @@ pub fn sheet_of(recipe: Recipe, run: Run) -> Sheet {
     sheet.line_count = 1
   }
 
-  forecasts = forecast(recipe, run)
-  names = tube_names(recipe.portions.map(portion => portion.sample))
+  forecasts = forecast(recipe, plan.run)
+  names = tube_names(recipe.portions.map(portion => portion.sample), plan.roster.samples)
   for at, portion in recipe.portions {
     invariant sheet.parts.size == at
       and sheet.line_count == sheet.buffer.size + lines_in(sheet.parts)
@@ -106,23 +106,28 @@ fn part_for(portion: Portion, name: Str, first_number: Int, depth: Depth) -> Par
 }
 
 // What each sample's own tube is called. That's its name, unless the name could mean another tube,
-// and then its tag is added, which no other sample in the pool has.
-fn tube_names(samples: [Sample]) -> List<Text> {
+// and then its tag is added, which no other sample in the pool has. `on_bench` has these samples
+// and those that are left out.
+fn tube_names(samples: [Sample], on_bench: [Sample]) -> List<Text> {
   claim result.size == samples.size
   claim every at, it in samples {
     result[at] == it.name or result[at] == "{it.name} [{it.tag.spelling}]"
   }
 
-  keys = samples.map(sample => unicode.name_key(sample.name))
+  keys = on_bench.map(sample => look_of(sample.name))
   var uses = Map<Text, Int>()
   for key in keys + ["buffer", "pool"] { uses.get_or_insert(key, 0) += 1 }
 
   List.filled_by(samples.size, at => {
     Sample { name, tag, .. } = samples[at]
-    is_clear = uses.get(keys[at]) == 1 and not name.contains(" 1:") and not name.ends_with("]")
+    look = look_of(name)
+    is_clear = uses.get(look) == 1 and not look.contains(" 1:") and not look.ends_with("]")
     if is_clear { name } else { "{name} [{tag.spelling}]" }
   })
 }
+
+// Names that differ only in their case or their spaces would be taken for each other.
+fn look_of(name: Str) -> Text { unicode.words(unicode.name_key(name)).join(" ") }
 
 fn lines_of(portion: Portion, name: Str, first_number: Int) -> List<Line> {
   claim are_steps_of(result, portion, name, first_number)

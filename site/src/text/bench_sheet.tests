@@ -1,10 +1,10 @@
 import sim
 import ../rules/fixtures { Entry, plain, plan_of, plan_with, tag }
 import ../rules/pipette { Pipette }
-import ../rules/plan { Goal, Plan }
+import ../rules/plan { Goal, Plan, Run }
 import ../rules/roster { Name }
 
-fn sheet_for(plan: Plan) -> Sheet { sheet_of(Recipe.of(plan), plan.run) }
+fn sheet_for(plan: Plan) -> Sheet { sheet_of(Recipe.of(plan), plan) }
 
 // A plain model of the bench, in floats. It knows a tube only by what's written on it. `dna` is the
 // femtomoles of each sample.
