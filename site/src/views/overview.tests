@@ -1,4 +1,4 @@
-import test_tabs { BrowserTab, css, open_tab }
+import test_tabs { BrowserTab, css, open_tab, wait }
 import ../driving { depths, enter }
 
 with test_tabs
@@ -58,4 +58,12 @@ test "the pool's size and the pipette change the volumes, and so the depths" {
   expect depths(tab)[..9]
     == ["38.48×", "39.91×", "19.02×", "40.01×", "6.38×", "1.22×", "12.67×", "24.95×", "13.58×"]
   expect figures(tab)[3] == "61.5 µL at 4.98 nM"
+}
+
+test "the keyboard gets the hint on how to count a read's bases" {
+  tab = open_tab("/")
+  tab.focus("Reads, millions")
+  tab.press("tab")
+  wait(1s)
+  expect tab.is_visible("Count both ends of a pair, so 2×150 is 300")
 }
