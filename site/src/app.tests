@@ -31,6 +31,14 @@ test "every screen fits a phone, a tablet and a laptop" {
   }
 }
 
+// The drawings are left out, since the tables and the bench sheet have their figures.
+test "every hint is on a control that the keyboard can reach" {
+  tab = open_tab("/")
+  tab.click(each("Design", "Bench sheet", "Compare"))
+  expect tab.count(css("[data-tip]")) > 0
+  expect tab.texts(css("[data-tip]:not(button, input, select, .segment, .gauge, rect)")) == []
+}
+
 test "saved text that pools one tag twice isn't used, and the page says so" {
   tab = open_tab("/")
   tab.click("Remove Rice")
