@@ -16,7 +16,10 @@ pub fn with_point(typed: Str) -> Text {
 // Refuses a number such as "16.000", whose point could just as well mark thousands.
 pub fn refuse_thousands_point(typed: Str) {
   text = typed.trim()
-  if text.cut('.') is (whole, some(rest)) and 1 <= whole.size <= 3 and whole != "0" and rest.size == 3 {
+  if text.cut('.') is (whole, some(rest))
+      and 1 <= whole.size <= 3
+      and whole != "0"
+      and rest.size == 3 {
     fail Problem {
       message: "“{text}” could be read two ways. Write it without the point, or to two places.",
     }

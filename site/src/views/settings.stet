@@ -48,16 +48,21 @@ view RunFields() {
         on.enter={bench.change(it => it.run.million_reads = value)}
       />
     </label>
-    <label data-tip="Count both ends of a pair, so 2×150 is 300">
+    <label>
       "Bases per read"
       <NumberField
+        data-tip="Count both ends of a pair, so 2×150 is 300"
         number={@run.read_length}
         on.enter={bench.change(it => it.run.read_length = value)}
       />
     </label>
-    <label data-tip="What's left after duplicates, controls and trimming">
+    <label>
       "Usable, %"
-      <NumberField number={@run.usable} on.enter={bench.change(it => it.run.usable = value)}/>
+      <NumberField
+        data-tip="What's left after duplicates, controls and trimming"
+        number={@run.usable}
+        on.enter={bench.change(it => it.run.usable = value)}
+      />
     </label>
   </fieldset>
 }
@@ -93,9 +98,10 @@ view PipetteFields() {
         on.enter={bench.change(it => it.pipette.minimum = value)}
       />
     </label>
-    <label data-tip="Every volume is rounded to a multiple of this">
+    <label>
       "Increment, µL"
       <NumberField
+        data-tip="Every volume is rounded to a multiple of this"
         number={@pipette.increment}
         on.enter={bench.change(it => it.pipette.increment = value)}
       />
