@@ -7,6 +7,14 @@ A web page that divides a sequencing run among samples, and turns the shares int
     stet prove          # proves the claims
     stet release        # writes the site to site/dist
 
+## Questions for the owner
+
+1. **Are A1 and A01 the same tag?** They count as different, as do UDI-017 and UDI0017, and D701 and D701+D501. So one index that's named in two ways can be in a pool twice, with no warning. The page could ignore zeros in front of a number, or take sequences only.
+2. **Should every pair need its plus?** A pair with nothing between its indexes is read as one index, and one index that's split into two runs of six or more letters is read as a pair. Either can hide a clash with a tag of another length. Insisting on a plus would refuse pairs with a hyphen, and long single barcodes.
+3. **Should some liquid stay in each tube?** A step can take a sample's last drop, which a pipette can't quite reach. That sample then gets a little less than its predicted depth. The page could have a setting for the dead volume.
+4. **Should "Make … µL instead" be offered when it spoils something else?** With 1 µL of the example's moss it offers 8 µL, which comes to 13.1 µL at 2.45 nM and not 4. It can also leave a sample over its share. Both get their warnings, but only after the click.
+5. **May a boost deepen another sample?** It can, as rule 6 says. The slider could stop where its sample runs out.
+
 ## Using it
 
 A first visit shows an example, and **New pool** clears it.
@@ -17,11 +25,11 @@ A first visit shows an example, and **New pool** clears it.
 
 ## The rules that it keeps
 
-These are proved for every input, of any calculation that finishes. It isn't proved that none panics, though tests try the ends of every range. The proofs stop at the values that the views are given, and at the rows that the CSV's writer is given.
+These are proved for every input, of any calculation that finishes. It isn't proved that none panics, though tests try the ends of every range. The proofs cover the functions that work the figures out, as far as the rows that the CSV's writer is given. That the page passes them the current plan, and draws their answers, is only tested.
 
 1. **No step asks for less than the pipette's minimum.** That's every line of the bench sheet, including dilutions and buffer, and every volume is a multiple of the pipette's increment.
 2. **No step takes more liquid than there is,** from a sample or from a dilution of it. What the sheet says is left over is the sample's volume, less what its steps take.
-3. **Samples with the same tag never share a pool.** Tags clash just when [the rule below](#where-the-brief-was-silent) says so, and only their letters and digits count. Saved data is checked as it's read, and is refused if it breaks this, apart from the older pools that are mended, as described below. A pair that's typed as capitals around a plus is taken, and divided there. Dividing one that's typed any other way is only tested, and so is refusing a tag that's unclear.
+3. **Samples with the same tag never share a pool.** Tags clash just when [the rule below](#where-the-brief-was-silent) says so, and always if they have the same letters and digits. Saved data is checked as it's read, and is refused if it breaks this, apart from the older pools that are mended, as described below. A pair that's typed as capitals around a plus is taken, and divided there. Dividing one that's typed any other way is only tested, and so is refusing a tag that's unclear.
 4. **Predicted depths come from the rounded volumes.** The sheet and the CSV's rows have the very volumes that the prediction uses, in order, with each sample's own depth. The DNA in a diluted volume is worked out exactly from what was mixed. A depth is the sample's part of the pooled DNA, times the run's usable bases, over its genome, rounded down. The depths never add up to more bases than the run gives.
 5. **Each volume is within half an increment of the sample's share,** unless the sample gives all that can be drawn from it, or is still too strong after three dilutions of 1:100. Every sample in the pool gets a share if the pipette can draw anything from it, in proportion to its genome size × wanted depth × boost.
 6. **Raising one sample's boost never lowers the share that it's aimed at, and never raises another's.** No other sample puts more DNA in the pool than it did, beyond half an increment's worth in each of the two recipes. Another's *depth* can still rise, since that's its part of the whole pool. Without either of rule 5's exceptions, the pool has the DNA that's wanted, give or take rounding, so only rounding can raise it. With them, it can rise a lot. Say that A and B have both run out. Boosting A gets no more from A, but takes less of the rest, so B's part grows: from 13× to 24× in one test.
@@ -31,7 +39,7 @@ These are proved for every input, of any calculation that finishes. It isn't pro
 10. **Compare counts the samples whose depth reaches what's wanted,** out of all in the pool, including any that's too scarce to pipette. "All are deep enough from" is exact. The verdict has just the pools with the highest count, and none if that's 0.
 11. **A dilution's name says exactly how much weaker it is than its sample,** and each step names the tubes that it uses. That no two tubes have the same name is only tested.
 
-The rest is only tested: all that the page draws and prints, the CSV's quoting, the steps' notes, the share in percent, the bases wanted, the other warnings, matching samples between pools, ticks, saving, undo, and importing and exporting. One test follows the downloaded CSV of generated plans on a plain model of the bench, which knows a tube only by its name. It compares what reaches the pool, and what's left over, with what the sheet says. Page tests read the figures, steps and drawings back, and compare them with that download and with answers that were worked out separately.
+The rest is only tested: all that the page draws and prints, the CSV's quoting, the steps' notes, that a dilution is needed and is the mildest, the share in percent, the bases wanted, the other warnings, matching samples between pools, ticks, saving, undo, and importing and exporting. One test follows the downloaded CSV of generated plans on a plain model of the bench, which knows a tube only by its name. It compares what reaches the pool, and what's left over, with what the sheet says. Page tests read the figures, steps and drawings back, and compare them with that download and with answers that were worked out separately.
 
 ## Where the brief was silent
 
@@ -44,6 +52,7 @@ The rest is only tested: all that the page draws and prints, the CSV's quoting, 
 - On the bench sheet, a sample whose name could mean another tube, even one that's left out of the pool, goes by its tag too, as in "Rice [ATTACTCG]". If one that's left out has both the same name and the same tag, the sheet can't tell them apart.
 - Buffer aims for the pool's concentration, and lets its volume drift. If the concentration is more than 5% off, the page says so.
 - Ticks on the bench sheet count only for the samples and volumes that they were made on, and each sheet keeps its own until they're cleared. A renamed sample is the same one. One that's added or imported again is a new one.
+- If the browser refuses to save a pool, it's listed until the page is reloaded, but the design counts as not saved.
 - A saved pool keeps what was entered, including its own run, and its volumes are worked out afresh. Samples are matched between pools by name and tag.
 - An import needs headings, with a unit for the concentration and the genome size, and takes all its lines or none. Numbers are kept to two places. One such as 16,000 is refused, since it could be read two ways, and so is 16.000 if it's in Mb or bp, or the list has decimal commas. "In pool" takes yes, y, true or 1, and no, n, false or 0, and a blank means yes. ng/µL is converted at 660 g/mol for a base pair.
 - The machines' outputs and the suggested genome sizes are round figures, to check against your own. Depths assume that every library is read equally well, which real ones aren't quite.
