@@ -76,6 +76,31 @@ test "pools that were saved with clashing pairs are kept, with the later sample 
   expect tab.has_text(css(".alert"), "couldn't be read")
 }
 
+// A plan as the second release saved it, when kits' names only clashed letter for letter.
+const second_release_plan = """
+  \{"name":"May","roster":\{"stet_version":2,"samples":[
+    \{"id":1,"batch":7,"name":"Oat","tag":"UDI-017","concentration":10.00,"stock":50.00,
+      "genome":1000.00,"wanted":10.00,"boost":100,"is_pooled":true},
+    \{"id":2,"batch":7,"name":"Rye","tag":"UDI-17","concentration":10.00,"stock":50.00,
+      "genome":1000.00,"wanted":10.00,"boost":100,"is_pooled":true}
+  ],"next_id":3},"run":\{"million_reads":400,"read_length":300,"usable":85},
+  "goal":\{"volume":100.00,"concentration":4.00},"pipette":\{"minimum":1.00,"increment":0.10}}
+  """
+
+test "pools that were saved with one tag under two names are kept, with the later left out" {
+  clashing = each(second_release_plan, second_release_plan.replace(`"stet_version":2,`, ""))
+  apart = clashing.replace("May", "June").replace("UDI-17", "UDI-18")
+  tab = open_tab("/")
+  tab.store(:local, "plan", clashing)
+  tab.store(:local, "pools", "\{\"plans\":[{clashing},{apart}]}")
+  tab.reload()
+  expect tab.count(css(".alert")) == 0
+  expect tab.texts(css(".depth")) == ["102.00×", "Same tag as Oat"]
+  tab.click("Compare")
+  expect tab.count(css(".alert")) == 0 and tab.texts(css(".lane h3")) == ["May", "June"]
+  expect tab.texts(css(".score b")) == ["1 of 1", "2 of 2"]
+}
+
 test "a saved tag that would now be refused is kept, with a warning until it's mended" {
   tab = open_tab("/")
   tab.store(:local, "plan", first_release_plan.replace("ATTACTCGAT+TATAGCCTGT", "GGCTCTGA+N/A"))

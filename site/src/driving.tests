@@ -16,19 +16,24 @@ pub fn save_as(tab: BrowserTab, name: Str) {
   enter(tab, "Save as", name)
 }
 
+// Replaces the samples. A line has a name, a tag, nM, µL, a genome's Mb and a wanted depth.
+pub fn import_lines(tab: BrowserTab, lines: [Text]) {
+  tab.click("Import")
+  tab.paste("List of samples", "Sample,Tag,nM,Volume,Genome (Mb),Depth\n{lines.join("\n")}")
+  tab.click("Replace all")
+}
+
 // Replaces the samples with `count` varied ones, whose tags all differ.
 pub fn import_many(tab: BrowserTab, count: Int) {
-  var list = "Sample,Tag,nM,Volume,Genome (Mb),Depth\n"
+  var lines = List<Text>()
   for n in 0..count {
     tag = (n * 40_503 % 65_536).to_radix(4, width: 8)
       .replace("0", "A")
       .replace("1", "C")
       .replace("2", "G")
       .replace("3", "T")
-    list += "Line {n + 1},{tag}+{tag},{2 + n * 7 % 40},20,{100 + n % 5 * 40},2\n"
+    lines.push("Line {n + 1},{tag}+{tag},{2 + n * 7 % 40},20,{100 + n % 5 * 40},2")
   }
 
-  tab.click("Import")
-  tab.paste("List of samples", list)
-  tab.click("Replace all")
+  import_lines(tab, lines)
 }

@@ -1,5 +1,5 @@
 import test_tabs { BrowserTab, css, open_tab }
-import ../driving { depths, import_many }
+import ../driving { depths, import_lines, import_many }
 
 with test_tabs
 
@@ -27,6 +27,35 @@ test "an added sample whose tag is taken stays out of the pool" {
   tab.click("Add these")
   expect tab.is_visible("Imported 2 samples. A tag that's taken keeps 1 out of the pool.")
   expect depths(tab)[11] == "Same tag as Rice"
+}
+
+fn depths_with_tags(oat: Str, rye: Str) -> List<Text> {
+  tab = open_tab("/")
+  import_lines(tab, ["Oat,{oat},10,50,1000,10", "Rye,{rye},10,50,1000,10"])
+  depths(tab)
+}
+
+test "one tag under two names is only pooled once" {
+  (oat, rye) = each(
+    ("UDI-017", "UDI-17"),
+    ("A1", "A01"),
+    ("UDI-017", "udi0017"),
+    ("D701", "D701+D501"),
+    ("D701+D501", "D0701+D501"),
+    ("UDI 1-11", "UDI 11-1"),
+  )
+  expect depths_with_tags(oat, rye) == ["102.00×", "Same tag as Oat"]
+}
+
+test "names that only look alike are both pooled" {
+  (oat, rye) = each(
+    ("A1", "A10"),
+    ("01-11", "11-01"),
+    ("D701+D501", "D701+D502"),
+    ("D501", "D701+D501"),
+    ("D701", "D701-D501"),
+  )
+  expect depths_with_tags(oat, rye) == ["51.00×", "51.00×"]
 }
 
 test "nothing is imported while a line is wrong" {

@@ -55,6 +55,13 @@ test "a sample leaves the pool for a tag that's taken, and returns with one that
   expect depths(tab)[1] == "38.87×"
 }
 
+test "a sample leaves the pool when it's given another name for a tag that's taken" {
+  tab = open_tab("/")
+  enter(tab, "Tag of Arabidopsis", "A01")
+  enter(tab, "Tag of Rice", "a1")
+  expect depths(tab)[1] == "Same tag as Arabidopsis"
+}
+
 test "a sample that's unticked, or nearly empty, says why it has no depth" {
   tab = open_tab("/")
   tab.click("Pool Rice")
