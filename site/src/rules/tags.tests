@@ -1,3 +1,4 @@
+import random
 import sim
 import ./fixtures { tag }
 
@@ -131,5 +132,54 @@ test "plainly written tags share a pool if a letter of either index differs" (
   are_apart = not a.starts_with(b) and not b.starts_with(a)
   for divider in ["+", "-", " ", " + "] {
     expect can_share(bare(indexes, one, divider), bare(changed, other, divider)) == are_apart
+  }
+}
+
+// A kit's name, or half of one. `pieces` are the letters and numbers that it stands for, `bare` is
+// those with any zeros that were put in front, and `typed` has marks and small letters too.
+data Label { pieces: List<Text> = [], bare: Text = "", typed: Text = "" }
+
+// There are few of these, so that labels often match or nearly do. One is too long for an Int.
+const label_pieces: List<Text> = ["D", "U", "0", "1", "10", "11", "100000000000000000000"]
+
+fn draw_label(edit rng: random.Rng) -> Label {
+  var label = Label {}
+  for _ in 0..=rng.below(3) {
+    piece = label_pieces[rng.below(label_pieces.size)]
+    is_number = piece[0].is_digit()
+    needs_mark = is_number and label.typed.bytes.last() is some(last) and last.is_digit()
+    if needs_mark or rng.below(3) == 0 { label.typed += ["-", " ", "_", ".", "/"][rng.below(5)] }
+    padded = if is_number { "0".repeat(rng.below(3)) + piece } else { piece }
+    label.pieces.push(piece)
+    label.bare += padded
+    label.typed += if rng.below(2) == 0 { padded } else { padded.lower_ascii() }
+  }
+
+  label
+}
+
+// A name has one half, or two with a plus between them.
+fn whole_of(halves: [Label]) -> Label {
+  Label {
+    pieces: halves.flat_map(it => it.pieces),
+    bare: halves.map(it => it.bare).join(""),
+    typed: halves.map(it => it.typed).join("+"),
+  }
+}
+
+fn are_alike(a: Label, b: Label) -> Bool { a.bare == b.bare or a.pieces == b.pieces }
+
+test "kits' names share a pool just when they stand for different tags" (seed: u32) {
+  var rng = random.new(seed)
+  labels = List.filled_by(12, _ => draw_label(edit rng))
+  names = List.filled_by(24, _ => List.filled_by(1 + rng.below(2), _ => labels[rng.below(12)]))
+  for a in names {
+    for b in names {
+      (one, other) = (whole_of(a), whole_of(b))
+      is_same = are_alike(one, other)
+        or (are_alike(a[0], b[0]) and (a.size == 1 or b.size == 1 or are_alike(a[1], b[1])))
+      expect (one.typed, other.typed, can_share(one.typed, other.typed))
+        == (one.typed, other.typed, not is_same)
+    }
   }
 }
