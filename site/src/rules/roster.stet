@@ -35,12 +35,32 @@ pub type Roster { pub readonly samples: List<Sample> = [], next_id: Int = 1 }
   }
 
 pub Roster is Json {
+  version = 3
+
+  // Of two samples that turn out to clash, the later one leaves the pool, so that it still opens.
+  fn upgrade(take old: RosterV2) -> Roster {
+    Roster { samples: without_clashes(old.samples), next_id: old.next_id }
+  }
+}
+
+// A roster as it was saved when kits' names were only compared letter for letter.
+type RosterV2 { samples: List<Sample> = [], next_id: Int = 1 }
+  // allow(slow-guard): As for a Roster.
+  claim every i, a in @samples {
+    every j, b in @samples {
+      i == j or not (a.is_pooled and b.is_pooled and a.tag.clashes_by_letters(b.tag))
+    }
+  }
+  // allow(slow-guard): As for a Roster.
+  claim every i, a in @samples {
+    a.id < @next_id and every j, b in @samples { i == j or a.id != b.id }
+  }
+
+pub RosterV2 is Json {
   version = 2
 
-  // Of two samples that turn out to clash, the later one leaves the pool. Refusing the roster
-  // would lose every saved pool along with it.
-  fn upgrade(take old: RosterV1) -> Roster {
-    Roster { samples: without_clashes(old.samples), next_id: old.next_id }
+  fn upgrade(take old: RosterV1) -> RosterV2 {
+    RosterV2 { samples: without_clashes(old.samples), next_id: old.next_id }
   }
 }
 

@@ -16,15 +16,17 @@ pub const tag_rule =
 
 // `letters` is what's compared, so that "acgt-ttga" and "ACGT+TTGA" are the same tag. The machine
 // reads a pair's two indexes separately, so those letters are also kept as `first` and `second`.
-// A single index has an empty `second`.
+// A single index has an empty `second`. `name` is the same tag, taken as a kit's name.
 pub type Tag {
   pub readonly spelling: Text,
   pub readonly letters: List<u8>,
   first: List<u8>,
   second: List<u8>,
   is_sequence: Bool,
+  name: KitName,
 }
   claim @letters == letters_of(@spelling) and @letters == @first + @second
+  claim @name == kit_name(@spelling)
   claim @is_sequence == (@letters.size >= 4 and @letters.all(it => it is 'A' | 'C' | 'G' | 'T'))
 
 // What one typed character counts for: a capital, a digit or nothing.
@@ -93,7 +95,61 @@ fn read_tag(typed: Str) -> Tag? {
   divider = divider_in(spelling)
   first = letters_of(spelling.bytes[..divider])
   second = letters_of(spelling.bytes[divider..])
-  Tag { spelling, letters, first, second, is_sequence }
+  Tag { spelling, letters, first, second, is_sequence, name: kit_name(spelling) }
+}
+
+// A kit's name, or half of one, in the two forms that are compared.
+data Label { letters: List<u8>, pieces: List<List<u8>> }
+
+// A name is divided at its first plus. With no plus, or nothing after it, there's no `second`.
+data KitName { whole: Label, first: Label, second: Label? }
+
+// Its letters and numbers, in order, so "udi 01-7" gives UDI, 1 and 7.
+fn pieces_of(spelling: [u8]) -> List<List<u8>> {
+  spelling.chunks_by(it => it.is_digit()).map(piece_of).filter(it => not it.is_empty())
+}
+
+// A number loses the zeros in front of it. It's kept as digits, since it may be of any length.
+fn piece_of(run: [u8]) -> List<u8> {
+  start = run.find_where(it => it != '0') else return ['0']
+  letters_of(run[start..])
+}
+
+fn label_of(spelling: [u8]) -> Label {
+  Label { letters: letters_of(spelling), pieces: pieces_of(spelling) }
+}
+
+fn kit_name(spelling: [u8]) -> KitName {
+  (before, after) = spelling.cut('+')
+  second = label_of(after else [])
+  KitName {
+    whole: label_of(spelling),
+    first: label_of(before),
+    second: if second.letters.is_empty() { none } else { second },
+  }
+}
+
+fn Label.matches(self, other: Label) -> Bool {
+  @letters == other.letters or @pieces == other.pieces
+}
+
+fn KitName.clashes_with(self, other: KitName) -> Bool {
+  if @whole.matches(other.whole) { return true }
+  if not @first.matches(other.first) { return false }
+  if @second is some(own) and other.second is some(theirs) { own.matches(theirs) } else { true }
+}
+
+spec fn are_alike(a: [u8], b: [u8]) -> Bool {
+  letters_of(a) == letters_of(b) or pieces_of(a) == pieces_of(b)
+}
+
+// They're alike as a whole, or in each half that both of them have.
+spec fn names_agree(a: [u8], b: [u8]) -> Bool {
+  (a_first, a_second) = (a.cut('+').0, a.cut('+').1 else [])
+  (b_first, b_second) = (b.cut('+').0, b.cut('+').1 else [])
+  is_either_single = letters_of(a_second).is_empty() or letters_of(b_second).is_empty()
+  are_alike(a, b)
+    or (are_alike(a_first, b_first) and (is_either_single or are_alike(a_second, b_second)))
 }
 
 // No letter tells the two apart, as far as the shorter one goes.
@@ -116,9 +172,18 @@ pub fn Tag.clashes_with(self, other: Tag) -> Bool {
     == if @is_sequence and other.is_sequence {
       indexes_agree or agree(@letters, other.letters)
     } else {
-      @letters == other.letters
+      names_agree(@spelling, other.spelling)
     }
 
+  if @is_sequence and other.is_sequence {
+    @clashes_by_letters(other)
+  } else {
+    @name.clashes_with(other.name)
+  }
+}
+
+// This is the whole rule for sequences, but misses a name that's written in two ways.
+pub fn Tag.clashes_by_letters(self, other: Tag) -> Bool {
   @clashes_when_joined(other)
     or (@is_sequence
       and other.is_sequence

@@ -16,6 +16,18 @@ test "a sequence clashes with one that it's the start of, but a name doesn't" {
   expect not tag("A").clashes_with(tag("ATTACTCG"))
 }
 
+test "only a name's first plus divides it, and a pair with nothing after that is a single name" {
+  expect tag("A1+B1+C1").clashes_with(tag("A01")) and tag("A1+B1+C1").clashes_with(tag("A1+B01-C1"))
+  expect not tag("A1+B1+C1").clashes_with(tag("A1+B1"))
+  expect tag("D701+").clashes_with(tag("D701+D501"))
+  expect not tag("+D501").clashes_with(tag("+D502")) and not tag("+D501").clashes_with(tag("D701"))
+}
+
+test "a name clashes with a sequence only if it's written the same up to a plus" {
+  expect tag("ACGT+D501").clashes_with(tag("ACGT")) and tag("ACG").clashes_with(tag("ACG+TTA"))
+  expect not tag("ACGT+D501").clashes_with(tag("ACGTA"))
+}
+
 test "a tag needs a letter or a digit, and no other alphabet" {
   expect Tag.parse(each("", "  ", "+-", "\u{410}TTACTCG", "A,B")) is none
 }
@@ -137,13 +149,13 @@ test "plainly written tags share a pool if a letter of either index differs" (
 
 // A kit's name, or half of one. `pieces` are the letters and numbers that it stands for, `bare` is
 // those with any zeros that were put in front, and `typed` has marks and small letters too.
-data Label { pieces: List<Text> = [], bare: Text = "", typed: Text = "" }
+data Drawn { pieces: List<Text> = [], bare: Text = "", typed: Text = "" }
 
 // There are few of these, so that labels often match or nearly do. One is too long for an Int.
 const label_pieces: List<Text> = ["D", "U", "0", "1", "10", "11", "100000000000000000000"]
 
-fn draw_label(edit rng: random.Rng) -> Label {
-  var label = Label {}
+fn draw_label(edit rng: random.Rng) -> Drawn {
+  var label = Drawn {}
   for _ in 0..=rng.below(3) {
     piece = label_pieces[rng.below(label_pieces.size)]
     is_number = piece[0].is_digit()
@@ -159,15 +171,15 @@ fn draw_label(edit rng: random.Rng) -> Label {
 }
 
 // A name has one half, or two with a plus between them.
-fn whole_of(halves: [Label]) -> Label {
-  Label {
+fn whole_of(halves: [Drawn]) -> Drawn {
+  Drawn {
     pieces: halves.flat_map(it => it.pieces),
     bare: halves.map(it => it.bare).join(""),
     typed: halves.map(it => it.typed).join("+"),
   }
 }
 
-fn are_alike(a: Label, b: Label) -> Bool { a.bare == b.bare or a.pieces == b.pieces }
+fn are_alike(a: Drawn, b: Drawn) -> Bool { a.bare == b.bare or a.pieces == b.pieces }
 
 test "kits' names share a pool just when they stand for different tags" (seed: u32) {
   var rng = random.new(seed)
