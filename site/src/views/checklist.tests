@@ -98,6 +98,36 @@ test "ticks don't carry over to other volumes, and return if the change is undon
   expect tab.count(css(".done")) == 1 and tab.count(css(".alert")) == 0
 }
 
+test "the undo and redo keys leave the sheet and its ticks alone, and say how to untick" {
+  tab = open_sheet()
+  set_on_design(tab, "Volume, µL", "60")
+  tab.click(css(".part:nth-child(1) input"))
+  for key in ["ctrl+z", "ctrl+shift+z"] {
+    tab.press(key)
+    expect lines(tab)[0] == "33.80 µL buffer into pool"
+    expect tab.texts(css(".done > b")) == ["33.80 µL"] and tab.is_visible("1 of 16 steps done")
+    expect tab.has_text(css(".toast"), "Click a step to untick it.")
+    tab.click("Dismiss")
+  }
+
+  tab.click("Design")
+  tab.press("ctrl+z")
+  expect tab.value("Volume, µL") == "100"
+  tab.press("ctrl+shift+z")
+  expect tab.value("Volume, µL") == "60" and tab.count(css(".toast")) == 0
+}
+
+test "the Undo and Redo buttons work on the sheet, and its warning names both" {
+  tab = open_sheet()
+  set_on_design(tab, "Volume, µL", "60")
+  tab.click(css(".part:nth-child(1) input"))
+  tab.click("Undo")
+  expect lines(tab)[0] == "57.00 µL buffer into pool"
+  expect tab.has_text(css(".alert"), "the Undo or Redo button")
+  tab.click("Redo")
+  expect tab.texts(css(".done > b")) == ["33.80 µL"] and tab.count(css(".alert")) == 0
+}
+
 test "the download has the same steps" {
   tab = open_sheet()
   tab.click("Download CSV")
