@@ -117,6 +117,24 @@ test "the undo and redo keys leave the sheet and its ticks alone, and say how to
   expect tab.value("Volume, µL") == "60" and tab.count(css(".toast")) == 0
 }
 
+// There's a change to undo and one to redo, so either would show.
+test "no shortcut changes the design or the ticks from the bench sheet" {
+  set_time_limit(120s)
+
+  tab = open_sheet()
+  for volume in ["60", "80"] { set_on_design(tab, "Volume, µL", volume) }
+  tab.click("Undo")
+  tab.click(css(".part:nth-child(1) input"))
+  if each(false, true) { tab.focus("Print") }
+  before = (tab.stored(:local, "plan"), tab.stored(:local, "ticks"))
+  held = each("", "ctrl+", "ctrl+shift+", "meta+", "meta+shift+", "alt+")
+  for letter in "abcdefghijklmnopqrstuvwxyz".chars {
+    tab.press("{held}{letter}")
+    is_unchanged = (tab.stored(:local, "plan"), tab.stored(:local, "ticks")) == before
+    expect (letter, is_unchanged) == (letter, true)
+  }
+}
+
 test "the Undo and Redo buttons work on the sheet, and its warning names both" {
   tab = open_sheet()
   set_on_design(tab, "Volume, µL", "60")
