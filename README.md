@@ -52,6 +52,7 @@ The rest is only tested: all that the page draws and prints, the CSV's quoting, 
 - On the bench sheet, a sample whose name could mean another tube, even one that's left out of the pool, goes by its tag too, as in "Rice [ATTACTCG]". If one that's left out has both the same name and the same tag, the sheet can't tell them apart.
 - Buffer aims for the pool's concentration, and lets its volume drift. If the concentration is more than 5% off, the page says so.
 - Ticks on the bench sheet count only for the samples and volumes that they were made on, and each sheet keeps its own until they're cleared. A renamed sample is the same one. One that's added or imported again is a new one.
+- On the bench sheet, the undo and redo keys change nothing, and a message says to click a step to untick it. The Undo and Redo buttons work on every screen, and change the design, never a tick.
 - If the browser refuses to save a pool, it's listed until the page is reloaded, but the design counts as not saved.
 - A saved pool keeps what was entered, including its own run, and its volumes are worked out afresh. Samples are matched between pools by name and tag.
 - An import needs headings, with a unit for the concentration and the genome size, and takes all its lines or none. Numbers are kept to two places. One such as 16,000 is refused, since it could be read two ways, and so is 16.000 if it's in Mb or bp, or the list has decimal commas. "In pool" takes yes, y, true or 1, and no, n, false or 0, and a blank means yes. ng/µL is converted at 660 g/mol for a base pair.

@@ -38,7 +38,12 @@ view Page() {
   var screen = Screen.design
   var listener = shortcuts.Listener()
 
-  <div on.keydown={if @listener.press(event, commands) is some(command) { run(command) }}>
+  // On the bench sheet, someone who presses these keys means their last tick, and not the design.
+  fn run_shortcut(command: Command) {
+    if @screen == :sheet { toasts.show("Click a step to untick it.") } else { run(command) }
+  }
+
+  <div on.keydown={if @listener.press(event, commands) is some(command) { run_shortcut(command) }}>
     <header class="top">
       <h1><Icon name={icons.sprout}/>"Pool Shares"</h1>
       <tabs.Tabs

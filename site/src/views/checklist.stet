@@ -72,7 +72,7 @@ view Progress() {
   if ticks.outdated_count > 0 {
     <p class="alert warning screen-only" role="alert">
       "The sheet has changed since you ticked {ticks.outdated_count.with_noun("step")}. "
-      "If you're partway through that pool, undo the change and the ticks will come back."
+      "If you're partway through that pool, go back to it with the Undo or Redo button, and the ticks will come back."
     </p>
   }
   <div class="progress screen-only">

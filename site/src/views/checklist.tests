@@ -127,11 +127,11 @@ test "no shortcut changes the design or the ticks from the bench sheet" {
   tab.click(css(".part:nth-child(1) input"))
   if each(false, true) { tab.focus("Print") }
   before = (tab.stored(:local, "plan"), tab.stored(:local, "ticks"))
-  held = each("", "ctrl+", "ctrl+shift+", "meta+", "meta+shift+", "alt+")
-  for letter in "abcdefghijklmnopqrstuvwxyz".chars {
-    tab.press("{held}{letter}")
-    is_unchanged = (tab.stored(:local, "plan"), tab.stored(:local, "ticks")) == before
-    expect (letter, is_unchanged) == (letter, true)
+  for held in ["", "ctrl+", "ctrl+shift+", "meta+", "meta+shift+", "alt+"] {
+    for letter in "abcdefghijklmnopqrstuvwxyz".chars {
+      tab.press("{held}{letter}")
+      expect (tab.stored(:local, "plan"), tab.stored(:local, "ticks")) == before
+    }
   }
 }
 
