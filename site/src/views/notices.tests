@@ -1,5 +1,5 @@
 import test_tabs { BrowserTab, css, open_tab }
-import ../driving { depths, enter }
+import ../driving { depths, enter, import_lines }
 
 with test_tabs
 
@@ -26,6 +26,34 @@ test "a sample that runs out is named, and a smaller pool mends that" {
   // A pool of 100 µL needs 11.25 µL of it.
   tab.click("Make 44 µL instead")
   expect tab.value("Volume, µL") == "44" and problems(tab).is_empty()
+}
+
+// The button, and then what's said beside it.
+fn offer(tab: BrowserTab) -> List<Text> { tab.texts(css(".offer > *")) }
+
+test "a smaller pool that would spoil the concentration says so before it's made" {
+  tab = open_tab("/")
+  enter(tab, "Volume of Herbarium moss", "1")
+  tab.click(each("Design", "Bench sheet"))
+  expect offer(tab) == [
+    "Make 8 µL instead",
+    "That gives 13.1 µL at 2.45 nM, which is more than 5% off the wanted 4 nM.",
+  ]
+}
+
+test "a smaller pool that spoils nothing has no caution" {
+  tab = open_tab("/")
+  import_lines(tab, ["A,A1,10,20,400,10", "B,A2,10,30,400,10", "C,A3,10,5,400,10"])
+  expect offer(tab) == ["Make 37 µL instead", "That gives 36.8 µL at 3.99 nM."]
+}
+
+test "a smaller pool names the sample that it would put over its share" {
+  tab = open_tab("/")
+  import_lines(tab, ["A,A1,10,1,16000,30", "B,A2,10000,30,24,1"])
+  expect offer(tab) == [
+    "Make 2 µL instead",
+    "That gives 2.6 µL at 3.08 nM, which is more than 5% off the wanted 4 nM. B would be over its share.",
+  ]
 }
 
 test "a sample with just enough isn't said to run out" {
