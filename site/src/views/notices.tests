@@ -1,5 +1,11 @@
+import json
+import random
 import test_tabs { BrowserTab, css, open_tab }
 import ../driving { depths, enter, import_lines }
+import ../rules/fixtures { plain, plan_of }
+import ../rules/pipette { Pipette }
+import ../rules/plan { Goal }
+import ../rules/roster { Sample }
 
 with test_tabs
 
@@ -54,6 +60,59 @@ test "a smaller pool names the sample that it would put over its share" {
     "Make 2 µL instead",
     "That gives 2.6 µL at 3.08 nM, which is more than 5% off the wanted 4 nM. B would be over its share.",
   ]
+}
+
+fn one_of<T: Copy>(edit rng: random.Rng, choices: [T]) -> T { choices[rng.below(choices.size)] }
+
+// The first sample always runs out. The others may too, or be too strong for a small pool.
+fn draw_short_plan(edit rng: random.Rng) -> Plan {
+  var samples: List<Sample> = [
+    Sample { ..plain("S0"), stock: one_of(edit rng, [2, 3.35, 7]), genome: 16_000 },
+  ]
+  for at in 1..=rng.below(4) {
+    samples.push(Sample {
+      ..plain("S{at}"),
+      concentration: one_of(edit rng, [4.5, 60, 10_000, 10_000]),
+      stock: one_of(edit rng, [2, 30]),
+      genome: one_of(edit rng, [0.01, 2, 900]),
+    })
+  }
+
+  Plan {
+    ..plan_of(samples),
+    goal: Goal { volume: one_of(edit rng, [100, 250]), concentration: one_of(edit rng, [4, 9.5]) },
+    pipette: one_of(edit rng, [Pipette {}, Pipette { minimum: 2, increment: 0.5 }]),
+  }
+}
+
+// What the page shows now, in the words that an offer would use for it.
+fn as_offered(tab: BrowserTab, plan: Plan) -> Text {
+  var said = "That gives {tab.texts(css(".figures dd"))[3]}"
+  if problems(tab).any(it => it.starts_with("The pool comes to")) {
+    said += ", which is more than 5% off the wanted {tidy(plan.goal.concentration)} nM"
+  }
+
+  over = problems(tab).filter_map(it => it.strip_prefix("Over its share after three dilutions: "))
+  names = over.first()?.strip_suffix(".") else return "{said}."
+  "{said}. {names} would be over {if names.contains(" and ") { "their shares" } else { "its share" }}."
+}
+
+test "what's said beside a smaller pool is just what the click gives" {
+  set_time_limit(120s)
+
+  var rng = random.new(each(0..4))
+  var endings = Set<Text>()
+  tab = open_tab("/")
+  for _ in 0..15 {
+    plan = draw_short_plan(edit rng)
+    tab.store(:local, "plan", json.encode(plan))
+    [button, said] = offer(tab) else panic("a smaller pool is offered, with what it gives")
+    tab.click(button)
+    expect said == as_offered(tab, plan)
+    endings.add(said.words().list().last() else "")
+  }
+
+  expect endings.has("nM.") and endings.has("share.")
 }
 
 test "a sample with just enough isn't said to run out" {
