@@ -11,8 +11,7 @@ A web page that divides a sequencing run among samples, and turns the shares int
 
 1. **Should every pair need its plus?** A pair with nothing between its indexes is read as one index, and one index that's split into two runs of six or more letters is read as a pair. Either can hide a clash with a tag of another length. Insisting on a plus would refuse pairs with a hyphen, and long single barcodes.
 2. **Should some liquid stay in each tube?** A step can take a sample's last drop, which a pipette can't quite reach. That sample then gets a little less than its predicted depth. The page could have a setting for the dead volume.
-3. **Should "Make … µL instead" be offered when it spoils something else?** With 1 µL of the example's moss it offers 8 µL, which comes to 13.1 µL at 2.45 nM and not 4. It can also leave a sample over its share. Both get their warnings, but only after the click.
-4. **May a boost deepen another sample?** It can, as rule 6 says. The slider could stop where its sample runs out.
+3. **May a boost deepen another sample?** It can, as rule 6 says. The slider could stop where its sample runs out.
 
 ## Using it
 
@@ -34,7 +33,7 @@ These are proved for every input, of any calculation that finishes. It isn't pro
 6. **Raising one sample's boost never lowers the share that it's aimed at, and never raises another's.** No other sample puts more DNA in the pool than it did, beyond half an increment's worth in each of the two recipes. Another's *depth* can still rise, since that's its part of the whole pool. Without either of rule 5's exceptions, the pool has the DNA that's wanted, give or take rounding, so only rounding can raise it. With them, it can rise a lot. Say that A and B have both run out. Boosting A gets no more from A, but takes less of the rest, so B's part grows: from 13× to 24× in one test.
 7. **The lowest yield that's given for a sample is exact.** At any whole percentage up to 120, the sample reaches its wanted depth just when the yield is at least that.
 8. **The buffer is within half an increment of what gives the pool its concentration.** There's none only if what's needed would round to less than the pipette can take. The pool's volume is the sum of what goes in, and its concentration is right to the nearest 0.01 nM.
-9. **Every sample that runs out is counted in a warning, and after "Make … µL instead" none is short of its share.** That's the most whole microliters that their DNA would cover, and it's offered unless that's under 1 µL. A smaller pool can leave another sample too strong to get as little as its share, and the warning of that is only tested.
+9. **Every sample that runs out is counted in a warning, and after "Make … µL instead" none is short of its share.** That's the most whole microliters that their DNA would cover, and it's offered unless that's under 1 µL. A smaller pool can miss its concentration, or leave another sample too strong to get as little as its share. So beside the button are that very pool's volume and concentration, whether that's more than 5% off, and each sample that would be over its share by more than half an increment. That the click makes that pool, and the warnings afterward, are only tested.
 10. **Compare counts the samples whose depth reaches what's wanted,** out of all in the pool, including any that's too scarce to pipette. "All are deep enough from" is exact. The verdict has just the pools with the highest count, and none if that's 0.
 11. **A dilution's name says exactly how much weaker it is than its sample,** and each step names the tubes that it uses. That no two tubes have the same name is only tested.
 
@@ -47,7 +46,7 @@ The rest is only tested: all that the page draws and prints, the CSV's quoting, 
 - Any other tag is a kit's name. Names also clash if they have the same letters and numbers in the same order. A number is a run of digits, and zeros in front of it don't count, so UDI-017 clashes with udi17. A name with a plus is a pair, divided at its first plus. Two pairs clash if both halves do, and a single name clashes with a pair whose first half it clashes with, as D701 does with D701+D501. D701+ counts as a single name. No other mark divides a name, and nor does a second plus, so **D701 and D701-D501 can share a pool**. A name and a sequence are compared as two names.
 - A tag with six of A, C, G and T in a row has to be a sequence and nothing else, so ATTACTCG+N/A and D701-ATTACTCG are refused. It can have one plus. Without that, it's one run of letters, or two of at least six each, so ATTA CTCG is refused too. If such a tag is already in a saved pool, it stays there with a warning, and may hide a clash until it's retyped.
 - A sample whose tag is taken stays in the table, out of the pool. Ticking it swaps it in. If an earlier version saved a design or a pool with two that now clash, the later one is left out as it's read.
-- A sample that runs out gives what it has, and the page offers a smaller pool if that would give it its share. No dead volume is set aside, so enter what can really be drawn.
+- A sample that runs out gives what it has, and the page offers a smaller pool if that would give it its share, whatever else that costs. The offer isn't printed. No dead volume is set aside, so enter what can really be drawn.
 - A dilution is the mildest of 1:2, 1:5, 1:10, 1:20, 1:50 and 1:100 that's enough, with up to three in a series.
 - On the bench sheet, a sample whose name could mean another tube, even one that's left out of the pool, goes by its tag too, as in "Rice [ATTACTCG]". If one that's left out has both the same name and the same tag, the sheet can't tell them apart.
 - Buffer aims for the pool's concentration, and lets its volume drift. If the concentration is more than 5% off, the page says so.

@@ -22,7 +22,7 @@ pub type Concern =
   | same_tags(List<Text>)
 
 // How far, in percent, the pool's concentration can be from the goal without a warning.
-const tolerance = 5
+pub const tolerance = 5
 
 pub fn concerns_of(plan: Plan, recipe: Recipe, forecasts: [Forecast]) -> List<Concern> {
   // Every sample that gets less than its share is named, with the smaller pool to offer.
@@ -35,7 +35,6 @@ pub fn concerns_of(plan: Plan, recipe: Recipe, forecasts: [Forecast]) -> List<Co
   }
 
   samples = plan.roster.samples
-  off_aim = recipe.portions.filter(it => not it.is_on_aim(plan.pipette))
   drained = running_out(recipe.portions, plan.pipette)
   offer = smaller_pool(plan, drained)
   prove is_right_offer(offer, plan, short)
@@ -45,7 +44,7 @@ pub fn concerns_of(plan: Plan, recipe: Recipe, forecasts: [Forecast]) -> List<Co
       names(samples.filter(it => it.is_pooled and not plan.pipette.can_draw_from(it.stock)))
     ),
     :runs_out(drained.map(it => it.sample.name), offer),
-    :too_strong(off_aim.filter(it => it.amount() > it.aim).map(it => it.sample.name)),
+    :too_strong(over_their_shares(recipe.portions, plan.pipette).map(it => it.sample.name)),
     :too_shallow(forecasts.filter(it => not it.is_enough_at(100)).map(it => it.sample.name)),
     :off_concentration(recipe.concentration()),
     :close_tags(close_pairs(recipe.portions)),
@@ -85,6 +84,12 @@ fn running_out(portions: [Portion], pipette: Pipette) -> List<Portion> {
   portions.filter(it => it.amount() < it.aim and not it.is_on_aim(pipette))
 }
 
+fn over_their_shares(portions: [Portion], pipette: Pipette) -> List<Portion> {
+  claim identical(result, portions.filter(it => it.goes_over(pipette)))
+
+  portions.filter(it => it.amount() > it.aim and not it.is_on_aim(pipette))
+}
+
 fn names(samples: [Sample]) -> List<Text> { samples.map(sample => sample.name) }
 
 // The most whole microliters of pool that could be made without any of these running out.
@@ -94,6 +99,36 @@ fn smaller_pool(plan: Plan, drained: [Portion]) -> PoolVolume? {
 
   units = try drained.map(it => Int(i128(plan.goal.volume.units) * it.amount() / it.aim)).min()
   PoolVolume.of(Microliters.units(units.round_down(100)))
+}
+
+// What a pool would really come to. `too_strong` names the samples that would be over their shares.
+pub data Outcome {
+  volume: Microliters,
+  concentration: Nanomolar,
+  is_off: Bool,
+  too_strong: List<Text>,
+}
+
+// What "Make … µL instead" would give.
+pub fn outcome_at(plan: Plan, volume: PoolVolume) -> Outcome {
+  spec made = Recipe.of(Plan { ..plan, goal: Goal { ..plan.goal, volume } })
+  spec wanted = plan.goal.concentration.units
+  claim result.volume == made.volume() and result.concentration == made.concentration()
+  claim result.is_off
+    == (made.portions.size > 0
+      and not 95 * wanted <= 100 * result.concentration.units <= 105 * wanted)
+  claim result.too_strong
+    == made.portions.filter(it => it.goes_over(plan.pipette)).map(it => it.sample.name)
+
+  resized = Plan { ..plan, goal: Goal { ..plan.goal, volume } }
+  recipe = Recipe.of(resized)
+  concentration = recipe.concentration()
+  Outcome {
+    volume: recipe.volume(),
+    concentration,
+    is_off: applies(:off_concentration(concentration), resized, recipe),
+    too_strong: over_their_shares(recipe.portions, plan.pipette).map(it => it.sample.name),
+  }
 }
 
 fn close_pairs(portions: [Portion]) -> List<Text> {

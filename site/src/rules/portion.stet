@@ -129,6 +129,11 @@ pub spec fn Portion.falls_short(self, pipette: Pipette) -> Bool {
   2 * (@aim - @amount()) > @strength() * pipette.increment.units
 }
 
+// Whether it's more than half a click above its aim.
+pub spec fn Portion.goes_over(self, pipette: Pipette) -> Bool {
+  2 * (@amount() - @aim) > @strength() * pipette.increment.units
+}
+
 // All the DNA that the pipette can draw from a sample's own tube.
 pub spec fn most_from(sample: Sample, pipette: Pipette) -> Int {
   clicks = sample.stock.units / pipette.increment.units

@@ -26,6 +26,10 @@ pub fn bases(size: Megabases) -> Text {
 // Names the first few, and counts the rest.
 pub fn listed(names: [Text]) -> Text {
   if names.size > 5 { return "{names[..4].join(", ")} and {names.size - 4} more" }
+  listed_in_full(names)
+}
+
+pub fn listed_in_full(names: [Text]) -> Text {
   if names.size < 2 { return names.join("") }
   "{names[..names.size - 1].join(", ")} and {names[names.size - 1]}"
 }

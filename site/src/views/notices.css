@@ -22,4 +22,14 @@ p { flex: 1 1 14rem; color: var(--foreground); overflow-wrap: anywhere; }
 b { font-weight: 600; }
 .count { color: var(--warning); }
 
-@media print { button { display: none; } }
+/* It has a line to itself, under the warning's words. */
+.offer {
+  display: flex;
+  flex: 1 0 100%;
+  flex-wrap: wrap;
+  align-items: center;
+  gap: inherit;
+  padding-inline-start: calc(1em + 0.75rem);
+}
+
+@media print { button, .offer { display: none; } }

@@ -1,9 +1,9 @@
 // The plan's concerns, in words.
 import icons { Icon }
-import ../rules/concerns { Concern }
-import ../rules/plan { Plan }
+import ../rules/concerns { Concern, Outcome, outcome_at, tolerance }
+import ../rules/plan { Plan, PoolVolume }
 import ../state/bench
-import ./format { listed, tidy }
+import ./format { listed, listed_in_full, tidy }
 
 // Returns what's wrong, and then what follows from it or would mend it.
 fn explain(concern: Concern, plan: Plan) -> (Text, Text) {
@@ -56,14 +56,36 @@ pub view Notices() {
       <li>
         <Icon name={icons.triangle_alert}/>
         <p><b>{problem}</b> " {advice}"</p>
-        if concern is :runs_out(_, some(volume)) {
-          <button class="small" on.click={bench.change(it => it.goal.volume = volume)}>
-            "Make {tidy(volume)} µL instead"
-          </button>
-        }
+        if concern is :runs_out(_, some(volume)) { <Offer volume={volume}/> }
       </li>
     }
   </ul>
+}
+
+fn foretell(outcome: Outcome, plan: Plan) -> Text {
+  var said = "That gives {tidy(outcome.volume)} µL at {tidy(outcome.concentration)} nM"
+  if outcome.is_off {
+    said += ", which is more than {tolerance}% off the wanted {tidy(plan.goal.concentration)} nM"
+  }
+
+  if outcome.too_strong.is_empty() { return "{said}." }
+  shares = if outcome.too_strong.size == 1 { "its share" } else { "their shares" }
+  "{said}. {listed_in_full(outcome.too_strong)} would be over {shares}."
+}
+
+view Offer(volume: PoolVolume) {
+  live outcome = outcome_at(bench.plan, volume)
+
+  <div class="offer">
+    <button
+      class="small"
+      aria-describedby="offer-outcome"
+      on.click={bench.change(it => it.goal.volume = volume)}
+    >
+      "Make {tidy(volume)} µL instead"
+    </button>
+    <p id="offer-outcome">{foretell(@outcome, bench.plan)}</p>
+  </div>
 }
 
 // The notices are below the table, where they can't push a slider away from the pointer.

@@ -62,6 +62,16 @@ test "a smaller pool names the sample that it would put over its share" {
   ]
 }
 
+// On paper, its figures could be taken for those of the pool that's being made.
+test "the offer isn't printed" {
+  tab = open_tab("/")
+  enter(tab, "Volume of Herbarium moss", "1")
+  tab.click("Bench sheet")
+  expect tab.is_visible(css(".offer p"))
+  tab.set_printing(true)
+  expect not tab.is_visible(css(".offer p"))
+}
+
 fn one_of<T: Copy>(edit rng: random.Rng, choices: [T]) -> T { choices[rng.below(choices.size)] }
 
 // The first sample always runs out. The others may too, or be too strong for a small pool.
