@@ -1,6 +1,6 @@
 import json
 import random
-import test_tabs { BrowserTab, css, open_tab }
+import test_tabs { BrowserTab, css, open_blank_tab, open_tab }
 import ../driving { depths, enter, import_lines }
 import ../rules/fixtures { plain, plan_of }
 import ../rules/pipette { Pipette }
@@ -160,4 +160,42 @@ test "a long list of names is cut short" {
   enter(tab, "Usable, %", "10")
   expect problems(tab)
     == ["Short of the wanted depth: Arabidopsis, Rice, Tomato, Wild strawberry and 5 more."]
+}
+
+const some_close =
+  "Tags only a letter or two apart: P with Q, P with R, Q with R, P with S and 2 more."
+
+const all_close =
+  "Tags only a letter or two apart: P with Q, P with R, Q with R, P with S, Q with S and R with S."
+
+fn import_close_tags(tab: BrowserTab) {
+  tagged = ["P,AAAAAAAA", "Q,AAAAAAAC", "R,AAAAAAAG", "S,AAAAAAAT"]
+  import_lines(tab, tagged.map(it => "{it},10,50,1000,10"))
+}
+
+test "a shortened warning opens to its whole list from the keyboard, and closes again" {
+  tab = open_tab("/")
+  import_close_tags(tab)
+  expect problems(tab) == [some_close]
+  tab.focus("Remove S")
+  tab.press("tab")
+  expect tab.is_focused("Show all 6") and tab.attribute("Show all 6", "aria-expanded") == "false"
+  tab.press("enter")
+  expect problems(tab) == [all_close] and tab.attribute("Show fewer", "aria-expanded") == "true"
+  tab.press("space")
+  expect problems(tab) == [some_close]
+}
+
+test "a warning opens and closes at a touch, and prints as it's shown" {
+  tab = open_blank_tab()
+  tab.add_touch_screen()
+  tab.visit("/")
+  import_close_tags(tab)
+  tab.click("Bench sheet")
+  for (button, shown) in [("Show all 6", all_close), ("Show fewer", some_close)] {
+    tab.tap(button)
+    tab.set_printing(true)
+    expect tab.is_visible(shown) and not tab.is_visible(css(".concerns button"))
+    tab.set_printing(false)
+  }
 }
