@@ -64,6 +64,16 @@ test "nothing is imported while a line is wrong" {
   expect tab.is_disabled("Add these") and tab.is_disabled("Replace all")
 }
 
+test "a long list of problems can be opened to all of them, and closed again" {
+  tab = open_with(two_samples + "\nPea,CCCC,,1,1,1".repeat(7))
+  all = List.filled_by(7, at => "Line {at + 4}: “Conc. (nM)” is blank.")
+  expect tab.texts(css(".preview p")) == all[..5] + ["And 2 more."]
+  tab.press_in("Show all 7", "enter")
+  expect tab.texts(css(".preview p")) == all
+  tab.click("Show fewer")
+  expect tab.texts(css(".preview p")) == all[..5] + ["And 2 more."]
+}
+
 test "an exported file is imported as it was, and one that isn't text is refused" {
   tab = open_tab("/")
   tab.type("Boost of Rice", "15")

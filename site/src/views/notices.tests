@@ -6,6 +6,7 @@ import ../rules/fixtures { plain, plan_of }
 import ../rules/pipette { Pipette }
 import ../rules/plan { Goal }
 import ../rules/roster { Sample }
+import ../rules/tags { Tag }
 
 with test_tabs
 
@@ -198,4 +199,63 @@ test "a warning opens and closes at a touch, and prints as it's shown" {
     expect tab.is_visible(shown) and not tab.is_visible(css(".concerns button"))
     tab.set_printing(false)
   }
+}
+
+// Each kind of warning that has a list. An unclear tag can't be typed, so these are stored.
+type Trouble = scarce | runs_out | too_strong | shallow | close | unclear | taken
+
+fn troubled(trouble: Trouble, number: Int) -> Sample {
+  sample = plain("Plant{number}x")
+  spelling = match trouble {
+    :close => "AAAAAAAA{["A", "C", "G", "T"][number / 4]}{["A", "C", "G", "T"][number % 4]}"
+    :unclear => "AAAAAAAA-{number}"
+    :taken => "Oat"
+    else => sample.name
+  }
+
+  tagged = Sample {
+    ..sample,
+    tag: json.try_decode<Tag>(json.quote(spelling)) else panic("it's a tag"),
+  }
+
+  match trouble {
+    :scarce => Sample { ..tagged, stock: 0.5 }
+    :runs_out => Sample { ..tagged, stock: 1, concentration: 0.1 }
+    :too_strong => Sample { ..tagged, concentration: 10_000, genome: 0.01, wanted: 0.01 }
+    :shallow => Sample { ..tagged, wanted: 2_000 }
+    else => tagged
+  }
+}
+
+test "any warning can be opened to name every sample that it's about, and closed again" {
+  set_time_limit(120s)
+
+  trouble = each(Trouble.all)
+  tab = open_tab("/")
+  for count in [2, 5, 6, 11] {
+    samples = List.filled_by(count, number => troubled(trouble, number))
+    tab.store(:local, "plan", json.encode(plan_of([plain("Oat")] + samples)))
+    closed = problems(tab)
+    expect tab.count(css(".concerns [aria-expanded]")) == closed.count(it => it.ends_with(" more."))
+    for at, problem in closed {
+      toggle = css(".concerns li:nth-child({at + 1}) [aria-expanded]")
+      is_shortened = problem.ends_with(" more.")
+      if is_shortened { tab.click(toggle) }
+      opened = problems(tab)[at]
+      expect not opened.ends_with(" more.")
+      if at == 0 { expect samples.all(it => opened.contains(it.name)) }
+      if is_shortened { tab.click(toggle) }
+      expect problems(tab) == closed
+    }
+
+    expect not closed.is_empty()
+  }
+}
+
+test "a warning stays open, and the others closed, when one comes in above it" {
+  tab = open_clear()
+  enter(tab, "Usable, %", "10")
+  tab.click("Show all 9")
+  enter(tab, "Volume of Maize", "0.5")
+  expect problems(tab).size == 2 and problems(tab)[1].ends_with("Duckweed and Cassava.")
 }
