@@ -50,6 +50,7 @@ The rest is only tested: all that the page draws and prints, the CSV's quoting, 
 - A dilution is the mildest of 1:2, 1:5, 1:10, 1:20, 1:50 and 1:100 that's enough, with up to three in a series.
 - On the bench sheet, a sample whose name could mean another tube, even one that's left out of the pool, goes by its tag too, as in "Rice [ATTACTCG]". If one that's left out has both the same name and the same tag, the sheet can't tell them apart.
 - Buffer aims for the pool's concentration, and lets its volume drift. If the concentration is more than 5% off, the page says so.
+- A warning about more than five samples or pairs names four, and an import lists its first five problems. **Show all** opens either to its whole list, and it prints as it's shown.
 - Ticks on the bench sheet count only for the samples and volumes that they were made on, and each sheet keeps its own until they're cleared. A renamed sample is the same one. One that's added or imported again is a new one.
 - On the bench sheet, the undo and redo keys change nothing, and a message says to click a step to untick it. The Undo and Redo buttons work on every screen, and change the design, never a tick.
 - If the browser refuses to save a pool, it's listed until the page is reloaded, but the design counts as not saved.

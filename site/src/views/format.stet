@@ -23,9 +23,11 @@ pub fn bases(size: Megabases) -> Text {
   }
 }
 
+pub const most_listed = 5
+
 // Names the first few, and counts the rest.
 pub fn listed(names: [Text]) -> Text {
-  if names.size > 5 { return "{names[..4].join(", ")} and {names.size - 4} more" }
+  if names.size > most_listed { return "{names[..4].join(", ")} and {names.size - 4} more" }
   listed_in_full(names)
 }
 

@@ -6,6 +6,7 @@ import ../rules/roster { Sample }
 import ../state/bench
 import ../text/sample_list { Reading, read_samples }
 import ./format { bases, tidy }
+import ./show_all { ShowAll }
 
 const placeholder =
   "Sample, Tag, Conc. (nM), Volume (µL), Genome (Mb), Depth\nOnion, TCTCGCGC, 12.5, 20, 16000, 2"
@@ -78,12 +79,17 @@ pub view ImportDialog(on.close) {
 }
 
 view Preview(reading: Reading) {
+  var is_open = false
+
   <div class="preview" role="status">
     for at, problem in reading.problems key at {
-      if at < most_problems_shown { <p class="danger">{problem}</p> }
+      if @is_open or at < most_problems_shown { <p class="danger">{problem}</p> }
     }
     if reading.problems.size > most_problems_shown {
-      <p class="danger">"And {reading.problems.size - most_problems_shown} more."</p>
+      if not @is_open {
+        <p class="danger">"And {reading.problems.size - most_problems_shown} more."</p>
+      }
+      <ShowAll count={reading.problems.size} is_open={edit @is_open}/>
     }
     if reading.problems.is_empty() and reading.samples.first() is some(first) {
       <p>"Found {reading.samples.size.with_noun("sample")}. The first is {describe(first)}."</p>

@@ -32,4 +32,4 @@ b { font-weight: 600; }
   padding-inline-start: calc(1em + 0.75rem);
 }
 
-@media print { button, .offer { display: none; } }
+@media print { .count, .offer { display: none; } }

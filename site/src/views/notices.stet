@@ -3,63 +3,89 @@ import icons { Icon }
 import ../rules/concerns { Concern, Outcome, outcome_at, tolerance }
 import ../rules/plan { Plan, PoolVolume }
 import ../state/bench
-import ./format { listed, listed_in_full, tidy }
+import ./format { listed, listed_in_full, most_listed, tidy }
+import ./show_all { ShowAll }
 
-// Returns what's wrong, and then what follows from it or would mend it.
-fn explain(concern: Concern, plan: Plan) -> (Text, Text) {
+// What's wrong, who it's about if anyone, and what follows from it or would mend it.
+data Wording { problem: Text, about: List<Text> = [], advice: Text }
+
+fn explain(concern: Concern, plan: Plan) -> Wording {
   match concern {
-    :too_scarce(names) => (
-      "Too little to pipette: {listed(names)}.",
-      "The pipette can't take less than {tidy(plan.pipette.at(plan.pipette.fewest_clicks()))} µL, so that share goes to the others.",
-    )
-    :runs_out(names, _) => (
-      "Not enough for a full share: {listed(names)}.",
-      "All that can be drawn goes in, and the depths allow for that.",
-    )
-    :too_strong(names) => (
-      "Over its share after three dilutions: {listed(names)}.",
-      "Check the genome size and the wanted depth.",
-    )
-    :too_shallow(names) => (
-      "Short of the wanted depth: {listed(names)}.",
-      "Even out the boosts, leave a sample out, or choose a larger run.",
-    )
-    :off_concentration(actual) => (
-      "The pool comes to {tidy(actual)} nM, and not {tidy(plan.goal.concentration)} nM.",
-      if actual < plan.goal.concentration {
+    :too_scarce(about) => Wording {
+      problem: "Too little to pipette",
+      about,
+      advice: "The pipette can't take less than {tidy(plan.pipette.at(plan.pipette.fewest_clicks()))} µL, so that share goes to the others.",
+    }
+    :runs_out(about, _) => Wording {
+      problem: "Not enough for a full share",
+      about,
+      advice: "All that can be drawn goes in, and the depths allow for that.",
+    }
+    :too_strong(about) => Wording {
+      problem: "Over its share after three dilutions",
+      about,
+      advice: "Check the genome size and the wanted depth.",
+    }
+    :too_shallow(about) => Wording {
+      problem: "Short of the wanted depth",
+      about,
+      advice: "Even out the boosts, leave a sample out, or choose a larger run.",
+    }
+    :off_concentration(actual) => Wording {
+      problem: "The pool comes to {tidy(actual)} nM, and not {tidy(plan.goal.concentration)} nM",
+      advice: if actual < plan.goal.concentration {
         "The samples, once diluted enough to pipette, are too weak for that. The shares aren't affected. A larger pool needs fewer dilutions."
       } else {
         "The buffer that it needs is too little to pipette. Make a larger pool."
       },
-    )
-    :close_tags(pairs) => (
-      "Tags only a letter or two apart: {listed(pairs)}.",
-      "A misread letter could give one sample's reads to the other.",
-    )
-    :unclear_tags(names) => (
-      "A tag that can't be checked against the others: {listed(names)}.",
-      "Write its sequence alone, with a + between its indexes.",
-    )
-    :same_tags(names) => (
-      "Kept out by a tag that's taken: {listed(names)}.",
-      "In the table of samples, change the tag, or tick the sample to swap it in.",
-    )
+    }
+    :close_tags(about) => Wording {
+      problem: "Tags only a letter or two apart",
+      about,
+      advice: "A misread letter could give one sample's reads to the other.",
+    }
+    :unclear_tags(about) => Wording {
+      problem: "A tag that can't be checked against the others",
+      about,
+      advice: "Write its sequence alone, with a + between its indexes.",
+    }
+    :same_tags(about) => Wording {
+      problem: "Kept out by a tag that's taken",
+      about,
+      advice: "In the table of samples, change the tag, or tick the sample to swap it in.",
+    }
   }
 }
 
 pub view Notices() {
-  if bench.concerns.is_empty() { return }
+  live notices = bench.concerns.map(it => (it, explain(it, bench.plan)))
+
+  if @notices.is_empty() { return }
 
   <ul class="concerns" id="concerns" aria-label="Things to check">
-    for at, concern in bench.concerns key at {
-      (problem, advice) = explain(concern, bench.plan)
+    for (concern, wording) in @notices key wording.problem {
       <li>
-        <Icon name={icons.triangle_alert}/>
-        <p><b>{problem}</b> " {advice}"</p>
+        <Warning wording={wording}/>
         if concern is :runs_out(_, some(volume)) { <Offer volume={volume}/> }
       </li>
     }
   </ul>
+}
+
+view Warning(wording: Wording) {
+  var is_open = false
+  live names = if @is_open { listed_in_full(wording.about) } else { listed(wording.about) }
+
+  <Icon name={icons.triangle_alert}/>
+  <p>
+    <b>
+      if @names.is_empty() { "{wording.problem}." } else { "{wording.problem}: {@names}." }
+    </b>
+    " {wording.advice}"
+  </p>
+  if wording.about.size > most_listed {
+    <ShowAll count={wording.about.size} is_open={edit @is_open}/>
+  }
 }
 
 fn foretell(outcome: Outcome, plan: Plan) -> Text {

@@ -1,0 +1,1 @@
+@media print { button { display: none; } }
