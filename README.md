@@ -36,6 +36,7 @@ These are proved for every input, of any calculation that finishes. It isn't pro
 9. **Every sample that runs out is counted in a warning, and after "Make … µL instead" none is short of its share.** That's the most whole microliters that their DNA would cover, and it's offered unless that's under 1 µL. A smaller pool can miss its concentration, or leave another sample too strong to get as little as its share. So beside the button are that very pool's volume and concentration, whether that's more than 5% off, and each sample that would be over its share by more than half an increment. That the click makes that pool, and the warnings afterward, are only tested.
 10. **Compare counts the samples whose depth reaches what's wanted,** out of all in the pool, including any that's too scarce to pipette. "All are deep enough from" is exact. The verdict has just the pools with the highest count, and none if that's 0.
 11. **A dilution's name says exactly how much weaker it is than its sample,** and each step names the tubes that it uses. That no two tubes have the same name is only tested.
+12. **A saved pool that can be read is never lost or hidden because of another.** Each one in the stored list is read by itself, and is either listed or kept as unreadable. Saving, deleting or bringing back one pool leaves the others as they were, and only discarding removes an unreadable one. Finding that list in the stored text, and writing it back, are only tested.
 
 The rest is only tested: all that the page draws and prints, the CSV's quoting, the steps' notes, that a dilution is needed and is the mildest, the share in percent, the bases wanted, the other warnings, matching samples between pools, ticks, saving, undo, and importing and exporting. One test follows the downloaded CSV of generated plans on a plain model of the bench, which knows a tube only by its name. It compares what reaches the pool, and what's left over, with what the sheet says. Page tests read the figures, steps and drawings back, and compare them with that download and with answers that were worked out separately.
 
@@ -54,6 +55,7 @@ The rest is only tested: all that the page draws and prints, the CSV's quoting, 
 - Ticks on the bench sheet count only for the samples and volumes that they were made on, and each sheet keeps its own until they're cleared. A renamed sample is the same one. One that's added or imported again is a new one.
 - On the bench sheet, the undo and redo keys change nothing, and a message says to click a step to untick it. The Undo and Redo buttons work on every screen, and change the design, never a tick.
 - If the browser refuses to save a pool, it's listed until the page is reloaded, but the design counts as not saved.
+- Compare says how many saved pools can't be read, and can download their stored text or, after asking, discard them. Until then they're kept, through saves, deletions and reloads. If the stored text isn't a list of pools at all, as when it's cut short, it counts as one. A pool that becomes readable again is listed, with "(restored)" after its name if that's taken.
 - A saved pool keeps what was entered, including its own run, and its volumes are worked out afresh. Samples are matched between pools by name and tag.
 - An import needs headings, with a unit for the concentration and the genome size, and takes all its lines or none. Numbers are kept to two places. One such as 16,000 is refused, since it could be read two ways, and so is 16.000 if it's in Mb or bp, or the list has decimal commas. "In pool" takes yes, y, true or 1, and no, n, false or 0, and a blank means yes. ng/µL is converted at 660 g/mol for a base pair.
 - The machines' outputs and the suggested genome sizes are round figures, to check against your own. Depths assume that every library is read equally well, which real ones aren't quite.

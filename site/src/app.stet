@@ -6,7 +6,6 @@ import widgets/tabs
 import widgets/toasts
 import widgets/tooltips
 import ./state/bench
-import ./state/saved
 import ./views/checklist { Checklist }
 import ./views/compare { Compare }
 import ./views/notices { Notices }
@@ -59,7 +58,7 @@ view Page() {
       <UndoButtons/>
     </header>
     <main>
-      if bench.is_unreadable or saved.is_unreadable {
+      if bench.is_unreadable {
         <p class="alert danger" role="alert">
           "Some of what this browser had saved couldn't be read, so the example is shown in its place."
         </p>

@@ -43,5 +43,8 @@ pub fn shelf() -> Shelf {
     }
   }
 
-  Shelf { plans: [rare_first, without_wheat] }
+  var examples = Shelf()
+  examples.save(rare_first)
+  examples.save(without_wheat)
+  examples
 }

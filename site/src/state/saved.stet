@@ -4,13 +4,12 @@ import widgets/dialog
 import widgets/toasts
 import ../example
 import ../rules/plan { Plan }
-import ../rules/shelf { Shelf }
+import ../rules/shelf { Shelf, read_shelf, write_shelf }
 import ./bench
 
-live store = storage.slot("pools", example.shelf())
+live store = storage.slot("pools", example.shelf(), from_text: read_shelf, to_text: write_shelf)
 
 pub live shelf: Shelf = @store.value
-pub live is_unreadable = @store.is_unreadable
 
 // After a save that the browser refused, the shelf has pools that won't outlast a reload.
 pub live has_current = not @store.has_failed and @shelf.plans.has(bench.plan)
@@ -42,4 +41,18 @@ pub action delete(name: Text) {
   if await toasts.show_with_button("Deleted “{name}”.", "Bring it back") {
     @store.change(it => it.restore(at, plan))
   }
+}
+
+// One that turns up while this is asking is kept.
+pub action discard_unreadable() {
+  skip if running
+
+  asked_about = copy @shelf.unreadable
+  is_sure = await dialog.confirm(
+    "Discard {asked_about.size.with_noun("pool")} that can't be read?",
+    detail: "This can't be undone. To keep a copy, download the stored text first.",
+    accept: "Discard",
+    is_destructive: true,
+  )
+  if is_sure { @store.change(it => it.discard(asked_about)) }
 }

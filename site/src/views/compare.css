@@ -1,3 +1,12 @@
+.unreadable {
+  display: flex;
+  flex-wrap: wrap;
+  align-items: center;
+  gap: 0.4rem 0.75rem;
+
+  & p { flex: 1 1 14rem; }
+}
+
 .verdict { min-height: 1.5em; font-size: 1.05rem; }
 .lanes { display: grid; gap: 0.75rem; }
 

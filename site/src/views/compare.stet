@@ -5,6 +5,7 @@ import ../rules/forecast { Forecast, Yield, highest_yield }
 import ../state/bench
 import ../state/saved
 import ./depth_table { DepthTable }
+import ./download { download_text }
 import ./format { bases, hue_of, listed }
 
 var percent: Yield = 70
@@ -29,6 +30,7 @@ pub view Compare(on.open) {
 
   live contenders = @current + @stored
 
+  <Unreadable/>
   <section class="panel">
     <hgroup>
       <h2>"What if the run yields {@percent}% of what's expected?"</h2>
@@ -54,6 +56,23 @@ pub view Compare(on.open) {
   if not @contenders.is_empty() {
     <DepthTable contenders={@contenders} percent={@percent}/>
   }
+}
+
+view Unreadable() {
+  live count = saved.shelf.unreadable.size
+
+  if @count == 0 { return }
+
+  <div class="alert warning unreadable">
+    <p role="alert">"{@count.with_noun("saved pool")} can't be read."</p>
+    <button
+      class="small"
+      on.click={download_text("Unreadable pools", saved.shelf.unreadable_text())}
+    >
+      <Icon name={icons.download}/>"Download the stored text"
+    </button>
+    <button class="small" on.click={saved.discard_unreadable()}>"Discard…"</button>
+  </div>
 }
 
 view YieldSlider() {
