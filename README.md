@@ -7,12 +7,6 @@ A web page that divides a sequencing run among samples, and turns the shares int
     stet prove          # proves the claims
     stet release        # writes the site to site/dist
 
-## Questions for the owner
-
-1. **Should every pair need its plus?** A pair with nothing between its indexes is read as one index, and one index that's split into two runs of six or more letters is read as a pair. Either can hide a clash with a tag of another length. Insisting on a plus would refuse pairs with a hyphen, and long single barcodes.
-2. **Should some liquid stay in each tube?** A step can take a sample's last drop, which a pipette can't quite reach. That sample then gets a little less than its predicted depth. The page could have a setting for the dead volume.
-3. **May a boost deepen another sample?** It can, as rule 6 says. The slider could stop where its sample runs out.
-
 ## Using it
 
 A first visit shows an example, and **New pool** clears it.
@@ -30,7 +24,7 @@ These are proved for every input, of any calculation that finishes. It isn't pro
 3. **Samples with the same tag never share a pool.** Tags clash just when [the rule below](#where-the-brief-was-silent) says so, and always if they have the same letters and digits. Saved data is checked as it's read, and is refused if it breaks this, apart from the older pools that are mended, as described below. A pair that's typed as capitals around a plus is taken, and divided there. Dividing one that's typed any other way is only tested, and so are reading the numbers in a kit's name and refusing a tag that's unclear.
 4. **Predicted depths come from the rounded volumes.** The sheet and the CSV's rows have the very volumes that the prediction uses, in order, with each sample's own depth. The DNA in a diluted volume is worked out exactly from what was mixed. A depth is the sample's part of the pooled DNA, times the run's usable bases, over its genome, rounded down. The depths never add up to more bases than the run gives.
 5. **Each volume is within half an increment of the sample's share,** unless the sample gives all that can be drawn from it, or is still too strong after three dilutions of 1:100. Every sample in the pool gets a share if the pipette can draw anything from it, in proportion to its genome size × wanted depth × boost.
-6. **Raising one sample's boost never lowers the share that it's aimed at, and never raises another's.** No other sample puts more DNA in the pool than it did, beyond half an increment's worth in each of the two recipes. Another's *depth* can still rise, since that's its part of the whole pool. Without either of rule 5's exceptions, the pool has the DNA that's wanted, give or take rounding, so only rounding can raise it. With them, it can rise a lot. Say that A and B have both run out. Boosting A gets no more from A, but takes less of the rest, so B's part grows: from 13× to 24× in one test.
+6. **Raising one sample's boost never lowers the share that it's aimed at, and never raises another's.** No other sample puts more DNA in the pool than it did, beyond half an increment's worth in each of the two recipes. Another's *depth* can still rise, since that's its part of the whole pool. Without either of rule 5's exceptions, the pool has the DNA that's wanted, give or take rounding, so only rounding can raise it. With them, it can rise a lot. Say that A and B have both run out. Boosting A gets no more from A, but takes less of the rest, so B's part grows: from 13× to 24× in one test. The slider doesn't stop where its sample runs out.
 7. **The lowest yield that's given for a sample is exact.** At any whole percentage up to 120, the sample reaches its wanted depth just when the yield is at least that.
 8. **The buffer is within half an increment of what gives the pool its concentration.** There's none only if what's needed would round to less than the pipette can take. The pool's volume is the sum of what goes in, and its concentration is right to the nearest 0.01 nM.
 9. **Every sample that runs out is counted in a warning, and after "Make … µL instead" none is short of its share.** That's the most whole microliters that their DNA would cover, and it's offered unless that's under 1 µL. A smaller pool can miss its concentration, or leave another sample too strong to get as little as its share. So beside the button are that very pool's volume and concentration, whether that's more than 5% off, and each sample that would be over its share by more than half an increment. That the click makes that pool, and the warnings afterward, are only tested.
@@ -43,11 +37,11 @@ The rest is only tested: all that the page draws and prints, the CSV's quoting, 
 ## Where the brief was silent
 
 - The whole run is always shared out. A sample's weight is its genome size × its wanted depth × its boost, so a boost buys a margin without changing what counts as deep enough.
-- Tags are the same if their letters and digits are, whatever their case. A tag of four or more letters, all A, C, G or T, is a sequence. Sequences are compared one index at a time, and only as far as the shorter index goes, so ATTACTCG+TATAGCCT clashes with ATTACTCGAT+TATAGCCTGT and with ATTACTCG. They also clash if all the letters of one are the start of the other's. A pair is divided at its plus, or failing that at its first other mark or space. Sequences that differ in just one or two letters get a warning. The page can't know that a kit's name, such as UDI-017, stands for a sequence that's also in the list.
+- Tags are the same if their letters and digits are, whatever their case. A tag of four or more letters, all A, C, G or T, is a sequence. Sequences are compared one index at a time, and only as far as the shorter index goes, so ATTACTCG+TATAGCCT clashes with ATTACTCGAT+TATAGCCTGT and with ATTACTCG. They also clash if all the letters of one are the start of the other's. A pair is divided at its plus, or failing that at its first other mark or space. It needn't have a plus, so a pair with nothing between its indexes is read as one index, and one index that's split into two runs of six or more is read as a pair. Either can hide a clash with a tag of another length. Sequences that differ in just one or two letters get a warning. The page can't know that a kit's name, such as UDI-017, stands for a sequence that's also in the list.
 - Any other tag is a kit's name. Names also clash if they have the same letters and numbers in the same order. A number is a run of digits, and zeros in front of it don't count, so UDI-017 clashes with udi17. A name with a plus is a pair, divided at its first plus. Two pairs clash if both halves do, and a single name clashes with a pair whose first half it clashes with, as D701 does with D701+D501. D701+ counts as a single name. No other mark divides a name, and nor does a second plus, so **D701 and D701-D501 can share a pool**. A name and a sequence are compared as two names.
 - A tag with six of A, C, G and T in a row has to be a sequence and nothing else, so ATTACTCG+N/A and D701-ATTACTCG are refused. It can have one plus. Without that, it's one run of letters, or two of at least six each, so ATTA CTCG is refused too. If such a tag is already in a saved pool, it stays there with a warning, and may hide a clash until it's retyped.
 - A sample whose tag is taken stays in the table, out of the pool. Ticking it swaps it in. If an earlier version saved a design or a pool with two that now clash, the later one is left out as it's read.
-- A sample that runs out gives what it has, and the page offers a smaller pool if that would give it its share, whatever else that costs. The offer isn't printed. No dead volume is set aside, so enter what can really be drawn.
+- A sample that runs out gives what it has, and the page offers a smaller pool if that would give it its share, whatever else that costs. The offer isn't printed. No dead volume is set aside, so a step can take a tube's last drop. Enter what can really be drawn, or that sample gets a little less than its predicted depth.
 - A dilution is the mildest of 1:2, 1:5, 1:10, 1:20, 1:50 and 1:100 that's enough, with up to three in a series.
 - On the bench sheet, a sample whose name could mean another tube, even one that's left out of the pool, goes by its tag too, as in "Rice [ATTACTCG]". If one that's left out has both the same name and the same tag, the sheet can't tell them apart.
 - Buffer aims for the pool's concentration, and lets its volume drift. If the concentration is more than 5% off, the page says so.
