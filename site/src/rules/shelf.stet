@@ -36,13 +36,18 @@ pub fn read_shelf(text: Str) -> Shelf? {
     and identical(shelf.unreadable, pools_in(text).filter(it => plan_in(it) is none))
 
   pools = pools_in(text)
-  readable = pools.filter_map(plan_in)
-  var shelf = Shelf { unreadable: pools.filter(it => plan_in(it) is none) }
-  for at, plan in readable {
-    invariant shelf.plans.size == at
-    invariant every i in 0..at { nameless(shelf.plans[i]) == nameless(readable[i]) }
+  var shelf = Shelf {}
+  for at, pool in pools {
+    spec readable = pools[..at].filter_map(plan_in)
 
-    shelf.restore(at, plan)
+    invariant identical(shelf.unreadable, pools[..at].filter(it => plan_in(it) is none))
+    invariant shelf.plans.size == readable.size
+    invariant every i, it in readable { nameless(shelf.plans[i]) == nameless(it) }
+
+    match plan_in(pool) {
+      some(plan) => shelf.restore(shelf.plans.size, plan)
+      none => shelf.unreadable.push(pool)
+    }
   }
 
   shelf
