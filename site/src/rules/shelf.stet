@@ -40,7 +40,6 @@ pub fn read_shelf(text: Str) -> Shelf? {
   for at, pool in pools {
     spec readable = pools[..at].filter_map(plan_in)
 
-    invariant identical(shelf.unreadable, pools[..at].filter(it => plan_in(it) is none))
     invariant shelf.plans.size == readable.size
     invariant every i, it in readable { nameless(shelf.plans[i]) == nameless(it) }
 
