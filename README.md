@@ -30,9 +30,9 @@ These are proved for every input, of any calculation that finishes. It isn't pro
 9. **Every sample that runs out is counted in a warning, and after "Make … µL instead" none is short of its share.** That's the most whole microliters that their DNA would cover, and it's offered unless that's under 1 µL. A smaller pool can miss its concentration, or leave another sample too strong to get as little as its share. So beside the button are that very pool's volume and concentration, whether that's more than 5% off, and each sample that would be over its share by more than half an increment. That the click makes that pool, and the warnings afterward, are only tested.
 10. **Compare counts the samples whose depth reaches what's wanted,** out of all in the pool, including any that's too scarce to pipette. "All are deep enough from" is exact. The verdict has just the pools with the highest count, and none if that's 0.
 11. **A dilution's name says exactly how much weaker it is than its sample,** and each step names the tubes that it uses. That no two tubes have the same name is only tested.
-12. **A saved pool that can be read is never lost or hidden because of another.** Each one in the stored list is read by itself, and is either listed or kept as unreadable. Saving, deleting or bringing back one pool leaves the others as they were, and only discarding removes an unreadable one. Finding that list in the stored text, and writing it back, are only tested.
+12. **A saved pool that can be read is never lost or hidden because of another.** Each one in the stored list is read by itself, and is either listed or kept as unreadable. Saving, deleting or bringing back one pool leaves the others as they were, and only discarding removes an unreadable one. Finding that list in the stored text, reading a pool's own text, and writing them back are only tested.
 
-The rest is only tested: all that the page draws and prints, the CSV's quoting, the steps' notes, that a dilution is needed and is the mildest, the share in percent, the bases wanted, the other warnings, matching samples between pools, ticks, saving, undo, and importing and exporting. One test follows the downloaded CSV of generated plans on a plain model of the bench, which knows a tube only by its name. It compares what reaches the pool, and what's left over, with what the sheet says. Page tests read the figures, steps and drawings back, and compare them with that download and with answers that were worked out separately.
+The rest is only tested: all that the page draws and prints, the CSV's quoting, the steps' notes, that a dilution is needed and is the mildest, the share in percent, the bases wanted, the other warnings, matching samples between pools, ticks, the rest of saving, undo, and importing and exporting. One test follows the downloaded CSV of generated plans on a plain model of the bench, which knows a tube only by its name. It compares what reaches the pool, and what's left over, with what the sheet says. Page tests read the figures, steps and drawings back, and compare them with that download and with answers that were worked out separately.
 
 ## Where the brief was silent
 

@@ -59,6 +59,7 @@ type RosterV2 { samples: List<Sample> = [], next_id: Int = 1 }
 pub RosterV2 is Json {
   version = 2
 
+  // This goes by today's rule, which has every clash that the older one had.
   fn upgrade(take old: RosterV1) -> RosterV2 {
     RosterV2 { samples: without_clashes(old.samples), next_id: old.next_id }
   }

@@ -278,7 +278,7 @@ fn differences(a: [u8], b: [u8]) -> Int {
 }
 
 // A tag is saved as it was spelled. One that isn't clear is still read, and gets a warning, since
-// refusing it would lose every saved pool along with it.
+// refusing it would make its whole pool unreadable.
 pub Tag is StandIn {
   fn stand_in(self) -> Text { @spelling }
 
