@@ -15,6 +15,17 @@ A first visit shows an example, and **New pool** clears it.
 - **Bench sheet.** It lists every volume, with dilutions for amounts that are too small to measure. Tick the steps off, print them, or download them.
 - **Compare.** Save a few pools, and drag the yield down to see which samples each one still reads deeply enough.
 
+## Sub-pools and wells
+
+**Use sub-pools**, in the pool's settings, mixes samples that need the same dilution in one tube, where each would have had its own. It starts off, and is off in whatever an earlier version saved. Beside it are the steps, extra tubes, volume and concentration that the other choice would give.
+
+- A sample qualifies if its whole dilution, 1:N, is from 1:2 to 1:1,000, and its own tube holds the volume that its last dilution would give the pool. Two or more with the same N make a sub-pool, and each puts that volume into it, undiluted.
+- Exactly one Nth of a sub-pool goes into the pool. That draw is the smallest that the pipette can take for which the sub-pool's buffer is nothing, or also a volume that it can take.
+- The sheet has the pool's buffer, then the sub-pools, smallest N first, then the other samples.
+- The warning about concentration suggests sub-pools just when they're off and would bring it within 5%. It doesn't advise a larger pool while a sample runs out.
+
+A sample's **well** is any text, such as B07 or P2-B07. It's shown on each step that draws from the sample's own tube, and changes no volume, depth or tick. A warning names pooled samples that have the same well, ignoring case and spaces. Blank wells never match.
+
 ## The rules that it keeps
 
 These are proved for every input, of any calculation that finishes. It isn't proved that none panics, though tests try the ends of every range. The proofs cover the functions that work the figures out, as far as the rows that the CSV's writer is given. That the page passes them the current plan, and draws their answers, is only tested.
