@@ -7,7 +7,7 @@ pub type Name = Text where not it.is_blank()
 
 // An id is used again in the next pool. `batch` is drawn at random each time that samples are
 // entered, so the two together stand for one tube. It's 0 if it was saved before there were
-// batches.
+// batches. `well` says where the tube is, and may be blank.
 pub data Sample {
   id: Int = 0,
   batch: Int = 0,
@@ -19,6 +19,7 @@ pub data Sample {
   wanted: WantedDepth,
   boost: Boost = 100,
   is_pooled: Bool = true,
+  well: Text = "",
 }
 
 // Samples with the same tag can both be on the bench, but never both in the pool.

@@ -1,5 +1,6 @@
 // Reads and writes a list of samples, as a spreadsheet has it.
 import csv
+import unicode
 import ../rules/roster { Name, Sample }
 import ../rules/tags { Tag, tag_rule }
 import ../rules/units { Boost, Concentration, GenomeSize, Microliters, Stock, WantedDepth }
@@ -21,6 +22,7 @@ table Column | heading: Str    | spellings: Str {
   wanted     | "Depth"         | "depth depthx wanteddepth want coverage"
   boost      | "Boost (%)"     | "boost"
   is_pooled  | "In pool"       | "inpool"
+  well       | "Well"          | "well"
 }
 
 pub data Reading { samples: List<Sample> = [], problems: List<Text> = [] }
@@ -76,7 +78,7 @@ fn refuse_swallowed_lines(row: [Text], separator: csv.Separator) {
   }
 }
 
-fn Column.is_number(self) -> Bool { self is not :name | :tag | :second_tag | :is_pooled }
+fn Column.is_number(self) -> Bool { self is not :name | :tag | :second_tag | :is_pooled | :well }
 
 fn has_decimal_comma(row: [Text], columns: [Column?]) -> Bool {
   for at, cell in row {
@@ -158,6 +160,7 @@ fn read_sample(cells: Cells) -> Sample {
       100
     },
     is_pooled: read_is_pooled(cells),
+    well: unicode.trim(cells.get(:well) else ""),
   }
 }
 
@@ -211,7 +214,7 @@ fn number_in(cells: Cells, column: Column) -> F64 {
 }
 
 pub fn write_samples(samples: [Sample]) -> Text {
-  columns = [Column.name, :tag, :nanomolar, :stock, :megabases, :wanted, :boost, :is_pooled]
+  columns = [Column.name, :tag, :nanomolar, :stock, :megabases, :wanted, :boost, :is_pooled, :well]
   var out = csv.Writer.for_people(',')
   out.write_row(columns.map(column => "{column.heading}"))
   for it in samples {
@@ -224,6 +227,7 @@ pub fn write_samples(samples: [Sample]) -> Text {
       "{it.wanted}",
       "{it.boost}",
       if it.is_pooled { "yes" } else { "no" },
+      it.well,
     ])
   }
 

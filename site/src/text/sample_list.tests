@@ -6,7 +6,7 @@ fn problems_in(text: Str) -> List<Text> { read_samples(text).problems }
 
 test "columns are found by their headings, in any order, and others are ignored" {
   reading = read_samples(
-    "Depth,Well,genome size mb,NAME,index,nM,volume\n10,A1,100,Oat,Oat,10,50\n,,,,,,\n"
+    "Depth,Freezer,genome size mb,NAME,index,nM,volume\n10,A1,100,Oat,Oat,10,50\n,,,,,,\n"
   )
   expect reading == Reading { samples: [plain("Oat")] }
 }
@@ -15,6 +15,13 @@ test "two indexes make one tag, and ng/µL, Gb and decimal commas are converted"
   text = "Sample;i7;i5;ng/µL;Size (bp);Volume;Genome (Gb);Coverage\nOat;ACGT;TTGA;3,3;500;19,9999;0,125;10"
   expect read_samples(text).samples
     == [Sample { ..plain("Oat"), tag: tag("ACGT+TTGA"), stock: 19.99, genome: 125 }]
+}
+
+test "a well is any text, and is never taken for a number" {
+  lines = [" P2-B07 ", "2,7", "1.000", "\u{a0}", ""].map(it => "Oat\tA1\t7.853\t50\t100\t10\t{it}")
+  reading = read_samples("{headings.trim()}\tWell\n{lines.join("\n")}")
+  expect reading.problems == []
+  expect reading.samples.map(it => it.well) == ["P2-B07", "2,7", "1.000", "", ""]
 }
 
 test "a unit is never guessed" {
@@ -56,6 +63,7 @@ test "what's written reads back" (
 ) {
   samples = ["Oat", "=1+1", "Rye, \"wild\"; µ"].map(name => Sample {
     name,
+    well: if name == "Oat" { "" } else { name },
     tag: tag("-A1"),
     concentration,
     stock,

@@ -43,7 +43,8 @@ pub view ImportDialog(on.close) {
       <h2>"Import samples"</h2>
       <p class="muted">
         "Paste cells from a spreadsheet, with their headings, or drop a CSV file here. "
-        "In place of “Conc. (nM)”, you can give “Conc. (ng/µL)” and “Fragment (bp)”."
+        "In place of “Conc. (nM)”, you can give “Conc. (ng/µL)” and “Fragment (bp)”. "
+        "A column “Well” can say where each sample is."
       </p>
       // Excel copies a picture of the cells along with their text, which mustn't be taken for a
       // file.

@@ -1,5 +1,6 @@
 // The form for one new sample.
 import fields
+import unicode
 import widgets/combobox
 import widgets/dialog
 import ../rules/roster { Name, Sample }
@@ -16,6 +17,7 @@ type Unit = nanomolar | nanograms
 data Entries {
   name: Text = "",
   tag: Text = "",
+  well: Text = "",
   unit: Unit = :nanomolar,
   concentration: Text = "",
   length: Text = "",
@@ -47,6 +49,7 @@ fn Entries.to_sample(self) -> Sample {
     stock: read_field<Stock>("Volume", @stock),
     genome: read_field<GenomeSize>("Genome", @genome),
     wanted: read_field<WantedDepth>("Wanted depth", @wanted),
+    well: unicode.trim(@well),
   }
 }
 
@@ -115,6 +118,14 @@ view IdentityFields(edit entries: Entries) {
       placeholder="ATTACTCG+TATAGCCT, or UDI-017"
       spellcheck="false"
       value={edit @entries.tag}
+    />
+  </label>
+  <label>
+    "Well"
+    <input
+      placeholder="B07 or P2-B07, if it has one"
+      spellcheck="false"
+      value={edit @entries.well}
     />
   </label>
 }

@@ -19,7 +19,7 @@ test "a plant's name fills in its genome, and ng/µL is converted" {
   tab.click(css("[role=option]"))
   fill(tab, [
     ("Tag", "TCTCGCGC"), ("Measured in", "ng/µL"), ("Conc., ng/µL", "3.3"),
-    ("Fragments, bp", "400"), ("Have, µL", "20"),
+    ("Fragments, bp", "400"), ("Have, µL", "20"), ("Well", " P2-B07"),
   ])
   expect tab.is_visible("That's 12.5 nM.")
   tab.type("Fragments, bp", "1.200")
@@ -32,6 +32,7 @@ test "a plant's name fills in its genome, and ng/µL is converted" {
   expect tab.value("Concentration of Soybean") == "12.5"
   expect tab.value("Volume of Soybean") == "20"
   expect tab.value("Wanted depth of Soybean") == "30"
+  expect tab.value("Well of Soybean") == "P2-B07"
   expect tab.is_checked("Pool Soybean") and tab.count(css("dialog")) == 0
 }
 

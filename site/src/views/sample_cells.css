@@ -34,6 +34,6 @@ input:not([type]) {
 
 /* This is the width at which samples.css turns the rows into cards. */
 @media (max-width: 74.99rem) {
-  input:not([type]):is(.number, .tag) { width: 100%; }
+  input:not([type]):is(.number, .tag, .well) { width: 100%; }
   .boost input { width: 0; }
 }

@@ -1,6 +1,7 @@
 // One sample's row in the table, with the fields that change it.
 import fields
 import icons { Icon }
+import unicode
 import widgets/toasts
 import ../rules/forecast { Forecast }
 import ../rules/plan { Plan }
@@ -16,6 +17,7 @@ pub data Row {
   id: Int,
   name: Text,
   tag: Text,
+  well: Text,
   concentration: Concentration,
   stock: Stock,
   genome: GenomeSize,
@@ -30,8 +32,8 @@ pub data Row {
 pub Row is fields.Fields
 
 pub fn row_for(sample: Sample, plan: Plan, forecast: Forecast?) -> Row {
-  Sample { id, name, tag, concentration, stock, genome, wanted, boost, is_pooled, .. } = sample
-  row = Row { id, name, tag: tag.spelling, concentration, stock, genome, wanted, boost, is_pooled }
+  Sample { id, name, tag, well, concentration, stock, genome, wanted, boost, is_pooled, .. } = sample
+  row = Row { id, name, tag: tag.spelling, well, concentration, stock, genome, wanted, boost, is_pooled }
   match forecast {
     some(found) => Row { ..row, share: found.share(), depth: found.depth_at(100) }
     none => Row { ..row, why_out: why_out(sample, plan) }
@@ -56,6 +58,13 @@ pub view Cell(row: Row, field: Str) {
       spellcheck="false"
       value={row.tag}
       on.change={retag(row.id, value)}
+    />
+    "well" => <input
+      class="well"
+      aria-label="Well of {row.name}"
+      spellcheck="false"
+      value={row.well}
+      on.change={bench.change_sample(row.id, it => it.well = unicode.trim(value))}
     />
     "concentration" => <NumberField
       class="number"

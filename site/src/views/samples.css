@@ -1,10 +1,10 @@
 .caption { display: none; color: var(--muted-foreground); font-size: 0.75rem; }
 
 /* There are many columns, so they sit closer than usual. */
-.samples :global(:is(th, td)) { padding: 0.3rem 0.35rem; }
+.samples :global(:is(th, td)) { padding: 0.3rem 0.2rem; }
 
 @media (min-width: 75rem) {
-  .samples :global(td:nth-child(9)) { width: 18%; padding-inline-start: 0.75rem; }
+  .samples :global(td:nth-child(10)) { width: 18%; padding-inline-start: 0.75rem; }
 }
 
 /* Without room for a row, each sample is a card whose fields have captions. */
@@ -19,7 +19,7 @@
       "name name name remove"
       "tag tag boost boost"
       "conc stock genome want"
-      "share depth depth depth";
+      "well share depth depth";
     padding: 0.6rem 0;
     border-bottom: 1px solid var(--border);
   }
@@ -36,14 +36,15 @@
   .samples :global(td:only-child) { grid-area: 1 / 1 / -1 / -1; }
   .samples :global(td:nth-child(1):not(:only-child)) { grid-area: name; }
   .samples :global(td:nth-child(2)) { grid-area: tag; }
-  .samples :global(td:nth-child(3)) { grid-area: conc; }
-  .samples :global(td:nth-child(4)) { grid-area: stock; }
-  .samples :global(td:nth-child(5)) { grid-area: genome; }
-  .samples :global(td:nth-child(6)) { grid-area: want; }
-  .samples :global(td:nth-child(7)) { grid-area: boost; }
-  .samples :global(td:nth-child(8)) { grid-area: share; }
-  .samples :global(td:nth-child(9)) { grid-area: depth; }
-  .samples :global(td:nth-child(10)) { grid-area: remove; text-align: end; }
+  .samples :global(td:nth-child(3)) { grid-area: well; }
+  .samples :global(td:nth-child(4)) { grid-area: conc; }
+  .samples :global(td:nth-child(5)) { grid-area: stock; }
+  .samples :global(td:nth-child(6)) { grid-area: genome; }
+  .samples :global(td:nth-child(7)) { grid-area: want; }
+  .samples :global(td:nth-child(8)) { grid-area: boost; }
+  .samples :global(td:nth-child(9)) { grid-area: share; }
+  .samples :global(td:nth-child(10)) { grid-area: depth; }
+  .samples :global(td:nth-child(11)) { grid-area: remove; text-align: end; }
   .caption { display: block; }
 }
 
@@ -52,7 +53,7 @@
     grid-template-columns: repeat(8, minmax(0, 1fr));
     grid-template-areas:
       "name name name boost boost share depth depth"
-      "tag tag tag conc stock genome want remove";
+      "tag tag well conc stock genome want remove";
     align-items: end;
   }
 }

@@ -13,6 +13,7 @@ import ./sample_cells { Cell, row_for }
 const columns = [
   data_table.column("name", "Sample"),
   data_table.column("tag", "Tag"),
+  data_table.column("well", "Well"),
   data_table.column("concentration", "Conc. nM", searchable: false),
   data_table.column("stock", "Have µL", searchable: false),
   data_table.column("genome", "Genome Mb", searchable: false),

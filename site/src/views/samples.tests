@@ -1,4 +1,4 @@
-import test_tabs { css, open_tab }
+import test_tabs { css, open_tab, wait }
 import ../driving { depths, enter, shares }
 import ../rules/tags { tag_rule }
 
@@ -23,6 +23,19 @@ test "each field changes its own part of the sample" {
   expect depths(tab)[..9]
     == ["39.24×", "38.79×", "6.33×", "38.71×", "6.34×", "1.28×", "12.95×", "24.85×", "8.11×"]
   expect tab.texts(css(".short .depth")) == ["8.11×"]
+}
+
+test "a well is typed, undone, saved and searched for, and changes no depth" {
+  tab = open_tab("/")
+  before = depths(tab)
+  for well in [" P2-B07 ", "C01"] { enter(tab, "Well of Rice", well) }
+  tab.click("Undo")
+  tab.reload()
+  expect tab.value("Well of Rice") == "P2-B07" and tab.value("Well of Maize") == ""
+  expect depths(tab) == before
+  tab.type(css("[type=search]"), "b07")
+  wait(1s)
+  expect depths(tab) == ["38.87×"]
 }
 
 test "an entry that can't be right changes nothing" {
