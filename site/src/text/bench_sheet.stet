@@ -9,8 +9,16 @@ import ../rules/roster { Sample }
 import ../rules/steps { Step, Vessel, steps_of, taken_from }
 import ../rules/units { Depth, Microliters }
 
-// The steps are numbered from 1, through the whole sheet.
-pub data Line { key number: Int, volume: Microliters, from: Text, into: Text, hint: Text = "" }
+// The steps are numbered from 1, through the whole sheet. Only one that draws from a sample's own
+// tube has a well.
+pub data Line {
+  key number: Int,
+  volume: Microliters,
+  from: Text,
+  into: Text,
+  hint: Text = "",
+  well: Text = "",
+}
 
 // One sample's steps, what they leave in its own tube, and the depth that they lead to.
 pub data Part { sample: Sample, lines: List<Line>, left_over: Microliters, depth: Depth }
@@ -42,6 +50,7 @@ spec fn are_steps_of(lines: [Line], portion: Portion, name: Str, first_number: I
       and line.volume == steps[at].volume
       and is_called(line.from, steps[at].from, portion, name)
       and is_called(line.into, steps[at].into, portion, name)
+      and line.well == if steps[at].from == :tube(0) { portion.sample.well } else { "" }
   }
 }
 
@@ -140,6 +149,7 @@ fn lines_of(portion: Portion, name: Str, first_number: Int) -> List<Line> {
       from: label(portion, name, step.from),
       into: label(portion, name, step.into),
       hint: if step.from is :buffer { "new tube" } else if step.into is :pool { "" } else { "mix" },
+      well: if step.from is :tube(0) { portion.sample.well } else { "" },
     })
   }
 
@@ -174,13 +184,13 @@ fn volumes(lines: [Line]) -> Text { lines.map(line => "{line.volume}").join(",")
 
 pub fn Sheet.to_csv(self) -> Text {
   var out = csv.Writer.for_people(',')
-  out.write_row(["Step", "Volume (µL)", "From", "Into", "Note", "Tag", "Predicted depth"])
+  out.write_row(["Step", "Volume (µL)", "From", "Into", "Note", "Tag", "Predicted depth", "Well"])
   for row in @rows() { out.write_row(row) }
   out.take_text()
 }
 
 spec fn is_row_for(row: [Text], line: Line, tag: Str, depth: Str) -> Bool {
-  row.size == 7
+  row.size == 8
     and row[0] == "{line.number}"
     and row[1] == "{line.volume}"
     and row[2] == line.from
@@ -188,6 +198,7 @@ spec fn is_row_for(row: [Text], line: Line, tag: Str, depth: Str) -> Bool {
     and row[4] == line.hint
     and row[5] == tag
     and row[6] == depth
+    and row[7] == line.well
 }
 
 // There's a row for each line, in order, and no other.
@@ -212,5 +223,5 @@ fn Sheet.rows(self) -> List<List<Text>> {
 fn cells(line: Line, tag: Str, depth: Str) -> List<Text> {
   claim is_row_for(result, line, tag, depth)
 
-  ["{line.number}", "{line.volume}", line.from, line.into, line.hint, tag, depth]
+  ["{line.number}", "{line.volume}", line.from, line.into, line.hint, tag, depth, line.well]
 }

@@ -60,7 +60,7 @@ fn pour(edit tubes: List<Tube>, from: Size, into: Size, volume: Microliters) {
 fn follow(rows: [List<Text>], samples: [Sample], pipette: Pipette) -> List<Tube> {
   var tubes = set_out(samples)
   for at, row in rows {
-    [number, amount, source, target, note, _, _] = row else panic("a row has seven cells")
+    [number, amount, source, target, note, _, _, well] = row else panic("a row has eight cells")
     volume = Microliters.read(amount) else panic("a volume is a plain number")
     expect number == "{at + 1}"
     expect volume >= pipette.minimum and volume.units % pipette.increment.units == 0
@@ -70,6 +70,7 @@ fn follow(rows: [List<Text>], samples: [Sample], pipette: Pipette) -> List<Tube>
 
     (from, into) = (find_tube(tubes, source), find_tube(tubes, target))
     pour(edit tubes, from, into, volume)
+    expect well == if from < samples.size { samples[from].well } else { "" }
 
     // Nothing goes back into a sample or the buffer, and a dilution is as weak as its name says.
     expect into > samples.size and (note == "") == (into == samples.size + 1)
@@ -130,7 +131,7 @@ test "following the downloaded sheet gives what it says" (
   var plan = plan_with(entries, run, goal, pipette)
   for sample in copy plan.roster.samples {
     name = awkward_names[Sim.below(awkward_names.size)]
-    plan.roster.update(Sample { ..sample, name, is_pooled: Sim.below(4) < 3 })
+    plan.roster.update(Sample { ..sample, name, well: "A{sample.id}", is_pooled: Sim.below(4) < 3 })
   }
 
   expect_sheet_is_true(plan)
@@ -162,4 +163,14 @@ test "a sample goes by its tag too, if its name could mean another tube" {
   expect sources(["buffer", "Pool", "Pool 2"]) == ["buffer [S0]", "Pool [S1]", "Pool 2"]
   expect sources(["Rice", "Rice 1:10"]) == ["Rice", "Rice 1:10 [S1]"]
   expect sources(["Rice", "Rice", "Rice [S0]"]) == ["Rice [S0]", "Rice [S1]", "Rice [S0] [S2]"]
+}
+
+fn without_wells(sheet: Sheet) -> List<Text> { sheet.rows().map(row => row[..7].join(",")) }
+
+test "a well changes no volume, depth or tick" (entries: List<Entry>, goal: Goal, well: Text) {
+  var plan = plan_with(entries, Run {}, goal, Pipette {})
+  before = sheet_for(plan)
+  for sample in copy plan.roster.samples { plan.roster.update(Sample { ..sample, well }) }
+  after = sheet_for(plan)
+  expect without_wells(after) == without_wells(before) and after.signature() == before.signature()
 }

@@ -120,7 +120,9 @@ view Lines(lines: [Line]) {
         />
         <b>"{line.volume} µL"</b>
         <span>
-          " {line.from} " <span class="muted">"into"</span> " {line.into}"
+          " {line.from} "
+          if not line.well.is_empty() { <b class="well">"(well {line.well})"</b> " " }
+          <span class="muted">"into"</span> " {line.into}"
           if not line.hint.is_empty() { " " <span class="badge">{line.hint}</span> }
         </span>
       </label>

@@ -153,12 +153,27 @@ test "the download has the same steps" {
   rows = file.body.utf8_lossy().lines()
   expect file.name == "Example survey steps.csv" and rows.size == 17
   expect rows[1..6] == [
-    "1,57.00,buffer,pool,,,",
-    "2,8.00,buffer,Arabidopsis 1:5,new tube,ATTACTCG,37.47",
-    "3,2.00,Arabidopsis,Arabidopsis 1:5,mix,ATTACTCG,37.47",
-    "4,1.60,Arabidopsis 1:5,pool,,ATTACTCG,37.47",
-    "5,3.20,Rice,pool,,TCCGGAGA,38.87",
+    "1,57.00,buffer,pool,,,,",
+    "2,8.00,buffer,Arabidopsis 1:5,new tube,ATTACTCG,37.47,",
+    "3,2.00,Arabidopsis,Arabidopsis 1:5,mix,ATTACTCG,37.47,",
+    "4,1.60,Arabidopsis 1:5,pool,,ATTACTCG,37.47,",
+    "5,3.20,Rice,pool,,TCCGGAGA,38.87,",
   ]
+}
+
+test "a step that draws from a sample's own tube shows its well, on screen and in print" {
+  tab = open_sheet()
+  set_on_design(tab, "Well of Arabidopsis", "P2-B07")
+  set_on_design(tab, "Well of Rice", "C01")
+  expect lines(tab)[1..6] == [
+    "8.00 µL buffer into Arabidopsis 1:5 new tube",
+    "2.00 µL Arabidopsis (well P2-B07) into Arabidopsis 1:5 mix",
+    "1.60 µL Arabidopsis 1:5 into pool",
+    "3.20 µL Rice (well C01) into pool",
+    "7.30 µL Tomato into pool",
+  ]
+  tab.set_printing(true)
+  expect tab.is_visible("(well P2-B07)") and tab.is_visible("(well C01)")
 }
 
 // The download is followed step by step in bench_sheet.tests, so this ties the page to that.
