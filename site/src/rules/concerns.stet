@@ -1,4 +1,5 @@
 // What a technician should know about a plan before making it.
+import unicode
 import ./forecast { Forecast }
 import ./pipette { Pipette }
 import ./plan { Goal, Plan, PoolVolume }
@@ -20,6 +21,7 @@ pub type Concern =
   | close_tags(List<Text>)
   | unclear_tags(List<Text>)
   | same_tags(List<Text>)
+  | same_wells(List<Text>)
 
 // How far, in percent, the pool's concentration can be from the goal without a warning.
 pub const tolerance = 5
@@ -52,6 +54,7 @@ pub fn concerns_of(plan: Plan, recipe: Recipe, forecasts: [Forecast]) -> List<Co
     :same_tags(
       names(samples.filter(it => not it.is_pooled and plan.roster.blocker_of(it) is not none))
     ),
+    :same_wells(sharing_wells(samples)),
   ]
 
   prove every concern in all {
@@ -74,7 +77,8 @@ fn applies(concern: Concern, plan: Plan, recipe: Recipe) -> Bool {
       | :too_shallow(about)
       | :close_tags(about)
       | :unclear_tags(about)
-      | :same_tags(about) => not about.is_empty()
+      | :same_tags(about)
+      | :same_wells(about) => not about.is_empty()
   }
 }
 
@@ -142,6 +146,19 @@ fn close_pairs(portions: [Portion]) -> List<Text> {
   }
 
   pairs
+}
+
+// The pooled samples whose well another has too. Those in one well come together.
+fn sharing_wells(samples: [Sample]) -> List<Text> {
+  var wells = Map<Text, List<Text>>()
+  for it in samples {
+    well = unicode.words(unicode.name_key(it.well)).join("")
+    if it.is_pooled and not well.is_empty() {
+      wells.get_or_insert(well, []).push("{it.name} ({it.well})")
+    }
+  }
+
+  wells.values().filter(sharers => sharers.size > 1).flatten()
 }
 
 // Whether each of these would have its share of a pool of so many hundredths of a microliter.

@@ -51,3 +51,20 @@ test "a sample is only short below its wanted depth" {
   expect_concerns(plan_of([Sample { ..plain("Oat"), wanted: 1_020 }]), [])
   expect_concerns(plan_of([Sample { ..plain("Oat"), wanted: 1_020.01 }]), [:too_shallow(["Oat"])])
 }
+
+fn in_wells(wells: [Text]) -> Plan {
+  plan_of(List.filled_by(wells.size, at => Sample { ..plain("S{at}"), well: wells[at] }))
+}
+
+test "wells are the same whatever their case and spaces, and blank ones never are" {
+  expect_concerns(in_wells(["", "", " ", "\u{a0}", "B07", "P2-B07", "B7"]), [])
+  expect_concerns(in_wells(["A01", "Ö2", "C03", "a 01", "ö\u{a0}2", "A 0 1"]), [
+    :same_wells(["S0 (A01)", "S3 (a 01)", "S5 (A 0 1)", "S1 (Ö2)", "S4 (ö\u{a0}2)"]),
+  ])
+}
+
+test "a sample that's left out shares a well with none" {
+  var plan = in_wells(["A01", "A01"])
+  plan.roster.update(Sample { ..plan.roster.samples[each(0, 1)], is_pooled: false })
+  expect_concerns(plan, [])
+}

@@ -54,6 +54,11 @@ fn explain(concern: Concern, plan: Plan) -> Wording {
       about,
       advice: "In the table of samples, change the tag, or tick the sample to swap it in.",
     }
+    :same_wells(about) => Wording {
+      problem: "In the same well",
+      about,
+      advice: "Check the wells, or a step may draw the wrong sample.",
+    }
   }
 }
 

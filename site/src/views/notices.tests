@@ -140,6 +140,14 @@ test "scarce samples and close tags are named" {
     == ["Too little to pipette: Maize.", "Tags only a letter or two apart: Rice with Tomato."]
 }
 
+test "samples in one well are named, and both stay in the pool" {
+  tab = open_clear()
+  enter(tab, "Well of Rice", "A01")
+  enter(tab, "Well of Maize", "a 01")
+  expect problems(tab) == ["In the same well: Rice (A01) and Maize (a 01)."]
+  expect tab.is_checked("Pool Rice") and tab.is_checked("Pool Maize")
+}
+
 test "a pool that can't reach its concentration says what it comes to" {
   tab = open_clear()
   enter(tab, "Volume, µL", "20")
@@ -202,7 +210,7 @@ test "a warning opens and closes at a touch, and prints as it's shown" {
 }
 
 // Each kind of warning that has a list. An unclear tag can't be typed, so these are stored.
-type Trouble = scarce | runs_out | too_strong | shallow | close | unclear | taken
+type Trouble = scarce | runs_out | too_strong | shallow | close | unclear | taken | same_well
 
 fn troubled(trouble: Trouble, number: Int) -> Sample {
   sample = plain("Plant{number}x")
@@ -223,6 +231,7 @@ fn troubled(trouble: Trouble, number: Int) -> Sample {
     :runs_out => Sample { ..tagged, stock: 1, concentration: 0.1 }
     :too_strong => Sample { ..tagged, concentration: 10_000, genome: 0.01, wanted: 0.01 }
     :shallow => Sample { ..tagged, wanted: 2_000 }
+    :same_well => Sample { ..tagged, well: "A01" }
     else => tagged
   }
 }
