@@ -19,6 +19,18 @@ pub fn roster_of(samples: [Sample]) -> Roster {
 
 pub fn plan_of(samples: [Sample]) -> Plan { Plan { roster: roster_of(samples) } }
 
+// Oat, Rye, Pea and Fig, which differ only in their concentrations.
+pub fn four_at(concentrations: [Concentration]) -> Plan {
+  plan_of(List.filled_by(4, at => Sample {
+    name: ["Oat", "Rye", "Pea", "Fig"][at],
+    tag: tag("UDI-{at + 1}"),
+    concentration: concentrations[at],
+    stock: 20,
+    genome: 1_000,
+    wanted: 10,
+  }))
+}
+
 // What a generated test enters for one sample.
 pub data Entry {
   concentration: Concentration,
