@@ -34,6 +34,7 @@ pub data Plan {
   roster: Roster = Roster(),
   run: Run = Run {},
   goal: Goal = Goal {},
+  uses_sub_pools: Bool = false,
   pipette: Pipette = Pipette {},
 }
 

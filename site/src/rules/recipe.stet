@@ -4,19 +4,26 @@ import ./plan { Goal, Plan }
 import ./portion { Portion, measure_out, strength_of }
 import ./roster { Sample }
 import ./shares { share_of, total_weight, weight }
+import ./sub_pools { SubPool, are_grouped, is_outside, outside, sub_pools_of }
 import ./units { Microliters, Nanomolar }
 
-// Only this file can make one, so every recipe that the page shows keeps these rules. `buffer`
-// tops the pool up, and is 0 if there's none to add.
+// Only this file can make one, so every recipe that the page shows keeps these rules. Each of the
+// `portions` reaches the pool through one of the `sub_pools`, or else is one of the `others`, which
+// have their own steps. `buffer` tops the pool up, and is 0 if there's none to add.
 pub type Recipe {
   pub readonly pipette: Pipette,
   pub readonly portions: List<Portion>,
+  pub readonly sub_pools: List<SubPool>,
+  pub readonly others: List<Portion>,
   pub readonly buffer: Microliters,
 }
   claim every portion in @portions { portion.is_doable(@pipette) and portion.strength() >= 1 }
   claim every portion in @portions {
     portion.delivers(portion.amount()) and portion.is_within_reach(@pipette)
   }
+  claim @sub_pools.is_empty() or are_grouped(@sub_pools, @portions)
+  claim every it in @sub_pools { it.is_doable(@pipette) and it.has_least_draw(@pipette) }
+  claim identical(@others, @portions.filter(it => is_outside(it, @sub_pools)))
   claim @buffer == 0 or @pipette.can_measure(@buffer)
   claim every i, a in @portions {
     every j, b in @portions { i == j or not a.sample.tag.clashes_with(b.sample.tag) }
@@ -54,7 +61,19 @@ pub fn Recipe.of(plan: Plan) -> Recipe {
     sharing,
     plan.goal.concentration.units * 1_000_000 * plan.goal.volume.units,
   )
-  claim tops_up(result.buffer, result.portions, plan.goal, plan.pipette)
+  claim if plan.uses_sub_pools {
+    are_grouped(result.sub_pools, result.portions)
+  } else {
+    result.sub_pools.is_empty()
+  }
+
+  claim tops_up(
+    result.buffer,
+    result.portions,
+    poured(result.sub_pools, result.others),
+    plan.goal,
+    plan.pipette,
+  )
 
   members = plan.members()
   total = total_weight(members)
@@ -65,7 +84,26 @@ pub fn Recipe.of(plan: Plan) -> Recipe {
       plan.pipette,
     )
   )
-  Recipe { pipette: plan.pipette, buffer: top_up(portions, plan.goal, plan.pipette), portions }
+  sub_pools: List<SubPool> = if plan.uses_sub_pools {
+    sub_pools_of(portions, plan.pipette)
+  } else {
+    []
+  }
+
+  others = outside(portions, sub_pools)
+  buffer = top_up(portions, liquid_from(sub_pools, others), plan.goal, plan.pipette)
+  Recipe { pipette: plan.pipette, portions, sub_pools, others, buffer }
+}
+
+// What goes into the pool besides its buffer, in hundredths of a microliter.
+pub spec fn poured(sub_pools: [SubPool], others: [Portion]) -> Int {
+  sub_pools.sum(it => it.draw.units) + others.sum(it => it.volume.units)
+}
+
+fn liquid_from(sub_pools: [SubPool], others: [Portion]) -> Microliters {
+  claim result.units == poured(sub_pools, others)
+
+  sub_pools.sum(it => it.draw) + others.sum(it => it.volume)
 }
 
 pub fn total_amount(portions: [Portion]) -> i128 {
@@ -80,12 +118,12 @@ pub fn total_amount(portions: [Portion]) -> i128 {
 pub spec fn tops_up(
   buffer: Microliters,
   portions: [Portion],
+  liquid: Int,
   goal: Goal,
   pipette: Pipette,
 ) -> Bool {
   strength = goal.concentration.units * 1_000_000
   dna = portions.sum(it => it.amount())
-  liquid = portions.sum(it => it.volume.units)
   excess = dna - strength * (liquid + buffer.units)
   per_click = strength * pipette.increment.units
   if buffer == 0 {
@@ -96,12 +134,12 @@ pub spec fn tops_up(
 }
 
 // The machine is loaded by concentration, so the buffer aims for that, and lets the volume drift.
-fn top_up(portions: [Portion], goal: Goal, pipette: Pipette) -> Microliters {
+fn top_up(portions: [Portion], liquid: Microliters, goal: Goal, pipette: Pipette) -> Microliters {
   claim result == 0 or pipette.can_measure(result)
-  claim tops_up(result, portions, goal, pipette)
+  claim tops_up(result, portions, liquid.units, goal, pipette)
 
   strength = i128(strength_of(goal.concentration))
-  excess = total_amount(portions) - strength * portions.sum(portion => portion.volume).units
+  excess = total_amount(portions) - strength * liquid.units
   if excess <= 0 { return 0 }
   per_click = strength * pipette.increment.units
   clicks = Int((excess + per_click / 2) / per_click)
@@ -109,15 +147,15 @@ fn top_up(portions: [Portion], goal: Goal, pipette: Pipette) -> Microliters {
 }
 
 pub fn Recipe.volume(self) -> Microliters {
-  claim result.units == @buffer.units + @portions.sum(it => it.volume.units)
+  claim result.units == @buffer.units + poured(@sub_pools, @others)
 
-  @portions.sum(portion => portion.volume) + @buffer
+  liquid_from(@sub_pools, @others) + @buffer
 }
 
 pub fn Recipe.concentration(self) -> Nanomolar {
   // It's the DNA over the liquid, to the nearest 0.01 nM.
   spec dna = @portions.sum(it => it.amount())
-  spec liquid = 1_000_000 * (@buffer.units + @portions.sum(it => it.volume.units))
+  spec liquid = 1_000_000 * (@buffer.units + poured(@sub_pools, @others))
   claim if @portions.is_empty() {
     result == 0
   } else {
@@ -127,4 +165,21 @@ pub fn Recipe.concentration(self) -> Nanomolar {
   if @portions.is_empty() { return 0 }
   per_unit = i128(@volume().units) * strength_of(0.01)
   Nanomolar.units(Int((total_amount(@portions) + per_unit / 2) / per_unit))
+}
+
+// How many times the pipette is used.
+pub fn Recipe.step_count(self) -> Int {
+  for_buffer = if @buffer == 0 { 0 } else { 1 }
+  for_buffer + @sub_pools.sum(it => it.step_count()) + @others.sum(it => 2 * it.dilutions.size + 1)
+}
+
+// The dilutions and the sub-pools.
+pub fn Recipe.extra_tubes(self) -> Int { @sub_pools.size + @others.sum(it => it.dilutions.size) }
+
+// Sub-pools change the work, and never the shares.
+pub proof fn sub_pools_only_save_work(plan: Plan) {
+  claim if Recipe.of(Plan { ..plan, uses_sub_pools: true }) returns on
+      and Recipe.of(Plan { ..plan, uses_sub_pools: false }) returns off {
+    on.portions == off.portions and on.step_count() <= off.step_count()
+  }
 }

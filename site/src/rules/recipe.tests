@@ -1,4 +1,4 @@
-import ./fixtures { plain, plan_of, tag }
+import ./fixtures { four_at, plain, plan_of, tag }
 
 // Unless a test says otherwise, the pool is 100 µL at 4 nM, which takes 40 µL of plain samples.
 fn volumes(recipe: Recipe) -> Text {
@@ -58,4 +58,13 @@ test "buffer is rounded once, to the nearest click" {
 test "an empty pool has nothing to pipette" {
   recipe = Recipe.of(plan_of([]))
   expect recipe.volume() == 0 and recipe.concentration() == 0
+}
+
+test "with sub-pools, the buffer is for the liquid that really goes in" {
+  plan = four_at([400, 250, 125, 10])
+  (off, on) = (Recipe.of(plan), Recipe.of(Plan { ..plan, uses_sub_pools: true }))
+  expect (off.buffer, off.step_count(), off.extra_tubes()) == (86.1, 11, 3)
+  expect (on.buffer, on.step_count(), on.extra_tubes()) == (88.4, 9, 2)
+  expect on.volume() == 101 and on.concentration() == 4
+  expect on.portions == off.portions and on.others.map(it => it.sample.name) == ["Pea", "Fig"]
 }

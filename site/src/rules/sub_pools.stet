@@ -52,6 +52,8 @@ pub fn SubPool.left_over(self) -> Microliters {
   @draw * (@fold - 1)
 }
 
+pub fn SubPool.step_count(self) -> Int { @portions.size + if @buffer == 0 { 1 } else { 2 } }
+
 // The clicks to draw from a sub-pool whose samples come to `filled` clicks.
 fn clicks_to_draw(filled: Int, fold: Int, fewest: Int) -> Int {
   proved require filled >= 0 and fold >= 2 and fewest >= 1
