@@ -1,6 +1,7 @@
 // What each sample will get from a run. It goes only by a recipe's rounded volumes, and never by
 // the shares that were aimed for.
 import ./plan { Run }
+import ./portion { Portion }
 import ./recipe { Recipe, total_amount }
 import ./roster { Sample }
 import ./units { Depth }
@@ -46,6 +47,11 @@ pub fn Forecast.lowest_yield(self) -> Yield? {
 // Its fraction of the reads, from 0 to 1.
 pub fn Forecast.share(self) -> F64 { F64(@amount) / F64(@total) }
 
+// `total` is all the DNA in the pool.
+pub fn forecast_of(portion: Portion, total: i128, run: Run) -> Forecast {
+  Forecast { sample: portion.sample, amount: portion.amount(), total, output: run.output() }
+}
+
 pub fn forecast(recipe: Recipe, run: Run) -> List<Forecast> {
   claim result.size == recipe.portions.size
   claim every at, portion in recipe.portions {
@@ -60,12 +66,7 @@ pub fn forecast(recipe: Recipe, run: Run) -> List<Forecast> {
   claim every percent: Yield { bases_promised(result, percent) <= run.output() * percent }
 
   total = total_amount(recipe.portions)
-  forecasts = recipe.portions.map(portion => Forecast {
-    sample: portion.sample,
-    amount: portion.amount(),
-    total,
-    output: run.output(),
-  })
+  forecasts = recipe.portions.map(portion => forecast_of(portion, total, run))
 
   prove every percent: Yield {
     bases_promised(forecasts, percent) * total <= run.output() * percent * total

@@ -1,12 +1,14 @@
 // A recipe in words, for the page and for a spreadsheet.
 import csv
 import unicode
-import ../rules/forecast { forecast }
-import ../rules/plan { Plan }
+import ../rules/forecast { forecast, forecast_of }
+import ../rules/pipette { Pipette }
+import ../rules/plan { Plan, Run }
 import ../rules/portion { Portion, carried, fold_of, mixed }
-import ../rules/recipe { Recipe }
+import ../rules/recipe { Recipe, total_amount }
 import ../rules/roster { Sample }
 import ../rules/steps { Step, Vessel, steps_of, taken_from }
+import ../rules/sub_pools { SubPool }
 import ../rules/units { Depth, Microliters }
 
 // The steps are numbered from 1, through the whole sheet. Only one that draws from a sample's own
@@ -23,8 +25,18 @@ pub data Line {
 // One sample's steps, what they leave in its own tube, and the depth that they lead to.
 pub data Part { sample: Sample, lines: List<Line>, left_over: Microliters, depth: Depth }
 
-// The buffer goes in first, so that each small volume lands in liquid.
-pub data Sheet { buffer: List<Line> = [], parts: List<Part> = [], line_count: Int = 0 }
+// One sub-pool's steps, in order, and what they leave in it.
+pub data Section {
+  key name: Text,
+  buffer: List<Line>,
+  parts: List<Part>,
+  draw: Line,
+  left_over: Microliters,
+}
+
+// The buffer goes in first, so that each small volume lands in liquid. `parts` has the samples that
+// are in no sub-pool.
+pub data Sheet { buffer: List<Line>, sections: List<Section>, parts: List<Part>, line_count: Int }
 
 // What a vessel should be called, in the steps for a sample whose own tube is `name`.
 spec fn is_called(text: Str, vessel: Vessel, portion: Portion, name: Str) -> Bool {
@@ -62,9 +74,66 @@ spec fn is_part_for(part: Part, portion: Portion, name: Str, first_number: Int) 
 
 spec fn lines_in(parts: [Part]) -> Int { parts.sum(part => part.lines.size) }
 
+// Whether the parts are these portions' own steps, which follow `before` others.
+spec fn are_parts_for(parts: [Part], portions: [Portion], before: Int, context: Context) -> Bool {
+  parts.size == portions.size and every at, part in parts {
+    first_number = before + lines_in(parts[..at]) + 1
+    is_part_for(part, portions[at], context.name_of(portions[at].sample), first_number)
+      and part.depth == context.depth_of(portions[at])
+  }
+}
+
+spec fn Line.moves(self, number: Int, volume: Microliters, from: Str, into: Str) -> Bool {
+  @number == number and @volume == volume and @from == from and @into == into
+}
+
+// Whether a part has just one step, which puts a portion's volume in a sub-pool, undiluted.
+spec fn is_put_in(part: Part, portion: Portion, into: Str, number: Int, context: Context) -> Bool {
+  part.sample == portion.sample
+    and part.lines.size == 1
+    and part.lines[0].moves(number, portion.volume, context.name_of(portion.sample), into)
+    and part.lines[0].well == portion.sample.well
+    and part.left_over.units == portion.sample.stock.units - portion.volume.units
+    and part.depth == context.depth_of(portion)
+}
+
+// Whether a section has a sub-pool's very volumes, and ends with its draw.
+spec fn is_section_for(section: Section, tube: SubPool, before: Int, context: Context) -> Bool {
+  first = before + section.buffer.size + 1
+  section.buffer.size == (if tube.buffer == 0 { 0 } else { 1 })
+    and section.buffer.all(
+      it => it.moves(before + 1, tube.buffer, "buffer", section.name) and it.well == ""
+    )
+    and section.parts.size == tube.portions.size
+    and (every at, part in section.parts {
+      is_put_in(part, tube.portions[at], section.name, first + at, context)
+    })
+    and section.draw.moves(first + section.parts.size, tube.draw, section.name, "pool")
+    and section.draw.well == ""
+}
+
+spec fn Section.line_count(self) -> Int { @buffer.size + lines_in(@parts) + 1 }
+
+spec fn section_lines(sections: [Section]) -> Int { sections.sum(it => it.line_count()) }
+
+// Nothing that's printed is too little to pipette, or leaves a tube with less than nothing.
+spec fn Part.is_doable(self, pipette: Pipette) -> Bool {
+  @left_over >= 0 and @lines.all(line => pipette.can_measure(line.volume))
+}
+
+spec fn liquid_in(lines: [Line]) -> Int { lines.sum(line => line.volume.units) }
+
+spec fn Section.is_doable(self, pipette: Pipette) -> Bool {
+  held = liquid_in(@buffer) + @parts.sum(part => liquid_in(part.lines))
+  @buffer.all(line => pipette.can_measure(line.volume))
+    and @parts.all(part => part.is_doable(pipette))
+    and pipette.can_measure(@draw.volume)
+    and 0 < @left_over.units == held - @draw.volume.units
+}
+
 pub fn sheet_of(recipe: Recipe, plan: Plan) -> Sheet {
-  spec called = tube_names(recipe.portions.map(portion => portion.sample), plan.roster.samples)
-  spec predicted = forecast(recipe, plan.run)
+  spec whole = context_of(recipe, plan)
+  spec before_parts = result.buffer.size + section_lines(result.sections)
   claim result.buffer
     == if recipe.buffer == 0 {
       []
@@ -72,38 +141,105 @@ pub fn sheet_of(recipe: Recipe, plan: Plan) -> Sheet {
       [Line { number: 1, volume: recipe.buffer, from: "buffer", into: "pool" }]
     }
 
-  claim result.parts.size == recipe.portions.size
-  claim result.line_count == result.buffer.size + lines_in(result.parts)
-  claim every at, part in result.parts {
-    first_number = result.buffer.size + lines_in(result.parts[..at]) + 1
-    is_part_for(part, recipe.portions[at], called[at], first_number)
-      and part.depth == predicted[at].depth_at(100)
+  claim result.sections.size == recipe.sub_pools.size
+  claim every at, section in result.sections {
+    before = result.buffer.size + section_lines(result.sections[..at])
+    section.name == "Sub-pool {at + 1}"
+      and is_section_for(section, recipe.sub_pools[at], before, whole)
   }
 
-  // Nothing that's printed is too little to pipette, or leaves a sample with less than nothing.
+  claim are_parts_for(result.parts, recipe.others, before_parts, whole)
+  claim result.line_count == before_parts + lines_in(result.parts)
+  claim result.line_count == recipe.step_count()
+
   claim result.buffer.all(line => recipe.pipette.can_measure(line.volume))
-  claim every part in result.parts {
-    part.left_over >= 0 and part.lines.all(line => recipe.pipette.can_measure(line.volume))
-  }
+  claim every section in result.sections { section.is_doable(recipe.pipette) }
+  claim every part in result.parts { part.is_doable(recipe.pipette) }
 
-  var sheet = Sheet {}
+  var buffer = List<Line>()
   if recipe.buffer > 0 {
-    sheet.buffer.push(Line { number: 1, volume: recipe.buffer, from: "buffer", into: "pool" })
-    sheet.line_count = 1
+    buffer.push(Line { number: 1, volume: recipe.buffer, from: "buffer", into: "pool" })
   }
 
-  forecasts = forecast(recipe, plan.run)
-  names = tube_names(recipe.portions.map(portion => portion.sample), plan.roster.samples)
-  for at, portion in recipe.portions {
-    invariant sheet.parts.size == at
-      and sheet.line_count == sheet.buffer.size + lines_in(sheet.parts)
+  context = context_of(recipe, plan)
+  var sections = List<Section>(), count: Int = buffer.size
+  for at, tube in recipe.sub_pools {
+    invariant sections.size == at and count == buffer.size + section_lines(sections)
 
-    part = part_for(portion, names[at], sheet.line_count + 1, forecasts[at].depth_at(100))
-    sheet.line_count += part.lines.size
-    sheet.parts.push(part)
+    sections.push(section_for(tube, sub_pool_name(at), count, context))
+    count += tube.step_count()
   }
 
-  sheet
+  parts = parts_for(recipe.others, count, context)
+  Sheet { buffer, sections, parts, line_count: recipe.step_count() }
+}
+
+pub fn sub_pool_name(at: Size) -> Text { "Sub-pool {at + 1}" }
+
+fn section_for(tube: SubPool, name: Str, before: Int, context: Context) -> Section {
+  claim result.name == name and is_section_for(result, tube, before, context)
+  claim result.line_count() == tube.step_count()
+  claim every pipette: Pipette {
+    if tube.is_doable(pipette) { result.is_doable(pipette) }
+  }
+
+  var buffer = List<Line>()
+  if tube.buffer > 0 {
+    buffer.push(Line {
+      number: before + 1,
+      volume: tube.buffer,
+      from: "buffer",
+      into: name,
+      hint: "new tube",
+    })
+  }
+
+  first = before + buffer.size + 1
+  var parts = List<Part>()
+  for at, portion in tube.portions {
+    Portion { sample, volume, .. } = portion
+    line = Line {
+      number: first + at,
+      volume,
+      from: context.name_of(sample),
+      into: name,
+      hint: if at == 0 and buffer.is_empty() { "new tube" } else { "" },
+      well: sample.well,
+    }
+
+    parts.push(Part {
+      sample,
+      lines: [line],
+      left_over: sample.stock - volume,
+      depth: context.depth_of(portion),
+    })
+  }
+
+  draw = Line {
+    number: first + parts.size,
+    volume: tube.draw,
+    from: name,
+    into: "pool",
+    hint: "mix first",
+  }
+
+  Section { name, buffer, parts, draw, left_over: tube.left_over() }
+}
+
+fn parts_for(portions: [Portion], before: Int, context: Context) -> List<Part> {
+  claim are_parts_for(result, portions, before, context)
+  claim lines_in(result) == portions.sum(it => 2 * it.dilutions.size + 1)
+
+  var parts = List<Part>(), count = before
+  for at, portion in portions {
+    invariant parts.size == at and count == before + lines_in(parts)
+
+    part = part_for(portion, context.name_of(portion.sample), count + 1, context.depth_of(portion))
+    count += part.lines.size
+    parts.push(part)
+  }
+
+  parts
 }
 
 fn part_for(portion: Portion, name: Str, first_number: Int, depth: Depth) -> Part {
@@ -114,25 +250,52 @@ fn part_for(portion: Portion, name: Str, first_number: Int, depth: Depth) -> Par
   Part { sample: portion.sample, lines, left_over, depth }
 }
 
-// What each sample's own tube is called. That's its name, unless the name could mean another tube,
-// and then its tag is added, which no other sample in the pool has. `on_bench` has these samples
-// and those that are left out.
-fn tube_names(samples: [Sample], on_bench: [Sample]) -> List<Text> {
-  claim result.size == samples.size
-  claim every at, it in samples {
-    result[at] == it.name or result[at] == "{it.name} [{it.tag.spelling}]"
+// What a sample's steps need to know of the rest. `uses` counts the tubes whose names have each
+// look, including the samples that are left out, and `total` is the pool's DNA.
+type Context { uses: Map<Text, Int>, has_sub_pools: Bool, total: i128, run: Run }
+
+fn context_of(recipe: Recipe, plan: Plan) -> Context {
+  claim every at, it in forecast(recipe, plan.run) {
+    result.depth_of(recipe.portions[at]) == it.depth_at(100)
   }
 
-  keys = on_bench.map(sample => look_of(sample.name))
+  keys = plan.roster.samples.map(sample => look_of(sample.name))
   var uses = Map<Text, Int>()
   for key in keys + ["buffer", "pool"] { uses.get_or_insert(key, 0) += 1 }
 
-  List.filled_by(samples.size, at => {
-    Sample { name, tag, .. } = samples[at]
-    look = look_of(name)
-    is_clear = uses.get(look) == 1 and not look.contains(" 1:") and not look.ends_with("]")
-    if is_clear { name } else { "{name} [{tag.spelling}]" }
-  })
+  Context {
+    uses,
+    has_sub_pools: not recipe.sub_pools.is_empty(),
+    total: total_amount(recipe.portions),
+    run: plan.run,
+  }
+}
+
+fn Context.depth_of(self, portion: Portion) -> Depth {
+  forecast_of(portion, @total, @run).depth_at(100)
+}
+
+// What a sample's own tube is called. That's its name, unless the name could mean another tube,
+// and then its tag is added, which no other sample in the pool has.
+fn Context.name_of(self, sample: Sample) -> Text {
+  claim result == sample.name or result == "{sample.name} [{sample.tag.spelling}]"
+
+  look = look_of(sample.name)
+  is_clear = @uses.get(look) == 1
+    and not look.contains(" 1:")
+    and not look.ends_with("]")
+    and not (@has_sub_pools and could_mean_sub_pool(look))
+  if is_clear { sample.name } else { "{sample.name} [{sample.tag.spelling}]" }
+}
+
+// Whether its only letters are those of "sub-pool", as in "subpool 2" or "sub pool #02".
+fn could_mean_sub_pool(look: Str) -> Bool {
+  var letters = ""
+  for char in look.chars {
+    if unicode.is_letter(char) { letters.push_char(char) }
+  }
+
+  letters == "subpool"
 }
 
 // Names that differ only in their case or their spaces would be taken for each other.
@@ -168,10 +331,15 @@ fn label(portion: Portion, name: Str, vessel: Vessel) -> Text {
   }
 }
 
-// Two sheets have the same signature if they move the same volumes of the same samples.
+// Two sheets have the same signature if they move the same volumes between the same tubes. No tag
+// has a bracket in it.
 pub fn Sheet.signature(self) -> Text {
-  parts = @parts.map(part => "{tube_of(part.sample)} {volumes(part.lines)}")
-  "{volumes(@buffer)};{parts.join(";")}"
+  sections = @sections.map(it => "[{volumes(it.buffer)};{signature_of(it.parts)};{it.draw.volume}]")
+  "{volumes(@buffer)};{sections.join("")}{signature_of(@parts)}"
+}
+
+fn signature_of(parts: [Part]) -> Text {
+  parts.map(part => "{tube_of(part.sample)} {volumes(part.lines)}").join(";")
 }
 
 // Ticks that were saved before there were batches still have to match.
@@ -201,19 +369,57 @@ spec fn is_row_for(row: [Text], line: Line, tag: Str, depth: Str) -> Bool {
     and row[7] == line.well
 }
 
-// There's a row for each line, in order, and no other.
-fn Sheet.rows(self) -> List<List<Text>> {
-  claim result.size == @buffer.size + lines_in(@parts)
-  claim every at, line in @buffer { is_row_for(result[at], line, "", "") }
-  claim every at, part in @parts {
+// Whether the rows from `start` on are for these lines, which aren't any one sample's.
+spec fn has_plain_rows(rows: [List<Text>], start: Int, lines: [Line]) -> Bool {
+  every at, line in lines {
+    0 <= start + at < rows.size and is_row_for(rows[start + at], line, "", "")
+  }
+}
+
+spec fn has_part_rows(rows: [List<Text>], start: Int, parts: [Part]) -> Bool {
+  every at, part in parts {
     every i, line in part.lines {
-      row = @buffer.size + lines_in(@parts[..at]) + i
-      row < result.size and is_row_for(result[row], line, part.sample.tag.spelling, "{part.depth}")
+      row = start + lines_in(parts[..at]) + i
+      0 <= row < rows.size and is_row_for(rows[row], line, part.sample.tag.spelling, "{part.depth}")
     }
   }
+}
+
+spec fn has_section_rows(rows: [List<Text>], start: Int, section: Section) -> Bool {
+  last = start + section.line_count() - 1
+  has_plain_rows(rows, start, section.buffer)
+    and has_part_rows(rows, start + section.buffer.size, section.parts)
+    and 0 <= last < rows.size
+    and is_row_for(rows[last], section.draw, "", "")
+}
+
+// There's a row for each line, in order, and no other.
+fn Sheet.rows(self) -> List<List<Text>> {
+  claim result.size == @buffer.size + section_lines(@sections) + lines_in(@parts)
+  claim has_plain_rows(result, 0, @buffer)
+  claim every at, section in @sections {
+    has_section_rows(result, @buffer.size + section_lines(@sections[..at]), section)
+  }
+
+  claim has_part_rows(result, @buffer.size + section_lines(@sections), @parts)
 
   var rows = @buffer.map(line => cells(line, "", ""))
-  for part in @parts {
+  for section in @sections { rows.append(section.rows()) }
+
+  rows + part_rows(@parts)
+}
+
+fn Section.rows(self) -> List<List<Text>> {
+  claim result.size == @line_count() and has_section_rows(result, 0, self)
+
+  @buffer.map(line => cells(line, "", "")) + part_rows(@parts) + [cells(@draw, "", "")]
+}
+
+fn part_rows(parts: [Part]) -> List<List<Text>> {
+  claim result.size == lines_in(parts) and has_part_rows(result, 0, parts)
+
+  var rows = List<List<Text>>()
+  for part in parts {
     rows.append(part.lines.map(line => cells(line, part.sample.tag.spelling, "{part.depth}")))
   }
 

@@ -1,14 +1,13 @@
 import sim
-import ../rules/fixtures { Entry, plain, plan_of, plan_with, tag }
-import ../rules/pipette { Pipette }
-import ../rules/plan { Goal, Plan, Run }
+import ../rules/fixtures { Entry, four_at, plain, plan_of, plan_with, tag }
+import ../rules/plan { Goal }
 import ../rules/roster { Name }
 
 fn sheet_for(plan: Plan) -> Sheet { sheet_of(Recipe.of(plan), plan) }
 
 // A plain model of the bench, in floats. It knows a tube only by what's written on it. `dna` is the
 // femtomoles of each sample.
-data Tube { labels: List<Text>, liquid: Microliters, dna: List<F64> }
+data Tube { labels: List<Text>, liquid: Microliters, dna: List<F64>, is_drawn: Bool = false }
 
 // Nobody can see how many spaces are between two words, or what kind they are.
 fn as_seen(written: Str) -> Text { written.replace("\u{a0}", " ").words().list().join(" ") }
@@ -44,7 +43,8 @@ fn find_tube(tubes: [Tube], cell: Str) -> Size {
 }
 
 fn pour(edit tubes: List<Tube>, from: Size, into: Size, volume: Microliters) {
-  expect volume <= tubes[from].liquid
+  expect volume <= tubes[from].liquid and not tubes[into].is_drawn
+  tubes[from].is_drawn = true
   fraction = F64(volume) / F64(tubes[from].liquid)
   for at in 0..tubes[from].dna.size {
     moved = tubes[from].dna[at] * fraction
@@ -54,6 +54,10 @@ fn pour(edit tubes: List<Tube>, from: Size, into: Size, volume: Microliters) {
 
   tubes[from].liquid -= volume
   tubes[into].liquid += volume
+}
+
+fn is_sub_pool(tubes: [Tube], at: Size, samples: [Sample]) -> Bool {
+  at > samples.size + 1 and not tubes[at].labels[0].contains(" 1:")
 }
 
 // Follows the downloaded rows as a technician would, and returns the tubes as they're left.
@@ -73,7 +77,12 @@ fn follow(rows: [List<Text>], samples: [Sample], pipette: Pipette) -> List<Tube>
     expect well == if from < samples.size { samples[from].well } else { "" }
 
     // Nothing goes back into a sample or the buffer, and a dilution is as weak as its name says.
-    expect into > samples.size and (note == "") == (into == samples.size + 1)
+    expect into > samples.size and (note == "mix first") == is_sub_pool(tubes, from, samples)
+    if note != "new tube" {
+      expect (note is "" | "mix first")
+        == (into == samples.size + 1 or is_sub_pool(tubes, into, samples))
+    }
+
     if note == "mix" {
       own = tubes[into].dna.find_where(it => it > 0.0) else panic("it has some of a sample")
       fold = F64(samples[own].concentration) * F64(tubes[into].liquid) / tubes[into].dna[own]
@@ -86,7 +95,8 @@ fn follow(rows: [List<Text>], samples: [Sample], pipette: Pipette) -> List<Tube>
 
 fn expect_sheet_is_true(plan: Plan) {
   sheet = sheet_for(plan)
-  used = sheet.parts.map(part => part.sample)
+  parts = sheet.sections.flat_map(it => it.parts) + sheet.parts
+  used = parts.map(part => part.sample)
 
   // The samples that aren't in the pool are on the bench too.
   samples = used + plan.roster.samples.filter(it => not used.has(it))
@@ -97,13 +107,26 @@ fn expect_sheet_is_true(plan: Plan) {
   expect rows.size == sheet.line_count and pool.liquid == Recipe.of(plan).volume()
 
   megabases = F64(plan.run.million_reads * plan.run.read_length) * F64(plan.run.usable) / 100.0
-  for at, part in sheet.parts {
+  for at, part in parts {
     depth = megabases * pool.dna[at] / pool.dna.sum() / F64(part.sample.genome)
     expect depth * (1.0 - 1e-9) - 0.01 < F64(part.depth) <= depth * (1.0 + 1e-9)
     expect part.left_over == tubes[at].liquid
 
     own_rows = rows.filter(row => row[5] == part.sample.tag.spelling)
     expect own_rows.map(row => row[6]) == List.filled(part.lines.size, "{part.depth}")
+  }
+
+  for it in sheet.sections {
+    expect it.left_over == tubes[find_tube(tubes, it.name)].liquid
+  }
+
+  // Each sample puts in the DNA that it would without sub-pools, and there are no more steps.
+  without = Plan { ..plan, uses_sub_pools: false }
+  portions = Recipe.of(without).portions
+  expect used.size == portions.size and rows.size <= sheet_for(without).rows().size
+  for it in portions {
+    femtomoles = pool.dna[used.find(it.sample) else panic("it's on the sheet")]
+    expect (femtomoles * 1e10 / F64(it.amount())).is_near(1.0, 1e-9)
   }
 
   // The buffer brings the pool to its concentration, as nearly as the pipette can.
@@ -119,7 +142,7 @@ fn expect_sheet_is_true(plan: Plan) {
 // Names that could be taken for each other or for another tube, or that a CSV has to escape.
 const awkward_names: List<Name> = [
   "Rice", "rice", "Rice 1:10", "Rice 1:100", "Rice [S0]", "Rice [S1]", "buffer", "pool", "=A1",
-  "Oat, \"wild\"", "Oat,  \"wild\"", "Rice\u{a0}1:100",
+  "Oat, \"wild\"", "Oat,  \"wild\"", "Rice\u{a0}1:100", "Sub-pool 1", "Sub-pool  2",
 ]
 
 test "following the downloaded sheet gives what it says" (
@@ -128,13 +151,34 @@ test "following the downloaded sheet gives what it says" (
   goal: Goal,
   pipette: Pipette,
 ) {
-  var plan = plan_with(entries, run, goal, pipette)
+  expect_true_by_any_names(plan_with(entries, run, goal, pipette))
+}
+
+fn one_of<T: Copy>(choices: [T]) -> T { choices[Sim.below(choices.size)] }
+
+// Samples that are drawn from the whole of each range seldom need the same dilution.
+test "so it does for samples that are alike enough to share sub-pools" (extra: List<Bool>) {
+  entries = List.filled_by(3 + extra.size, _ => Entry {
+    concentration: one_of([10, 125, 200, 250, 333.33, 400, 5_000, 10_000]),
+    stock: one_of([1, 1.9, 2, 20]),
+    genome: one_of([10, 900, 1_000]),
+    wanted: 10,
+    boost: 100,
+  })
+
+  goal = Goal { volume: one_of([8, 20, 100]), concentration: one_of([1, 4]) }
+  pipette = Pipette { minimum: one_of([0.25, 1, 2]), increment: one_of([0.02, 0.1, 0.3]) }
+  expect_true_by_any_names(plan_with(entries, Run {}, goal, pipette))
+}
+
+fn expect_true_by_any_names(take plan: Plan) {
   for sample in copy plan.roster.samples {
     name = awkward_names[Sim.below(awkward_names.size)]
     plan.roster.update(Sample { ..sample, name, well: "A{sample.id}", is_pooled: Sim.below(4) < 3 })
   }
 
   expect_sheet_is_true(plan)
+  expect_sheet_is_true(Plan { ..plan, uses_sub_pools: true })
 }
 
 test "so it does with none to three dilutions, and a sample that runs out" {
@@ -165,10 +209,42 @@ test "a sample goes by its tag too, if its name could mean another tube" {
   expect sources(["Rice", "Rice", "Rice [S0]"]) == ["Rice [S0]", "Rice [S1]", "Rice [S0] [S2]"]
 }
 
+fn mixed_four() -> Plan {
+  Plan { ..four_at([400, 250, 125, 10]), uses_sub_pools: true }
+}
+
+test "the sub-pools come after the pool's buffer, and before the other samples" {
+  expect sheet_for(mixed_four()).to_csv().lines() == [
+    "Step,Volume (µL),From,Into,Note,Tag,Predicted depth,Well",
+    "1,88.40,buffer,pool,,,,",
+    "2,1.70,buffer,Sub-pool 1,new tube,,,",
+    "3,1.30,Oat,Sub-pool 1,,UDI-1,26.25,",
+    "4,2.00,Rye,Sub-pool 1,,UDI-2,25.24,",
+    "5,1.00,Sub-pool 1,pool,mix first,,,",
+    "6,2.00,buffer,Pea 1:2,new tube,UDI-3,25.24,",
+    "7,2.00,Pea,Pea 1:2,mix,UDI-3,25.24,",
+    "8,1.60,Pea 1:2,pool,,UDI-3,25.24,",
+    "9,10.00,Fig,pool,,UDI-4,25.24,",
+  ]
+}
+
+fn fig_as(name: Name, take plan: Plan) -> Text {
+  plan.roster.update(Sample { ..plan.roster.samples[3], name })
+  (sheet_for(plan).parts.last() else panic("it has its own step")).lines[0].from
+}
+
+test "a name that could mean a sub-pool gets its tag, unless the sheet has none" {
+  name = each("sub-pool 1", "SUBPOOL 01", "Sub pool #2", "Sub‑pool")
+  expect fig_as(name, mixed_four()) == "{name} [UDI-4]"
+  expect fig_as(name, Plan { ..mixed_four(), uses_sub_pools: false }) == name
+  expect fig_as("Sub-pool moss", mixed_four()) == "Sub-pool moss"
+}
+
 fn without_wells(sheet: Sheet) -> List<Text> { sheet.rows().map(row => row[..7].join(",")) }
 
 test "a well changes no volume, depth or tick" (entries: List<Entry>, goal: Goal, well: Text) {
   var plan = plan_with(entries, Run {}, goal, Pipette {})
+  plan.uses_sub_pools = each(false, true)
   before = sheet_for(plan)
   for sample in copy plan.roster.samples { plan.roster.update(Sample { ..sample, well }) }
   after = sheet_for(plan)
