@@ -7,9 +7,20 @@ pub fn enter(tab: BrowserTab, label: Str, text: Str) {
   tab.press("enter")
 }
 
+pub fn set_on_design(tab: BrowserTab, label: Str, text: Str) {
+  tab.click("Design")
+  enter(tab, label, text)
+  tab.click("Bench sheet")
+}
+
 pub fn depths(tab: BrowserTab) -> List<Text> { tab.texts(css(".samples .depth")) }
 
 pub fn shares(tab: BrowserTab) -> List<Text> { tab.texts(css(".samples .share")) }
+
+// Each step of the bench sheet, with single spaces between its words.
+pub fn lines(tab: BrowserTab) -> List<Text> {
+  tab.texts(css(".line")).map(line => line.words().list().join(" "))
+}
 
 pub fn save_as(tab: BrowserTab, name: Str) {
   tab.click("Save pool")
@@ -36,4 +47,15 @@ pub fn import_many(tab: BrowserTab, count: Int) {
   }
 
   import_lines(tab, lines)
+}
+
+// Replaces the samples with Oat, Rye, Pea and Fig, which differ only in their concentrations.
+pub fn import_four(tab: BrowserTab, nanomolar: [Int]) {
+  names = ["Oat", "Rye", "Pea", "Fig"]
+  import_lines(tab, List.filled_by(4, at => "{names[at]},UDI-{at + 1},{nanomolar[at]},20,1000,10"))
+}
+
+// Replaces the samples with 96 ordinary ones, which all need diluting.
+pub fn import_whole_plate(tab: BrowserTab) {
+  import_lines(tab, List.filled_by(96, at => "Line {at + 1},UDI-{at + 1},{10 + (at + 1) % 31},20,100,2"))
 }

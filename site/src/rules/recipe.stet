@@ -176,6 +176,16 @@ pub fn Recipe.step_count(self) -> Int {
 // The dilutions and the sub-pools.
 pub fn Recipe.extra_tubes(self) -> Int { @sub_pools.size + @others.sum(it => it.dilutions.size) }
 
+// What turning sub-pools on or off would give, unless that's the plan's own `recipe` again.
+pub fn other_choice(plan: Plan, recipe: Recipe) -> Recipe? {
+  spec turned = Recipe.of(Plan { ..plan, uses_sub_pools: not plan.uses_sub_pools })
+  claim if result is some(found) { found == turned }
+  claim if Recipe.of(plan) returns own and identical(own, recipe) { (result is none) == (turned == recipe) }
+
+  other = Recipe.of(Plan { ..plan, uses_sub_pools: not plan.uses_sub_pools })
+  if other.sub_pools.is_empty() and recipe.sub_pools.is_empty() { none } else { other }
+}
+
 // Sub-pools change the work, and never the shares.
 pub proof fn sub_pools_only_save_work(plan: Plan) {
   claim if Recipe.of(Plan { ..plan, uses_sub_pools: true }) returns on

@@ -29,6 +29,16 @@
 h3 { display: flex; align-items: baseline; gap: 0.5rem; padding-top: 0.3rem; font-size: 1rem; }
 .water { background: #a9cfe6; }
 
+/* A rule down its side marks where a sub-pool's steps begin and end, even over several pages. */
+.sub-pool {
+  margin: 0 0 0.75rem;
+  padding-inline-start: 0.75rem;
+  border-inline-start: 3px solid var(--primary);
+
+  & > h3 { padding-block: 0.5rem; font-size: 1.1rem; break-after: avoid; }
+  & > h3 small { font-weight: 400; }
+}
+
 .line {
   display: flex;
   align-items: center;

@@ -3,7 +3,7 @@ import icons { Icon }
 import widgets/dialog
 import ../state/bench
 import ../state/ticks
-import ../text/bench_sheet { Line, Part }
+import ../text/bench_sheet { Line, Part, Section }
 import ./download { download_csv }
 import ./format { bases, hue_of, tidy, times, title_of }
 import ./notices { Notices }
@@ -12,19 +12,15 @@ pub view Checklist() {
   <section class="panel sheet">
     <Heading/>
     <Notices/>
-    if ticks.sheet.parts.is_empty() {
+    if bench.recipe.portions.is_empty() {
       <p class="empty">
         "There's nothing to pipette yet. Put some samples in the pool, under Design."
       </p>
     } else {
       <Progress/>
       <ol class="parts">
-        if not ticks.sheet.buffer.is_empty() {
-          <li class="part">
-            <h3><span class="dot water"></span>"Buffer"</h3>
-            <Lines lines={ticks.sheet.buffer}/>
-          </li>
-        }
+        if not ticks.sheet.buffer.is_empty() { <BufferPart lines={ticks.sheet.buffer}/> }
+        for section in ticks.sheet.sections { <SubPoolSteps section={section}/> }
         for part in ticks.sheet.parts key part.sample.id { <SamplePart part={part}/> }
       </ol>
       <p class="result">
@@ -38,7 +34,7 @@ pub view Checklist() {
 
 view Heading() {
   live pipette = bench.plan.pipette
-  live is_empty = ticks.sheet.parts.is_empty()
+  live is_empty = bench.recipe.portions.is_empty()
 
   <header>
     <hgroup>
@@ -92,6 +88,32 @@ view Progress() {
       "Clear ticks"
     </button>
   </div>
+}
+
+view SubPoolSteps(section: Section) {
+  <li class="sub-pool">
+    <h3>
+      {section.name} <small class="muted">
+        "{section.parts.size.with_noun("sample")}, undiluted"
+      </small>
+    </h3>
+    <ol class="parts">
+      if not section.buffer.is_empty() { <BufferPart lines={section.buffer}/> }
+      for part in section.parts key part.sample.id { <SamplePart part={part}/> }
+      <li class="part">
+        <h3>"Into the pool"</h3>
+        <Lines lines={[section.draw]}/>
+        <p class="outcome"><small>"{section.left_over} µL left in {section.name}"</small></p>
+      </li>
+    </ol>
+  </li>
+}
+
+view BufferPart(lines: [Line]) {
+  <li class="part">
+    <h3><span class="dot water"></span>"Buffer"</h3>
+    <Lines lines={lines}/>
+  </li>
 }
 
 view SamplePart(part: Part) {

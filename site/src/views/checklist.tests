@@ -1,7 +1,7 @@
 import csv
 import random
 import test_tabs { BrowserTab, css, open_tab }
-import ../driving { depths, enter, import_many }
+import ../driving { depths, enter, import_many, lines, set_on_design }
 
 with test_tabs
 
@@ -9,17 +9,6 @@ fn open_sheet() -> BrowserTab {
   tab = open_tab("/")
   tab.click("Bench sheet")
   tab
-}
-
-fn set_on_design(tab: BrowserTab, label: Str, text: Str) {
-  tab.click("Design")
-  enter(tab, label, text)
-  tab.click("Bench sheet")
-}
-
-// Each step, with single spaces between its words.
-fn lines(tab: BrowserTab) -> List<Text> {
-  tab.texts(css(".line")).map(line => line.words().list().join(" "))
 }
 
 test "the example's sheet has every step, with its dilutions" {

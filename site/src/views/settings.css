@@ -22,3 +22,12 @@ label {
 }
 
 label :global(input) { width: 100%; color: var(--foreground); }
+
+.choice {
+  flex: 1 0 100%;
+
+  & label { gap: 0.5rem; color: var(--foreground); font-size: inherit; }
+
+  /* It always has room for two lines, so that it can't push a slider away from the pointer. */
+  & p { min-height: 2lh; font-size: 0.8rem; }
+}

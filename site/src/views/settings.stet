@@ -1,6 +1,8 @@
 // The run, the pool that's wanted and the pipette.
 import ../rules/plan { MillionReads, ReadLength }
+import ../rules/recipe { Recipe, other_choice }
 import ../state/bench
+import ./format { tidy }
 import ./number_field { NumberField }
 
 // These are the makers' nominal figures for paired reads.
@@ -83,7 +85,37 @@ view GoalFields() {
         on.enter={bench.change(it => it.goal.concentration = value)}
       />
     </label>
+    <SubPoolChoice/>
   </fieldset>
+}
+
+fn foretell(other: Recipe?, is_on: Bool) -> Text {
+  recipe = other else {
+    return "{if is_on { "Turning sub-pools off" } else { "Sub-pools" }} would change nothing."
+  }
+
+  work = "{recipe.step_count().with_noun("step")}, {recipe.extra_tubes().with_noun("extra tube")}"
+  made = "{tidy(recipe.volume())} µL at {tidy(recipe.concentration())} nM"
+  "{if is_on { "Without" } else { "With" }} them: {work}, and {made}."
+}
+
+view SubPoolChoice() {
+  live is_on = bench.plan.uses_sub_pools
+
+  <div class="choice">
+    <label>
+      <input
+        type="checkbox"
+        aria-describedby="other-choice"
+        checked={@is_on}
+        on.change={bench.change(it => it.uses_sub_pools = checked)}
+      />
+      "Use sub-pools"
+    </label>
+    <p id="other-choice" class="muted">
+      {foretell(other_choice(bench.plan, bench.recipe), @is_on)}
+    </p>
+  </div>
 }
 
 view PipetteFields() {
