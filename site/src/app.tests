@@ -1,5 +1,5 @@
 import test_tabs { css, open_tab }
-import ./driving { enter }
+import ./driving { enter, lines, save_as }
 
 with test_tabs
 
@@ -99,6 +99,55 @@ test "pools that were saved with one tag under two names are kept, with the late
   tab.click("Compare")
   expect tab.count(css(".alert")) == 0 and tab.texts(css(".lane h3")) == ["May", "June"]
   expect tab.texts(css(".score b")) == ["1 of 1", "2 of 2"]
+}
+
+// A plan as the release before sub-pools and wells saved it, and its ticks.
+const third_release_plan = """
+  \{"name":"May","roster":\{"stet_version":3,"samples":[
+    \{"id":1,"batch":7,"name":"Oat","tag":"UDI-1","concentration":400.00,"stock":20.00,
+      "genome":1000.00,"wanted":10.00,"boost":100,"is_pooled":true},
+    \{"id":2,"batch":7,"name":"Rye","tag":"UDI-2","concentration":250.00,"stock":20.00,
+      "genome":1000.00,"wanted":10.00,"boost":100,"is_pooled":true},
+    \{"id":3,"batch":7,"name":"Pea","tag":"UDI-3","concentration":125.00,"stock":20.00,
+      "genome":1000.00,"wanted":10.00,"boost":100,"is_pooled":true},
+    \{"id":4,"batch":7,"name":"Fig","tag":"UDI-4","concentration":10.00,"stock":20.00,
+      "genome":1000.00,"wanted":10.00,"boost":100,"is_pooled":true}
+  ],"next_id":5},"run":\{"million_reads":400,"read_length":300,"usable":85},
+  "goal":\{"volume":100.00,"concentration":4.00},"pipette":\{"minimum":1.00,"increment":0.10}}
+  """
+
+const third_release_ticks = `{"signature":"86.10;7/1 UDI-1 8.00,2.00,1.30;7/2 UDI-2 8.00,2.00,2.00;`
+  + `7/3 UDI-3 2.00,2.00,1.60;7/4 UDI-4 10.00","numbers":[3],"earlier":{}}`
+
+test "what was saved before sub-pools opens as it was, beside a pool that uses them" {
+  set_time_limit(120s)
+
+  tab = open_tab("/")
+  tab.store(:local, "plan", third_release_plan)
+  tab.store(:local, "pools", "\{\"plans\":[{third_release_plan}]}")
+  tab.store(:local, "ticks", third_release_ticks)
+  tab.reload()
+  expect not tab.is_checked("Use sub-pools") and tab.value("Well of Oat") == ""
+  tab.click("Bench sheet")
+  expect tab.is_visible("1 of 11 steps done") and tab.texts(css(".done > b")) == ["2.00 µL"]
+
+  for label in ["Design", "Use sub-pools"] { tab.click(label) }
+  enter(tab, "Well of Oat", "A01")
+  save_as(tab, "June")
+  tab.reload()
+  for label in ["Compare", "Open May"] { tab.click(label) }
+  expect not tab.is_checked("Use sub-pools") and tab.value("Well of Oat") == ""
+  tab.click("Bench sheet")
+  expect lines(tab).size == 11
+  for label in ["Compare", "Open June", "Bench sheet"] { tab.click(label) }
+  expect lines(tab).size == 9 and lines(tab)[2] == "1.30 µL Oat (well A01) into Sub-pool 1"
+
+  tab.click("Compare")
+  for percent in 0..=120 {
+    tab.type("Yield", "{percent}")
+    may = tab.texts(css(".depths td:nth-child(2) .depth"))
+    expect may.size == 4 and may == tab.texts(css(".depths td:nth-child(3) .depth"))
+  }
 }
 
 test "a saved tag that would now be refused is kept, with a warning until it's mended" {

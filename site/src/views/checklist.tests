@@ -1,7 +1,7 @@
 import csv
 import random
 import test_tabs { BrowserTab, css, open_tab }
-import ../driving { depths, enter, import_many, lines, set_on_design }
+import ../driving { depths, enter, import_four, import_many, lines, set_on_design }
 
 with test_tabs
 
@@ -303,4 +303,54 @@ test "a step doesn't go by a name that another tube on the bench has too" {
   set_on_design(tab, "Name of Tomato", "Bread  wheat")
   expect lines(tab)[4..6]
     == ["3.20 µL Rice [TCCGGAGA] into pool", "7.30 µL Bread wheat [CGCTCATT] into pool"]
+}
+
+fn replace_samples(tab: BrowserTab, list: Str) {
+  tab.click("Import")
+  tab.paste("List of samples", list)
+  tab.click("Replace all")
+}
+
+const four_with_wells = """
+  Sample,Tag,nM,Volume,Genome (Mb),Depth,Well
+  Oat,UDI-1,400,20,1000,10,A01
+  Rye,UDI-2,250,20,1000,10,B01
+  Pea,UDI-3,125,20,1000,10,C01
+  Fig,UDI-4,10,20,1000,10,
+  """
+
+test "a tick outlasts a change of well but not of tubes, and wells outlast an export" {
+  tab = open_tab("/")
+  replace_samples(tab, four_with_wells)
+  tab.click("Use sub-pools")
+  tab.click("Bench sheet")
+  tab.click("Download CSV")
+  expect csv.rows(tab.downloads()[0].body.utf8_lossy(), ',').map(row => row[7])
+    == ["Well", "", "", "A01", "B01", "", "", "C01", "", ""]
+
+  tab.click(css(".sub-pool .part:nth-child(2) input"))
+  set_on_design(tab, "Well of Pea", "a 01")
+  expect tab.texts(css(".concerns b")) == ["In the same well: Oat (A01) and Pea (a 01)."]
+  expect tab.texts(css(".done > b")) == ["1.30 µL"] and tab.is_visible("1 of 9 steps done")
+  for label in ["Design", "Use sub-pools", "Bench sheet"] { tab.click(label) }
+  expect tab.is_visible("0 of 11 steps done")
+  tab.click("Undo")
+  expect tab.texts(css(".done > b")) == ["1.30 µL"] and tab.is_visible("1 of 9 steps done")
+
+  tab.click("Design")
+  tab.click("Export")
+  enter(tab, "Well of Oat", "")
+  replace_samples(tab, tab.downloads()[1].body.utf8_lossy())
+  expect ["Oat", "Rye", "Pea", "Fig"].map(it => tab.value("Well of {it}"))
+    == ["A01", "B01", "a 01", ""]
+}
+
+test "ticks don't carry over to a sub-pool that has the same volumes of other samples" {
+  tab = open_tab("/")
+  import_four(tab, [400, 400, 400, 10])
+  for label in ["Use sub-pools", "Pool Pea", "Bench sheet"] { tab.click(label) }
+  volumes = tab.texts(css(".line > b"))
+  tab.click(css(".sub-pool .part:nth-child(3) input"))
+  for label in ["Design", "Pool Pea", "Pool Rye", "Bench sheet"] { tab.click(label) }
+  expect tab.texts(css(".line > b")) == volumes and tab.is_visible("0 of 6 steps done")
 }
