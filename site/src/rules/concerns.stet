@@ -17,11 +17,14 @@ pub type Concern =
   | runs_out(List<Text>, smaller_pool: PoolVolume?)
   | too_strong(List<Text>)
   | too_shallow(List<Text>)
-  | off_concentration(Nanomolar)
+  | off_concentration(Nanomolar, Remedies)
   | close_tags(List<Text>)
   | unclear_tags(List<Text>)
   | same_tags(List<Text>)
   | same_wells(List<Text>)
+
+// What to advise for a pool that misses its concentration.
+pub data Remedies { sub_pools: Bool, larger_pool: Bool }
 
 // How far, in percent, the pool's concentration can be from the goal without a warning.
 pub const tolerance = 5
@@ -36,10 +39,23 @@ pub fn concerns_of(plan: Plan, recipe: Recipe, forecasts: [Forecast]) -> List<Co
     }
   }
 
+  claim result.any(it => it is :off_concentration(_, _)) == misses(recipe, plan.goal)
+  claim every concern in result {
+    if concern is :off_concentration(actual, advised) {
+      actual == recipe.concentration()
+        and advised.larger_pool == (short.size == 0)
+        and advised.sub_pools == would_sub_pools_mend(plan, recipe)
+    }
+  }
+
   samples = plan.roster.samples
   drained = running_out(recipe.portions, plan.pipette)
   offer = smaller_pool(plan, drained)
   prove is_right_offer(offer, plan, short)
+  remedies = Remedies {
+    sub_pools: would_sub_pools_mend(plan, recipe),
+    larger_pool: drained.is_empty(),
+  }
 
   all: List<Concern> = [
     :too_scarce(
@@ -48,7 +64,7 @@ pub fn concerns_of(plan: Plan, recipe: Recipe, forecasts: [Forecast]) -> List<Co
     :runs_out(drained.map(it => it.sample.name), offer),
     :too_strong(over_their_shares(recipe.portions, plan.pipette).map(it => it.sample.name)),
     :too_shallow(forecasts.filter(it => not it.is_enough_at(100)).map(it => it.sample.name)),
-    :off_concentration(recipe.concentration()),
+    :off_concentration(recipe.concentration(), remedies),
     :close_tags(close_pairs(recipe.portions)),
     :unclear_tags(names(samples.filter(it => it.is_pooled and not it.tag.is_clear()))),
     :same_tags(
@@ -67,10 +83,8 @@ pub fn concerns_of(plan: Plan, recipe: Recipe, forecasts: [Forecast]) -> List<Co
 }
 
 fn applies(concern: Concern, plan: Plan, recipe: Recipe) -> Bool {
-  goal = plan.goal.concentration
   match concern {
-    :off_concentration(actual) =>
-      not recipe.portions.is_empty() and (actual - goal).abs() * 100 > goal * tolerance
+    :off_concentration(_, _) => is_off(recipe, plan.goal)
     :too_scarce(about)
       | :runs_out(about, _)
       | :too_strong(about)
@@ -80,6 +94,29 @@ fn applies(concern: Concern, plan: Plan, recipe: Recipe) -> Bool {
       | :same_tags(about)
       | :same_wells(about) => not about.is_empty()
   }
+}
+
+// Whether there's a pool, and it's more than 5% off the concentration that's wanted.
+spec fn misses(recipe: Recipe, goal: Goal) -> Bool {
+  wanted = goal.concentration.units
+  recipe.portions.size > 0 and not 95 * wanted <= 100 * recipe.concentration().units <= 105 * wanted
+}
+
+fn is_off(recipe: Recipe, goal: Goal) -> Bool {
+  claim result == misses(recipe, goal)
+
+  miss = (recipe.concentration() - goal.concentration).abs()
+  not recipe.portions.is_empty() and miss * 100 > goal.concentration * tolerance
+}
+
+fn would_sub_pools_mend(plan: Plan, recipe: Recipe) -> Bool {
+  claim result
+    == (not plan.uses_sub_pools
+      and misses(recipe, plan.goal)
+      and not misses(Recipe.of(Plan { ..plan, uses_sub_pools: true }), plan.goal))
+
+  if plan.uses_sub_pools or not is_off(recipe, plan.goal) { return false }
+  not is_off(Recipe.of(Plan { ..plan, uses_sub_pools: true }), plan.goal)
 }
 
 fn running_out(portions: [Portion], pipette: Pipette) -> List<Portion> {
@@ -126,11 +163,10 @@ pub fn outcome_at(plan: Plan, volume: PoolVolume) -> Outcome {
 
   resized = Plan { ..plan, goal: Goal { ..plan.goal, volume } }
   recipe = Recipe.of(resized)
-  concentration = recipe.concentration()
   Outcome {
     volume: recipe.volume(),
-    concentration,
-    is_off: applies(:off_concentration(concentration), resized, recipe),
+    concentration: recipe.concentration(),
+    is_off: is_off(recipe, resized.goal),
     too_strong: over_their_shares(recipe.portions, plan.pipette).map(it => it.sample.name),
   }
 }

@@ -37,13 +37,14 @@ fn alone_at(concentration: Concentration) -> Plan {
 }
 
 test "a pool's concentration can be 5% off, either way, without a warning" {
+  remedies = Remedies { sub_pools: false, larger_pool: true }
   expect_concerns(alone_at(3.8), [])
-  expect_concerns(alone_at(3.79), [:off_concentration(3.79)])
+  expect_concerns(alone_at(3.79), [:off_concentration(3.79, remedies)])
 
   // This pipette can't add the few microliters of buffer that they need.
   pipette = Pipette { minimum: 10 }
   expect_concerns(Plan { ..alone_at(4.2), pipette }, [])
-  expect_concerns(Plan { ..alone_at(4.21), pipette }, [:off_concentration(4.21)])
+  expect_concerns(Plan { ..alone_at(4.21), pipette }, [:off_concentration(4.21, remedies)])
 }
 
 test "a sample is only short below its wanted depth" {

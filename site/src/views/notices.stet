@@ -1,6 +1,6 @@
 // The plan's concerns, in words.
 import icons { Icon }
-import ../rules/concerns { Concern, Outcome, outcome_at, tolerance }
+import ../rules/concerns { Concern, Outcome, Remedies, outcome_at, tolerance }
 import ../rules/plan { Plan, PoolVolume }
 import ../state/bench
 import ./format { listed, listed_in_full, most_listed, tidy }
@@ -31,13 +31,9 @@ fn explain(concern: Concern, plan: Plan) -> Wording {
       about,
       advice: "Even out the boosts, leave a sample out, or choose a larger run.",
     }
-    :off_concentration(actual) => Wording {
+    :off_concentration(actual, remedies) => Wording {
       problem: "The pool comes to {tidy(actual)} nM, and not {tidy(plan.goal.concentration)} nM",
-      advice: if actual < plan.goal.concentration {
-        "The samples, once diluted enough to pipette, are too weak for that. The shares aren't affected. A larger pool needs fewer dilutions."
-      } else {
-        "The buffer that it needs is too little to pipette. Make a larger pool."
-      },
+      advice: advise(actual < plan.goal.concentration, remedies),
     }
     :close_tags(about) => Wording {
       problem: "Tags only a letter or two apart",
@@ -60,6 +56,24 @@ fn explain(concern: Concern, plan: Plan) -> Wording {
       advice: "Check the wells, or a step may draw the wrong sample.",
     }
   }
+}
+
+fn advise(is_weak: Bool, remedies: Remedies) -> Text {
+  var said: Text = if is_weak {
+    "The samples, once diluted enough to pipette, are too weak for that. The shares aren't affected."
+  } else {
+    "The buffer that it needs is too little to pipette."
+  }
+
+  if remedies.sub_pools {
+    said += " Using sub-pools would bring it within {tolerance}%."
+  }
+
+  if remedies.larger_pool {
+    said += if is_weak { " A larger pool needs fewer dilutions." } else { " Make a larger pool." }
+  }
+
+  said
 }
 
 pub view Notices() {

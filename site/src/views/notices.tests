@@ -1,7 +1,7 @@
 import json
 import random
 import test_tabs { BrowserTab, css, open_blank_tab, open_tab }
-import ../driving { depths, enter, import_lines }
+import ../driving { depths, enter, import_lines, import_whole_plate }
 import ../rules/fixtures { plain, plan_of }
 import ../rules/pipette { Pipette }
 import ../rules/plan { Goal }
@@ -112,10 +112,11 @@ test "what's said beside a smaller pool is just what the click gives" {
   set_time_limit(120s)
 
   var rng = random.new(each(0..4))
+  uses_sub_pools = each(false, true)
   var endings = Set<Text>()
   tab = open_tab("/")
   for _ in 0..15 {
-    plan = draw_short_plan(edit rng)
+    plan = Plan { ..draw_short_plan(edit rng), uses_sub_pools }
     tab.store(:local, "plan", json.encode(plan))
     [button, said] = offer(tab) else panic("a smaller pool is offered, with what it gives")
     tab.click(button)
@@ -155,6 +156,47 @@ test "a pool that can't reach its concentration says what it comes to" {
 
   // It's the example's 402.6 fmol, in 43.6 µL with no buffer.
   expect problems(tab) == ["The pool comes to 9.23 nM, and not 20 nM."]
+}
+
+// What the warning about concentration advises, after it has given the cause.
+fn remedies(tab: BrowserTab, cause: Str = "aren't affected.") -> List<Text> {
+  tab.texts(css(".concerns li > p"))
+    .filter_map(it => it.cut_text(cause).1.map(rest => "{rest.trim()}"))
+}
+
+test "sub-pools are suggested if they're off, and would mend the concentration" {
+  set_time_limit(120s)
+
+  tab = open_tab("/")
+  import_whole_plate(tab)
+  expect problems(tab) == ["The pool comes to 2.95 nM, and not 4 nM."]
+  expect remedies(tab)
+    == ["Using sub-pools would bring it within 5%. A larger pool needs fewer dilutions."]
+  tab.click("Use sub-pools")
+  expect problems(tab) == []
+}
+
+test "sub-pools aren't suggested if they would only help, or are on" {
+  tab = open_clear()
+  enter(tab, "Volume of Herbarium moss", "1")
+  tab.click("Make 8 µL instead")
+  for comes_to in ["2.45", "3.68"] {
+    expect problems(tab) == ["The pool comes to {comes_to} nM, and not 4 nM."]
+    expect remedies(tab) == ["A larger pool needs fewer dilutions."]
+    tab.click("Use sub-pools")
+  }
+}
+
+test "a larger pool isn't advised while a sample runs out, whether it's too weak or too strong" {
+  tab = open_tab("/")
+  import_lines(tab, ["A,A1,2,20,400,10"])
+  expect remedies(tab) == [""]
+
+  enter(tab, "Minimum, µL", "20")
+  enter(tab, "Concentration of A", "4.5")
+  expect remedies(tab, cause: "too little to pipette.") == [""]
+  enter(tab, "Volume of A", "200")
+  expect remedies(tab, cause: "too little to pipette.") == ["Make a larger pool."]
 }
 
 test "a share that no dilution can reach is named" {
