@@ -1,5 +1,5 @@
 import test_tabs { BrowserTab, css, open_tab, wait }
-import ../driving { depths, enter }
+import ../driving { depths, enter, import_four, import_whole_plate }
 
 with test_tabs
 
@@ -36,6 +36,42 @@ test "the drawing's widths are the shares and the volumes" {
 test "a band's tooltip has its share and its volume" {
   expect open_tab("/").attribute(css(".tube .segment:first-child"), "data-tip")
     == "Arabidopsis: 5.0% of the reads, from 1.6\u{a0}µL of its dilution"
+}
+
+test "a sub-pool is one part of the tube, and its samples' ribbons lead there" {
+  tab = open_tab("/")
+  import_four(tab, [400, 125, 250, 10])
+  tab.click("Use sub-pools")
+  expect [1, 2, 3].map(it => tab.attribute(css(".tube > :nth-child({it})"), "data-tip") else "")
+    == [
+      "Sub-pool 1: 1\u{a0}µL, with 2 samples",
+      "Rye: 24.8% of the reads, from 1.6\u{a0}µL of its dilution",
+      "Fig: 24.8% of the reads, from 10\u{a0}µL",
+    ]
+  expect tab.count(css(".tube > div")) == 4 and tab.texts(css(".key span")) == ["Sub-pool 1: 1"]
+  expect (tab.attribute(css(".tube .sub-pool"), "style") else "").contains("0.99%")
+  expect tab.attribute(css(".reads > :nth-child(3)"), "data-tip")
+    == "Pea: 24.8% of the reads, from 2\u{a0}µL in Sub-pool 1"
+
+  // Of 101 µL, Oat has a fifth of 1.3, and then Pea has a fifth of 2.
+  expect tab.attribute(css("figure path:nth-child(3)"), "d")
+    == "M50.50 0C50.50 5 0.26 5 0.26 10H0.65C0.65 5 75.25 5 75.25 0Z"
+
+  tab.hover(css(".tube .sub-pool"))
+  expect tab.texts(css(".reads .pointed span")) == ["Oat", "Pea"]
+  tab.hover(css(".reads > :nth-child(3)"))
+  expect tab.texts(css(".reads .pointed span")) == ["Pea"]
+    and tab.count(css(".sub-pool.pointed")) == 1
+}
+
+test "a whole plate's tube has three parts" {
+  set_time_limit(120s)
+
+  tab = open_tab("/")
+  import_whole_plate(tab)
+  tab.click("Use sub-pools")
+  expect tab.count(css(".tube > div")) == 3 and tab.texts(css(".tube b")) == ["11.5", "8"]
+  expect tab.texts(css(".tube span")) == ["Sub-pool 1", "Sub-pool 2", "Buffer 80.3"]
 }
 
 test "a machine fills in the run, and other figures are the person's own" {

@@ -61,6 +61,12 @@ path {
   transition: opacity 120ms;
 }
 
+/* A sub-pool is darker than any sample. */
+figure .sub-pool { --sample: oklch(0.48 0.09 var(--hue)); }
+.segment.sub-pool { color: white; }
+
+.key { display: flex; flex-wrap: wrap; column-gap: 0.75rem; }
+
 .label { box-shadow: -1px 0 var(--card) inset; }
 
 .buffer {
