@@ -3,6 +3,10 @@ figure {
   flex-direction: column;
   padding-inline-start: 0.9rem;
 
+  /* A longer key takes its room from the ribbons, so that it can't push a slider away. */
+  contain: size;
+  min-height: 14.3rem;
+
   & > small { margin-block: 0.3rem; color: var(--muted-foreground); font-size: 0.8rem; }
   &:has(.pointed) .segment:not(.pointed) { opacity: 0.4; }
 }

@@ -21,7 +21,7 @@ label {
   font-weight: 400;
 }
 
-label :global(input) { width: 100%; color: var(--foreground); }
+label :global(input:not([type=checkbox])) { width: 100%; color: var(--foreground); }
 
 .choice {
   flex: 1 0 100%;
