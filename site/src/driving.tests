@@ -55,7 +55,7 @@ pub fn import_four(tab: BrowserTab, nanomolar: [Int]) {
   import_lines(tab, List.filled_by(4, at => "{names[at]},UDI-{at + 1},{nanomolar[at]},20,1000,10"))
 }
 
-// Replaces the samples with 96 ordinary ones, which all need diluting.
-pub fn import_whole_plate(tab: BrowserTab) {
-  import_lines(tab, List.filled_by(96, at => "Line {at + 1},UDI-{at + 1},{10 + (at + 1) % 31},20,100,2"))
+// Replaces the samples with ordinary ones, which all need diluting.
+pub fn import_whole_plate(tab: BrowserTab, count: Size = 96) {
+  import_lines(tab, List.filled_by(count, at => "Line {at + 1},UDI-{at + 1},{10 + (at + 1) % 31},20,100,2"))
 }

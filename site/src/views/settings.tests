@@ -160,3 +160,18 @@ test "sub-pools change nothing in the example, and keep its ticks, until its poo
   tab.click("Design")
   expect beside_checkbox(tab) == "Without them: 29 steps, 10 extra tubes, and 13.1 µL at 2.45 nM."
 }
+
+test "1,536 samples can be pooled with sub-pools, and their steps ticked" {
+  set_time_limit(240s)
+
+  tab = open_tab("/")
+  import_whole_plate(tab, count: 1_536)
+  tab.click("Use sub-pools")
+  expect makes(tab).ends_with(" at 4 nM")
+  tab.click("Bench sheet")
+  tab.click(css(".sub-pool:nth-child(2) .part:last-child input"))
+  expect tab.count(css(".sub-pool .outcome b")) == 1_536
+
+  // There are three sub-pools, and the one at 1:100 needs no buffer.
+  expect tab.texts(css(".progress span")) == ["1 of 1,542 steps done"]
+}
