@@ -57,5 +57,8 @@ pub fn import_four(tab: BrowserTab, nanomolar: [Int]) {
 
 // Replaces the samples with ordinary ones, which all need diluting.
 pub fn import_whole_plate(tab: BrowserTab, count: Size = 96) {
-  import_lines(tab, List.filled_by(count, at => "Line {at + 1},UDI-{at + 1},{10 + (at + 1) % 31},20,100,2"))
+  import_lines(
+    tab,
+    List.filled_by(count, at => "Line {at + 1},UDI-{at + 1},{10 + (at + 1) % 31},20,100,2"),
+  )
 }

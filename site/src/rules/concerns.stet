@@ -79,6 +79,13 @@ pub fn concerns_of(plan: Plan, recipe: Recipe, forecasts: [Forecast]) -> List<Co
     }
   }
 
+  prove remedies.larger_pool == (short.size == 0)
+  prove every concern in all {
+    if concern is :off_concentration(actual, advised) {
+      actual == recipe.concentration() and advised == remedies
+    }
+  }
+
   all.filter(concern => applies(concern, plan, recipe))
 }
 

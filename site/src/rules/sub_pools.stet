@@ -1,7 +1,9 @@
 // Samples that need the same dilution can share one tube for it.
 import ./pipette { Pipette }
-import ./portion { Portion, carried, fold_of, mixed }
+import ./portion { Dilution, Portion, carried, fold_of, mixed }
 import ./units { Microliters }
+
+part proofs/sub_pools
 
 const weakest_fold = 1_000
 
@@ -52,13 +54,20 @@ pub fn SubPool.left_over(self) -> Microliters {
   @draw * (@fold - 1)
 }
 
-pub fn SubPool.step_count(self) -> Int { @portions.size + if @buffer == 0 { 1 } else { 2 } }
+pub fn SubPool.step_count(self) -> Int {
+  @portions.size + if @buffer == 0 { 1 } else { 2 }
+}
+
+// Whether a draw of so many clicks needs no buffer, or enough to pipette.
+spec fn can_fill(clicks: Int, filled: Int, fold: Int, fewest: Int) -> Bool {
+  fold * clicks == filled or fold * clicks >= filled + fewest
+}
 
 // The clicks to draw from a sub-pool whose samples come to `filled` clicks.
 fn clicks_to_draw(filled: Int, fold: Int, fewest: Int) -> Int {
   proved require filled >= 0 and fold >= 2 and fewest >= 1
-  claim result >= fewest and (fold * result == filled or fold * result >= filled + fewest)
-  claim every less in fewest..result { fold * less != filled and fold * less < filled + fewest }
+  claim result >= fewest and can_fill(result, filled, fold, fewest)
+  claim every less in fewest..result { not can_fill(less, filled, fold, fewest) }
 
   needs_no_buffer = filled % fold == 0 and filled / fold >= fewest
   if needs_no_buffer { filled / fold } else { max(fewest, (filled + fewest).ceil_div(fold)) }
@@ -75,21 +84,33 @@ fn mix(take portions: List<Portion>, fold: Int, pipette: Pipette) -> SubPool {
 
   filled = pipette.clicks_within(portions.sum(it => it.volume))
   clicks = clicks_to_draw(filled, fold, pipette.fewest_clicks())
+  proof volumes_are_whole_clicks(portions, pipette.increment.units)
+  prove portions.sum(it => it.volume.units) == filled * pipette.increment.units
+  prove every draw: Microliters {
+    needed = fold * draw.units - filled * pipette.increment.units
+    if pipette.can_measure(draw) and draw.units < clicks * pipette.increment.units {
+      needed != 0 and needed < pipette.minimum.units
+    }
+  } by {
+    too_few_clicks(draw, filled, fold, clicks, pipette)
+  }
+
   SubPool { fold, portions, buffer: pipette.at(fold * clicks - filled), draw: pipette.at(clicks) }
 }
 
-// Whether there's a sub-pool for each N that two or more qualify for, smallest first, which has
-// just those portions, in order.
+// Whether the smallest N comes first, and each has just the portions that qualify for it, in order.
+pub spec fn are_sorted_into(sub_pools: [SubPool], portions: [Portion]) -> Bool {
+  every at, tube in sub_pools {
+    identical(tube.portions, portions.filter(it => qualifies_for(it) == tube.fold))
+      and every earlier in 0..at { sub_pools[earlier].fold < tube.fold }
+  }
+}
+
+// Whether there's also a sub-pool for each N that two or more qualify for.
 pub spec fn are_grouped(sub_pools: [SubPool], portions: [Portion]) -> Bool {
-  (every later in 0..sub_pools.size {
-    every earlier in 0..later { sub_pools[earlier].fold < sub_pools[later].fold }
-  })
-    and (every tube in sub_pools {
-      identical(tube.portions, portions.filter(it => qualifies_for(it) == tube.fold))
-    })
-    and every fold in 2..=1_000 {
-      portions.count(it => qualifies_for(it) == fold) < 2 or sub_pools.any(it => it.fold == fold)
-    }
+  are_sorted_into(sub_pools, portions) and every fold in 2..=1_000 {
+    portions.count(it => qualifies_for(it) == fold) < 2 or sub_pools.any(it => it.fold == fold)
+  }
 }
 
 pub fn sub_pools_of(portions: [Portion], pipette: Pipette) -> List<SubPool> {
@@ -100,8 +121,21 @@ pub fn sub_pools_of(portions: [Portion], pipette: Pipette) -> List<SubPool> {
   needed = Set.of(portions.filter_map(fold_to_share))
   var sub_pools = List<SubPool>()
   for fold in 2..=weakest_fold {
+    invariant are_sorted_into(sub_pools, portions) and every it in sub_pools { it.fold < fold }
+    invariant every it in sub_pools { it.is_doable(pipette) and it.has_least_draw(pipette) }
+    invariant every done in 2..fold {
+      portions.count(it => qualifies_for(it) == done) < 2 or sub_pools.any(it => it.fold == done)
+    }
+
+    prove every it in portions {
+      if qualifies_for(it) == fold { needed.has(fold) }
+    }
+
+    prove needed.has(fold) or portions.count(it => qualifies_for(it) == fold) == 0
     if not needed.has(fold) { continue }
     alike = portions.filter(it => fold_to_share(it) == fold)
+    prove identical(alike, portions.filter(it => qualifies_for(it) == fold))
+    prove alike.size == portions.count(it => qualifies_for(it) == fold)
     if alike.size >= 2 { sub_pools.push(mix(alike, fold, pipette)) }
   }
 
@@ -117,4 +151,35 @@ pub fn outside(portions: [Portion], sub_pools: [SubPool]) -> List<Portion> {
   claim identical(result, portions.filter(it => is_outside(it, sub_pools)))
 
   portions.filter(portion => sub_pools.all(it => fold_to_share(portion) != it.fold))
+}
+
+// Whatever is added up, no portion is missed, and none is counted twice.
+pub proof fn each_goes_in_once(sub_pools: [SubPool], portions: [Portion], f: fn(Portion) -> Int) {
+  require are_sorted_into(sub_pools, portions)
+  claim portions.sum(f)
+    == sub_pools.sum(tube => tube.portions.sum(f))
+      + portions.filter(it => is_outside(it, sub_pools)).sum(f)
+
+  if sub_pools.size > 0 {
+    each_goes_in_once(sub_pools[..sub_pools.size - 1], portions, f)
+    the_last_takes_its_own(sub_pools, portions, f)
+  } else {
+    filter_all(portions, it => is_outside(it, sub_pools))
+  }
+}
+
+// Whether the draw takes just this much of a sample's DNA, going only by the volumes.
+pub spec fn SubPool.delivers(self, portion: Portion, amount: Int) -> Bool {
+  put_in = portion.sample.concentration.units * 1_000_000 * portion.volume.units
+  amount * (@buffer.units + @portions.sum(it => it.volume.units)) == put_in * @draw.units
+}
+
+// A sub-pool gives the pool as much of a sample as its own dilutions would have.
+pub proof fn the_draw_has_the_same_dna(tube: SubPool, portion: Portion, amount: Int) {
+  require qualifies_for(portion) == tube.fold and portion.delivers(amount)
+  claim tube.delivers(portion, amount)
+
+  folds_are_whole(portion.dilutions)
+  prove mixed(portion.dilutions) == tube.fold * carried(portion.dilutions)
+  prove amount * tube.fold == portion.sample.concentration.units * 1_000_000 * portion.volume.units
 }

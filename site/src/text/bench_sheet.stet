@@ -404,9 +404,33 @@ fn Sheet.rows(self) -> List<List<Text>> {
   claim has_part_rows(result, @buffer.size + section_lines(@sections), @parts)
 
   var rows = @buffer.map(line => cells(line, "", ""))
-  for section in @sections { rows.append(section.rows()) }
+  for at, section in @sections {
+    invariant rows.size == @buffer.size + section_lines(@sections[..at])
+      and has_plain_rows(rows, 0, @buffer)
+    invariant every i in 0..at {
+      has_section_rows(rows, @buffer.size + section_lines(@sections[..i]), @sections[i])
+    }
 
-  rows + part_rows(@parts)
+    added = section.rows()
+    proof joining_keeps_sections(rows, added)
+    rows.append(added)
+  }
+
+  rest = part_rows(@parts)
+  proof joining_keeps_sections(rows, rest)
+  rows + rest
+}
+
+proof fn joining_keeps_sections(first: [List<Text>], second: [List<Text>]) {
+  claim every start: Int {
+    every it: Section {
+      if has_section_rows(first, start, it) { has_section_rows(first + second, start, it) }
+    }
+  }
+
+  claim every it: Section {
+    if has_section_rows(second, 0, it) { has_section_rows(first + second, first.size, it) }
+  }
 }
 
 fn Section.rows(self) -> List<List<Text>> {

@@ -51,7 +51,15 @@ fn drawing_of(recipe: Recipe, forecasts: [Forecast]) -> Drawing {
     var tip = "{name}: {share} of the reads, from {volume}\u{a0}µL"
     if places.get(id) is some(place) {
       tip += " in {place.sub_pool}"
-      drawing.bands.push(Band { id, layer: place.layer, name, share, tip, reads, liquid: place.span })
+      drawing.bands.push(Band {
+        id,
+        layer: place.layer,
+        name,
+        share,
+        tip,
+        reads,
+        liquid: place.span,
+      })
     } else {
       if not portion.dilutions.is_empty() { tip += " of its dilution" }
       liquid = liquid.next(F64(portion.volume) / pool_volume)

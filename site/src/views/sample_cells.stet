@@ -32,8 +32,21 @@ pub data Row {
 pub Row is fields.Fields
 
 pub fn row_for(sample: Sample, plan: Plan, forecast: Forecast?) -> Row {
-  Sample { id, name, tag, well, concentration, stock, genome, wanted, boost, is_pooled, .. } = sample
-  row = Row { id, name, tag: tag.spelling, well, concentration, stock, genome, wanted, boost, is_pooled }
+  Sample { id, name, tag, well, concentration, stock, genome, wanted, boost, is_pooled, .. } =
+    sample
+  row = Row {
+    id,
+    name,
+    tag: tag.spelling,
+    well,
+    concentration,
+    stock,
+    genome,
+    wanted,
+    boost,
+    is_pooled,
+  }
+
   match forecast {
     some(found) => Row { ..row, share: found.share(), depth: found.depth_at(100) }
     none => Row { ..row, why_out: why_out(sample, plan) }

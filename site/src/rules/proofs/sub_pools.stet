@@ -1,0 +1,57 @@
+part of sub_pools
+
+proof fn volumes_are_whole_clicks(portions: [Portion], increment: Int) {
+  require increment >= 1 and every it in portions { it.volume.units % increment == 0 }
+  claim portions.sum(it => it.volume.units)
+    == increment * portions.sum(it => it.volume.units / increment)
+
+  sum_scaled(portions, increment, it => it.volume.units / increment, it => it.volume.units)
+}
+
+proof fn too_few_clicks(draw: Microliters, filled: Int, fold: Int, clicks: Int, pipette: Pipette) {
+  spec increment = pipette.increment.units
+  spec fewest = pipette.fewest_clicks()
+
+  require every less in fewest..clicks { not can_fill(less, filled, fold, fewest) }
+
+  spec needed = fold * draw.units - filled * increment
+  claim if pipette.can_measure(draw) and draw.units < clicks * increment {
+    needed != 0 and needed < pipette.minimum.units
+  } by {
+    spec less = draw.units / increment
+    prove draw.units == less * increment
+    prove fewest <= less < clicks
+    prove not can_fill(less, filled, fold, fewest)
+    prove fold * less != filled and fold * less - filled <= fewest - 1
+    prove needed == (fold * less - filled) * increment
+  }
+}
+
+proof fn folds_are_whole(dilutions: [Dilution]) {
+  claim mixed(dilutions) == whole_fold(dilutions) * carried(dilutions)
+
+  if dilutions.size > 0 { folds_are_whole(dilutions[..dilutions.size - 1]) }
+}
+
+spec fn whole_fold(dilutions: [Dilution]) -> Int {
+  last = dilutions.last() else return 1
+  whole_fold(dilutions[..dilutions.size - 1]) * (last.buffer.units / last.aliquot.units + 1)
+}
+
+proof fn the_last_takes_its_own(sub_pools: [SubPool], portions: [Portion], f: fn(Portion) -> Int) {
+  require sub_pools.size > 0
+
+  spec earlier = sub_pools[..sub_pools.size - 1]
+  spec fold = sub_pools[sub_pools.size - 1].fold
+
+  require every it in earlier { it.fold < fold }
+
+  claim portions.filter(it => is_outside(it, earlier)).sum(f)
+    == portions.filter(it => is_outside(it, sub_pools)).sum(f)
+      + portions.filter(it => qualifies_for(it) == fold).sum(f)
+
+  if portions.last() is some(last) {
+    the_last_takes_its_own(sub_pools, portions[..portions.size - 1], f)
+    prove is_outside(last, sub_pools) == (is_outside(last, earlier) and qualifies_for(last) != fold)
+  }
+}
