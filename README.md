@@ -11,8 +11,8 @@ A web page that divides a sequencing run among samples, and turns the shares int
 
 A first visit shows an example, and **New pool** clears it.
 
-- **Design.** Add samples, or paste them from a spreadsheet. Each has a tag, a concentration, the volume that you have, a genome size and a wanted depth. Set the run, the pool and your pipette. Drag a sample's boost to raise its share, and the rest thin.
-- **Bench sheet.** It lists every volume, with dilutions for amounts that are too small to measure. Tick the steps off, print them, or download them.
+- **Design.** Add samples, or paste them from a spreadsheet. Each has a tag, a concentration, the volume that you have, a genome size and a wanted depth, and may have a well. Set the run, the pool and your pipette. Drag a sample's boost to raise its share, and the rest thin.
+- **Bench sheet.** It lists every volume, with dilutions or sub-pools for amounts that are too small to measure. Tick the steps off, print them, or download them.
 - **Compare.** Save a few pools, and drag the yield down to see which samples each one still reads deeply enough.
 
 ## Sub-pools and wells
@@ -30,20 +30,24 @@ A sample's **well** is any text, such as B07 or P2-B07. It's shown on each step 
 
 These are proved for every input, of any calculation that finishes. It isn't proved that none panics, though tests try the ends of every range. The proofs cover the functions that work the figures out, as far as the rows that the CSV's writer is given. That the page passes them the current plan, and draws their answers, is only tested.
 
-1. **No step asks for less than the pipette's minimum.** That's every line of the bench sheet, including dilutions and buffer, and every volume is a multiple of the pipette's increment.
-2. **No step takes more liquid than there is,** from a sample or from a dilution of it. What the sheet says is left over is the sample's volume, less what its steps take.
+1. **No step asks for less than the pipette's minimum.** That's every line of the bench sheet, including dilutions, sub-pools and buffer, and every volume is a multiple of the pipette's increment.
+2. **No step takes more liquid than there is,** from a sample, a dilution of it or a sub-pool. A sub-pool's draw is the last of its steps. What the sheet says is left over, of a sample or a sub-pool, is what it held, less what its steps take.
 3. **Samples with the same tag never share a pool.** Tags clash just when [the rule below](#where-the-brief-was-silent) says so, and always if they have the same letters and digits. Saved data is checked as it's read, and is refused if it breaks this, apart from the older pools that are mended, as described below. A pair that's typed as capitals around a plus is taken, and divided there. Dividing one that's typed any other way is only tested, and so are reading the numbers in a kit's name and refusing a tag that's unclear.
-4. **Predicted depths come from the rounded volumes.** The sheet and the CSV's rows have the very volumes that the prediction uses, in order, with each sample's own depth. The DNA in a diluted volume is worked out exactly from what was mixed. A depth is the sample's part of the pooled DNA, times the run's usable bases, over its genome, rounded down. The depths never add up to more bases than the run gives.
+4. **Predicted depths come from the rounded volumes.** The sheet and the CSV's rows have the very volumes that the prediction uses, in order, with each sample's own depth. The DNA in a diluted volume, or in a sub-pool's draw, is worked out exactly from what was mixed. A depth is the sample's part of the pooled DNA, times the run's usable bases, over its genome, rounded down. The depths never add up to more bases than the run gives.
 5. **Each volume is within half an increment of the sample's share,** unless the sample gives all that can be drawn from it, or is still too strong after three dilutions of 1:100. Every sample in the pool gets a share if the pipette can draw anything from it, in proportion to its genome size × wanted depth × boost.
 6. **Raising one sample's boost never lowers the share that it's aimed at, and never raises another's.** No other sample puts more DNA in the pool than it did, beyond half an increment's worth in each of the two recipes. Another's *depth* can still rise, since that's its part of the whole pool. Without either of rule 5's exceptions, the pool has the DNA that's wanted, give or take rounding, so only rounding can raise it. With them, it can rise a lot. Say that A and B have both run out. Boosting A gets no more from A, but takes less of the rest, so B's part grows: from 13× to 24× in one test. The slider doesn't stop where its sample runs out.
 7. **The lowest yield that's given for a sample is exact.** At any whole percentage up to 120, the sample reaches its wanted depth just when the yield is at least that.
 8. **The buffer is within half an increment of what gives the pool its concentration.** There's none only if what's needed would round to less than the pipette can take. The pool's volume is the sum of what goes in, and its concentration is right to the nearest 0.01 nM.
 9. **Every sample that runs out is counted in a warning, and after "Make … µL instead" none is short of its share.** That's the most whole microliters that their DNA would cover, and it's offered unless that's under 1 µL. A smaller pool can miss its concentration, or leave another sample too strong to get as little as its share. So beside the button are that very pool's volume and concentration, whether that's more than 5% off, and each sample that would be over its share by more than half an increment. That the click makes that pool, and the warnings afterward, are only tested.
 10. **Compare counts the samples whose depth reaches what's wanted,** out of all in the pool, including any that's too scarce to pipette. "All are deep enough from" is exact. The verdict has just the pools with the highest count, and none if that's 0.
-11. **A dilution's name says exactly how much weaker it is than its sample,** and each step names the tubes that it uses. That no two tubes have the same name is only tested.
+11. **A dilution's name says exactly how much weaker it is than its sample,** and each step names the tubes that it uses. A step has a sample's well just when it draws from that sample's own tube. That no two tubes have the same name is only tested.
 12. **A saved pool that can be read is never lost or hidden because of another.** Each one in the stored list is read by itself, and is either listed or kept as unreadable. Saving, deleting or bringing back one pool leaves the others as they were, and only discarding removes an unreadable one. Finding that list in the stored text, reading a pool's own text, and writing them back are only tested.
+13. **Sub-pools change the work, never the shares.** Each sample goes in once, by a sub-pool or by its own steps, and puts exactly the same DNA in the pool as without them. The sheet is never longer.
+14. **The sub-pools are just those [described above](#sub-pools-and-wells),** with those samples, in that order, and with that draw.
+15. **The steps, volume and concentration beside "Use sub-pools" are those of the other choice,** and it says that nothing would change just when the two recipes are the same. Counting the extra tubes is only tested.
+16. **There's a warning just when the concentration is more than 5% off.** It suggests sub-pools just when they're off and would bring it within 5%, and a larger pool just when no sample runs out. It isn't proved that a larger pool would help.
 
-The rest is only tested: all that the page draws and prints, the CSV's quoting, the steps' notes, that a dilution is needed and is the mildest, the share in percent, the bases wanted, the other warnings, matching samples between pools, ticks, the rest of saving, undo, and importing and exporting. One test follows the downloaded CSV of generated plans on a plain model of the bench, which knows a tube only by its name. It compares what reaches the pool, and what's left over, with what the sheet says. Page tests read the figures, steps and drawings back, and compare them with that download and with answers that were worked out separately.
+The rest is only tested: all that the page draws and prints, the CSV's quoting, the steps' notes, that a dilution is needed and is the mildest, the share in percent, the bases wanted, the other warnings, that a well changes no volume, depth or tick, matching samples between pools, ticks, the rest of saving, undo, and importing and exporting. One test follows the downloaded CSV of generated plans, with sub-pools off and on, on a plain model of the bench, which knows a tube only by its name. It compares what reaches the pool, and what's left over, with what the sheet says. Page tests read the figures, steps and drawings back, and compare them with that download and with answers that were worked out separately.
 
 ## Where the brief was silent
 
@@ -54,10 +58,13 @@ The rest is only tested: all that the page draws and prints, the CSV's quoting, 
 - A sample whose tag is taken stays in the table, out of the pool. Ticking it swaps it in. If an earlier version saved a design or a pool with two that now clash, the later one is left out as it's read.
 - A sample that runs out gives what it has, and the page offers a smaller pool if that would give it its share, whatever else that costs. The offer isn't printed. No dead volume is set aside, so a step can take a tube's last drop. Enter what can really be drawn, or that sample gets a little less than its predicted depth.
 - A dilution is the mildest of 1:2, 1:5, 1:10, 1:20, 1:50 and 1:100 that's enough, with up to three in a series.
-- On the bench sheet, a sample whose name could mean another tube, even one that's left out of the pool, goes by its tag too, as in "Rice [ATTACTCG]". If one that's left out has both the same name and the same tag, the sheet can't tell them apart.
+- On the bench sheet, a sample whose name could mean another tube, even one that's left out of the pool, goes by its tag too, as in "Rice [ATTACTCG]". If one that's left out has both the same name and the same tag, the sheet can't tell them apart. A name could mean a sub-pool if its only letters are those of "sub-pool", as in "Subpool #2", and the sheet has any sub-pool. So a sheet with none reads as it always did.
+- **New pool** keeps the choice of sub-pools, as it does the other settings.
+- In the steps' CSV, a sub-pool's buffer and its draw have no tag or depth. In the drawing, the reads stay in the table's order, and the tube's parts are in the sheet's. A key under the tube names each sub-pool, since its part is often too thin for a label.
+- Only case and spaces are ignored in a well, so **B7 and B07 don't match**. The warning counts every sample that's ticked, even one that's too scarce to pipette.
 - Buffer aims for the pool's concentration, and lets its volume drift. If the concentration is more than 5% off, the page says so.
 - A warning about more than five samples or pairs names four, and an import lists its first five problems. **Show all** opens either to its whole list, and it prints as it's shown.
-- Ticks on the bench sheet count only for the samples and volumes that they were made on, and each sheet keeps its own until they're cleared. A renamed sample is the same one. One that's added or imported again is a new one.
+- Ticks on the bench sheet count only for the samples, volumes and tubes that they were made on, and each sheet keeps its own until they're cleared. A renamed sample is the same one. One that's added or imported again is a new one.
 - On the bench sheet, the undo and redo keys change nothing, and a message says to click a step to untick it. The Undo and Redo buttons work on every screen, and change the design, never a tick.
 - If the browser refuses to save a pool, it's listed until the page is reloaded, but the design counts as not saved.
 - Compare says how many saved pools can't be read, and can download their stored text or, after asking, discard them. Until then they're kept, through saves, deletions and reloads. If the stored text isn't a list of pools at all, as when it's cut short, it counts as one. A pool that becomes readable again is listed, with "(restored)" after its name if that's taken.
