@@ -197,9 +197,7 @@ pub proof fn sub_pools_only_save_work(plan: Plan) {
   } by {
     spec on = Recipe.of(Plan { ..plan, uses_sub_pools: true })
     spec off = Recipe.of(Plan { ..plan, uses_sub_pools: false })
-    prove identical(on.portions, off.portions)
     filter_all(off.portions, it => is_outside(it, off.sub_pools))
-    prove identical(off.others, on.portions)
     sub_pools_save_steps(on)
   }
 }
@@ -216,14 +214,7 @@ proof fn sub_pools_save_steps(recipe: Recipe) {
     tube.step_count() + 2 <= tube.portions.sum(it => 2 * it.dilutions.size + 1)
   } by {
     prove every it in tube.portions { it.dilutions.size >= 1 }
-    sum_le(tube.portions, it => 3, it => 2 * it.dilutions.size + 1)
   }
-
-  sum_le(
-    recipe.sub_pools,
-    it => it.step_count() + 2,
-    tube => tube.portions.sum(it => 2 * it.dilutions.size + 1),
-  )
 }
 
 // The DNA that depths are predicted from is what the draws and the other samples really bring.

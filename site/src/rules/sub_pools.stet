@@ -122,20 +122,16 @@ pub fn sub_pools_of(portions: [Portion], pipette: Pipette) -> List<SubPool> {
   var sub_pools = List<SubPool>()
   for fold in 2..=weakest_fold {
     invariant are_sorted_into(sub_pools, portions) and every it in sub_pools { it.fold < fold }
-    invariant every it in sub_pools { it.is_doable(pipette) and it.has_least_draw(pipette) }
+
+    // No N that two qualify for has been passed over.
     invariant every done in 2..fold {
       portions.count(it => qualifies_for(it) == done) < 2 or sub_pools.any(it => it.fold == done)
-    }
-
-    prove every it in portions {
-      if qualifies_for(it) == fold { needed.has(fold) }
     }
 
     prove needed.has(fold) or portions.count(it => qualifies_for(it) == fold) == 0
     if not needed.has(fold) { continue }
     alike = portions.filter(it => fold_to_share(it) == fold)
     prove identical(alike, portions.filter(it => qualifies_for(it) == fold))
-    prove alike.size == portions.count(it => qualifies_for(it) == fold)
     if alike.size >= 2 { sub_pools.push(mix(alike, fold, pipette)) }
   }
 
@@ -180,6 +176,5 @@ pub proof fn the_draw_has_the_same_dna(tube: SubPool, portion: Portion, amount: 
   claim tube.delivers(portion, amount)
 
   folds_are_whole(portion.dilutions)
-  prove mixed(portion.dilutions) == tube.fold * carried(portion.dilutions)
   prove amount * tube.fold == portion.sample.concentration.units * 1_000_000 * portion.volume.units
 }

@@ -411,26 +411,10 @@ fn Sheet.rows(self) -> List<List<Text>> {
       has_section_rows(rows, @buffer.size + section_lines(@sections[..i]), @sections[i])
     }
 
-    added = section.rows()
-    proof joining_keeps_sections(rows, added)
-    rows.append(added)
+    rows.append(section.rows())
   }
 
-  rest = part_rows(@parts)
-  proof joining_keeps_sections(rows, rest)
-  rows + rest
-}
-
-proof fn joining_keeps_sections(first: [List<Text>], second: [List<Text>]) {
-  claim every start: Int {
-    every it: Section {
-      if has_section_rows(first, start, it) { has_section_rows(first + second, start, it) }
-    }
-  }
-
-  claim every it: Section {
-    if has_section_rows(second, 0, it) { has_section_rows(first + second, first.size, it) }
-  }
+  rows + part_rows(@parts)
 }
 
 fn Section.rows(self) -> List<List<Text>> {

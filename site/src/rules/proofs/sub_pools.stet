@@ -4,8 +4,6 @@ proof fn volumes_are_whole_clicks(portions: [Portion], increment: Int) {
   require increment >= 1 and every it in portions { it.volume.units % increment == 0 }
   claim portions.sum(it => it.volume.units)
     == increment * portions.sum(it => it.volume.units / increment)
-
-  sum_scaled(portions, increment, it => it.volume.units / increment, it => it.volume.units)
 }
 
 proof fn too_few_clicks(draw: Microliters, filled: Int, fold: Int, clicks: Int, pipette: Pipette) {
@@ -19,11 +17,7 @@ proof fn too_few_clicks(draw: Microliters, filled: Int, fold: Int, clicks: Int, 
     needed != 0 and needed < pipette.minimum.units
   } by {
     spec less = draw.units / increment
-    prove draw.units == less * increment
-    prove fewest <= less < clicks
     prove not can_fill(less, filled, fold, fewest)
-    prove fold * less != filled and fold * less - filled <= fewest - 1
-    prove needed == (fold * less - filled) * increment
   }
 }
 
