@@ -26,6 +26,17 @@ A first visit shows an example, and **New pool** clears it.
 
 A sample's **well** is any text, such as B07 or P2-B07. It's shown on each step that draws from the sample's own tube, and changes no volume, depth or tick. A warning names pooled samples that have the same well, ignoring case and spaces. Blank wells never match.
 
+## Steps that are larger than the pipette
+
+**Maximum, µL** is the most that your pipette holds, up to 10,000 µL. Blank means that there's none, which is how it starts, and how whatever an earlier version saved opens. It has to be at least five times the minimum and five times the increment, and an entry in any of the three fields that would break that isn't kept. It changes no step's volume, no depth and no tick.
+
+A larger step is done in **fills**: as many full ones as fit, and then the rest, if there's any. It's still one step, with one tick. Its fills are under it, and in the last column of the CSV, as in "4 × 20.00 + 8.40". A step that fits shows none.
+
+The pipette has to be able to measure each fill, as it does each step. That comes first in two cases, **which the ticket didn't mention**:
+
+- If the rest would be less than the minimum, the last full fill gives up just enough to make it measurable. With a pipette that takes from 1 to 20 µL, 40.40 is "20.00 + 19.40 + 1.00", and not "2 × 20.00 + 0.40".
+- If the maximum isn't a multiple of the increment, a full fill is the multiple below it. With a maximum of 7.55, by 0.1, that's 7.50.
+
 ## The rules that it keeps
 
 These are proved for every input, of any calculation that finishes. It isn't proved that none panics, though tests try the ends of every range. The proofs cover the functions that work the figures out, as far as the rows that the CSV's writer is given. That the page passes them the current plan, and draws their answers, is only tested.
