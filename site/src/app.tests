@@ -1,5 +1,5 @@
 import test_tabs { css, open_tab }
-import ./driving { enter, import_four, lines, save_as }
+import ./driving { enter, import_four, lines, save_as, set_on_design }
 
 with test_tabs
 
@@ -165,6 +165,47 @@ test "what was saved before sub-pools opens as it was, beside a pool that uses t
     may = tab.texts(css(".depths td:nth-child(2) .depth"))
     expect may.size == 4 and may == tab.texts(css(".depths td:nth-child(3) .depth"))
   }
+}
+
+// A plan as the release before the pipette's maximum saved it, and its ticks.
+const fourth_release_plan = third_release_plan
+  .replace(`"is_pooled":true`, `"is_pooled":true,"well":""`)
+  .replace(`"pipette":`, `"uses_sub_pools":true,"pipette":`)
+
+const fourth_release_ticks = `{"signature":"88.40;[1.70;7/1 UDI-1 1.30;7/2 UDI-2 2.00;1.00]`
+  + `7/3 UDI-3 2.00,2.00,1.60;7/4 UDI-4 10.00","numbers":[1],"earlier":{}}`
+
+test "what was saved before the maximum opens with none, and one is saved like any setting" {
+  tab = open_tab("/")
+  tab.store(:local, "plan", fourth_release_plan)
+  tab.store(:local, "pools", "\{\"plans\":[{fourth_release_plan}]}")
+  tab.store(:local, "ticks", fourth_release_ticks)
+  tab.reload()
+  expect tab.value("Maximum, µL") == ""
+  tab.click("Bench sheet")
+  expect tab.is_visible("1 of 9 steps done") and tab.texts(css(".done > b")) == ["88.40 µL"]
+  set_on_design(tab, "Maximum, µL", "20")
+  expect tab.is_visible("1 of 9 steps done")
+
+  for label in ["Design", "Undo"] { tab.click(label) }
+  expect tab.value("Maximum, µL") == ""
+  tab.click("Redo")
+  expect tab.value("Maximum, µL") == "20"
+  save_as(tab, "June")
+  tab.reload()
+  for label in ["Compare", "Open May"] { tab.click(label) }
+  expect tab.value("Maximum, µL") == ""
+  for label in ["Compare", "Open June"] { tab.click(label) }
+  expect tab.value("Maximum, µL") == "20"
+  tab.click("New pool")
+  expect tab.has_text(css(".overview"), "The pool is empty.") and tab.value("Maximum, µL") == "20"
+}
+
+test "saved text whose maximum doesn't suit its minimum isn't used" {
+  tab = open_tab("/")
+  tab.store(:local, "plan", fourth_release_plan.replace("0.10}", `0.10,"maximum":4.99}`))
+  tab.reload()
+  expect tab.has_text(css(".alert"), "couldn't be read") and tab.value("Maximum, µL") == ""
 }
 
 test "a saved tag that would now be refused is kept, with a warning until it's mended" {

@@ -4,8 +4,43 @@ import ./units { Microliters }
 pub type Minimum = Microliters where 0.01 <= it <= 50, "Enter a minimum from 0.01 to 50 µL."
 pub type Increment = Microliters where 0.01 <= it <= 10, "Enter an increment from 0.01 to 10 µL."
 
-// `increment` is the finest change that its dial shows.
-pub data Pipette { minimum: Minimum = 1, increment: Increment = 0.1 }
+pub type Maximum = Microliters
+  where 0 < it <= 10_000, "Enter a maximum above 0 and up to 10,000 µL, or leave it blank."
+
+// `increment` is the finest change that its dial shows. `maximum` is the most that it holds at
+// once, and limits only a fill, never a step.
+pub data Pipette { minimum: Minimum = 1, increment: Increment = 0.1, maximum: Maximum? = none }
+  where has_range(minimum, increment, maximum)
+
+pub const range_rule =
+  "The maximum has to be at least five times the minimum, and five times the increment."
+
+fn has_range(minimum: Minimum, increment: Increment, maximum: Maximum?) -> Bool {
+  claim result
+    == (if maximum is some(it) {
+      it.units >= 5 * max(minimum.units, increment.units)
+    } else {
+      true
+    })
+
+  most = maximum else return true
+  most >= minimum * 5 and most >= increment * 5
+}
+
+// An entry in one of the pipette's fields.
+pub type Setting = minimum(Minimum) | increment(Increment) | maximum(Maximum?)
+
+// It's none if the setting would break `range_rule`.
+pub fn Pipette.given(self, setting: Setting) -> Pipette? {
+  (minimum, increment, maximum) = match setting {
+    :minimum(it) => (it, @increment, @maximum)
+    :increment(it) => (@minimum, it, @maximum)
+    :maximum(it) => (@minimum, @increment, it)
+  }
+
+  if not has_range(minimum, increment, maximum) { return none }
+  Pipette { minimum, increment, maximum }
+}
 
 pub spec fn Pipette.can_measure(self, volume: Microliters) -> Bool {
   volume >= @minimum and volume.units % @increment.units == 0

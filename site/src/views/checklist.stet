@@ -1,6 +1,7 @@
 // The bench sheet, to tick off on the screen or to print.
 import icons { Icon }
 import widgets/dialog
+import ../rules/pipette { Pipette }
 import ../state/bench
 import ../state/ticks
 import ../text/bench_sheet { Line, Part, Section }
@@ -32,6 +33,11 @@ pub view Checklist() {
   </section>
 }
 
+fn range_of(pipette: Pipette) -> Text {
+  most = pipette.maximum else return "{tidy(pipette.minimum)} µL or more"
+  "from {tidy(pipette.minimum)} to {tidy(most)} µL"
+}
+
 view Heading() {
   live pipette = bench.plan.pipette
   live is_empty = bench.recipe.portions.is_empty()
@@ -40,7 +46,7 @@ view Heading() {
     <hgroup>
       <h2>{title_of(bench.plan)}</h2>
       <p class="muted">
-        "For a pipette that takes {tidy(@pipette.minimum)} µL or more, by {tidy(@pipette.increment)} µL. "
+        "For a pipette that takes {range_of(@pipette)}, by {tidy(@pipette.increment)} µL. "
         "Depths are for a run with {bases(bench.summary.usable)} usable."
       </p>
     </hgroup>

@@ -1,9 +1,11 @@
 // The run, the pool that's wanted and the pipette.
+import widgets/toasts
+import ../rules/pipette { Setting, range_rule }
 import ../rules/plan { MillionReads, ReadLength }
 import ../rules/recipe { Recipe, other_choice }
 import ../state/bench
 import ./format { tidy }
-import ./number_field { NumberField }
+import ./number_field { NumberField, OptionalNumberField }
 
 // These are the makers' nominal figures for paired reads.
 table Machine  | label: Str                | million_reads: MillionReads | read_length: ReadLength {
@@ -118,6 +120,14 @@ view SubPoolChoice() {
   </div>
 }
 
+// It's judged against the newest saved pipette, which another tab may just have changed.
+fn set_pipette(setting: Setting) {
+  bench.change(it => if it.pipette.given(setting) is some(pipette) { it.pipette = pipette })
+  if bench.plan.pipette.given(setting) is none {
+    toasts.show("That wasn't kept. {range_rule}", kind: :warning)
+  }
+}
+
 view PipetteFields() {
   live pipette = bench.plan.pipette
 
@@ -125,17 +135,22 @@ view PipetteFields() {
     <legend>"Your pipette"</legend>
     <label>
       "Minimum, µL"
-      <NumberField
-        number={@pipette.minimum}
-        on.enter={bench.change(it => it.pipette.minimum = value)}
-      />
+      <NumberField number={@pipette.minimum} on.enter={set_pipette(:minimum(value))}/>
     </label>
     <label>
       "Increment, µL"
       <NumberField
         data-tip="Every volume is rounded to a multiple of this"
         number={@pipette.increment}
-        on.enter={bench.change(it => it.pipette.increment = value)}
+        on.enter={set_pipette(:increment(value))}
+      />
+    </label>
+    <label>
+      "Maximum, µL"
+      <OptionalNumberField
+        data-tip="A larger step is done in fills. Leave it blank for no maximum"
+        number={@pipette.maximum}
+        on.enter={set_pipette(:maximum(value))}
       />
     </label>
   </fieldset>

@@ -175,3 +175,64 @@ test "1,536 samples can be pooled with sub-pools, and their steps ticked" {
   // There are three sub-pools, and the one at 1:100 needs no buffer.
   expect tab.texts(css(".progress span")) == ["1 of 1,542 steps done"]
 }
+
+fn pipette_fields(tab: BrowserTab) -> List<Text> {
+  ["Minimum, µL", "Increment, µL", "Maximum, µL"].map(it => tab.value(it))
+}
+
+const five_times = "That wasn't kept. The maximum has to be at least five times the minimum, and five times the increment."
+
+const in_range = "wasn't kept. Enter a maximum above 0 and up to 10,000 µL, or leave it blank."
+
+const refused: List<(Text, Text, Text)> = [
+  ("Maximum, µL", "4.99", five_times),
+  ("Maximum, µL", "0", "“0” {in_range}"),
+  ("Maximum, µL", "10000.01", "“10000.01” {in_range}"),
+  ("Maximum, µL", "lots", "“lots” wasn't kept. Enter a number, with at most two decimal places."),
+  ("Maximum, µL", "7.555", "“7.555” wasn't kept. Enter a number, with at most two decimal places."),
+  ("Minimum, µL", "4.01", five_times),
+  ("Increment, µL", "4.01", five_times),
+  ("Increment, µL", "5", five_times),
+]
+
+test "an entry that doesn't suit the maximum isn't kept, and leaves nothing to undo" {
+  tab = open_tab("/")
+  enter(tab, "Maximum, µL", "20")
+  (label, typed, message) = each(refused)
+  enter(tab, label, typed)
+  expect pipette_fields(tab) == ["1", "0.1", "20"] and tab.has_text(css(".toast"), message)
+  tab.click("Undo")
+  expect pipette_fields(tab) == ["1", "0.1", ""] and tab.is_disabled("Undo")
+}
+
+test "a maximum can be just five times the others, and a blank one limits neither" {
+  tab = open_tab("/")
+  for typed in ["5", "10000", "7.55", "20"] {
+    enter(tab, "Maximum, µL", typed)
+    expect pipette_fields(tab) == ["1", "0.1", typed]
+  }
+
+  for label in ["Minimum, µL", "Increment, µL"] { enter(tab, label, "4") }
+  expect pipette_fields(tab) == ["4", "4", "20"]
+  enter(tab, "Maximum, µL", each("", " "))
+  enter(tab, "Minimum, µL", "50")
+  expect pipette_fields(tab) == ["50", "4", ""] and tab.count(css(".toast")) == 0
+}
+
+test "two tabs can't between them keep a minimum that doesn't suit the maximum" {
+  (first, second) = (open_tab("/"), open_tab("/"))
+  first.type("Minimum, µL", "10")
+  enter(second, "Maximum, µL", "20")
+  first.press("enter")
+  expect first.has_text(css(".toast"), five_times)
+  for tab in [first, second] { expect pipette_fields(tab) == ["1", "0.1", "20"] }
+}
+
+test "the sheet's heading gives the maximum, if there is one" {
+  tab = open_tab("/")
+  for (typed, range) in [("20", "from 1 to 20 µL"), ("", "1 µL or more")] {
+    set_on_design(tab, "Maximum, µL", typed)
+    expect tab.texts(css(".sheet hgroup p"))
+      == ["For a pipette that takes {range}, by 0.1 µL. Depths are for a run with 102 Gb usable."]
+  }
+}
