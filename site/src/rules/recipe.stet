@@ -168,7 +168,7 @@ pub fn Recipe.concentration(self) -> Nanomolar {
   Nanomolar.units(Int((total_amount(@portions) + per_unit / 2) / per_unit))
 }
 
-// How many times the pipette is used.
+// A step counts once, however many fills it takes.
 pub fn Recipe.step_count(self) -> Int {
   for_buffer = if @buffer == 0 { 0 } else { 1 }
   for_buffer + @sub_pools.sum(it => it.step_count()) + @others.sum(it => 2 * it.dilutions.size + 1)

@@ -1,4 +1,4 @@
-// A portion as the steps that are printed, with one for each use of the pipette.
+// A portion as the steps that are printed, with one for each volume that's moved.
 import ./pipette { Pipette }
 import ./portion { Portion }
 import ./units { Microliters }

@@ -1,6 +1,7 @@
 // A recipe in words, for the page and for a spreadsheet.
 import csv
 import unicode
+import ../rules/fills { Fills, are_fills_for, fills_of, fills_text }
 import ../rules/forecast { forecast, forecast_of }
 import ../rules/pipette { Pipette }
 import ../rules/plan { Plan, Run }
@@ -12,10 +13,11 @@ import ../rules/sub_pools { SubPool }
 import ../rules/units { Depth, Microliters }
 
 // The steps are numbered from 1, through the whole sheet. Only one that draws from a sample's own
-// tube has a well.
+// tube has a well, and only one that's larger than the pipette has fills.
 pub data Line {
   key number: Int,
   volume: Microliters,
+  fills: List<Fills>,
   from: Text,
   into: Text,
   hint: Text = "",
@@ -116,18 +118,23 @@ spec fn Section.line_count(self) -> Int { @buffer.size + lines_in(@parts) + 1 }
 
 spec fn section_lines(sections: [Section]) -> Int { sections.sum(it => it.line_count()) }
 
-// Nothing that's printed is too little to pipette, or leaves a tube with less than nothing.
+spec fn Line.is_doable(self, pipette: Pipette) -> Bool {
+  pipette.can_measure(@volume) and are_fills_for(@fills, @volume, pipette)
+}
+
+// Nothing that's printed is too little or too much to pipette, or leaves a tube with less than
+// nothing.
 spec fn Part.is_doable(self, pipette: Pipette) -> Bool {
-  @left_over >= 0 and @lines.all(line => pipette.can_measure(line.volume))
+  @left_over >= 0 and @lines.all(line => line.is_doable(pipette))
 }
 
 spec fn liquid_in(lines: [Line]) -> Int { lines.sum(line => line.volume.units) }
 
 spec fn Section.is_doable(self, pipette: Pipette) -> Bool {
   held = liquid_in(@buffer) + @parts.sum(part => liquid_in(part.lines))
-  @buffer.all(line => pipette.can_measure(line.volume))
+  @buffer.all(line => line.is_doable(pipette))
     and @parts.all(part => part.is_doable(pipette))
-    and pipette.can_measure(@draw.volume)
+    and @draw.is_doable(pipette)
     and 0 < @left_over.units == held - @draw.volume.units
 }
 
@@ -138,7 +145,15 @@ pub fn sheet_of(recipe: Recipe, plan: Plan) -> Sheet {
     == if recipe.buffer == 0 {
       []
     } else {
-      [Line { number: 1, volume: recipe.buffer, from: "buffer", into: "pool" }]
+      [
+        Line {
+          number: 1,
+          volume: recipe.buffer,
+          fills: fills_of(recipe.buffer, recipe.pipette),
+          from: "buffer",
+          into: "pool",
+        },
+      ]
     }
 
   claim result.sections.size == recipe.sub_pools.size
@@ -152,13 +167,14 @@ pub fn sheet_of(recipe: Recipe, plan: Plan) -> Sheet {
   claim result.line_count == before_parts + lines_in(result.parts)
   claim result.line_count == recipe.step_count()
 
-  claim result.buffer.all(line => recipe.pipette.can_measure(line.volume))
+  claim result.buffer.all(line => line.is_doable(recipe.pipette))
   claim every section in result.sections { section.is_doable(recipe.pipette) }
   claim every part in result.parts { part.is_doable(recipe.pipette) }
 
   var buffer = List<Line>()
   if recipe.buffer > 0 {
-    buffer.push(Line { number: 1, volume: recipe.buffer, from: "buffer", into: "pool" })
+    fills = fills_of(recipe.buffer, recipe.pipette)
+    buffer.push(Line { number: 1, volume: recipe.buffer, fills, from: "buffer", into: "pool" })
   }
 
   context = context_of(recipe, plan)
@@ -179,15 +195,14 @@ pub fn sub_pool_name(at: Size) -> Text { "Sub-pool {at + 1}" }
 fn section_for(tube: SubPool, name: Str, before: Int, context: Context) -> Section {
   claim result.name == name and is_section_for(result, tube, before, context)
   claim result.line_count() == tube.step_count()
-  claim every pipette: Pipette {
-    if tube.is_doable(pipette) { result.is_doable(pipette) }
-  }
+  claim if tube.is_doable(context.pipette) { result.is_doable(context.pipette) }
 
   var buffer = List<Line>()
   if tube.buffer > 0 {
     buffer.push(Line {
       number: before + 1,
       volume: tube.buffer,
+      fills: fills_of(tube.buffer, context.pipette),
       from: "buffer",
       into: name,
       hint: "new tube",
@@ -201,6 +216,7 @@ fn section_for(tube: SubPool, name: Str, before: Int, context: Context) -> Secti
     line = Line {
       number: first + at,
       volume,
+      fills: fills_of(volume, context.pipette),
       from: context.name_of(sample),
       into: name,
       hint: if at == 0 and buffer.is_empty() { "new tube" } else { "" },
@@ -218,6 +234,7 @@ fn section_for(tube: SubPool, name: Str, before: Int, context: Context) -> Secti
   draw = Line {
     number: first + parts.size,
     volume: tube.draw,
+    fills: fills_of(tube.draw, context.pipette),
     from: name,
     into: "pool",
     hint: "mix first",
@@ -234,7 +251,13 @@ fn parts_for(portions: [Portion], before: Int, context: Context) -> List<Part> {
   for at, portion in portions {
     invariant parts.size == at and count == before + lines_in(parts)
 
-    part = part_for(portion, context.name_of(portion.sample), count + 1, context.depth_of(portion))
+    part = part_for(
+      portion,
+      context.name_of(portion.sample),
+      count + 1,
+      context.depth_of(portion),
+      context.pipette,
+    )
     count += part.lines.size
     parts.push(part)
   }
@@ -242,17 +265,23 @@ fn parts_for(portions: [Portion], before: Int, context: Context) -> List<Part> {
   parts
 }
 
-fn part_for(portion: Portion, name: Str, first_number: Int, depth: Depth) -> Part {
+fn part_for(
+  portion: Portion,
+  name: Str,
+  first_number: Int,
+  depth: Depth,
+  pipette: Pipette,
+) -> Part {
   claim is_part_for(result, portion, name, first_number) and result.depth == depth
 
-  lines = lines_of(portion, name, first_number)
+  lines = lines_of(portion, name, first_number, pipette)
   left_over = portion.held_in(0) - portion.drawn_from(0)
   Part { sample: portion.sample, lines, left_over, depth }
 }
 
 // What a sample's steps need to know of the rest. `uses` counts the tubes whose names have each
 // look, including the samples that are left out, and `total` is the pool's DNA.
-type Context { uses: Map<Text, Int>, has_sub_pools: Bool, total: i128, run: Run }
+type Context { uses: Map<Text, Int>, has_sub_pools: Bool, total: i128, run: Run, pipette: Pipette }
 
 fn context_of(recipe: Recipe, plan: Plan) -> Context {
   claim every at, it in forecast(recipe, plan.run) {
@@ -268,6 +297,7 @@ fn context_of(recipe: Recipe, plan: Plan) -> Context {
     has_sub_pools: not recipe.sub_pools.is_empty(),
     total: total_amount(recipe.portions),
     run: plan.run,
+    pipette: recipe.pipette,
   }
 }
 
@@ -301,7 +331,7 @@ fn could_mean_sub_pool(look: Str) -> Bool {
 // Names that differ only in their case or their spaces would be taken for each other.
 fn look_of(name: Str) -> Text { unicode.words(unicode.name_key(name)).join(" ") }
 
-fn lines_of(portion: Portion, name: Str, first_number: Int) -> List<Line> {
+fn lines_of(portion: Portion, name: Str, first_number: Int, pipette: Pipette) -> List<Line> {
   claim are_steps_of(result, portion, name, first_number)
 
   var lines = List<Line>()
@@ -309,6 +339,7 @@ fn lines_of(portion: Portion, name: Str, first_number: Int) -> List<Line> {
     lines.push(Line {
       number: first_number + at,
       volume: step.volume,
+      fills: fills_of(step.volume, pipette),
       from: label(portion, name, step.from),
       into: label(portion, name, step.into),
       hint: if step.from is :buffer { "new tube" } else if step.into is :pool { "" } else { "mix" },
@@ -352,13 +383,15 @@ fn volumes(lines: [Line]) -> Text { lines.map(line => "{line.volume}").join(",")
 
 pub fn Sheet.to_csv(self) -> Text {
   var out = csv.Writer.for_people(',')
-  out.write_row(["Step", "Volume (µL)", "From", "Into", "Note", "Tag", "Predicted depth", "Well"])
+  out.write_row([
+    "Step", "Volume (µL)", "From", "Into", "Note", "Tag", "Predicted depth", "Well", "Fills",
+  ])
   for row in @rows() { out.write_row(row) }
   out.take_text()
 }
 
 spec fn is_row_for(row: [Text], line: Line, tag: Str, depth: Str) -> Bool {
-  row.size == 8
+  row.size == 9
     and row[0] == "{line.number}"
     and row[1] == "{line.volume}"
     and row[2] == line.from
@@ -367,6 +400,7 @@ spec fn is_row_for(row: [Text], line: Line, tag: Str, depth: Str) -> Bool {
     and row[5] == tag
     and row[6] == depth
     and row[7] == line.well
+    and row[8] == fills_text(line.fills)
 }
 
 // Whether the rows from `start` on are for these lines, which aren't any one sample's.
@@ -437,5 +471,15 @@ fn part_rows(parts: [Part]) -> List<List<Text>> {
 fn cells(line: Line, tag: Str, depth: Str) -> List<Text> {
   claim is_row_for(result, line, tag, depth)
 
-  ["{line.number}", "{line.volume}", line.from, line.into, line.hint, tag, depth, line.well]
+  [
+    "{line.number}",
+    "{line.volume}",
+    line.from,
+    line.into,
+    line.hint,
+    tag,
+    depth,
+    line.well,
+    fills_text(line.fills),
+  ]
 }

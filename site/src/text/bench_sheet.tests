@@ -1,5 +1,6 @@
 import sim
 import ../rules/fixtures { Entry, four_at, plain, plan_of, plan_with, tag }
+import ../rules/pipette { Maximum }
 import ../rules/plan { Goal }
 import ../rules/roster { Name }
 
@@ -60,14 +61,50 @@ fn is_sub_pool(tubes: [Tube], at: Size, samples: [Sample]) -> Bool {
   at > samples.size + 1 and not tubes[at].labels[0].contains(" 1:")
 }
 
+// Reads "4 × 20.00" or "8.40" as a count and a volume.
+fn read_fills(term: Str) -> (Int, Microliters) {
+  (count, amount) = match term.words().list() {
+    [only] => ("1", only)
+    [times, "×", each_one] if times != "1" => (times, each_one)
+    else => panic("that isn't how fills are written")
+  }
+
+  (count.to_int() else panic("it's a count"), Microliters.read(amount) else panic("it's a volume"))
+}
+
+fn expect_fills(cell: Str, volume: Microliters, pipette: Pipette) {
+  most = pipette.maximum else volume
+  expect cell.is_empty() == (volume <= most)
+  if cell.is_empty() { return }
+
+  fills = cell.split_text(" + ").list().map(read_fills)
+  expect fills.sum(((count, amount)) => amount * count) == volume
+  expect Set.of(fills.map(it => it.1.units)).size == fills.size
+  for (count, amount) in fills {
+    expect count >= 1 and pipette.minimum <= amount <= most
+    expect amount.units % pipette.increment.units == 0
+  }
+
+  // A fill is full if one more click wouldn't fit. Only a rest that's too little leaves two short.
+  short = fills.filter(it => it.1 + pipette.increment <= most)
+  expect short.size <= 2
+    and short.all(it => it.0 == 1)
+    and fills[fills.size - short.size..] == short
+  if short is [first, last] {
+    expect first.1 + last.1 > most and last.1 - pipette.increment < pipette.minimum
+  }
+}
+
 // Follows the downloaded rows as a technician would, and returns the tubes as they're left.
 fn follow(rows: [List<Text>], samples: [Sample], pipette: Pipette) -> List<Tube> {
   var tubes = set_out(samples)
   for at, row in rows {
-    [number, amount, source, target, note, _, _, well] = row else panic("a row has eight cells")
+    [number, amount, source, target, note, _, _, well, fills] =
+      row else panic("a row has nine cells")
     volume = Microliters.read(amount) else panic("a volume is a plain number")
     expect number == "{at + 1}"
     expect volume >= pipette.minimum and volume.units % pipette.increment.units == 0
+    expect_fills(fills, volume, pipette)
     if note == "new tube" {
       tubes.push(empty_tube(csv.unescape_formula(target), samples))
     }
@@ -167,7 +204,12 @@ test "so it does for samples that are alike enough to share sub-pools" (extra: L
   })
 
   goal = Goal { volume: one_of([8, 20, 100]), concentration: one_of([1, 4]) }
-  pipette = Pipette { minimum: one_of([0.25, 1, 2]), increment: one_of([0.02, 0.1, 0.3]) }
+  pipette = Pipette {
+    minimum: one_of([0.25, 1, 2]),
+    increment: one_of([0.02, 0.1, 0.3]),
+    maximum: one_of([none, 10, 10.25, 20]),
+  }
+
   expect_true_by_any_names(plan_with(entries, Run {}, goal, pipette))
 }
 
@@ -215,16 +257,16 @@ fn mixed_four() -> Plan {
 
 test "the sub-pools come after the pool's buffer, and before the other samples" {
   expect sheet_for(mixed_four()).to_csv().lines() == [
-    "Step,Volume (µL),From,Into,Note,Tag,Predicted depth,Well",
-    "1,88.40,buffer,pool,,,,",
-    "2,1.70,buffer,Sub-pool 1,new tube,,,",
-    "3,1.30,Oat,Sub-pool 1,,UDI-1,26.25,",
-    "4,2.00,Rye,Sub-pool 1,,UDI-2,25.24,",
-    "5,1.00,Sub-pool 1,pool,mix first,,,",
-    "6,2.00,buffer,Pea 1:2,new tube,UDI-3,25.24,",
-    "7,2.00,Pea,Pea 1:2,mix,UDI-3,25.24,",
-    "8,1.60,Pea 1:2,pool,,UDI-3,25.24,",
-    "9,10.00,Fig,pool,,UDI-4,25.24,",
+    "Step,Volume (µL),From,Into,Note,Tag,Predicted depth,Well,Fills",
+    "1,88.40,buffer,pool,,,,,",
+    "2,1.70,buffer,Sub-pool 1,new tube,,,,",
+    "3,1.30,Oat,Sub-pool 1,,UDI-1,26.25,,",
+    "4,2.00,Rye,Sub-pool 1,,UDI-2,25.24,,",
+    "5,1.00,Sub-pool 1,pool,mix first,,,,",
+    "6,2.00,buffer,Pea 1:2,new tube,UDI-3,25.24,,",
+    "7,2.00,Pea,Pea 1:2,mix,UDI-3,25.24,,",
+    "8,1.60,Pea 1:2,pool,,UDI-3,25.24,,",
+    "9,10.00,Fig,pool,,UDI-4,25.24,,",
   ]
 }
 
@@ -249,4 +291,40 @@ test "a well changes no volume, depth or tick" (entries: List<Entry>, goal: Goal
   for sample in copy plan.roster.samples { plan.roster.update(Sample { ..sample, well }) }
   after = sheet_for(plan)
   expect without_wells(after) == without_wells(before) and after.signature() == before.signature()
+}
+
+fn with_maximum(plan: Plan, maximum: Maximum?) -> Plan {
+  Plan { ..plan, pipette: Pipette { ..plan.pipette, maximum } }
+}
+
+// Each sample is aimed at 12.5 fmol. Thirty put 1.3 µL each in a 1:2 sub-pool, whose draw is 19.5,
+// and the pool's buffer is 70.6.
+test "buffer, a sub-pool's draw and a sample can all have fills" {
+  var samples = List.filled_by(30, at => Sample { ..plain("S{at}"), concentration: 20 })
+  samples.push(Sample { ..plain("Fig"), concentration: 1 })
+  samples.push(Sample { ..plain("Yam"), concentration: 1_000 })
+  plan = with_maximum(Plan { ..plan_of(samples), uses_sub_pools: true }, 5)
+  expect_sheet_is_true(plan)
+  filled = sheet_for(plan).rows().filter(row => row[8] != "")
+  expect filled.map(row => "{row[2]} into {row[3]}: {row[8]}") == [
+    "buffer into pool: 13 × 5.00 + 4.60 + 1.00",
+    "Sub-pool 1 into pool: 3 × 5.00 + 4.50",
+    "Fig into pool: 2 × 5.00 + 2.50",
+    "buffer into Yam 1:100: 39 × 5.00 + 3.00",
+  ]
+}
+
+fn without_fills(sheet: Sheet) -> List<Text> { sheet.rows().map(row => row[..8].join(",")) }
+
+test "a maximum changes no volume, depth or tick" (
+  entries: List<Entry>,
+  goal: Goal,
+  pipette: Pipette,
+) {
+  var plan = plan_with(entries, Run {}, goal, pipette)
+  plan.uses_sub_pools = each(false, true)
+  before = sheet_for(with_maximum(plan, none))
+  tightest = max(pipette.minimum, pipette.increment) * 5
+  after = sheet_for(with_maximum(plan, each(pipette.maximum, tightest)))
+  expect without_fills(after) == without_fills(before) and after.signature() == before.signature()
 }

@@ -142,11 +142,11 @@ test "the download has the same steps" {
   rows = file.body.utf8_lossy().lines()
   expect file.name == "Example survey steps.csv" and rows.size == 17
   expect rows[1..6] == [
-    "1,57.00,buffer,pool,,,,",
-    "2,8.00,buffer,Arabidopsis 1:5,new tube,ATTACTCG,37.47,",
-    "3,2.00,Arabidopsis,Arabidopsis 1:5,mix,ATTACTCG,37.47,",
-    "4,1.60,Arabidopsis 1:5,pool,,ATTACTCG,37.47,",
-    "5,3.20,Rice,pool,,TCCGGAGA,38.87,",
+    "1,57.00,buffer,pool,,,,,",
+    "2,8.00,buffer,Arabidopsis 1:5,new tube,ATTACTCG,37.47,,",
+    "3,2.00,Arabidopsis,Arabidopsis 1:5,mix,ATTACTCG,37.47,,",
+    "4,1.60,Arabidopsis 1:5,pool,,ATTACTCG,37.47,,",
+    "5,3.20,Rice,pool,,TCCGGAGA,38.87,,",
   ]
 }
 
