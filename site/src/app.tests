@@ -1,5 +1,5 @@
 import test_tabs { css, open_tab }
-import ./driving { enter, import_four, lines, save_as, set_on_design }
+import ./driving { enter, fills, import_four, lines, save_as, set_on_design }
 
 with test_tabs
 
@@ -185,7 +185,7 @@ test "what was saved before the maximum opens with none, and one is saved like a
   tab.click("Bench sheet")
   expect tab.is_visible("1 of 9 steps done") and tab.texts(css(".done > b")) == ["88.40 µL"]
   set_on_design(tab, "Maximum, µL", "20")
-  expect tab.is_visible("1 of 9 steps done")
+  expect tab.is_visible("1 of 9 steps done") and fills(tab) == ["1: 4 × 20.00 + 8.40"]
 
   for label in ["Design", "Undo"] { tab.click(label) }
   expect tab.value("Maximum, µL") == ""

@@ -22,6 +22,20 @@ pub fn lines(tab: BrowserTab) -> List<Text> {
   tab.texts(css(".line")).map(line => line.words().list().join(" "))
 }
 
+// Each step that shows fills, by its number, as in "1: 2 × 20.00 + 17.00".
+pub fn fills(tab: BrowserTab) -> List<Text> {
+  shown = tab.texts(css(".line .fills"))
+  var found = List<Text>()
+  for at, line in lines(tab) {
+    if shown.get(found.size) is some(text) and line.ends_with(" {text}") {
+      found.push("{at + 1}: {text}")
+    }
+  }
+
+  expect found.size == shown.size
+  found
+}
+
 pub fn save_as(tab: BrowserTab, name: Str) {
   tab.click("Save pool")
   enter(tab, "Save as", name)

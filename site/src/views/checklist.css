@@ -41,8 +41,9 @@ h3 { display: flex; align-items: baseline; gap: 0.5rem; padding-top: 0.3rem; fon
 
 .line {
   display: flex;
+  flex-wrap: wrap;
   align-items: center;
-  gap: 0.75rem;
+  gap: 0 0.75rem;
   padding: 0.35rem 0.5rem;
   border-radius: 6px;
   font-weight: 400;
@@ -51,6 +52,8 @@ h3 { display: flex; align-items: baseline; gap: 0.5rem; padding-top: 0.3rem; fon
   &:hover { background: var(--muted); }
   & input { margin: 0; }
   & > b { flex: 0 0 6rem; white-space: nowrap; font-size: 1.1rem; font-variant-numeric: tabular-nums; text-align: end; }
+  & > span { flex: 1; }
+  & > .fills { flex-basis: 100%; padding: 0 0 0.35rem 2.75rem; font-weight: 600; font-variant-numeric: tabular-nums; }
   &.done > :not(input) { opacity: 0.5; text-decoration: line-through; }
 }
 

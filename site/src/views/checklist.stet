@@ -1,6 +1,7 @@
 // The bench sheet, to tick off on the screen or to print.
 import icons { Icon }
 import widgets/dialog
+import ../rules/fills { fills_text }
 import ../rules/pipette { Pipette }
 import ../state/bench
 import ../state/ticks
@@ -153,6 +154,7 @@ view Lines(lines: [Line]) {
           <span class="muted">"into"</span> " {line.into}"
           if not line.hint.is_empty() { " " <span class="badge">{line.hint}</span> }
         </span>
+        if not line.fills.is_empty() { " " <span class="fills">{fills_text(line.fills)}</span> }
       </label>
     }
   </div>

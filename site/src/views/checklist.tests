@@ -1,7 +1,8 @@
 import csv
 import random
 import test_tabs { BrowserTab, css, open_tab }
-import ../driving { depths, enter, import_four, import_many, lines, set_on_design }
+import ../driving { depths, enter, fills, import_four, import_many, import_whole_plate, lines }
+import ../driving { set_on_design }
 
 with test_tabs
 
@@ -353,4 +354,83 @@ test "ticks don't carry over to a sub-pool that has the same volumes of other sa
   tab.click(css(".sub-pool .part:nth-child(3) input"))
   for label in ["Design", "Pool Pea", "Pool Rye", "Bench sheet"] { tab.click(label) }
   expect tab.texts(css(".line > b")) == volumes and tab.is_visible("0 of 6 steps done")
+}
+
+test "a maximum shows a large step's fills, and changes no step, depth or tick" {
+  tab = open_sheet()
+  (steps, printed) = (lines(tab), tab.texts(css(".outcome b")))
+  expect fills(tab) == []
+  tab.click(css(".part:nth-child(1) input"))
+  for (maximum, shown) in [("20", " 2 × 20.00 + 17.00"), ("50", " 50.00 + 7.00"), ("", "")] {
+    set_on_design(tab, "Maximum, µL", maximum)
+    expect lines(tab)[0] == "57.00 µL buffer into pool{shown}" and lines(tab)[1..] == steps[1..]
+    expect tab.texts(css(".outcome b")) == printed
+    expect tab.texts(css(".done > b")) == ["57.00 µL"] and tab.is_visible("1 of 16 steps done")
+  }
+}
+
+const fills_at: List<(Text, Text, Text)> = [
+  ("10", "8 × 10.00 + 8.40", ""),
+  ("5", "17 × 5.00 + 3.40", "2 × 5.00"),
+  ("7.5", "11 × 7.50 + 5.90", "7.50 + 2.50"),
+  // The pipette couldn't measure a rest of 0.40, or a fill of 7.55.
+  ("8", "10 × 8.00 + 7.40 + 1.00", "8.00 + 2.00"),
+  ("7.55", "11 × 7.50 + 5.90", "7.50 + 2.50"),
+]
+
+test "the download has the same fills as the page" {
+  tab = open_tab("/")
+  import_four(tab, [400, 250, 125, 10])
+  tab.click("Use sub-pools")
+  for at, (maximum, buffer, fig) in fills_at {
+    set_on_design(tab, "Maximum, µL", maximum)
+    expect fills(tab) == if fig == "" { ["1: {buffer}"] } else { ["1: {buffer}", "9: {fig}"] }
+    tab.click("Download CSV")
+    expect csv.rows(tab.downloads()[at].body.utf8_lossy(), ',').map(row => row[8])
+      == ["Fills", buffer, "", "", "", "", "", "", "", fig]
+  }
+}
+
+fn open_strong_four() -> BrowserTab {
+  tab = open_tab("/")
+  import_four(tab, [5_000, 5_000, 10_000, 10_000])
+  enter(tab, "Volume, µL", "20")
+  enter(tab, "Concentration, nM", "1")
+  tab.click("Use sub-pools")
+  set_on_design(tab, "Maximum, µL", "20")
+  tab
+}
+
+test "the buffer for a sub-pool or a dilution has fills under it, on a phone and in print" {
+  set_time_limit(120s)
+
+  tab = open_strong_four()
+  if each(false, true) { tab.set_printing(true) } else { tab.resize(360, 800) }
+  expect lines(tab).size == 15 and not tab.overflows_horizontally(css("html"))
+  expect fills(tab) == [
+    "2: 49 × 20.00 + 18.00",
+    "6: 9 × 20.00 + 18.00",
+    "8: 20.00 + 18.00",
+    "11: 9 × 20.00 + 18.00",
+    "13: 20.00 + 18.00",
+  ]
+  step = ".sub-pool .part:first-child .line"
+  (words, under) =
+    (tab.bounding_box(css("{step} > b + span")), tab.bounding_box(css("{step} .fills")))
+  expect tab.is_visible("49 × 20.00 + 18.00") and under.y >= words.y + words.height - 0.5
+}
+
+test "a whole plate's draws have fills" {
+  set_time_limit(120s)
+
+  tab = open_tab("/")
+  import_whole_plate(tab)
+  tab.click("Use sub-pools")
+  set_on_design(tab, "Maximum, µL", "7")
+  expect lines(tab).size == 101 and fills(tab).size == 3
+  expect lines(tab).filter(it => it.contains("7.00")) == [
+    "80.30 µL buffer into pool 11 × 7.00 + 3.30",
+    "11.50 µL Sub-pool 1 into pool mix first 7.00 + 4.50",
+    "8.00 µL Sub-pool 2 into pool mix first 7.00 + 1.00",
+  ]
 }
