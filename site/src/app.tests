@@ -41,7 +41,7 @@ test "sub-pools and a long well fit a phone, and choosing them doesn't move the 
   before = tab.bounding_box(css(".design")).height
   tab.click("Use sub-pools")
   expect tab.bounding_box(css(".design")).height == before
-  expect tab.is_visible("Sub-pool 1: 1.3") and tab.is_visible("Sub-pool 2: 1")
+  expect tab.is_visible("Sub-pool 1: 1.3 µL") and tab.is_visible("Sub-pool 2: 1 µL")
   for screen in ["Bench sheet", "Design"] {
     tab.click(screen)
     expect not tab.overflows_horizontally(css("html"))

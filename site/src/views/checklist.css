@@ -57,6 +57,8 @@ h3 { display: flex; align-items: baseline; gap: 0.5rem; padding-top: 0.3rem; fon
   &.done > :not(input) { opacity: 0.5; text-decoration: line-through; }
 }
 
+.unbroken { white-space: nowrap; }
+
 .outcome {
   padding-top: 0.3rem;
   color: var(--muted-foreground);

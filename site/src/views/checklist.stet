@@ -100,36 +100,44 @@ view Progress() {
 view SubPoolSteps(section: Section) {
   <li class="sub-pool">
     <h3>
-      {section.name} <small class="muted">
+      <span class="unbroken">{section.name}</span> <small class="muted">
         "{section.parts.size.with_noun("sample")}, undiluted"
       </small>
     </h3>
     <ol class="parts">
-      if not section.buffer.is_empty() { <BufferPart lines={section.buffer}/> }
-      for part in section.parts key part.sample.id { <SamplePart part={part}/> }
+      if not section.buffer.is_empty() {
+        <BufferPart lines={section.buffer} sub_pool={section.name}/>
+      }
+      for part in section.parts key part.sample.id {
+        <SamplePart part={part} sub_pool={section.name}/>
+      }
       <li class="part">
         <h3>"Into the pool"</h3>
-        <Lines lines={[section.draw]}/>
-        <p class="outcome"><small>"{section.left_over} µL left in {section.name}"</small></p>
+        <Lines lines={[section.draw]} sub_pool={section.name}/>
+        <p class="outcome">
+          <small>
+            "{section.left_over} µL left in " <span class="unbroken">{section.name}</span>
+          </small>
+        </p>
       </li>
     </ol>
   </li>
 }
 
-view BufferPart(lines: [Line]) {
+view BufferPart(lines: [Line], sub_pool: Str = "") {
   <li class="part">
     <h3><span class="dot water"></span>"Buffer"</h3>
-    <Lines lines={lines}/>
+    <Lines lines={lines} sub_pool={sub_pool}/>
   </li>
 }
 
-view SamplePart(part: Part) {
+view SamplePart(part: Part, sub_pool: Str = "") {
   <li class="part hued" style.--hue={hue_of(part.sample.id)}>
     <h3>
       <span class="dot"></span>
       <span>{part.sample.name} <small class="tag">{part.sample.tag.spelling}</small></span>
     </h3>
-    <Lines lines={part.lines}/>
+    <Lines lines={part.lines} sub_pool={sub_pool}/>
     <p class="outcome">
       <b class.danger={part.depth < part.sample.wanted}>{times(part.depth)}</b>
       " for {tidy(part.sample.wanted)}× wanted"
@@ -138,7 +146,9 @@ view SamplePart(part: Part) {
   </li>
 }
 
-view Lines(lines: [Line]) {
+// The name of the steps' sub-pool, if they have one, stays on one line. A sample's may be too long
+// to.
+view Lines(lines: [Line], sub_pool: Str) {
   <div class="lines">
     for line in lines {
       <label class="line" class.done={ticks.done.has(line.number)}>
@@ -149,9 +159,10 @@ view Lines(lines: [Line]) {
         />
         <b>"{line.volume} µL"</b>
         <span>
-          " {line.from} "
+          " " <span class.unbroken={line.from == sub_pool}>{line.from}</span> " "
           if not line.well.is_empty() { <b class="well">"(well {line.well})"</b> " " }
-          <span class="muted">"into"</span> " {line.into}"
+          <span class="muted">"into"</span> " "
+          <span class.unbroken={line.into == sub_pool}>{line.into}</span>
           if not line.hint.is_empty() { " " <span class="badge">{line.hint}</span> }
         </span>
         if not line.fills.is_empty() { " " <span class="fills">{fills_text(line.fills)}</span> }

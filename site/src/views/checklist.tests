@@ -434,3 +434,25 @@ test "a whole plate's draws have fills" {
     "8.00 µL Sub-pool 2 into pool mix first 7.00 + 1.00",
   ]
 }
+
+test "a sub-pool's name is never broken across lines on a phone" {
+  set_time_limit(120s)
+
+  tab = open_strong_four()
+  set_on_design(tab, "Name of Rye", "Winter rye")
+  names = [
+    ".sub-pool > h3 > span",
+    ".sub-pool .part:nth-child(1) .line .muted + span",
+    ".sub-pool .part:nth-child(2) .line .muted + span",
+    ".sub-pool .part:nth-child(3) .line .muted + span",
+    ".sub-pool .part:nth-child(4) .line > span > span:first-child",
+    ".sub-pool .part:nth-child(4) .outcome span",
+  ]
+  expect names.flat_map(it => tab.texts(css(it))) == List.filled(6, "Sub-pool 1")
+  on_one_line = names.map(it => tab.bounding_box(css(it)).height)
+  for width in 320..=400 by 20 {
+    tab.resize(width, 800)
+    expect names.map(it => tab.bounding_box(css(it)).height) == on_one_line
+    expect not tab.overflows_horizontally(css("html"))
+  }
+}

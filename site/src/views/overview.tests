@@ -48,7 +48,7 @@ test "a sub-pool is one part of the tube, and its samples' ribbons lead there" {
       "Rye: 24.8% of the reads, from 1.6\u{a0}µL of its dilution",
       "Fig: 24.8% of the reads, from 10\u{a0}µL",
     ]
-  expect tab.count(css(".tube > div")) == 4 and tab.texts(css(".key span")) == ["Sub-pool 1: 1"]
+  expect tab.count(css(".tube > div")) == 4 and tab.texts(css(".key span")) == ["Sub-pool 1: 1 µL"]
   expect (tab.attribute(css(".tube .sub-pool"), "style") else "").contains("0.99%")
   expect tab.attribute(css(".reads > :nth-child(3)"), "data-tip")
     == "Pea: 24.8% of the reads, from 2\u{a0}µL in Sub-pool 1"
@@ -72,6 +72,7 @@ test "a whole plate's tube has three parts" {
   tab.click("Use sub-pools")
   expect tab.count(css(".tube > div")) == 3 and tab.texts(css(".tube b")) == ["11.5", "8"]
   expect tab.texts(css(".tube span")) == ["Sub-pool 1", "Sub-pool 2", "Buffer 80.3"]
+  expect tab.texts(css(".key span")) == ["Sub-pool 1: 11.5 µL", "Sub-pool 2: 8 µL"]
 }
 
 test "a machine fills in the run, and other figures are the person's own" {

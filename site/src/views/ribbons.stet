@@ -141,7 +141,7 @@ pub view Ribbons() {
       "Microliters in the tube"
       for layer in @drawing.layers.filter(it => it.id < 0) {
         <span class="sub-pool" style.--hue={hue_of(layer.id)}>
-          <i class="dot"></i> " {layer.name}: {layer.volume}"
+          <i class="dot"></i> " {layer.name}: {layer.volume} µL"
         </span>
       }
     </small>
