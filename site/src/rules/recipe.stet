@@ -76,23 +76,17 @@ pub fn Recipe.of(plan: Plan) -> Recipe {
     plan.pipette,
   )
 
+  // The volumes are worked out with no maximum, so that it can change none of them.
+  pipette = Pipette { ..plan.pipette, maximum: none }
   members = plan.members()
   total = total_weight(members)
   portions = members.map(
-    sample => measure_out(
-      sample,
-      share_of(amount_in(plan.goal), weight(sample), total),
-      plan.pipette,
-    )
+    sample => measure_out(sample, share_of(amount_in(plan.goal), weight(sample), total), pipette)
   )
-  sub_pools: List<SubPool> = if plan.uses_sub_pools {
-    sub_pools_of(portions, plan.pipette)
-  } else {
-    []
-  }
+  sub_pools: List<SubPool> = if plan.uses_sub_pools { sub_pools_of(portions, pipette) } else { [] }
 
   others = outside(portions, sub_pools)
-  buffer = top_up(portions, liquid_from(sub_pools, others), plan.goal, plan.pipette)
+  buffer = top_up(portions, liquid_from(sub_pools, others), plan.goal, pipette)
   Recipe { pipette: plan.pipette, portions, sub_pools, others, buffer }
 }
 

@@ -118,8 +118,12 @@ spec fn Section.line_count(self) -> Int { @buffer.size + lines_in(@parts) + 1 }
 
 spec fn section_lines(sections: [Section]) -> Int { sections.sum(it => it.line_count()) }
 
+spec fn Line.has_its_fills(self, pipette: Pipette) -> Bool { @fills == fills_of(@volume, pipette) }
+
 spec fn Line.is_doable(self, pipette: Pipette) -> Bool {
-  pipette.can_measure(@volume) and are_fills_for(@fills, @volume, pipette)
+  pipette.can_measure(@volume)
+    and @has_its_fills(pipette)
+    and are_fills_for(@fills, @volume, pipette)
 }
 
 // Nothing that's printed is too little or too much to pipette, or leaves a tube with less than
@@ -246,6 +250,7 @@ fn section_for(tube: SubPool, name: Str, before: Int, context: Context) -> Secti
 fn parts_for(portions: [Portion], before: Int, context: Context) -> List<Part> {
   claim are_parts_for(result, portions, before, context)
   claim lines_in(result) == portions.sum(it => 2 * it.dilutions.size + 1)
+  claim every part in result { part.lines.all(line => line.has_its_fills(context.pipette)) }
 
   var parts = List<Part>(), count = before
   for at, portion in portions {
@@ -273,6 +278,7 @@ fn part_for(
   pipette: Pipette,
 ) -> Part {
   claim is_part_for(result, portion, name, first_number) and result.depth == depth
+  claim result.lines.all(line => line.has_its_fills(pipette))
 
   lines = lines_of(portion, name, first_number, pipette)
   left_over = portion.held_in(0) - portion.drawn_from(0)
@@ -333,6 +339,7 @@ fn look_of(name: Str) -> Text { unicode.words(unicode.name_key(name)).join(" ") 
 
 fn lines_of(portion: Portion, name: Str, first_number: Int, pipette: Pipette) -> List<Line> {
   claim are_steps_of(result, portion, name, first_number)
+  claim result.all(line => line.has_its_fills(pipette))
 
   var lines = List<Line>()
   for at, step in steps_of(portion) {

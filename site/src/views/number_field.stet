@@ -17,7 +17,7 @@ pub view NumberField<T: fields.Fields + Shown + Owned + Copy>(number: T, on.ente
 pub view OptionalNumberField<T: fields.Fields + Shown + Owned + Copy>(
   number: T?,
   on.enter: T?,
-  ...input
+  ...input,
 ) {
   fn enter(typed: Str) {
     if typed.is_blank() {
