@@ -146,8 +146,8 @@ view SamplePart(part: Part, sub_pool: Str = "") {
   </li>
 }
 
-// The name of the steps' sub-pool, if they have one, stays on one line. A sample's may be too long
-// to.
+// A sub-pool's name stays on one line. Other names may wrap, and get no span of their own, since
+// that slows a long sheet.
 view Lines(lines: [Line], sub_pool: Str) {
   <div class="lines">
     for line in lines {
@@ -159,10 +159,18 @@ view Lines(lines: [Line], sub_pool: Str) {
         />
         <b>"{line.volume} µL"</b>
         <span>
-          " " <span class.unbroken={line.from == sub_pool}>{line.from}</span> " "
+          if line.from == sub_pool {
+            " " <span class="unbroken">{line.from}</span> " "
+          } else {
+            " {line.from} "
+          }
           if not line.well.is_empty() { <b class="well">"(well {line.well})"</b> " " }
-          <span class="muted">"into"</span> " "
-          <span class.unbroken={line.into == sub_pool}>{line.into}</span>
+          <span class="muted">"into"</span>
+          if line.into == sub_pool {
+            " " <span class="unbroken">{line.into}</span>
+          } else {
+            " {line.into}"
+          }
           if not line.hint.is_empty() { " " <span class="badge">{line.hint}</span> }
         </span>
         if not line.fills.is_empty() { " " <span class="fills">{fills_text(line.fills)}</span> }
