@@ -12,7 +12,7 @@ A web page that divides a sequencing run among samples, and turns the shares int
 A first visit shows an example, and **New pool** clears it.
 
 - **Design.** Add samples, or paste them from a spreadsheet. Each has a tag, a concentration, the volume that you have, a genome size and a wanted depth, and may have a well. Set the run, the pool and your pipette. Drag a sample's boost to raise its share, and the rest thin.
-- **Bench sheet.** It lists every volume, with dilutions or sub-pools for amounts that are too small to measure. Tick the steps off, print them, or download them.
+- **Bench sheet.** It lists every volume, with dilutions or sub-pools for amounts that are too small to measure, and fills for those that are larger than the pipette. Tick the steps off, print them, or download them.
 - **Compare.** Save a few pools, and drag the yield down to see which samples each one still reads deeply enough.
 
 ## Sub-pools and wells
@@ -41,7 +41,7 @@ The pipette has to be able to measure each fill, as it does each step. That come
 
 These are proved for every input, of any calculation that finishes. It isn't proved that none panics, though tests try the ends of every range. The proofs cover the functions that work the figures out, as far as the rows that the CSV's writer is given. That the page passes them the current plan, and draws their answers, is only tested.
 
-1. **No step asks for less than the pipette's minimum.** That's every line of the bench sheet, including dilutions, sub-pools and buffer, and every volume is a multiple of the pipette's increment.
+1. **No step asks for less than the pipette's minimum.** That's every line of the bench sheet, including dilutions, sub-pools and buffer, and each of its fills. Every volume is a multiple of the pipette's increment.
 2. **No step takes more liquid than there is,** from a sample, a dilution of it or a sub-pool. A sub-pool's draw is the last of its steps. What the sheet says is left over, of a sample or a sub-pool, is what it held, less what its steps take.
 3. **Samples with the same tag never share a pool.** Tags clash just when [the rule below](#where-the-brief-was-silent) says so, and always if they have the same letters and digits. Saved data is checked as it's read, and is refused if it breaks this, apart from the older pools that are mended, as described below. A pair that's typed as capitals around a plus is taken, and divided there. Dividing one that's typed any other way is only tested, and so are reading the numbers in a kit's name and refusing a tag that's unclear.
 4. **Predicted depths come from the rounded volumes.** The sheet and the CSV's rows have the very volumes that the prediction uses, in order, with each sample's own depth. The DNA in a diluted volume, or in a sub-pool's draw, is worked out exactly from what was mixed. A depth is the sample's part of the pooled DNA, times the run's usable bases, over its genome, rounded down. The depths never add up to more bases than the run gives.
@@ -57,8 +57,10 @@ These are proved for every input, of any calculation that finishes. It isn't pro
 14. **The sub-pools are just those [described above](#sub-pools-and-wells),** with those samples, in that order, and with that draw.
 15. **The steps, volume and concentration beside "Use sub-pools" are those of the other choice,** and it says that nothing would change just when the two recipes are the same. Counting the extra tubes is only tested.
 16. **There's a warning just when the concentration is more than 5% off.** It suggests sub-pools just when they're off and would bring it within 5%, and a larger pool just when no sample runs out. It isn't proved that a larger pool would help.
+17. **A step's fills add up to exactly its volume, and none is more than the maximum.** Every kind of step has fills just when it's larger than the maximum, and they're those [described above](#steps-that-are-larger-than-the-pipette), with equal ones counted together. Each row of the CSV has its own step's. Writing them as "4 × 20.00 + 8.40" is only tested.
+18. **The maximum changes no step's volume, and no depth.** That it changes no tick is only tested. That it's at least five times the minimum and the increment is checked whenever a pipette is made or read, and turning an entry down is only tested.
 
-The rest is only tested: all that the page draws and prints, the CSV's quoting, the steps' notes, that a dilution is needed and is the mildest, the share in percent, the bases wanted, the other warnings, that a well changes no volume, depth or tick, matching samples between pools, ticks, the rest of saving, undo, and importing and exporting. One test follows the downloaded CSV of generated plans, with sub-pools off and on, on a plain model of the bench, which knows a tube only by its name. It compares what reaches the pool, and what's left over, with what the sheet says. Page tests read the figures, steps and drawings back, and compare them with that download and with answers that were worked out separately.
+The rest is only tested: all that the page draws and prints, the CSV's quoting, the steps' notes, that a dilution is needed and is the mildest, the share in percent, the bases wanted, the other warnings, that a well changes no volume, depth or tick, matching samples between pools, ticks, the rest of saving, undo, and importing and exporting. One test follows the downloaded CSV of generated plans, with sub-pools off and on, on a plain model of the bench, which knows a tube only by its name. It compares what reaches the pool, and what's left over, with what the sheet says, and adds up each step's fills. Page tests read the figures, steps and drawings back, and compare them with that download and with answers that were worked out separately.
 
 ## Where the brief was silent
 
@@ -70,8 +72,9 @@ The rest is only tested: all that the page draws and prints, the CSV's quoting, 
 - A sample that runs out gives what it has, and the page offers a smaller pool if that would give it its share, whatever else that costs. The offer isn't printed. No dead volume is set aside, so a step can take a tube's last drop. Enter what can really be drawn, or that sample gets a little less than its predicted depth.
 - A dilution is the mildest of 1:2, 1:5, 1:10, 1:20, 1:50 and 1:100 that's enough, with up to three in a series.
 - On the bench sheet, a sample whose name could mean another tube, even one that's left out of the pool, goes by its tag too, as in "Rice [ATTACTCG]". If one that's left out has both the same name and the same tag, the sheet can't tell them apart. A name could mean a sub-pool if its only letters are those of "sub-pool", as in "Subpool #2", and the sheet has any sub-pool. So a sheet with none reads as it always did.
-- **New pool** keeps the choice of sub-pools, as it does the other settings.
+- **New pool** keeps the choice of sub-pools and the pipette's maximum, as it does the other settings.
 - In the steps' CSV, a sub-pool's buffer and its draw have no tag or depth. In the drawing, the reads stay in the table's order, and the tube's parts are in the sheet's. A key under the tube names each sub-pool, since its part is often too thin for a label.
+- A fill is written as a step's volume is, to two places and with no commas. The heading gives the maximum as it was entered, even if a full fill is less.
 - Only case and spaces are ignored in a well, so **B7 and B07 don't match**. The warning counts every sample that's ticked, even one that's too scarce to pipette.
 - Buffer aims for the pool's concentration, and lets its volume drift. If the concentration is more than 5% off, the page says so.
 - A warning about more than five samples or pairs names four, and an import lists its first five problems. **Show all** opens either to its whole list, and it prints as it's shown.
