@@ -39,28 +39,34 @@ The pipette has to be able to measure each fill, as it does each step. That come
 
 ## The rules that it keeps
 
-These are proved for every input, of any calculation that finishes. It isn't proved that none panics, though tests try the ends of every range. The proofs cover the functions that work the figures out, as far as the rows that the CSV's writer is given. That the page passes them the current plan, and draws their answers, is only tested.
+These rules are proved for every input, except where one says that a part is only tested. They share three limits:
+
+- The proofs cover working the figures out, from the numbers in the table to the rows of the CSV. Reading what's typed or imported is only tested, and so is that the page draws and prints the current plan's answers.
+- They hold for any calculation that finishes. It isn't proved that none stops with an error, though tests try the ends of every range.
+- A sample's share is met to within half an increment of the pipette. That's 5% of 1 µL with an increment of 0.1 µL, but half of it with an increment of 1 µL. "Short of its share" and "over its share" mean by more than that.
 
 1. **No step asks for less than the pipette's minimum.** That's every line of the bench sheet, including dilutions, sub-pools and buffer, and each of its fills. Every volume is a multiple of the pipette's increment.
 2. **No step takes more liquid than there is,** from a sample, a dilution of it or a sub-pool. A sub-pool's draw is the last of its steps. What the sheet says is left over, of a sample or a sub-pool, is what it held, less what its steps take.
-3. **Samples with the same tag never share a pool.** Tags clash just when [the rule below](#where-the-brief-was-silent) says so, and always if they have the same letters and digits. Saved data is checked as it's read, and is refused if it breaks this, apart from the older pools that are mended, as described below. A pair that's typed as capitals around a plus is taken, and divided there. Dividing one that's typed any other way is only tested, and so are reading the numbers in a kit's name and refusing a tag that's unclear.
-4. **Predicted depths come from the rounded volumes.** The sheet and the CSV's rows have the very volumes that the prediction uses, in order, with each sample's own depth. The DNA in a diluted volume, or in a sub-pool's draw, is worked out exactly from what was mixed. A depth is the sample's part of the pooled DNA, times the run's usable bases, over its genome, rounded down. The depths never add up to more bases than the run gives.
-5. **Each volume is within half an increment of the sample's share,** unless the sample gives all that can be drawn from it, or is still too strong after three dilutions of 1:100. Every sample in the pool gets a share if the pipette can draw anything from it, in proportion to its genome size × wanted depth × boost.
-6. **Raising one sample's boost never lowers the share that it's aimed at, and never raises another's.** No other sample puts more DNA in the pool than it did, beyond half an increment's worth in each of the two recipes. Another's *depth* can still rise, since that's its part of the whole pool. Without either of rule 5's exceptions, the pool has the DNA that's wanted, give or take rounding, so only rounding can raise it. With them, it can rise a lot. Say that A and B have both run out. Boosting A gets no more from A, but takes less of the rest, so B's part grows: from 13× to 24× in one test. The slider doesn't stop where its sample runs out.
+3. **Samples with the same tag never share a pool.** Two tags are the same if they have the same letters and digits, or clash by [the rules below](#where-the-brief-was-silent), which miss some ways of writing one tag twice. Saved data is checked for this as it's read. It's proved that a pair of sequences in capitals is divided at its plus. Dividing any other pair, reading the numbers in a kit's name and refusing an unclear tag are only tested.
+4. **Predicted depths come from the rounded volumes.** The sheet and the CSV have the very volumes that the prediction uses, in order, with each sample's own depth. The DNA in a dilution or a sub-pool is worked out exactly from what was mixed. A depth is the sample's part of the pooled DNA, times the run's usable bases, over its genome, rounded down. The depths never add up to more bases than the run gives.
+5. **Each sample gets its share,** in proportion to its genome size × wanted depth × boost. There are three exceptions. One that has too little to pipette gets none, one that runs out gives all that can be drawn, and one that's still too strong after three dilutions of 1:100 gives the least that it can.
+6. **Raising one sample's boost never lowers the share that it's due, and never raises another's.** Apart from rounding, no other sample puts more DNA in the pool than it did. But if a sample runs out or is too strong, another's *depth* can rise a lot. Say that A and B have both run out. Boosting A gets no more from A, but takes less of the rest, so B is a larger part of the pool: it went from 13× to 24× in one test.
 7. **The lowest yield that's given for a sample is exact.** At any whole percentage up to 120, the sample reaches its wanted depth just when the yield is at least that.
-8. **The buffer is within half an increment of what gives the pool its concentration.** There's none only if what's needed would round to less than the pipette can take. The pool's volume is the sum of what goes in, and its concentration is right to the nearest 0.01 nM.
-9. **Every sample that runs out is counted in a warning, and after "Make … µL instead" none is short of its share.** That's the most whole microliters that their DNA would cover, and it's offered unless that's under 1 µL. A smaller pool can miss its concentration, or leave another sample too strong to get as little as its share. So beside the button are that very pool's volume and concentration, whether that's more than 5% off, and each sample that would be over its share by more than half an increment. That the click makes that pool, and the warnings afterward, are only tested.
-10. **Compare counts the samples whose depth reaches what's wanted,** out of all in the pool, including any that's too scarce to pipette. "All are deep enough from" is exact. The verdict has just the pools with the highest count, and none if that's 0.
+8. **The buffer is within half an increment of what the pool's concentration needs.** There's none only if the pool is already too weak, or needs less than the pipette can take. So a pool can miss the volume or the concentration that you asked for. The volume that's shown is the sum of what goes in, and the concentration is right to the nearest 0.01 nM.
+9. **Every sample that runs out is counted in a warning, and after "Make … µL instead" none runs out.** Running out means giving all that can be drawn, and still being short of its share. This leaves out a sample that has too little to pipette at all, whose warning is only tested, and which a smaller pool doesn't help. The offer is the most whole microliters that would do, if that's at least 1. Beside it are that pool's volume and concentration, whether rule 16 would warn of it, and each sample that would be over its share. That the click makes that pool is only tested.
+10. **Compare counts the samples whose depth reaches what's wanted,** out of all in the pool, including any that has too little to pipette. "All are deep enough from" is exact. The verdict has just the pools with the highest count, and none if that's 0.
 11. **A dilution's name says exactly how much weaker it is than its sample,** and each step names the tubes that it uses. A step has a sample's well just when it draws from that sample's own tube. That no two tubes have the same name is only tested.
-12. **A saved pool that can be read is never lost or hidden because of another.** Each one in the stored list is read by itself, and is either listed or kept as unreadable. Saving, deleting or bringing back one pool leaves the others as they were, and only discarding removes an unreadable one. Finding that list in the stored text, reading a pool's own text, and writing them back are only tested.
-13. **Sub-pools change the work, never the shares.** Each sample goes in once, by a sub-pool or by its own steps, and puts exactly the same DNA in the pool as without them. The sheet is never longer.
+12. **A saved pool that can be read is never lost or hidden because of another.** Each one in the stored list is either listed or kept as unreadable, and only discarding removes an unreadable one. Saving replaces at most one pool, deleting removes at most one, and bringing one back removes none. That the pool they pick is the one with that name is only tested, and so are reading and writing the stored text.
+13. **Sub-pools change the work, never the shares.** Each sample goes in once, by a sub-pool or by its own steps, and puts exactly the same DNA in the pool as without them. The sheet never has more steps.
 14. **The sub-pools are just those [described above](#sub-pools-and-wells),** with those samples, in that order, and with that draw.
 15. **The steps, volume and concentration beside "Use sub-pools" are those of the other choice,** and it says that nothing would change just when the two recipes are the same. Counting the extra tubes is only tested.
-16. **There's a warning just when the concentration is more than 5% off.** It suggests sub-pools just when they're off and would bring it within 5%, and a larger pool just when no sample runs out. It isn't proved that a larger pool would help.
+16. **There's a warning just when the concentration is more than 5% off.** That's proved of the concentration as it's shown, to 0.01 nM, so a very dilute pool can be much further off with no warning: 0.0151 nM passes for 0.02. The warning suggests sub-pools just when they're off and would end it, and a larger pool just when no sample runs out. A larger pool may not help.
 17. **A step's fills add up to exactly its volume, and none is more than the maximum.** Every kind of step has fills just when it's larger than the maximum, and they're those [described above](#steps-that-are-larger-than-the-pipette), with equal ones counted together. Each row of the CSV has its own step's. Writing them as "4 × 20.00 + 8.40" is only tested.
 18. **The maximum changes no step's volume, and no depth.** That it changes no tick is only tested. That it's at least five times the minimum and the increment is checked whenever a pipette is made or read, and turning an entry down is only tested.
 
-The rest is only tested: all that the page draws and prints, the CSV's quoting, the steps' notes, that a dilution is needed and is the mildest, the share in percent, the bases wanted, the other warnings, that a well changes no volume, depth or tick, matching samples between pools, ticks, the rest of saving, undo, and importing and exporting. One test follows the downloaded CSV of generated plans, with sub-pools off and on, on a plain model of the bench, which knows a tube only by its name. It compares what reaches the pool, and what's left over, with what the sheet says, and adds up each step's fills. Page tests read the figures, steps and drawings back, and compare them with that download and with answers that were worked out separately.
+The rest is only tested: converting ng/µL, the CSV's quoting, the steps' notes, that a dilution is needed and is the mildest, the share in percent, the bases wanted, the other warnings, that a well changes no volume, depth or tick, matching samples between pools, ticks, the rest of saving, undo, and exporting.
+
+One test follows the downloaded CSV of generated plans, with sub-pools off and on, on a plain model of the bench, which knows a tube only by its name. It compares what reaches the pool, and what's left over, with what the sheet says, and adds up each step's fills. Page tests read the figures, steps and drawings back, and compare them with that download and with answers that were worked out separately.
 
 ## Where the brief was silent
 
