@@ -3,7 +3,7 @@
 A web page that divides a sequencing run among samples, and turns the shares into volumes that a technician can really pipette. It has no server, and keeps its data in the browser. It's written in Stet, whose pages are experimental and have been tried mostly in Chromium.
 
     stet run --watch    # serves it at http://127.0.0.1:8080
-    stet test           # runs the tests, some of them in Chromium
+    stet test           # runs the tests, some of them in Chromium; --scripts also prints to PDF
     stet prove          # proves the claims
     stet release        # writes the site to site/dist
 
@@ -67,6 +67,8 @@ These rules are proved for every input, except where one says that a part is onl
 The rest is only tested: converting ng/µL, the CSV's quoting, the steps' notes, that a dilution is needed and is the mildest, the share in percent, the bases wanted, the other warnings, that a well changes no volume, depth or tick, matching samples between pools, ticks, the rest of saving, undo, and exporting.
 
 One test follows the downloaded CSV of generated plans, with sub-pools off and on, on a plain model of the bench, which knows a tube only by its name. It compares what reaches the pool, and what's left over, with what the sheet says, and adds up each step's fills. Page tests read the figures, steps and drawings back, and compare them with that download and with answers that were worked out separately.
+
+test/print.mjs prints sheets of up to 384 samples to PDF, on A4 and US Letter, and reads them back. Every step has to be there, with the closing line after the last, and no text may be cut off or have a text or a rule over it. That's only tested, and only in Chromium.
 
 ## Where the brief was silent
 

@@ -66,4 +66,13 @@ h2 { font-family: var(--font-heading); font-size: 1.35rem; }
 @media print {
   html, body { background: none; }
   main { padding: 0; }
+
+  /* A grid's row doesn't grow when a page break pushes down what's in it, so the next row would be
+     printed over that. The margins stand in for the gaps, and outrank a list's own. */
+  .screen, .panel { display: block; }
+  .screen > * + * { margin-top: 1.25rem !important; }
+  .panel > * + * { margin-top: 1rem !important; }
+
+  /* The focus ring would be drawn through the text at each page break. */
+  .screen { outline: none; }
 }

@@ -1,7 +1,8 @@
 // Serves the built site to a headless Chromium, for what a page test can't do, such as printing.
 import { spawn } from "node:child_process";
 import { once } from "node:events";
-import { mkdtempSync, readFile, rmSync } from "node:fs";
+import { mkdtempSync, readFile } from "node:fs";
+import { rm } from "node:fs/promises";
 import { createServer } from "node:http";
 import { tmpdir } from "node:os";
 import { extname, join } from "node:path";
@@ -95,6 +96,8 @@ export async function withChromium(steps) {
     server.close();
     browser.kill();
     await closed;
-    rmSync(profile, { recursive: true, force: true, maxRetries: 5 });
+
+    // The browser's helpers can go on writing there for a moment.
+    await rm(profile, { recursive: true, force: true, maxRetries: 10 });
   }
 }

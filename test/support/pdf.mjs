@@ -5,8 +5,9 @@ import { inflateSync } from "node:zlib";
 function objectsIn(pdf) {
   const objects = {};
   const pattern = /^(\d+) 0 obj\n(.*?)(?: stream\n(.*?)\nendstream)?\nendobj/gms;
-  for (const [, number, entries, packed] of pdf.toString("latin1").matchAll(pattern)) {
-    const stream = () => inflateSync(Buffer.from(packed, "latin1")).toString("latin1");
+  for (const [, number, entries, body] of pdf.toString("latin1").matchAll(pattern)) {
+    const stream = () =>
+      entries.includes("/FlateDecode") ? inflateSync(Buffer.from(body, "latin1")).toString() : body;
     objects[number] = { entries, stream };
   }
   return objects;
