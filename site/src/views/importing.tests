@@ -1,5 +1,5 @@
 import test_tabs { BrowserTab, css, open_tab }
-import ../driving { depths, import_lines, import_many }
+import ../driving { depths, import_lines, import_many, shares }
 
 with test_tabs
 
@@ -102,4 +102,45 @@ test "a plate of 384 samples is pooled whole" {
   expect tab.texts(css(".figures dd"))[2] == "138.1 Gb of 102 Gb"
   tab.click("Bench sheet")
   expect tab.count(css(".outcome")) == 384
+}
+
+const headings = "Sample,Tag,nM,Volume,Genome (Mb),Depth"
+
+fn preview(tab: BrowserTab) -> List<Text> { tab.texts(css(".preview p")) }
+
+fn expect_refused(list: Str, problem: Text) {
+  tab = open_with(list)
+  expect preview(tab) == [problem]
+  expect tab.is_disabled("Add these") and tab.is_disabled("Replace all")
+}
+
+const rice_with_well = "{headings},Well\nRice,UDI-1,18.7,30,390,30,A01"
+
+test "a line with a cell too many is refused, even if its last is blank" {
+  expect_refused(
+    "{rice_with_well}\nMaize,UDI-2,12.6,40,2,300,5,",
+    "Line 3: It has more cells than there are headings.",
+  )
+  expect_refused(
+    "{headings},Note\nOat,U1,12,5,20,400,10,",
+    "Line 2: It has more cells than there are headings.",
+  )
+}
+
+test "a line with a cell too few is refused, whatever separates them" {
+  expect_refused(
+    "{headings},Boost,Well\nRye,U2,10,740,10,100".replace(",", each(",", "\t", ";")),
+    "Line 2: It has fewer cells than there are headings.",
+  )
+}
+
+test "blank cells at the end of a line are counted, and lines with nothing in them are skipped" {
+  tab = open_with("{rice_with_well}\nMaize,UDI-2,12.6,40,2300,5,{each("", "\n\n,,,")}")
+  tab.click("Replace all")
+  expect tab.value("Well of Rice") == "A01" and tab.value("Well of Maize") == ""
+  expect shares(tab)[1] == "49.5%" and depths(tab)[1] == "21.94×"
+
+  tab.click("Import")
+  tab.paste("List of samples", "{headings},Boost,Well\nRye,U2,10,20,740,10,,")
+  expect preview(tab) == ["Found 1 sample. The first is Rye: 20 µL at 10 nM, for 10× of 740 Mb."]
 }
