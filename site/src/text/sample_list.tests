@@ -154,3 +154,51 @@ test "a spreadsheet is read as what it means, or else refused" (lines: List<Writ
   if reading.problems.is_empty() { expect reading.samples == meant }
   if oddity is :nothing | :decimal_comma { expect reading.problems == [] }
 }
+
+type Place = Int where 0 <= it <= 9
+type Filler = blank | space | number
+
+// What has become of one line of a list.
+type Slip = intact | emptied(Place) | gained(Place, Filler) | lost(Place) | cut_after(Place)
+
+table filler_text(filler: Filler) -> Str {
+  :blank  => ""
+  :space  => " "
+  :number => "300"
+}
+
+fn after_slip(take cells: List<Text>, slip: Slip) -> List<Text> {
+  match slip {
+    :intact => {}
+    :emptied(count) => return List.filled(count, "")
+    :gained(at, filler) => cells.insert(at % (cells.size + 1), filler_text(filler))
+    :lost(at) => _ = cells.remove(at % cells.size)
+    :cut_after(at) => cells.truncate(at + 1)
+  }
+
+  cells
+}
+
+test "a line is taken just when it has a cell for each heading" (slips: List<Slip>) {
+  separator = each(",", "\t", ";", "|")
+  more_headings = each("", ",Well", ",Boost,Note", ",,")
+  header = "Sample,Tag,nM,Volume,Genome (Mb),Depth{more_headings}".split(',').list()
+  var text = header.join(separator), taken = List<Sample>(), problems = List<Text>()
+  for at, slip in slips {
+    var whole: List<Text> = ["S{at}", "S{at}", "10", "50", "100", "10"]
+    whole.grow_by(header.size - whole.size, "")
+    cells = after_slip(whole, slip)
+    text += "\n{cells.join(separator)}"
+    if slip is :emptied(_) { continue }
+    if cells.size == header.size {
+      taken.push(plain("S{at}"))
+    } else {
+      word = if cells.size > header.size { "more" } else { "fewer" }
+      problems.push("Line {at + 2}: It has {word} cells than there are headings.")
+    }
+  }
+
+  reading = read_samples(text)
+  expect reading.problems == problems
+  expect reading.samples == taken
+}
