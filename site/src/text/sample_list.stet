@@ -43,7 +43,7 @@ pub fn read_samples(text: Str) -> Reading {
 }
 
 fn read_into(edit reading: Reading, text: Str) {
-  separator = csv.guess_separator(text)
+  separator = separator_of(text)
   repaired = csv.repair(text, separator)
   var reader = csv.reader(repaired, separator)
   if not reader.next() { return }
@@ -68,6 +68,20 @@ fn read_into(edit reading: Reading, text: Str) {
 
     reading.samples.push(sample)
   }
+}
+
+// The headings decide, since a line with the wrong number of cells can mislead the guess. That only
+// breaks a tie.
+fn separator_of(text: Str) -> csv.Separator {
+  separators: List<csv.Separator> = [csv.guess_separator(text), ',', '\t', ';', '|']
+  separators.max_by(it => known_headings(text, it)) else panic("there are five")
+}
+
+fn known_headings(text: Str, separator: csv.Separator) -> Int {
+  repaired = csv.repair(text, separator)
+  var reader = csv.reader(repaired, separator)
+  has_row = reader.next() catch csv.ParseError(_) { false }
+  if has_row { reader.row.count(heading => column_for(heading) is not none) } else { 0 }
 }
 
 // All that's between two stray quotes, such as ditto marks, is read as one cell. A note can have
@@ -129,17 +143,16 @@ fn read_headings(headings: [Text]) -> List<Column?> {
 }
 
 fn cells_of(row: [Text], columns: [Column?]) -> Cells {
-  // An extra cell is often a decimal comma, which has moved the rest into the wrong columns.
-  if row.size > columns.size and row[columns.size..].any(cell => not cell.is_blank()) {
-    fail Problem { message: "It has more cells than there are headings." }
+  // A comma in a number, or a cell that's left out, moves the rest into the wrong columns.
+  if row.size != columns.size {
+    word = if row.size > columns.size { "more" } else { "fewer" }
+    fail Problem { message: "It has {word} cells than there are headings." }
   }
 
   var cells = Cells()
   for at, cell in row {
     text = csv.unescape_formula(cell.trim())
-    if at < columns.size and columns[at] is some(column) and not text.is_blank() {
-      cells[column] = text
-    }
+    if columns[at] is some(column) and not text.is_blank() { cells[column] = text }
   }
 
   cells

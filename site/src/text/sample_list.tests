@@ -40,7 +40,8 @@ test "each bad line is named, with its reason" {
     "Fig\t\t10\t50\t100\t10",
     "Yam\tA5\t0\t50\t100\t10",
     "Ash\tA6\t10\t5\t50\t100\t10",
-    "Elm\tA7\t10\t50\t100",
+    "Elm\tA7\t10\t50\t100\t",
+    "Yew\tA8\t10\t50\t100",
   ]
   expect problems_in(headings + lines.join("\n")) == [
     "Line 2: “16,000” could be read two ways. Write it without the comma.",
@@ -50,6 +51,7 @@ test "each bad line is named, with its reason" {
     "Line 6: Enter a concentration from 0.01 to 10,000 nM.",
     "Line 7: It has more cells than there are headings.",
     "Line 8: “Depth” is blank.",
+    "Line 9: It has fewer cells than there are headings.",
   ]
 }
 
@@ -201,4 +203,11 @@ test "a line is taken just when it has a cell for each heading" (slips: List<Sli
   reading = read_samples(text)
   expect reading.problems == problems
   expect reading.samples == taken
+}
+
+test "lines with the wrong number of cells don't change what's taken for the separator" {
+  expect problems_in(headings.replace("Conc. (nM)", "Conc, nM") + "Oat\tA1\t12,5\t5\t20\t400\t10")
+    == ["Line 2: It has more cells than there are headings."]
+  expect problems_in(headings + "Oat,A1,10,50,100,10\n".repeat(3))
+    == List.filled_by(3, at => "Line {at + 2}: It has fewer cells than there are headings.")
 }
