@@ -144,3 +144,42 @@ test "blank cells at the end of a line are counted, and lines with nothing in th
   tab.paste("List of samples", "{headings},Boost,Well\nRye,U2,10,20,740,10,,")
   expect preview(tab) == ["Found 1 sample. The first is Rye: 20 µL at 10 nM, for 10× of 740 Mb."]
 }
+
+const two_indexes = """
+  Sample,Index 1 (i7),Index 2 (i5),nM,Volume,Genome (Mb),Depth,Pooled,Note
+  Oat,ATTACTCG,TATAGCCT,10,50,100,2,yes,
+  Rye,ATTACTCG,ATAGAGGC,10,50,100,2,no,
+  """
+
+test "both indexes are read, and the preview names the columns that it ignores" {
+  tab = open_with(two_indexes)
+  expect preview(tab) == [
+    "Found 2 samples. The first is Oat: 50 µL at 10 nM, for 2× of 100 Mb.",
+    "Ignored: “Pooled”, “Note”.",
+  ]
+  tab.click("Replace all")
+  expect depths(tab) == ["510.00×", "510.00×"] and tab.value("Tag of Oat") == "ATTACTCG+TATAGCCT"
+}
+
+fn oat_with(heading: Str, volume: Str) -> Text {
+  "{headings.replace("Volume", heading)}\nOat,A1,10,{volume},100,2"
+}
+
+test "liters are refused, as milliliters are" {
+  expect_refused(
+    oat_with(each("Volume (mL)", "Volume (L)"), "50"),
+    "The first line needs a heading for “Volume (µL)”.",
+  )
+}
+
+test "a volume below 0 is refused, however little below" {
+  expect_refused(
+    oat_with("Volume", each("-1", "-0.001")),
+    "Line 2: Enter a volume from 0 to 10,000 µL.",
+  )
+}
+
+test "microliters are taken in each spelling, and so is a volume of 0" {
+  tab = open_with(oat_with(each("Volume (uL)", "Volume (\u{b5}L)", "Volume (\u{3bc}L)"), "0"))
+  expect preview(tab) == ["Found 1 sample. The first is Oat: 0 µL at 10 nM, for 2× of 100 Mb."]
+}
