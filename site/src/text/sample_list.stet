@@ -25,7 +25,8 @@ table Column | heading: Str    | spellings: Str {
   well       | "Well"          | "well"
 }
 
-pub data Reading { samples: List<Sample> = [], problems: List<Text> = [] }
+// `ignored` has the headings of the columns that no sample was read from, apart from blank ones.
+pub data Reading { samples: List<Sample> = [], problems: List<Text> = [], ignored: List<Text> = [] }
 
 // One row's cells, by their columns. Blank ones are left out.
 type Cells = Map<Column, Text>

@@ -211,3 +211,65 @@ test "lines with the wrong number of cells don't change what's taken for the sep
   expect problems_in(headings + "Oat,A1,10,50,100,10\n".repeat(3))
     == List.filled_by(3, at => "Line {at + 2}: It has fewer cells than there are headings.")
 }
+
+// A column, with two cells that differ. The first six are enough for a list.
+table Offered | heading: Str    | usual: Str | other: Str {
+  name        | "Sample"        | "Oat"      | "Rye"
+  first_index | "Tag"           | "ATTACTCG" | "TCCGGAGA"
+  nanomolar   | "nM"            | "10"       | "20"
+  volume      | "Volume"        | "50"       | "40"
+  megabases   | "Genome (Mb)"   | "100"      | "200"
+  depth       | "Depth"         | "10"       | "5"
+  last_index  | "Index 2 (i5)"  | "TATAGCCT" | "ATAGAGGC"
+  nanograms   | "ng/µL"         | "3.3"      | "9.9"
+  length      | "Fragment (bp)" | "500"      | "400"
+  gigabases   | "Genome (Gb)"   | "3"        | "4"
+  boost       | "Boost"         | "100"      | "200"
+  in_pool     | "In pool"       | "yes"      | "no"
+  well        | "Well"          | ""         | "A01"
+  pooled      | " Pooled "      | "yes"      | "no"
+  milliliters | "Volume (mL)"   | "1"        | "2"
+  row_number  | "#"             | "1"        | "2"
+  note        | "备注"          | ""         | "dry"
+  unnamed     | " "             | "1"        | "2"
+}
+
+// The first line has the usual cells, and the second lacks the one under `blank`.
+fn read_offered(columns: [Offered], blank: Offered, changed: Offered?) -> Reading {
+  lines = [none, some(blank)].map(lacking => columns.map(it => {
+    if changed == it { "{it.other}" } else if lacking == it { "" } else { "{it.usual}" }
+  }))
+
+  rows = [columns.map(it => "{it.heading}")] + lines
+  read_samples(rows.map(row => row.join(",")).join("\n"))
+}
+
+test "a column is named as ignored just when its cells make no difference" (drawn: List<Offered>) {
+  columns = Set.of(drawn + Offered.all[..6]).keys()
+  can_convert = columns.has(:nanograms) and columns.has(:length)
+  blank = each(Offered.well, if can_convert { :nanomolar } else { :boost }, :gigabases)
+
+  reading = read_offered(columns, blank, none)
+  idle = columns.filter(it => read_offered(columns, blank, it).samples == reading.samples)
+  expect reading.problems == []
+  expect reading.ignored == idle.map(it => copy it.heading.trim()).filter(it => it != "")
+}
+
+const micro_signs: List<Text> = ["u", "U", "\u{b5}", "\u{3bc}", "\u{39c}"]
+
+test "a unit of volume is taken just when it's the microliter" {
+  prefix = each(micro_signs + ["", "m", "M", "n", "d"])
+  unit = prefix + each("L", "l", "ℓ")
+  list = each(
+    headings.replace("µL", unit) + "Oat\tOat\t10\t50\t100\t10",
+    headings.replace("Volume (µL)", "Have {unit}") + "Oat\tOat\t10\t50\t100\t10",
+    headings.replace("Conc. (nM)", "ng/{unit}\tbp") + "Oat\tOat\t3.3\t500\t50\t100\t10",
+  )
+  expect read_samples(list).samples == if micro_signs.has(prefix) { [plain("Oat")] } else { [] }
+}
+
+test "a unit that's one sign, or in another script, isn't passed over" {
+  unit = each("㎕", "㎖", "л", "мл", "升")
+  expect problems_in(headings.replace("µL", unit))
+    == if unit == "㎕" { [] } else { ["The first line needs a heading for “Volume (µL)”."] }
+}
