@@ -92,6 +92,8 @@ test/print.mjs prints sheets of up to 384 samples to PDF, on A4 and US Letter, a
 - Compare says how many saved pools can't be read, and can download their stored text or, after asking, discard them. Until then they're kept, through saves, deletions and reloads. If the stored text isn't a list of pools at all, as when it's cut short, it counts as one. A pool that becomes readable again is listed, with "(restored)" after its name if that's taken.
 - A saved pool keeps what was entered, including its own run, and its volumes are worked out afresh. Samples are matched between pools by name and tag.
 - An import needs headings, with a unit for the concentration and the genome size, and takes all its lines or none. A line has to have just as many cells as the line of headings, counting blank ones, unless it has nothing in any cell, and then it's skipped. **A line that has gained one cell and lost another has the right number, and may be read into the wrong columns.** Numbers are kept to two places. One such as 16,000 is refused, since it could be read two ways, and so is 16.000 if it's in Mb or bp, or the list has decimal commas. "In pool" takes yes, y, true or 1, and no, n, false or 0, and a blank means yes. ng/µL is converted at 660 g/mol for a base pair.
+- An import's volumes are in µL, and none can be below 0. "Volume (L)", "Volume (mL)" and "ng/L" aren't headings that it knows. "Index 1 (i7)" and "Index 2 (i5)" are a tag's two indexes.
+- The preview of a list that can be imported names each column that it ignores, unless its heading is blank. That includes one that it knows and reads on no line: ng/µL and bp where every line has nM, and Mb where every line has Gb.
 - The machines' outputs and the suggested genome sizes are round figures, to check against your own. Depths assume that every library is read equally well, which real ones aren't quite.
 
 ## The code

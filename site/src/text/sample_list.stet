@@ -7,16 +7,17 @@ import ../rules/units { Boost, Concentration, GenomeSize, Microliters, Stock, Wa
 import ../rules/units { molarity, molarity_rule }
 import ./numbers { Problem, read_number, refuse_thousands_point, with_point }
 
-// A heading is matched by its ASCII letters and digits alone, so "Volume (µL)" is "volumel". A
-// concentration or a genome size has to name its unit, since a wrong guess would go unnoticed.
+// A heading is matched by its ASCII letters and digits alone, with u for µ, so "Volume (µL)" is
+// "volumeul". A concentration or a genome size has to name its unit, since a wrong guess would go
+// unnoticed.
 table Column | heading: Str    | spellings: Str {
   name       | "Sample"        | "sample name samplename sampleid library"
-  tag        | "Tag"           | "tag index index1 barcode i7"
-  second_tag | "Index 2"       | "index2 i5"
+  tag        | "Tag"           | "tag index index1 index1i7 barcode i7"
+  second_tag | "Index 2"       | "index2 index2i5 i5"
   nanomolar  | "Conc. (nM)"    | "nm concnm concentrationnm molaritynm"
-  nanograms  | "Conc. (ng/µL)" | "ngl ngul concngl concngul concentrationngl concentrationngul"
+  nanograms  | "Conc. (ng/µL)" | "ngul concngul concentrationngul"
   length     | "Fragment (bp)" | "bp fragmentbp fragmentsbp fragmentsizebp sizebp lengthbp"
-  stock      | "Volume (µL)"   | "volume volumel volumeul havel haveul"
+  stock      | "Volume (µL)"   | "volume volumeul haveul"
   megabases  | "Genome (Mb)"   | "genomemb genomesizemb"
   gigabases  | "Genome (Gb)"   | "genomegb genomesizegb"
   wanted     | "Depth"         | "depth depthx wanteddepth want coverage"
@@ -49,18 +50,24 @@ fn read_into(edit reading: Reading, text: Str) {
   var reader = csv.reader(repaired, separator)
   if not reader.next() { return }
   refuse_swallowed_lines(reader.row, separator)
-  columns = read_headings(reader.row)
+  headings = copy reader.row
+  columns = read_headings(headings)
   var rows = List<(Size, List<Text>)>()
   while reader.next() {
     if reader.row.any(cell => not cell.is_blank()) { rows.push((reader.line, reader.row)) }
   }
 
   has_commas = rows.any(((_, row)) => has_decimal_comma(row, columns))
+  var used = Set<Column>()
   for (line, row) in rows {
     sample = {
       refuse_swallowed_lines(row, separator)
       cells = cells_of(row, columns)
       refuse_unclear_points(cells, has_commas)
+      for column in Column.all {
+        if column.is_read_from(cells) { used.add(column) }
+      }
+
       read_sample(cells)
     } catch problem {
       reading.problems.push("Line {line}: {problem.message}")
@@ -68,6 +75,12 @@ fn read_into(edit reading: Reading, text: Str) {
     }
 
     reading.samples.push(sample)
+  }
+
+  for at, heading in headings {
+    is_used = columns[at] is some(column) and used.has(column)
+    name = unicode.trim(heading)
+    if not is_used and not name.is_empty() { reading.ignored.push(name) }
   }
 }
 
@@ -116,7 +129,12 @@ fn refuse_unclear_points(cells: Cells, has_commas: Bool) {
 }
 
 fn column_for(heading: Str) -> Column? {
-  key = heading.bytes.lower_ascii().filter(byte => byte is 'a'..='z' | '0'..='9').utf8_lossy()
+  // name_key makes the micro sign a Greek mu.
+  spelled = unicode.name_key(heading).replace("\u{3bc}", "u").replace("ℓ", "l").replace("㎕", "ul")
+  key = spelled.bytes.filter(byte => byte is 'a'..='z' | '0'..='9').utf8_lossy()
+
+  // A volume with no unit is in µL, but what was left out here may be a unit, such as ㎖.
+  if key == "volume" and not spelled.is_ascii() { return none }
   Column.all.first_where(column => column.spellings.words().list().has(key))
 }
 
@@ -159,6 +177,15 @@ fn cells_of(row: [Text], columns: [Column?]) -> Cells {
   cells
 }
 
+// A line can give a concentration or a genome size in two units, and then only one is read.
+fn Column.is_read_from(self, cells: Cells) -> Bool {
+  match self {
+    :nanograms | :length => cells.has(:nanograms) and not cells.has(:nanomolar)
+    :megabases => not cells.has(:gigabases)
+    else => true
+  }
+}
+
 // A spreadsheet's numbers may have more places than a field takes, so they're rounded first.
 fn read_sample(cells: Cells) -> Sample {
   Sample {
@@ -194,7 +221,7 @@ fn read_tag(cells: Cells) -> Tag {
 }
 
 fn read_concentration(cells: Cells) -> Concentration {
-  if cells.has(:nanomolar) or not cells.has(:nanograms) {
+  if not Column.nanograms.is_read_from(cells) {
     return read_number<Concentration>(number_in(cells, :nanomolar).to_fixed(2))
   }
 
@@ -202,18 +229,18 @@ fn read_concentration(cells: Cells) -> Concentration {
     else fail Problem { message: molarity_rule }
 }
 
-// Rounded down, so that no step counts on liquid that isn't there.
+// Rounded down, so that no step counts on liquid that isn't there, and what's below 0 stays below.
 fn read_stock(cells: Cells) -> Stock {
-  volume = Microliters.from_float(number_in(cells, :stock), :down)
+  volume = Microliters.from_float(number_in(cells, :stock), :floor)
     else fail Problem { message: "The volume is too large." }
   read_number<Stock>(volume.text())
 }
 
 fn megabases_in(cells: Cells) -> F64 {
-  if cells.has(:gigabases) {
-    1000.0 * number_in(cells, :gigabases)
-  } else {
+  if Column.megabases.is_read_from(cells) {
     number_in(cells, :megabases)
+  } else {
+    1000.0 * number_in(cells, :gigabases)
   }
 }
 

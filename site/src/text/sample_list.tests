@@ -8,7 +8,7 @@ test "columns are found by their headings, in any order, and others are ignored"
   reading = read_samples(
     "Depth,Freezer,genome size mb,NAME,index,nM,volume\n10,A1,100,Oat,Oat,10,50\n,,,,,,\n"
   )
-  expect reading == Reading { samples: [plain("Oat")] }
+  expect reading == Reading { samples: [plain("Oat")], ignored: ["Freezer"] }
 }
 
 test "two indexes make one tag, and ng/µL, Gb and decimal commas are converted" {

@@ -94,6 +94,9 @@ view Preview(reading: Reading) {
     }
     if reading.problems.is_empty() and reading.samples.first() is some(first) {
       <p>"Found {reading.samples.size.with_noun("sample")}. The first is {describe(first)}."</p>
+      if not reading.ignored.is_empty() {
+        <p>"Ignored: {reading.ignored.map(it => "“{it}”").join(", ")}."</p>
+      }
     }
   </div>
 }

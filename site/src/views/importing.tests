@@ -88,6 +88,7 @@ test "an exported file is imported as it was, and one that isn't text is refused
   tab.drop_files(css(".drop-zone"), ["photo.jpg"])
   expect tab.has_text(css("dialog"), "That file couldn't be read.")
   tab.drop_files(css(".drop-zone"), ["samples.csv"])
+  expect preview(tab).size == 1
   tab.click("Replace all")
   expect depths(tab) == before
 }
@@ -174,7 +175,7 @@ test "liters are refused, as milliliters are" {
 
 test "a volume below 0 is refused, however little below" {
   expect_refused(
-    oat_with("Volume", each("-1", "-0.001")),
+    oat_with("Volume", each("-1", "-0.001", "-1e-30")),
     "Line 2: Enter a volume from 0 to 10,000 µL.",
   )
 }
