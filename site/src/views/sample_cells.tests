@@ -1,3 +1,4 @@
+import random
 import test_tabs { BrowserTab, css, open_blank_tab }
 import ../driving { depths, enter, shares }
 
@@ -60,4 +61,68 @@ test "a sideways drag by a finger shows as it goes, and is one step to undo" {
   expect figures(tab) == ["250%", "30.4%", "5.30×"]
   tab.click("Undo")
   expect figures(tab) == ["100%", "14.9%", "6.38×"] and tab.is_disabled("Undo")
+}
+
+// A finger lands anywhere along a control, wobbles, and then goes up or down, at up to 45°.
+fn swipe_at_random(tab: BrowserTab, control: Str, edit rng: random.Rng) {
+  x = (0.05 + 0.9 * rng.float()) * tab.bounding_box(control).width
+  tab.finger_down(control, x, 8)
+  top = tab.bounding_box(control).y
+  wobbled = x + F64(rng.below(13) - 6)
+  tab.finger_move(control, wobbled, 8)
+  drop = if top < 200.0 { 120.0 } else { -120.0 }
+  tab.finger_move(control, wobbled + (1.4 * rng.float() - 0.7) * drop, 8.0 + drop)
+
+  // The other hand's thumb may land while the page is moving.
+  if rng.below(3) == 0 {
+    tab.finger_down(control, 5, 8, finger: 2)
+    tab.finger_up(finger: 2)
+  }
+
+  if rng.below(4) == 0 { tab.cancel_touch() } else { tab.finger_up() }
+  expect tab.bounding_box(control).y != top
+}
+
+const controls: List<Text> = [
+  "Boost of Rice", "Boost of Maize", "Boost of Cassava", "Pool Rice", "Volume of Rice",
+  "Remove Rice",
+]
+
+// There's a change to undo and one to redo. A change that was made and taken back would still show,
+// as the end of the other tab's Undo.
+test "no touch that scrolls changes the design, Undo or Redo, even for a moment" {
+  set_time_limit(120s)
+
+  var rng = random.new(each(0..2))
+  (tab, other) = (open_on_phone(), open_on_phone())
+  swiped = each(tab, other)
+  for volume in ["60", "80"] { enter(tab, "Volume, µL", volume) }
+  tab.click("Undo")
+  before = (tab.stored(:local, "plan"), swiped.screen())
+  for _ in 0..10 {
+    swipe_at_random(swiped, controls[rng.below(controls.size)], edit rng)
+    expect (tab.stored(:local, "plan"), swiped.screen()) == before
+  }
+
+  tab.click("Redo")
+  expect tab.value("Volume, µL") == "80"
+  for _ in 0..2 { tab.click("Undo") }
+  expect tab.value("Volume, µL") == "100" and tab.is_disabled("Undo")
+}
+
+test "nor does one change the yield, which a sideways drag does" {
+  set_time_limit(120s)
+
+  var rng = random.new(0)
+  tab = open_on_phone()
+  tab.click("Compare")
+  for _ in 0..4 {
+    swipe_at_random(tab, "Yield", edit rng)
+    expect tab.value("Yield") == "70" and tab.attribute("Yield", "aria-valuetext") == "70%"
+  }
+
+  tab.finger_down("Yield", 200, 8)
+  tab.finger_move("Yield", 0, 8)
+  tab.finger_up()
+  expect tab.is_visible("What if the run yields 0% of what's expected?")
 }
