@@ -17,10 +17,18 @@ var history = undo.History<Plan>.new(max_steps: 200)
 // The sample whose slider is being dragged. The whole drag is one step to undo.
 var dragged: Int? = none
 
+// A sample, and the boost that a finger has dragged it to. The touch may yet turn into a scroll, so
+// this is shown, but not saved.
+var previewed: (Int, Boost)? = none
+
 // After another tab has changed the plan, Undo here would erase its work.
 live store = storage.slot("plan", example.plan(), on.outside_change: forget_history())
 
-pub live plan: Plan = @store.value
+pub live plan: Plan = match @previewed {
+  some((id, boost)) => with_boost(@store.value, id, boost)
+  none => @store.value
+}
+
 pub live recipe = Recipe.of(@plan)
 pub live forecasts = forecast(@recipe, @plan.run)
 pub live summary = summarize(@plan, @forecasts)
@@ -35,6 +43,7 @@ fn forget_history() {
 }
 
 pub fn change(make_change: pure fn(edit Plan)) {
+  @previewed = none
   before = copy @plan
   @store.change(make_change)
   @dragged = none
@@ -42,13 +51,13 @@ pub fn change(make_change: pure fn(edit Plan)) {
 }
 
 pub fn undo_change() {
-  var current = copy @plan
+  var current = copy @store.value
   if @history.undo(edit current) { @store.set(current) }
   @dragged = none
 }
 
 pub fn redo_change() {
-  var current = copy @plan
+  var current = copy @store.value
   if @history.redo(edit current) { @store.set(current) }
   @dragged = none
 }
@@ -74,6 +83,21 @@ pub fn drag_boost(id: Int, boost: Boost) {
 }
 
 pub fn end_drag() { @dragged = none }
+
+fn with_boost(take plan: Plan, id: Int, boost: Boost) -> Plan {
+  update_sample(edit plan, id, sample => sample.boost = boost)
+  plan
+}
+
+pub fn preview_boost(id: Int, boost: Boost) { @previewed = (id, boost) }
+
+// The window hears this even if the slider has gone.
+task end_preview {
+  run while @previewed is not none
+
+  await Window.wait_for(["pointerup", "pointercancel"])
+  @previewed = none
+}
 
 // A sample that was kept out only by its old tag joins the pool if the new one is free.
 pub fn retag(id: Int, tag: Tag) {

@@ -20,7 +20,7 @@
 }
 
 /* The slider overhangs by half its thumb, so that the thumb's center is above the line. */
-.axis input { display: block; width: calc(100% + 1rem); max-width: none; margin: 0 -0.5rem; }
+.axis .slider { display: block; width: calc(100% + 1rem); max-width: none; margin: 0 -0.5rem; }
 
 .marks {
   display: flex;

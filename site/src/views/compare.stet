@@ -7,6 +7,7 @@ import ../state/saved
 import ./depth_table { DepthTable }
 import ./download { download_text }
 import ./format { bases, hue_of, listed }
+import ./slider { Slider }
 
 var percent: Yield = 70
 
@@ -82,13 +83,14 @@ view YieldSlider() {
       <div class="marks" aria-hidden="true">
         for mark in 0..=highest_yield by 20 { <span>"{mark}%"</span> }
       </div>
-      <input
-        type="range"
+      <Slider
+        class="slider"
         aria-label="Yield"
         aria-valuetext="{@percent}%"
-        min="0"
         max={highest_yield}
-        value={edit @percent}
+        position={@percent}
+        on.slide={@percent = value}
+        on.preview={@percent = value}
       />
     </div>
   </div>

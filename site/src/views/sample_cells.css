@@ -27,7 +27,7 @@ input:not([type]) {
 .name [type=checkbox]:checked { border-color: transparent; background-color: var(--sample); }
 
 .boost {
-  & input { flex: 1; width: 5.5rem; }
+  & .slider { flex: 1; width: 5.5rem; }
   & small { width: 2.4rem; color: var(--muted-foreground); text-align: end; }
   &.moved small { color: var(--foreground); font-weight: 600; }
 }
@@ -35,5 +35,5 @@ input:not([type]) {
 /* This is the width at which samples.css turns the rows into cards. */
 @media (max-width: 74.99rem) {
   input:not([type]):is(.number, .tag, .well) { width: 100%; }
-  .boost input { width: 0; }
+  .boost .slider { width: 0; }
 }

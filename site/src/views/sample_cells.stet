@@ -12,6 +12,7 @@ import ../state/bench
 import ./format { hue_of, percent }
 import ./gauge { Gauge, NoDepth }
 import ./number_field { NumberField }
+import ./slider { Slider }
 
 pub data Row {
   id: Int,
@@ -161,17 +162,16 @@ view BoostSlider(row: Row) {
   live stop: Int = boosts.count(boost => boost < row.boost)
 
   <span class="boost" class.moved={row.boost != 100}>
-    <input
-      type="range"
-      min="0"
+    <Slider
+      class="slider"
       max={boosts.size - 1}
       aria-label="Boost of {row.name}"
       aria-valuetext="{row.boost}%"
       disabled={row.share is none}
-      value={@stop}
-      on.input={bench.drag_boost(row.id, boosts[value])}
-      on.change={bench.end_drag()}
-      on.blur={bench.end_drag()}
+      position={@stop}
+      on.slide={bench.drag_boost(row.id, boosts[value])}
+      on.preview={bench.preview_boost(row.id, boosts[value])}
+      on.finish={bench.end_drag()}
     />
     <small aria-hidden="true">"{row.boost}%"</small>
   </span>

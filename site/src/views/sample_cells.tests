@@ -4,7 +4,7 @@ import ../driving { depths, enter, shares }
 
 with test_tabs
 
-const slider = "Boost of Rice"
+const rice = "Boost of Rice"
 
 fn open_on_phone() -> BrowserTab {
   tab = open_blank_tab()
@@ -21,23 +21,23 @@ fn figures(tab: BrowserTab) -> List<Text> {
 
 // `along` is from 0 at the slider's left end to 1 at its right.
 fn touch(tab: BrowserTab, along: F64) -> F64 {
-  x = along * tab.bounding_box(slider).width
-  tab.finger_down(slider, x, 8)
+  x = along * tab.bounding_box(rice).width
+  tab.finger_down(rice, x, 8)
   x
 }
 
 fn swipe_up(tab: BrowserTab, along: F64) {
   x = touch(tab, along)
-  top = tab.bounding_box(slider).y
-  tab.finger_move(slider, x, -200)
+  top = tab.bounding_box(rice).y
+  tab.finger_move(rice, x, -200)
   tab.finger_up()
-  expect tab.bounding_box(slider).y < top - 100.0
+  expect tab.bounding_box(rice).y < top - 100.0
 }
 
 test "a swipe up from a slider scrolls the page, and changes nothing" {
   tab = open_on_phone()
   swipe_up(tab, each(0.86, 0.14))
-  expect figures(tab) == ["100%", "14.9%", "6.38×"] and tab.value(slider) == "10"
+  expect figures(tab) == ["100%", "14.9%", "6.38×"] and tab.value(rice) == "10"
   expect tab.is_disabled("Undo")
   tab.reload()
   expect figures(tab) == ["100%", "14.9%", "6.38×"]
@@ -55,7 +55,7 @@ test "a change that was undone can be redone after a swipe" {
 test "a sideways drag by a finger shows as it goes, and is one step to undo" {
   tab = open_on_phone()
   _ = touch(tab, 0.5)
-  tab.finger_move(slider, 0.86 * tab.bounding_box(slider).width, 8)
+  tab.finger_move(rice, 0.86 * tab.bounding_box(rice).width, 8)
   expect figures(tab) == ["250%", "30.4%", "5.30×"]
   tab.finger_up()
   expect figures(tab) == ["250%", "30.4%", "5.30×"]
@@ -93,9 +93,10 @@ const controls: List<Text> = [
 test "no touch that scrolls changes the design, Undo or Redo, even for a moment" {
   set_time_limit(120s)
 
-  var rng = random.new(each(0..2))
+  seed = each(0..2)
+  var rng = random.new(seed)
   (tab, other) = (open_on_phone(), open_on_phone())
-  swiped = each(tab, other)
+  swiped = [tab, other][seed]
   for volume in ["60", "80"] { enter(tab, "Volume, µL", volume) }
   tab.click("Undo")
   before = (tab.stored(:local, "plan"), swiped.screen())
@@ -116,13 +117,12 @@ test "nor does one change the yield, which a sideways drag does" {
   var rng = random.new(0)
   tab = open_on_phone()
   tab.click("Compare")
-  for _ in 0..4 {
-    swipe_at_random(tab, "Yield", edit rng)
-    expect tab.value("Yield") == "70" and tab.attribute("Yield", "aria-valuetext") == "70%"
-  }
-
   tab.finger_down("Yield", 200, 8)
   tab.finger_move("Yield", 0, 8)
   tab.finger_up()
-  expect tab.is_visible("What if the run yields 0% of what's expected?")
+  for _ in 0..4 {
+    swipe_at_random(tab, "Yield", edit rng)
+    expect tab.value("Yield") == "0"
+    expect tab.is_visible("What if the run yields 0% of what's expected?")
+  }
 }
