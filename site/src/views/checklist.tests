@@ -2,7 +2,7 @@ import csv
 import random
 import test_tabs { BrowserTab, css, open_tab }
 import ../driving { depths, enter, fills, import_four, import_many, import_whole_plate, lines }
-import ../driving { set_on_design }
+import ../driving { save_as, set_on_design }
 
 with test_tabs
 
@@ -215,6 +215,77 @@ test "a pool's ticks outlast ticks on another pool" {
   tab.click(css(".part:nth-child(2) input"))
   tab.click("Undo")
   expect tab.texts(css(".done > b")) == ["3.20 µL"]
+}
+
+// Ticks the first step of each of the first `count` parts.
+fn tick(tab: BrowserTab, count: Int) {
+  for place in 1..=count {
+    tab.click(css(".part:nth-child({place}) .line:first-child input"))
+  }
+}
+
+fn clear_ticks_on(tab: BrowserTab) {
+  tab.click("Clear ticks")
+  tab.click("Clear")
+}
+
+// The first sentence of each.
+fn warnings(tab: BrowserTab) -> List<Text> {
+  tab.texts(css(".sheet .alert")).map(it => copy it.cut('.').0)
+}
+
+fn warning_of(count: Int) -> List<Text> {
+  if count == 0 {
+    []
+  } else {
+    ["The sheet has changed since you ticked {count.with_noun("step")}"]
+  }
+}
+
+test "a sheet whose ticks came back warns again when it's left, until a step is ticked" {
+  tab = open_sheet()
+  tick(tab, 3)
+  set_on_design(tab, "Concentration of Rice", "30")
+  expect warnings(tab) == ["The sheet has changed since you ticked 3 steps"]
+  clear_ticks_on(tab)
+  expect warnings(tab) == []
+  tab.click("Undo")
+  expect tab.is_visible("3 of 16 steps done") and warnings(tab) == []
+  set_on_design(tab, "Concentration of Rice", "40")
+  expect tab.is_visible("0 of 16 steps done") and warnings(tab) == warning_of(3)
+  set_on_design(tab, "Concentration of Rice", "45")
+  expect warnings(tab) == warning_of(3)
+  tab.reload()
+  tab.click("Bench sheet")
+  expect warnings(tab) == warning_of(3)
+  tick(tab, 1)
+  expect warnings(tab) == []
+}
+
+test "the warning counts the ticks of the sheet that was left, even if it wasn't looked at" {
+  tab = open_tab("/")
+  save_as(tab, "May")
+  tab.click("Bench sheet")
+  tick(tab, 3)
+  for label in ["Compare", "Open Wheat waits", "Bench sheet"] { tab.click(label) }
+  expect warnings(tab) == warning_of(3)
+  tick(tab, 9)
+  if each(false, true) { clear_ticks_on(tab) }
+  for label in ["Compare", "Open May"] { tab.click(label) }
+  if each(false, true) { tab.click("Bench sheet") }
+  set_on_design(tab, "Concentration of Rice", "30")
+  expect warnings(tab) == warning_of(3)
+}
+
+test "a sheet with no steps warns too" {
+  tab = open_sheet()
+  tick(tab, 3)
+  for label in ["Design", "New pool", "Bench sheet"] { tab.click(label) }
+  expect warnings(tab) == warning_of(3)
+  clear_ticks_on(tab)
+  expect warnings(tab) == []
+  tab.click("Undo")
+  expect tab.is_visible("3 of 16 steps done")
 }
 
 type Place = Int where 1 <= it <= 3
