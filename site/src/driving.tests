@@ -36,6 +36,19 @@ pub fn fills(tab: BrowserTab) -> List<Text> {
   found
 }
 
+// The first sentence of each warning about ticks.
+pub fn warnings(tab: BrowserTab) -> List<Text> {
+  tab.texts(css(".sheet .alert")).map(it => copy it.cut('.').0)
+}
+
+pub fn warning_of(count: Int) -> List<Text> {
+  if count == 0 {
+    []
+  } else {
+    ["The sheet has changed since you ticked {count.with_noun("step")}"]
+  }
+}
+
 pub fn save_as(tab: BrowserTab, name: Str) {
   tab.click("Save pool")
   enter(tab, "Save as", name)

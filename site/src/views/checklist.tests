@@ -2,7 +2,7 @@ import csv
 import random
 import test_tabs { BrowserTab, css, open_tab }
 import ../driving { depths, enter, fills, import_four, import_many, import_whole_plate, lines }
-import ../driving { save_as, set_on_design }
+import ../driving { save_as, set_on_design, warning_of, warnings }
 
 with test_tabs
 
@@ -227,19 +227,6 @@ fn tick(tab: BrowserTab, count: Int) {
 fn clear_ticks_on(tab: BrowserTab) {
   tab.click("Clear ticks")
   tab.click("Clear")
-}
-
-// The first sentence of each.
-fn warnings(tab: BrowserTab) -> List<Text> {
-  tab.texts(css(".sheet .alert")).map(it => copy it.cut('.').0)
-}
-
-fn warning_of(count: Int) -> List<Text> {
-  if count == 0 {
-    []
-  } else {
-    ["The sheet has changed since you ticked {count.with_noun("step")}"]
-  }
 }
 
 test "a sheet whose ticks came back warns again when it's left, until a step is ticked" {
