@@ -87,6 +87,7 @@ test/print.mjs prints sheets of up to 384 samples to PDF, on A4 and US Letter, a
 - Buffer aims for the pool's concentration, and lets its volume drift. If the concentration is more than 5% off, the page says so.
 - A warning about more than five samples or pairs names four, and an import lists its first five problems. **Show all** opens either to its whole list, and it prints as it's shown.
 - Ticks on the bench sheet count only for the samples, volumes and tubes that they were made on, and each sheet keeps its own until they're cleared. A renamed sample is the same one. One that's added or imported again is a new one.
+- When the design goes from a sheet that has ticks to one that has none, even one with no steps, the bench sheet warns, and counts the ticks of the sheet that was left. That lasts through changes and reloads, until a step is ticked, Clear ticks is confirmed, or a sheet with ticks is back. A slider's whole drag is one change, so a sheet that it only passes doesn't count.
 - A finger sets a boost when it's lifted, by a tap or a sideways drag, and until then the figures only show what that would give. A touch that scrolls or is interrupted changes nothing. Scrolling leaves the yield under Compare alone too. This is tested in Chromium's touch emulation, and not on a real phone.
 - On the bench sheet, the undo and redo keys change nothing, and a message says to click a step to untick it. The Undo and Redo buttons work on every screen, and change the design, never a tick.
 - If the browser refuses to save a pool, it's listed until the page is reloaded, but the design counts as not saved.

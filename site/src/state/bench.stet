@@ -11,6 +11,7 @@ import ../rules/roster { Roster, Sample }
 import ../rules/summary { summarize }
 import ../rules/tags { Tag }
 import ../rules/units { Boost }
+import ./ticks
 
 var history = undo.History<Plan>.new(max_steps: 200)
 
@@ -42,24 +43,30 @@ fn forget_history() {
   @dragged = none
 }
 
-pub fn change(make_change: pure fn(edit Plan)) {
+// This comes before each change to the plan. A whole drag is one change.
+fn begin_change() {
+  @dragged = none
   @previewed = none
+  ticks.leave_sheet()
+}
+
+pub fn change(make_change: pure fn(edit Plan)) {
+  begin_change()
   before = copy @plan
   @store.change(make_change)
-  @dragged = none
   if @plan != before { @history.record(before) }
 }
 
 pub fn undo_change() {
-  var current = copy @store.value
+  begin_change()
+  var current = copy @plan
   if @history.undo(edit current) { @store.set(current) }
-  @dragged = none
 }
 
 pub fn redo_change() {
-  var current = copy @store.value
+  begin_change()
+  var current = copy @plan
   if @history.redo(edit current) { @store.set(current) }
-  @dragged = none
 }
 
 // Another tab may have removed the sample, and then nothing happens.

@@ -7,7 +7,7 @@ import ./bench
 
 // Ticks count only for the sheet that they were made on. On another, they would say that a volume
 // had been pipetted when it hadn't. `signature` and `numbers` are for the last sheet that was
-// ticked, and `earlier` has the others' numbers.
+// ticked, cleared or left with ticks, and `earlier` has the others' numbers.
 data Ticks { signature: Text = "", numbers: List<Int> = [], earlier: Map<Text, List<Int>> = Map() }
 Ticks is Json
 
@@ -39,6 +39,15 @@ fn change(make_change: pure fn(edit List<Int>)) {
     it.turn_to(shown)
     make_change(edit it.numbers)
   })
+}
+
+// If the sheet has ticks, they're the ones to warn of once the design has changed.
+pub fn leave_sheet() {
+  // A long sheet takes a while to work out, so that's left until there's one that it could be.
+  if @store.value.earlier.is_empty() { return }
+  if @signature != @store.value.signature and not @done.is_empty() {
+    change(_ => {})
+  }
 }
 
 pub fn set_done(number: Int, is_done: Bool) {

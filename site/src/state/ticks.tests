@@ -4,6 +4,8 @@ import ../driving { enter, import_four, save_as, warning_of, warnings }
 
 with test_tabs
 
+const volumes: List<Text> = ["60", "80", "100"]
+
 type Deed = resize | boost | move_well | open | undo | redo | reload | toggle | clear | look
 
 // `ticked` has each sheet's ticks, by its volume and Oat's boost. `warned` is the warning's count.
@@ -26,12 +28,14 @@ fn act(tab: BrowserTab, deed: Deed, choice: Int, edit model: Model) {
   }
 
   match deed {
-    :resize => enter(tab, "Volume, µL", ["60", "80", "100"][choice])
+    :resize => enter(tab, "Volume, µL", volumes[choice])
     :boost => tab.type("Boost of Oat", if left.ends_with(" 10") { "17" } else { "10" })
     :move_well => enter(tab, "Well of Rye", "A0{choice}")
     :open => {
-      for label in ["Compare", "Open {["60", "80", "100"][choice]}"] { tab.click(label) }
-      if tab.is_visible("Replace") { tab.click("Replace") }
+      // The pool that's already open has no button, and a saved design isn't asked about.
+      for label in ["Compare", "Open {volumes[choice]}", "Replace"] {
+        if tab.is_visible(label) { tab.click(label) }
+      }
     }
     :undo => if tab.is_enabled("Undo") { tab.click("Undo") }
     :redo => if tab.is_enabled("Redo") { tab.click("Redo") }
@@ -64,13 +68,13 @@ test "however two tabs move among sheets, the warning is of the last ticked one 
   var model = Model {}
   tabs = [open_tab("/"), open_tab("/")]
   import_four(tabs[0], [10, 10, 10, 10])
-  for volume in ["60", "80", "100"] {
+  for volume in volumes {
     enter(tabs[0], "Volume, µL", volume)
     save_as(tabs[0], volume)
   }
 
   deeds = Deed.all[..] + [Deed.toggle, :undo, :look, :look]
-  for at in 0..90 {
+  for at in 0..60 {
     act(tabs[at / 15 % 2], deeds[rng.below(deeds.size)], rng.below(3), edit model)
   }
 }

@@ -14,7 +14,9 @@ pub view Checklist() {
   <section class="panel sheet">
     <Heading/>
     <Notices/>
+    <ChangeWarning/>
     if bench.recipe.portions.is_empty() {
+      if ticks.outdated_count > 0 { <p class="screen-only"><ClearButton/></p> }
       <p class="empty">
         "There's nothing to pipette yet. Put some samples in the pool, under Design."
       </p>
@@ -71,13 +73,26 @@ action clear_ticks() {
   if await dialog.confirm("Clear this sheet's ticks?", accept: "Clear") { ticks.clear() }
 }
 
-view Progress() {
+view ChangeWarning() {
   if ticks.outdated_count > 0 {
     <p class="alert warning screen-only" role="alert">
       "The sheet has changed since you ticked {ticks.outdated_count.with_noun("step")}. "
       "If you're partway through that pool, go back to it with the Undo or Redo button, and the ticks will come back."
     </p>
   }
+}
+
+view ClearButton() {
+  <button
+    class="ghost small"
+    disabled={ticks.done.size + ticks.outdated_count == 0}
+    on.click={clear_ticks()}
+  >
+    "Clear ticks"
+  </button>
+}
+
+view Progress() {
   <div class="progress screen-only">
     <progress
       aria-label="Steps done"
@@ -87,13 +102,7 @@ view Progress() {
     <span role="status">
       "{ticks.done.size} of {ticks.sheet.line_count.with_noun("step")} done"
     </span>
-    <button
-      class="ghost small"
-      disabled={ticks.done.size + ticks.outdated_count == 0}
-      on.click={clear_ticks()}
-    >
-      "Clear ticks"
-    </button>
+    <ClearButton/>
   </div>
 }
 
