@@ -1,5 +1,5 @@
 import test_tabs { BrowserTab, css, open_tab, wait }
-import ../driving { depths, save_as }
+import ../driving { depths, enter, save_as }
 
 with test_tabs
 
@@ -18,6 +18,34 @@ test "a save that the browser refuses isn't said to have worked" {
   tab.set_storage_full(true)
   save_as(tab, "June")
   expect not tab.is_visible("Saved “June”.")
+}
+
+// Stet has a notice of its own, beside the toasts.
+fn dismiss_all(tab: BrowserTab) {
+  while tab.count(css(".toast")) > 0 { tab.click(css(".toast:first-of-type [aria-label=Dismiss]")) }
+  if tab.is_visible("Dismiss") { tab.click("Dismiss") }
+}
+
+test "each refused save says so, with its pool's name, until that's dismissed" {
+  tab = open_tab("/")
+  tab.set_storage_full(true)
+  save_as(tab, "One")
+  expect tab.is_visible("“One” couldn't be saved on this device.")
+  dismiss_all(tab)
+  enter(tab, "Concentration of Rice", "50")
+  save_as(tab, "Next")
+  wait(1m)
+  expect tab.texts(css(".toast")) == ["“Next” couldn't be saved on this device."]
+  tab.click("Compare")
+  expect tab.texts(css(".lane h3"))[3..] == ["One", "Next"]
+
+  tab.set_storage_full(false)
+  tab.click("Design")
+  save_as(tab, "Next")
+  expect tab.is_visible("Saved “Next”.")
+  tab.reload()
+  tab.click("Compare")
+  expect tab.texts(css(".lane h3")).has("Next")
 }
 
 test "a new pool asks before it drops unsaved work, keeps the settings, and can be undone" {
