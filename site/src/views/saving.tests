@@ -1,3 +1,4 @@
+import random
 import test_tabs { BrowserTab, css, open_tab, wait }
 import ../driving { depths, enter, save_as }
 
@@ -106,4 +107,51 @@ test "a new pool asks first whenever the design wouldn't be there after a reload
   is_kept = tab.texts(css(".lane h3")).has("June") and not tab.is_visible("Not saved")
   expect did_ask or is_kept
   if not is_full { expect did_ask != is_kept }
+}
+
+type Keeping = save_new | save_again | save_changed | bring_back
+
+// Gives the name of the pool that's to be kept.
+fn keep(tab: BrowserTab, step: Keeping, at: Int) -> Text {
+  name = if step == :save_new { "Pool {at}" } else { "May" }
+  if step == :bring_back {
+    tab.click("Bring it back")
+  } else {
+    if step == :save_changed { enter(tab, "Concentration of Rice", "{50 + at}") }
+    save_as(tab, name)
+  }
+
+  name
+}
+
+// The other tab has only what was really stored.
+test "whatever came before, a pool is either stored or said not to be" {
+  set_time_limit(120s)
+
+  var rng = random.new(each(0..3))
+  (tab, other) = (open_tab("/"), open_tab("/"))
+  save_as(tab, "May")
+  other.click("Compare")
+  for at in 0..12 {
+    (step, is_full) = (Keeping.all[rng.below(4)], rng.below(3) > 0)
+    dismiss_all(tab)
+    if step == :bring_back {
+      for label in ["Compare", "Delete May", "Design"] { tab.click(label) }
+    }
+
+    tab.set_storage_full(is_full)
+    name = keep(tab, step, at)
+    tab.set_storage_full(false)
+    expect tab.is_visible("Saved “{name}”.") == (not is_full and step != :bring_back)
+    wait(1m)
+    if is_full {
+      expect tab.texts(css(".toast")) == ["“{name}” couldn't be saved on this device."]
+    } else {
+      expect tab.count(css(".toast")) == 0 and other.is_visible("Delete {name}")
+    }
+
+    tab.click("Compare")
+    expect tab.is_visible("Delete {name}")
+    tab.click("Design")
+  }
 }
