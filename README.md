@@ -90,7 +90,7 @@ test/print.mjs prints sheets of up to 384 samples to PDF, on A4 and US Letter, a
 - When the design goes from a sheet that has ticks to one that has none, even one with no steps, the bench sheet warns, and counts the ticks of the sheet that was left. That lasts through changes and reloads, until a step is ticked, Clear ticks is confirmed, or a sheet with ticks is back. A slider's whole drag is one change, so a sheet that it only passes doesn't count.
 - A finger sets a boost when it's lifted, by a tap or a sideways drag, and until then the figures only show what that would give. A touch that scrolls or is interrupted changes nothing. Scrolling leaves the yield under Compare alone too. This is tested in Chromium's touch emulation, and not on a real phone.
 - On the bench sheet, the undo and redo keys change nothing, and a message says to click a step to untick it. The Undo and Redo buttons work on every screen, and change the design, never a tick.
-- If the browser refuses to save a pool, it's listed until the page is reloaded, but the design counts as not saved.
+- Each time that the browser refuses to save a pool, or to bring one back, a message names it, and stays until it's dismissed. The pool is listed until the page is reloaded, but the design counts as not saved.
 - Compare says how many saved pools can't be read, and can download their stored text or, after asking, discard them. Until then they're kept, through saves, deletions and reloads. If the stored text isn't a list of pools at all, as when it's cut short, it counts as one. A pool that becomes readable again is listed, with "(restored)" after its name if that's taken.
 - A saved pool keeps what was entered, including its own run, and its volumes are worked out afresh. Samples are matched between pools by name and tag.
 - An import needs headings, with a unit for the concentration and the genome size, and takes all its lines or none. A line has to have just as many cells as the line of headings, counting blank ones, unless it has nothing in any cell, and then it's skipped. **A line that has gained one cell and lost another has the right number, and may be read into the wrong columns.** Numbers are kept to two places. One such as 16,000 is refused, since it could be read two ways, and so is 16.000 if it's in Mb or bp, or the list has decimal commas. "In pool" takes yes, y, true or 1, and no, n, false or 0, and a blank means yes. ng/µL is converted at 660 g/mol for a base pair.

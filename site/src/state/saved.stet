@@ -14,11 +14,16 @@ pub live shelf: Shelf = @store.value
 // After a save that the browser refused, the shelf has pools that won't outlast a reload.
 pub live has_current = not @store.has_failed and @shelf.plans.has(bench.plan)
 
+// The slot's own notice names no pool, and isn't shown again once it has been dismissed.
+fn report_refusal(name: Str) {
+  toasts.show("“{name}” couldn't be saved on this device.", kind: :error, duration: 0s)
+}
+
 pub fn save_as(name: Str) {
   bench.change(it => it.name = name)
   plan = copy bench.plan
   @store.change(it => it.save(plan))
-  if not @store.has_failed { toasts.show("Saved “{name}”.", kind: :success) }
+  if @store.has_failed { report_refusal(name) } else { toasts.show("Saved “{name}”.", kind: :success) }
 }
 
 // Undo brings the old design back, but only until the page is closed, so this asks first.
@@ -40,6 +45,7 @@ pub action delete(name: Text) {
   (at, plan) = @store.change(it => it.remove(name)) else return
   if await toasts.show_with_button("Deleted “{name}”.", "Bring it back") {
     @store.change(it => it.restore(at, plan))
+    if @store.has_failed { report_refusal(name) }
   }
 }
 

@@ -1,6 +1,8 @@
 import random
 import test_tabs { BrowserTab, css, open_tab, wait }
 import ../driving { depths, enter, save_as }
+import ../rules/shelf { read_shelf }
+import ./format { tidy }
 
 with test_tabs
 
@@ -36,7 +38,7 @@ test "each refused save says so, with its pool's name, until that's dismissed" {
   enter(tab, "Concentration of Rice", "50")
   save_as(tab, "Next")
   wait(1m)
-  expect tab.texts(css(".toast")) == ["“Next” couldn't be saved on this device."]
+  expect tab.texts(css(".toast")) == ["“Next” couldn't be saved on this device. ×"]
   tab.click("Compare")
   expect tab.texts(css(".lane h3"))[3..] == ["One", "Next"]
 
@@ -132,6 +134,7 @@ test "whatever came before, a pool is either stored or said not to be" {
   (tab, other) = (open_tab("/"), open_tab("/"))
   save_as(tab, "May")
   other.click("Compare")
+  var is_refused = false
   for at in 0..12 {
     (step, is_full) = (Keeping.all[rng.below(4)], rng.below(3) > 0)
     dismiss_all(tab)
@@ -142,12 +145,18 @@ test "whatever came before, a pool is either stored or said not to be" {
     tab.set_storage_full(is_full)
     name = keep(tab, step, at)
     tab.set_storage_full(false)
-    expect tab.is_visible("Saved “{name}”.") == (not is_full and step != :bring_back)
+
+    // Saving just what's stored already takes no room.
+    is_refused = is_full and (is_refused or step != :save_again)
+    expect tab.is_visible("Saved “{name}”.") == (not is_refused and step != :bring_back)
     wait(1m)
-    if is_full {
-      expect tab.texts(css(".toast")) == ["“{name}” couldn't be saved on this device."]
+    if is_refused {
+      expect tab.texts(css(".toast")) == ["“{name}” couldn't be saved on this device. ×"]
     } else {
       expect tab.count(css(".toast")) == 0 and other.is_visible("Delete {name}")
+      stored = read_shelf(tab.stored(:local, "pools") else "") else panic("it's never none")
+      pool = stored.plans.first_where(it => it.name == name) else panic("it's listed")
+      expect tidy(pool.roster.samples[1].concentration) == tab.value("Concentration of Rice")
     }
 
     tab.click("Compare")
