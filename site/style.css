@@ -63,6 +63,9 @@ h2 { font-family: var(--font-heading); font-size: 1.35rem; }
 .panel tr:not(:hover) { --row-background: var(--card); }
 .panel th { background: var(--card); }
 
+/* Stet's own notice would cover a toast in a narrow window. */
+body:has(#notices > *) .toasts { --toasts-inset: auto 1rem 5rem auto; }
+
 @media print {
   html, body { background: none; }
   main { padding: 0; }

@@ -51,6 +51,19 @@ test "each refused save says so, with its pool's name, until that's dismissed" {
   expect tab.texts(css(".lane h3")).has("Next")
 }
 
+test "Stet's own notice doesn't cover that message, and neither is printed" {
+  tab = open_tab("/")
+  tab.set_storage_full(true)
+  save_as(tab, "One")
+  for width in [320, 390, 820, 1280] {
+    tab.resize(width, 800)
+    expect not tab.bounding_box(css(".toast")).overlaps(tab.bounding_box(css("#notices")))
+  }
+
+  tab.set_printing(true)
+  expect not tab.is_visible(css(".toast, #notices"))
+}
+
 test "a new pool asks before it drops unsaved work, keeps the settings, and can be undone" {
   tab = open_tab("/")
   tab.type("Machine", "MiSeq v3, 2×300")
