@@ -1,5 +1,7 @@
 .import { width: 42rem; max-width: calc(100vw - 2rem); }
 
+.preview { overflow-wrap: anywhere; }
+
 textarea {
   width: 100%;
   height: 12rem;

@@ -162,6 +162,12 @@ test "both indexes are read, and the preview names the columns that it ignores" 
   expect depths(tab) == ["510.00×", "510.00×"] and tab.value("Tag of Oat") == "ATTACTCG+TATAGCCT"
 }
 
+test "a long heading that's ignored fits a phone" {
+  tab = open_with(two_indexes.replace("Note", "Freezer_shelf_".repeat(6)))
+  tab.resize(360, 800)
+  expect preview(tab).size == 2 and not tab.overflows_horizontally(css("dialog"))
+}
+
 fn oat_with(heading: Str, volume: Str) -> Text {
   "{headings.replace("Volume", heading)}\nOat,A1,10,{volume},100,2"
 }
