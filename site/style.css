@@ -63,8 +63,8 @@ h2 { font-family: var(--font-heading); font-size: 1.35rem; }
 .panel tr:not(:hover) { --row-background: var(--card); }
 .panel th { background: var(--card); }
 
-/* Stet's own notice would cover a toast in a narrow window. */
-body:has(#notices > *) .toasts { --toasts-inset: auto 1rem 5rem auto; }
+/* A refused save can bring Stet's own notice too, which would cover its toast in a narrow window. */
+.toasts:has([data-kind=error]) { --toasts-inset: auto 1rem 5rem auto; }
 
 @media print {
   html, body { background: none; }
