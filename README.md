@@ -64,7 +64,7 @@ These rules are proved for every input, except where one says that a part is onl
 17. **A step's fills add up to exactly its volume, and none is more than the maximum.** Every kind of step has fills just when it's larger than the maximum, and they're those [described above](#steps-that-are-larger-than-the-pipette), with equal ones counted together. Each row of the CSV has its own step's. Writing them as "4 × 20.00 + 8.40" is only tested.
 18. **The maximum changes no step's volume, and no depth.** That it changes no tick is only tested. That it's at least five times the minimum and the increment is checked whenever a pipette is made or read, and turning an entry down is only tested.
 
-The rest is only tested: converting ng/µL, the CSV's quoting, the steps' notes, that a dilution is needed and is the mildest, the share in percent, the bases wanted, the other warnings, that a well changes no volume, depth or tick, matching samples between pools, ticks, the rest of saving, undo, and exporting.
+The rest is only tested: converting ng/µL, the CSV's quoting, the steps' notes, that a dilution is needed and is the mildest, the share in percent, the bases wanted, the other warnings, that a well changes no volume, depth or tick, matching samples between pools, ticks and the warning about them, printing, touch, the rest of saving, undo, and exporting.
 
 One test follows the downloaded CSV of generated plans, with sub-pools off and on, on a plain model of the bench, which knows a tube only by its name. It compares what reaches the pool, and what's left over, with what the sheet says, and adds up each step's fills. Page tests read the figures, steps and drawings back, and compare them with that download and with answers that were worked out separately.
 
@@ -100,7 +100,7 @@ test/print.mjs prints sheets of up to 384 samples to PDF, on A4 and US Letter, a
 
 ## The code
 
-In site/src, rules/ has the arithmetic and its claims, with the longer proofs' lemmas in rules/proofs/. text/ reads and writes text, and has the bench sheet's claims. state/ has what's saved, and views/ draws it.
+In site/src, rules/ has the arithmetic and its claims, with the longer proofs' lemmas in rules/proofs/. text/ reads and writes text, and has the bench sheet's claims. state/ has what's saved, and views/ draws it. test/ has the script that prints, which needs node and Chromium.
 
 The page uses Stet's look, data_table, dialog, toasts, tabs, tooltips, shortcuts, combobox, uploads, icons and undo. It leaves these:
 
