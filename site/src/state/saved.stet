@@ -23,7 +23,11 @@ pub fn save_as(name: Str) {
   bench.change(it => it.name = name)
   plan = copy bench.plan
   @store.change(it => it.save(plan))
-  if @store.has_failed { report_refusal(name) } else { toasts.show("Saved “{name}”.", kind: :success) }
+  if @store.has_failed {
+    report_refusal(name)
+  } else {
+    toasts.show("Saved “{name}”.", kind: :success)
+  }
 }
 
 // Undo brings the old design back, but only until the page is closed, so this asks first.
