@@ -1,5 +1,6 @@
 import test_tabs { css, open_tab }
-import ./driving { enter, fills, import_four, lines, save_as, set_on_design }
+import ./driving { enter, fills, import_four, lines, notices, pool_titles, save_as, scores }
+import ./driving { set_on_design, ticked_volumes }
 
 with test_tabs
 
@@ -85,8 +86,8 @@ test "pools that were saved with clashing pairs are kept, with the later sample 
   expect tab.count(css(".alert")) == 0
   expect tab.texts(css(".depth")) == ["102.00×", "Same tag as Oat"]
   tab.click("Compare")
-  expect tab.texts(css(".lane h3")) == ["Current design", "June"]
-  expect tab.texts(css(".score b")) == ["1 of 1", "1 of 1"]
+  expect pool_titles(tab) == ["Current design", "June"]
+  expect scores(tab) == ["1 of 1", "1 of 1"]
 
   tab.store(:local, "plan", first_release_plan.replace("ATTACTCGAT+TATAGCCTGT", "attactcg"))
   tab.reload()
@@ -114,8 +115,8 @@ test "pools that were saved with one tag under two names are kept, with the late
   expect tab.count(css(".alert")) == 0
   expect tab.texts(css(".depth")) == ["102.00×", "Same tag as Oat"]
   tab.click("Compare")
-  expect tab.count(css(".alert")) == 0 and tab.texts(css(".lane h3")) == ["May", "June"]
-  expect tab.texts(css(".score b")) == ["1 of 1", "2 of 2"]
+  expect tab.count(css(".alert")) == 0 and pool_titles(tab) == ["May", "June"]
+  expect scores(tab) == ["1 of 1", "2 of 2"]
 }
 
 // A plan as the release before sub-pools and wells saved it, and its ticks.
@@ -146,7 +147,7 @@ test "what was saved before sub-pools opens as it was, beside a pool that uses t
   tab.reload()
   expect not tab.is_checked("Use sub-pools") and tab.value("Well of Oat") == ""
   tab.click("Bench sheet")
-  expect tab.is_visible("1 of 11 steps done") and tab.texts(css(".done > b")) == ["2.00 µL"]
+  expect tab.is_visible("1 of 11 steps done") and ticked_volumes(tab) == ["2.00 µL"]
 
   for label in ["Design", "Use sub-pools"] { tab.click(label) }
   enter(tab, "Well of Oat", "A01")
@@ -183,7 +184,7 @@ test "what was saved before the maximum opens with none, and one is saved like a
   tab.reload()
   expect tab.value("Maximum, µL") == ""
   tab.click("Bench sheet")
-  expect tab.is_visible("1 of 9 steps done") and tab.texts(css(".done > b")) == ["88.40 µL"]
+  expect tab.is_visible("1 of 9 steps done") and ticked_volumes(tab) == ["88.40 µL"]
   set_on_design(tab, "Maximum, µL", "20")
   expect tab.is_visible("1 of 9 steps done") and fills(tab) == ["1: 4 × 20.00 + 8.40"]
 
@@ -212,7 +213,7 @@ test "a saved tag that would now be refused is kept, with a warning until it's m
   tab = open_tab("/")
   tab.store(:local, "plan", first_release_plan.replace("ATTACTCGAT+TATAGCCTGT", "GGCTCTGA+N/A"))
   tab.reload()
-  expect tab.texts(css(".concerns b")) == ["A tag that can't be checked against the others: Rye."]
+  expect notices(tab) == ["A tag that can't be checked against the others: Rye."]
   enter(tab, "Tag of Rye", "GGCTCTGA+none")
   expect tab.value("Tag of Rye") == "GGCTCTGA+N/A"
   enter(tab, "Tag of Rye", "GGCTCTGA")

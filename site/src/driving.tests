@@ -1,5 +1,12 @@
-// Steps that the page tests share.
-import test_tabs { BrowserTab, css }
+// What the page tests share: first the steps that they take, and then how they read the page.
+import csv
+import test_tabs { BrowserTab, css, open_tab, wait }
+
+pub fn open_sheet() -> BrowserTab {
+  tab = open_tab("/")
+  tab.click("Bench sheet")
+  tab
+}
 
 // Types into a field, and leaves it as a person would.
 pub fn enter(tab: BrowserTab, label: Str, text: Str) {
@@ -13,52 +20,27 @@ pub fn set_on_design(tab: BrowserTab, label: Str, text: Str) {
   tab.click("Bench sheet")
 }
 
-pub fn depths(tab: BrowserTab) -> List<Text> { tab.texts(css(".samples .depth")) }
-
-pub fn shares(tab: BrowserTab) -> List<Text> { tab.texts(css(".samples .share")) }
-
-// Each step of the bench sheet, with single spaces between its words.
-pub fn lines(tab: BrowserTab) -> List<Text> {
-  tab.texts(css(".line")).map(line => line.words().list().join(" "))
-}
-
-// Each step that shows fills, by its number, as in "1: 2 × 20.00 + 17.00".
-pub fn fills(tab: BrowserTab) -> List<Text> {
-  shown = tab.texts(css(".line .fills"))
-  var found = List<Text>()
-  for at, line in lines(tab) {
-    if shown.get(found.size) is some(text) and line.ends_with(" {text}") {
-      found.push("{at + 1}: {text}")
-    }
-  }
-
-  expect found.size == shown.size
-  found
-}
-
-// The first sentence of each warning about ticks.
-pub fn warnings(tab: BrowserTab) -> List<Text> {
-  tab.texts(css(".sheet .alert")).map(it => copy it.cut('.').0)
-}
-
-pub fn warning_of(count: Int) -> List<Text> {
-  if count == 0 {
-    []
-  } else {
-    ["The sheet has changed since you ticked {count.with_noun("step")}"]
-  }
-}
-
 pub fn save_as(tab: BrowserTab, name: Str) {
   tab.click("Save pool")
   enter(tab, "Save as", name)
 }
 
-// Replaces the samples. A line has a name, a tag, nM, µL, a genome's Mb and a wanted depth.
-pub fn import_lines(tab: BrowserTab, lines: [Text]) {
+// Leaves the import's preview open.
+pub fn paste_list(tab: BrowserTab, list: Str) {
   tab.click("Import")
-  tab.paste("List of samples", "Sample,Tag,nM,Volume,Genome (Mb),Depth\n{lines.join("\n")}")
+  tab.paste("List of samples", list)
+}
+
+pub fn import_list(tab: BrowserTab, list: Str) {
+  paste_list(tab, list)
   tab.click("Replace all")
+}
+
+pub const headings = "Sample,Tag,nM,Volume,Genome (Mb),Depth"
+
+// Replaces the samples. Each line has a cell for each of `headings`.
+pub fn import_lines(tab: BrowserTab, lines: [Text]) {
+  import_list(tab, "{headings}\n{lines.join("\n")}")
 }
 
 // Replaces the samples with `count` varied ones, whose tags all differ.
@@ -88,4 +70,81 @@ pub fn import_whole_plate(tab: BrowserTab, count: Size = 96) {
     tab,
     List.filled_by(count, at => "Line {at + 1},UDI-{at + 1},{10 + (at + 1) % 31},20,100,2"),
   )
+}
+
+// Opens the design of those four, with sub-pools on.
+pub fn open_with_sub_pools(nanomolar: [Int]) -> BrowserTab {
+  tab = open_tab("/")
+  import_four(tab, nanomolar)
+  tab.click("Use sub-pools")
+  tab
+}
+
+// The four figures at the top of the design.
+pub fn figures(tab: BrowserTab) -> List<Text> { tab.texts(css(".figures dd")) }
+
+pub fn depths(tab: BrowserTab) -> List<Text> { tab.texts(css(".samples .depth")) }
+
+pub fn shares(tab: BrowserTab) -> List<Text> { tab.texts(css(".samples .share")) }
+
+// The first sentence of each warning in the Notices view.
+pub fn notices(tab: BrowserTab) -> List<Text> { tab.texts(css(".concerns b")) }
+
+// The bench sheet's steps, or those that `selector` picks, with single spaces between their words.
+pub fn lines(tab: BrowserTab, selector: Str = ".line") -> List<Text> {
+  tab.texts(css(selector)).map(line => line.words().list().join(" "))
+}
+
+// Each step that shows fills, by its number, as in "1: 2 × 20.00 + 17.00".
+pub fn fills(tab: BrowserTab) -> List<Text> {
+  shown = tab.texts(css(".line .fills"))
+  var found = List<Text>()
+  for at, line in lines(tab) {
+    if shown.get(found.size) is some(text) and line.ends_with(" {text}") {
+      found.push("{at + 1}: {text}")
+    }
+  }
+
+  expect found.size == shown.size
+  found
+}
+
+pub fn ticked_volumes(tab: BrowserTab) -> List<Text> { tab.texts(css(".done > b")) }
+
+// The first sentence of each warning about ticks.
+pub fn tick_warnings(tab: BrowserTab) -> List<Text> {
+  tab.texts(css(".sheet .alert")).map(it => copy it.cut('.').0)
+}
+
+pub fn warning_of(count: Int) -> List<Text> {
+  if count == 0 {
+    []
+  } else {
+    ["The sheet has changed since you ticked {count.with_noun("step")}"]
+  }
+}
+
+pub fn clear_ticks_on(tab: BrowserTab) {
+  tab.click("Clear ticks")
+  tab.click("Clear")
+}
+
+// The pools under Compare, and then how many samples are deep enough in each.
+pub fn pool_titles(tab: BrowserTab) -> List<Text> { tab.texts(css(".lane h3")) }
+
+pub fn scores(tab: BrowserTab) -> List<Text> { tab.texts(css(".score b")) }
+
+// Clicks a button, and gives the text of the one file that it downloads.
+pub fn download_by(tab: BrowserTab, label: Str) -> Text {
+  // A browser drops any download after the tenth in a second.
+  wait(1s)
+  count = tab.downloads().size
+  tab.click(label)
+  expect tab.downloads().size == count + 1
+  tab.downloads()[count].body.utf8_lossy()
+}
+
+// The steps' CSV, with its headings.
+pub fn download_steps(tab: BrowserTab) -> List<List<Text>> {
+  csv.rows(download_by(tab, "Download CSV"), ',')
 }

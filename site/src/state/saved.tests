@@ -1,22 +1,20 @@
 import random
 import test_tabs { BrowserTab, css, open_tab, wait }
-import ../driving
+import ../driving { download_by, pool_titles }
 
 with test_tabs
 
+// Goes to Compare, and gives the pools there that are saved.
 fn listed_pools(tab: BrowserTab) -> List<Text> {
   tab.click("Compare")
-  tab.texts(css(".lane h3")).filter(it => it != "Current design")
+  pool_titles(tab).filter(it => it != "Current design")
 }
 
-fn notices(tab: BrowserTab) -> List<Text> { tab.texts(css(".unreadable p")) }
+fn unreadable_alerts(tab: BrowserTab) -> List<Text> { tab.texts(css(".unreadable p")) }
 
 fn stored_text(tab: BrowserTab) -> Text { tab.stored(:local, "pools") else panic("one was saved") }
 
-fn download(tab: BrowserTab) -> Text {
-  tab.click("Download the stored text")
-  (tab.downloads().last() else panic("it was downloaded")).body.utf8_lossy()
-}
+fn download(tab: BrowserTab) -> Text { download_by(tab, "Download the stored text") }
 
 test "one pool that can't be read hides no other, and is kept until it's discarded" {
   tab = open_tab("/")
@@ -26,23 +24,23 @@ test "one pool that can't be read hides no other, and is kept until it's discard
   tab.store(:local, "pools", "{before}\"June\"{damaged}")
   tab.reload()
   expect listed_pools(tab) == ["Rare plants first", "Wheat waits", "May"]
-  expect notices(tab) == ["1 saved pool can't be read."] and tab.count(css(".alert")) == 1
+  expect unreadable_alerts(tab) == ["1 saved pool can't be read."] and tab.count(css(".alert")) == 1
 
   tab.click("Design")
   driving.save_as(tab, "July")
   tab.reload()
   all_four: List<Text> = ["Rare plants first", "Wheat waits", "May", "July"]
-  expect listed_pools(tab) == all_four and notices(tab) == ["1 saved pool can't be read."]
+  expect listed_pools(tab) == all_four and unreadable_alerts(tab) == ["1 saved pool can't be read."]
   expect download(tab) == "\{\"name\":\"June\"{damaged.strip_suffix("]}") else ""}"
 
   tab.click("Discard…")
   tab.click("Cancel")
-  expect notices(tab).size == 1
+  expect unreadable_alerts(tab).size == 1
   tab.click("Discard…")
   tab.click("Discard")
-  expect listed_pools(tab) == all_four and notices(tab) == []
+  expect listed_pools(tab) == all_four and unreadable_alerts(tab) == []
   tab.reload()
-  expect listed_pools(tab) == all_four and notices(tab) == []
+  expect listed_pools(tab) == all_four and unreadable_alerts(tab) == []
   tab.click("Open May")
   expect tab.value("Pool name") == "May"
 }
@@ -52,11 +50,11 @@ test "a store that can't be read at all counts as one pool, and outlasts a save"
   tab = open_tab("/")
   tab.store(:local, "pools", text)
   tab.reload()
-  expect listed_pools(tab) == [] and notices(tab) == ["1 saved pool can't be read."]
+  expect listed_pools(tab) == [] and unreadable_alerts(tab) == ["1 saved pool can't be read."]
   tab.click("Design")
   driving.save_as(tab, "July")
   tab.reload()
-  expect listed_pools(tab) == ["July"] and notices(tab) == ["1 saved pool can't be read."]
+  expect listed_pools(tab) == ["July"] and unreadable_alerts(tab) == ["1 saved pool can't be read."]
   expect download(tab) == text
 }
 
@@ -130,9 +128,10 @@ test "whatever two tabs do, every readable pool is listed and every other one is
     for tab in tabs {
       expect listed_pools(tab) == model.names
       if model.damaged.is_empty() {
-        expect notices(tab) == []
+        expect unreadable_alerts(tab) == []
       } else {
-        expect notices(tab) == ["{model.damaged.size.with_noun("saved pool")} can't be read."]
+        expect unreadable_alerts(tab)
+          == ["{model.damaged.size.with_noun("saved pool")} can't be read."]
         expect download(tab).lines().sorted().join("\n") == model.damaged.sorted().join("\n")
       }
     }
@@ -164,5 +163,5 @@ test "a pool that can be read again is listed, even if another has taken its nam
   driving.save_as(tab, "May")
   tab.store(:local, "pools", stored_text(tab).replace(`"usable":850`, `"usable":50`))
   expect listed_pools(tab) == ["Rare plants first", "Wheat waits", "May", "May (restored)"]
-  expect notices(tab) == []
+  expect unreadable_alerts(tab) == []
 }

@@ -1,6 +1,6 @@
 import random
 import test_tabs { BrowserTab, css, open_tab }
-import ../driving { enter, import_four, save_as, warning_of, warnings }
+import ../driving { clear_ticks_on, enter, import_four, save_as, tick_warnings, warning_of }
 
 with test_tabs
 
@@ -23,7 +23,7 @@ fn act(tab: BrowserTab, deed: Deed, choice: Int, edit model: Model) {
   left = sheet_in(tab)
   if deed is :toggle | :clear | :look {
     tab.click("Bench sheet")
-    expect warnings(tab) == warning_of(model.warned)
+    expect tick_warnings(tab) == warning_of(model.warned)
     expect tab.count(css(".done")) == model.count_on(left)
   }
 
@@ -47,7 +47,7 @@ fn act(tab: BrowserTab, deed: Deed, choice: Int, edit model: Model) {
       model.warned = 0
     }
     :clear => if model.count_on(left) + model.warned > 0 {
-      for label in ["Clear ticks", "Clear"] { tab.click(label) }
+      clear_ticks_on(tab)
       model.ticked[left] = Set()
       model.warned = 0
     }

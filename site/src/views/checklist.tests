@@ -1,16 +1,11 @@
-import csv
 import random
 import test_tabs { BrowserTab, css, open_tab }
-import ../driving { depths, enter, fills, import_four, import_many, import_whole_plate, lines }
-import ../driving { save_as, set_on_design, warning_of, warnings }
+import ../driving { clear_ticks_on, depths, download_by, download_steps, enter, fills, import_four }
+import ../driving { import_lines, import_list, import_many, import_whole_plate, lines, notices }
+import ../driving { open_sheet, open_with_sub_pools, save_as, set_on_design, tick_warnings }
+import ../driving { ticked_volumes, warning_of }
 
 with test_tabs
-
-fn open_sheet() -> BrowserTab {
-  tab = open_tab("/")
-  tab.click("Bench sheet")
-  tab
-}
 
 test "the example's sheet has every step, with its dilutions" {
   tab = open_sheet()
@@ -72,9 +67,8 @@ test "ticks outlast a reload and a change of name, and can be cleared" {
   tab.click(css(".part:nth-child(1) input"))
   tab.reload()
   set_on_design(tab, "Name of Rice", "Paddy")
-  expect tab.texts(css(".done > b")) == ["3.20 µL"] and tab.is_visible("1 of 16 steps done")
-  tab.click("Clear ticks")
-  tab.click("Clear")
+  expect ticked_volumes(tab) == ["3.20 µL"] and tab.is_visible("1 of 16 steps done")
+  clear_ticks_on(tab)
   expect tab.is_visible("0 of 16 steps done")
 }
 
@@ -95,7 +89,7 @@ test "the undo and redo keys leave the sheet and its ticks alone, and say how to
   for key in ["ctrl+z", "ctrl+shift+z"] {
     tab.press(key)
     expect lines(tab)[0] == "33.80 µL buffer into pool"
-    expect tab.texts(css(".done > b")) == ["33.80 µL"] and tab.is_visible("1 of 16 steps done")
+    expect ticked_volumes(tab) == ["33.80 µL"] and tab.is_visible("1 of 16 steps done")
     expect tab.has_text(css(".toast"), "Click a step to untick it.")
     tab.click("Dismiss")
   }
@@ -133,15 +127,13 @@ test "the Undo and Redo buttons work on the sheet, and its warning names both" {
   expect lines(tab)[0] == "57.00 µL buffer into pool"
   expect tab.has_text(css(".alert"), "the Undo or Redo button")
   tab.click("Redo")
-  expect tab.texts(css(".done > b")) == ["33.80 µL"] and tab.count(css(".alert")) == 0
+  expect ticked_volumes(tab) == ["33.80 µL"] and tab.count(css(".alert")) == 0
 }
 
 test "the download has the same steps" {
   tab = open_sheet()
-  tab.click("Download CSV")
-  file = copy tab.downloads()[0]
-  rows = file.body.utf8_lossy().lines()
-  expect file.name == "Example survey steps.csv" and rows.size == 17
+  rows = download_by(tab, "Download CSV").lines()
+  expect tab.downloads()[0].name == "Example survey steps.csv" and rows.size == 17
   expect rows[1..6] == [
     "1,57.00,buffer,pool,,,,,",
     "2,8.00,buffer,Arabidopsis 1:5,new tube,ATTACTCG,37.47,,",
@@ -174,8 +166,7 @@ test "for a plate of samples, the page shows the download's every step and depth
   enter(tab, "Usable, %", "60")
   designed = depths(tab)
   tab.click("Bench sheet")
-  tab.click("Download CSV")
-  all_rows = csv.rows(tab.downloads()[0].body.utf8_lossy(), ',')
+  all_rows = download_steps(tab)
   rows = all_rows[1..]
   expect rows.any(row => row[4] == "mix")
     and rows.any(row => row[2] == "Line 1 [AAAAAAAA+AAAAAAAA]")
@@ -188,33 +179,28 @@ test "for a plate of samples, the page shows the download's every step and depth
 }
 
 // Every plate has the same tags and numbers, as it does when a lab has one kit and one species.
-fn import_plate(tab: BrowserTab, plate: Str) {
+fn open_next_plate(tab: BrowserTab, plate: Str) {
   tab.click("Design")
-  tab.click("Import")
-  tab.paste(
-    "List of samples",
-    "Sample,Tag,nM,Volume,Genome (Mb),Depth\n{plate} 1,A1,10,50,390,30\n{plate} 2,A2,10,50,390,30",
-  )
-  tab.click("Replace all")
+  import_lines(tab, ["{plate} 1,A1,10,50,390,30", "{plate} 2,A2,10,50,390,30"])
   tab.click("Bench sheet")
 }
 
 test "the next plate starts with no ticks, though its tags and volumes are the same" {
   tab = open_tab("/")
-  import_plate(tab, "May")
+  open_next_plate(tab, "May")
   tab.click(css(".part:nth-child(2) input"))
   expect tab.is_visible("1 of 3 steps done")
-  import_plate(tab, "June")
+  open_next_plate(tab, "June")
   expect tab.is_visible("0 of 3 steps done")
 }
 
 test "a pool's ticks outlast ticks on another pool" {
   tab = open_sheet()
   tab.click(css(".part:nth-child(3) input"))
-  import_plate(tab, "May")
+  open_next_plate(tab, "May")
   tab.click(css(".part:nth-child(2) input"))
   tab.click("Undo")
-  expect tab.texts(css(".done > b")) == ["3.20 µL"]
+  expect ticked_volumes(tab) == ["3.20 µL"]
 }
 
 // Ticks the first step of each of the first `count` parts.
@@ -224,29 +210,24 @@ fn tick(tab: BrowserTab, count: Int) {
   }
 }
 
-fn clear_ticks_on(tab: BrowserTab) {
-  tab.click("Clear ticks")
-  tab.click("Clear")
-}
-
 test "a sheet whose ticks came back warns again when it's left, until a step is ticked" {
   tab = open_sheet()
   tick(tab, 3)
   set_on_design(tab, "Concentration of Rice", "30")
-  expect warnings(tab) == ["The sheet has changed since you ticked 3 steps"]
+  expect tick_warnings(tab) == ["The sheet has changed since you ticked 3 steps"]
   clear_ticks_on(tab)
-  expect warnings(tab) == []
+  expect tick_warnings(tab) == []
   tab.click("Undo")
-  expect tab.is_visible("3 of 16 steps done") and warnings(tab) == []
+  expect tab.is_visible("3 of 16 steps done") and tick_warnings(tab) == []
   set_on_design(tab, "Concentration of Rice", "40")
-  expect tab.is_visible("0 of 16 steps done") and warnings(tab) == warning_of(3)
+  expect tab.is_visible("0 of 16 steps done") and tick_warnings(tab) == warning_of(3)
   set_on_design(tab, "Concentration of Rice", "45")
-  expect warnings(tab) == warning_of(3)
+  expect tick_warnings(tab) == warning_of(3)
   tab.reload()
   tab.click("Bench sheet")
-  expect warnings(tab) == warning_of(3)
+  expect tick_warnings(tab) == warning_of(3)
   tick(tab, 1)
-  expect warnings(tab) == []
+  expect tick_warnings(tab) == []
 }
 
 test "the warning counts the ticks of the sheet that was left, even if it wasn't looked at" {
@@ -255,22 +236,22 @@ test "the warning counts the ticks of the sheet that was left, even if it wasn't
   tab.click("Bench sheet")
   tick(tab, 3)
   for label in ["Compare", "Open Wheat waits", "Bench sheet"] { tab.click(label) }
-  expect warnings(tab) == warning_of(3)
+  expect tick_warnings(tab) == warning_of(3)
   tick(tab, 9)
   if each(false, true) { clear_ticks_on(tab) }
   for label in ["Compare", "Open May"] { tab.click(label) }
   if each(false, true) { tab.click("Bench sheet") }
   set_on_design(tab, "Concentration of Rice", "30")
-  expect warnings(tab) == warning_of(3)
+  expect tick_warnings(tab) == warning_of(3)
 }
 
 test "a sheet with no steps warns too" {
   tab = open_sheet()
   tick(tab, 3)
   for label in ["Design", "New pool", "Bench sheet"] { tab.click(label) }
-  expect warnings(tab) == warning_of(3)
+  expect tick_warnings(tab) == warning_of(3)
   clear_ticks_on(tab)
-  expect warnings(tab) == []
+  expect tick_warnings(tab) == []
   tab.click("Undo")
   expect tab.is_visible("3 of 16 steps done")
 }
@@ -292,24 +273,23 @@ fn add_by_hand(tab: BrowserTab, name: Str) {
 // No name is used twice, so the model knows a pool by the words of its steps.
 fn expect_own_ticks(actions: [Action]) {
   tab = open_tab("/")
-  import_plate(tab, "First")
+  open_next_plate(tab, "First")
   var ticked = Map<List<Text>, Set<Text>>()
   for at, action in actions {
     shown = lines(tab)
     edit own = ticked.get_or_insert(shown, Set())
     match action {
-      :next_plate => import_plate(tab, "Plate {at}")
+      :next_plate => open_next_plate(tab, "Plate {at}")
       :add_by_hand => add_by_hand(tab, "Extra {at}")
       :resize => set_on_design(tab, "Volume, µL", if at % 2 == 0 { "80" } else { "100" })
       :toggle(place) => {
         line = ".part:nth-child({place}) .line:first-child"
-        words = tab.texts(css(line))[0].words().list().join(" ")
+        words = lines(tab, selector: line)[0]
         if own.has(words) { _ = own.swap_remove(words) } else { own.add(words) }
         tab.click(css("{line} input"))
       }
       :clear => if not tab.is_disabled("Clear ticks") {
-        tab.click("Clear ticks")
-        tab.click("Clear")
+        clear_ticks_on(tab)
         own = Set()
       }
       :undo => if not tab.is_disabled("Undo") { tab.click("Undo") }
@@ -319,7 +299,7 @@ fn expect_own_ticks(actions: [Action]) {
       }
     }
 
-    done = tab.texts(css(".done")).map(line => line.words().list().join(" "))
+    done = lines(tab, selector: ".done")
     expect done.sorted() == (ticked.get(lines(tab)) else Set()).keys().sorted()
   }
 }
@@ -353,7 +333,7 @@ test "ticks that the first release saved still count" {
   )
   tab.store(:local, "ticks", `{"signature":"60.00;1 A1 40.00","numbers":[2]}`)
   tab.click("Bench sheet")
-  expect tab.texts(css(".done > b")) == ["40.00 µL"]
+  expect ticked_volumes(tab) == ["40.00 µL"]
 }
 
 test "a step doesn't go by a name that another tube on the bench has too" {
@@ -362,12 +342,6 @@ test "a step doesn't go by a name that another tube on the bench has too" {
   set_on_design(tab, "Name of Tomato", "Bread  wheat")
   expect lines(tab)[4..6]
     == ["3.20 µL Rice [TCCGGAGA] into pool", "7.30 µL Bread wheat [CGCTCATT] into pool"]
-}
-
-fn replace_samples(tab: BrowserTab, list: Str) {
-  tab.click("Import")
-  tab.paste("List of samples", list)
-  tab.click("Replace all")
 }
 
 const four_with_wells = """
@@ -380,26 +354,25 @@ const four_with_wells = """
 
 test "a tick outlasts a change of well but not of tubes, and wells outlast an export" {
   tab = open_tab("/")
-  replace_samples(tab, four_with_wells)
+  import_list(tab, four_with_wells)
   tab.click("Use sub-pools")
   tab.click("Bench sheet")
-  tab.click("Download CSV")
-  expect csv.rows(tab.downloads()[0].body.utf8_lossy(), ',').map(row => row[7])
+  expect download_steps(tab).map(row => row[7])
     == ["Well", "", "", "A01", "B01", "", "", "C01", "", ""]
 
   tab.click(css(".sub-pool .part:nth-child(2) input"))
   set_on_design(tab, "Well of Pea", "a 01")
-  expect tab.texts(css(".concerns b")) == ["In the same well: Oat (A01) and Pea (a 01)."]
-  expect tab.texts(css(".done > b")) == ["1.30 µL"] and tab.is_visible("1 of 9 steps done")
+  expect notices(tab) == ["In the same well: Oat (A01) and Pea (a 01)."]
+  expect ticked_volumes(tab) == ["1.30 µL"] and tab.is_visible("1 of 9 steps done")
   for label in ["Design", "Use sub-pools", "Bench sheet"] { tab.click(label) }
   expect tab.is_visible("0 of 11 steps done")
   tab.click("Undo")
-  expect tab.texts(css(".done > b")) == ["1.30 µL"] and tab.is_visible("1 of 9 steps done")
+  expect ticked_volumes(tab) == ["1.30 µL"] and tab.is_visible("1 of 9 steps done")
 
   tab.click("Design")
-  tab.click("Export")
+  exported = download_by(tab, "Export")
   enter(tab, "Well of Oat", "")
-  replace_samples(tab, tab.downloads()[1].body.utf8_lossy())
+  import_list(tab, exported)
   expect ["Oat", "Rye", "Pea", "Fig"].map(it => tab.value("Well of {it}"))
     == ["A01", "B01", "a 01", ""]
 }
@@ -423,7 +396,7 @@ test "a maximum shows a large step's fills, and changes no step, depth or tick" 
     set_on_design(tab, "Maximum, µL", maximum)
     expect lines(tab)[0] == "57.00 µL buffer into pool{shown}" and lines(tab)[1..] == steps[1..]
     expect tab.texts(css(".outcome b")) == printed
-    expect tab.texts(css(".done > b")) == ["57.00 µL"] and tab.is_visible("1 of 16 steps done")
+    expect ticked_volumes(tab) == ["57.00 µL"] and tab.is_visible("1 of 16 steps done")
   }
 }
 
@@ -437,14 +410,11 @@ const fills_at: List<(Text, Text, Text)> = [
 ]
 
 test "the download has the same fills as the page" {
-  tab = open_tab("/")
-  import_four(tab, [400, 250, 125, 10])
-  tab.click("Use sub-pools")
-  for at, (maximum, buffer, fig) in fills_at {
+  tab = open_with_sub_pools([400, 250, 125, 10])
+  for (maximum, buffer, fig) in fills_at {
     set_on_design(tab, "Maximum, µL", maximum)
     expect fills(tab) == if fig == "" { ["1: {buffer}"] } else { ["1: {buffer}", "9: {fig}"] }
-    tab.click("Download CSV")
-    expect csv.rows(tab.downloads()[at].body.utf8_lossy(), ',').map(row => row[8])
+    expect download_steps(tab).map(row => row[8])
       == ["Fills", buffer, "", "", "", "", "", "", "", fig]
   }
 }

@@ -1,5 +1,5 @@
 import test_tabs { BrowserTab, css, open_tab }
-import ../driving { depths, enter, save_as }
+import ../driving { depths, enter, pool_titles, save_as, scores }
 
 with test_tabs
 
@@ -9,10 +9,6 @@ fn open_compare() -> BrowserTab {
   tab
 }
 
-fn titles(tab: BrowserTab) -> List<Text> { tab.texts(css(".lane h3")) }
-
-fn scores(tab: BrowserTab) -> List<Text> { tab.texts(css(".score b")) }
-
 fn verdict_at(tab: BrowserTab, typed: Str) -> Text {
   tab.type("Yield", typed)
   tab.texts(css(".verdict")).join("")
@@ -20,7 +16,7 @@ fn verdict_at(tab: BrowserTab, typed: Str) -> Text {
 
 test "each pool is scored at the chosen yield" {
   tab = open_compare()
-  expect titles(tab) == ["Current design", "Rare plants first", "Wheat waits"]
+  expect pool_titles(tab) == ["Current design", "Rare plants first", "Wheat waits"]
   expect scores(tab) == ["0 of 9", "3 of 9", "8 of 8"]
   expect tab.texts(css(".score small"))[0] == "from 71.4 Gb"
   expect tab.texts(css(".about small")) == [81, 95, 65].map(it => "All are deep enough from {it}%")
@@ -62,7 +58,7 @@ test "a saved pool stays as it was saved, and opens again" {
   before = depths(tab)
   save_as(tab, "June")
   tab.click("Compare")
-  expect titles(tab) == ["Rare plants first", "Wheat waits", "June"]
+  expect pool_titles(tab) == ["Rare plants first", "Wheat waits", "June"]
 
   tab.click("Design")
   enter(tab, "Usable, %", "100")
@@ -78,18 +74,19 @@ test "saving under a name that's taken replaces that pool" {
   tab = open_tab("/")
   save_as(tab, "wheat waits")
   tab.click("Compare")
-  expect titles(tab) == ["Rare plants first", "wheat waits"] and scores(tab) == ["3 of 9", "0 of 9"]
+  expect pool_titles(tab) == ["Rare plants first", "wheat waits"]
+    and scores(tab) == ["3 of 9", "0 of 9"]
 }
 
 test "deleted pools can each be brought back, while another tab saves its own" {
   tab = open_compare()
   tab.click("Delete Rare plants first")
   tab.click("Delete Wheat waits")
-  expect titles(tab) == ["Current design"]
+  expect pool_titles(tab) == ["Current design"]
   save_as(open_tab("/"), "June")
   tab.click(css(".toast:last-child button", text: "Bring it back"))
   tab.click("Bring it back")
-  expect titles(tab).sorted() == ["June", "Rare plants first", "Wheat waits"]
+  expect pool_titles(tab).sorted() == ["June", "Rare plants first", "Wheat waits"]
 }
 
 test "the table has each sample's depth in each pool, at the chosen yield" {

@@ -1,20 +1,20 @@
 import test_tabs { BrowserTab, css, open_tab }
-import ../driving { depths, import_lines, import_many, shares }
+import ../driving { depths, figures, headings, import_lines, import_many, paste_list, shares }
 
 with test_tabs
 
-const two_samples =
-  "Sample,Tag,nM,Volume,Genome (Mb),Depth\nOat,GGGGAAAA,10,50,1000,10\nRye,TCCGGAGA,20,50,3000,10"
+const two_samples = "{headings}\nOat,GGGGAAAA,10,50,1000,10\nRye,TCCGGAGA,20,50,3000,10"
 
-fn open_with(list: Str) -> BrowserTab {
+fn open_preview(list: Str) -> BrowserTab {
   tab = open_tab("/")
-  tab.click("Import")
-  tab.paste("List of samples", list)
+  paste_list(tab, list)
   tab
 }
 
+fn preview(tab: BrowserTab) -> List<Text> { tab.texts(css(".preview p")) }
+
 test "a pasted list can replace the samples, as one step to undo" {
-  tab = open_with(two_samples)
+  tab = open_preview(two_samples)
   expect tab.is_visible("Found 2 samples. The first is Oat: 50 µL at 10 nM, for 10× of 1 Gb.")
   tab.click("Replace all")
   expect depths(tab) == ["25.50×", "25.50×"]
@@ -23,7 +23,7 @@ test "a pasted list can replace the samples, as one step to undo" {
 }
 
 test "an added sample whose tag is taken stays out of the pool" {
-  tab = open_with(two_samples)
+  tab = open_preview(two_samples)
   tab.click("Add these")
   expect tab.is_visible("Imported 2 samples. A tag that's taken keeps 1 out of the pool.")
   expect depths(tab)[11] == "Same tag as Rice"
@@ -59,19 +59,19 @@ test "names that only look alike are both pooled" {
 }
 
 test "nothing is imported while a line is wrong" {
-  tab = open_with(two_samples + "\nPea,CCCC,,1,1,1")
+  tab = open_preview(two_samples + "\nPea,CCCC,,1,1,1")
   expect tab.is_visible("Line 4: “Conc. (nM)” is blank.")
   expect tab.is_disabled("Add these") and tab.is_disabled("Replace all")
 }
 
 test "a long list of problems can be opened to all of them, and closed again" {
-  tab = open_with(two_samples + "\nPea,CCCC,,1,1,1".repeat(7))
+  tab = open_preview(two_samples + "\nPea,CCCC,,1,1,1".repeat(7))
   all = List.filled_by(7, at => "Line {at + 4}: “Conc. (nM)” is blank.")
-  expect tab.texts(css(".preview p")) == all[..5] + ["And 2 more."]
+  expect preview(tab) == all[..5] + ["And 2 more."]
   tab.press_in("Show all 7", "enter")
-  expect tab.texts(css(".preview p")) == all
+  expect preview(tab) == all
   tab.click("Show fewer")
-  expect tab.texts(css(".preview p")) == all[..5] + ["And 2 more."]
+  expect preview(tab) == all[..5] + ["And 2 more."]
 }
 
 test "an exported file is imported as it was, and one that isn't text is refused" {
@@ -100,17 +100,13 @@ test "a plate of 384 samples is pooled whole" {
   import_many(tab, 384)
 
   // That's 76 rounds of five genomes that add up to 900 Mb, and 640 Mb more, all read twice.
-  expect tab.texts(css(".figures dd"))[2] == "138.1 Gb of 102 Gb"
+  expect figures(tab)[2] == "138.1 Gb of 102 Gb"
   tab.click("Bench sheet")
   expect tab.count(css(".outcome")) == 384
 }
 
-const headings = "Sample,Tag,nM,Volume,Genome (Mb),Depth"
-
-fn preview(tab: BrowserTab) -> List<Text> { tab.texts(css(".preview p")) }
-
 fn expect_refused(list: Str, problem: Text) {
-  tab = open_with(list)
+  tab = open_preview(list)
   expect preview(tab) == [problem]
   expect tab.is_disabled("Add these") and tab.is_disabled("Replace all")
 }
@@ -136,13 +132,12 @@ test "a line with a cell too few is refused, whatever separates them" {
 }
 
 test "blank cells at the end of a line are counted, and lines with nothing in them are skipped" {
-  tab = open_with("{rice_with_well}\nMaize,UDI-2,12.6,40,2300,5,{each("", "\n\n,,,")}")
+  tab = open_preview("{rice_with_well}\nMaize,UDI-2,12.6,40,2300,5,{each("", "\n\n,,,")}")
   tab.click("Replace all")
   expect tab.value("Well of Rice") == "A01" and tab.value("Well of Maize") == ""
   expect shares(tab)[1] == "49.5%" and depths(tab)[1] == "21.94×"
 
-  tab.click("Import")
-  tab.paste("List of samples", "{headings},Boost,Well\nRye,U2,10,20,740,10,,")
+  paste_list(tab, "{headings},Boost,Well\nRye,U2,10,20,740,10,,")
   expect preview(tab) == ["Found 1 sample. The first is Rye: 20 µL at 10 nM, for 10× of 740 Mb."]
 }
 
@@ -153,7 +148,7 @@ const two_indexes = """
   """
 
 test "both indexes are read, and the preview names the columns that it ignores" {
-  tab = open_with(two_indexes)
+  tab = open_preview(two_indexes)
   expect preview(tab) == [
     "Found 2 samples. The first is Oat: 50 µL at 10 nM, for 2× of 100 Mb.",
     "Ignored: “Pooled”, “Note”.",
@@ -163,7 +158,7 @@ test "both indexes are read, and the preview names the columns that it ignores" 
 }
 
 test "a long heading that's ignored fits a phone" {
-  tab = open_with(two_indexes.replace("Note", "Freezer_shelf_".repeat(6)))
+  tab = open_preview(two_indexes.replace("Note", "Freezer_shelf_".repeat(6)))
   tab.resize(360, 800)
   expect preview(tab).size == 2 and not tab.overflows_horizontally(css("dialog"))
 }
@@ -187,6 +182,6 @@ test "a volume below 0 is refused, however little below" {
 }
 
 test "microliters are taken in each spelling, and so is a volume of 0" {
-  tab = open_with(oat_with(each("Volume (uL)", "Volume (\u{b5}L)", "Volume (\u{3bc}L)"), "0"))
+  tab = open_preview(oat_with(each("Volume (uL)", "Volume (\u{b5}L)", "Volume (\u{3bc}L)"), "0"))
   expect preview(tab) == ["Found 1 sample. The first is Oat: 0 µL at 10 nM, for 2× of 100 Mb."]
 }

@@ -1,7 +1,7 @@
 import json
 import random
 import test_tabs { BrowserTab, css, open_blank_tab, open_tab }
-import ../driving { depths, enter, import_lines, import_whole_plate }
+import ../driving { enter, figures, import_lines, import_whole_plate, notices }
 import ../rules/fixtures { plain, plan_of }
 import ../rules/pipette { Pipette }
 import ../rules/plan { Goal }
@@ -10,29 +10,27 @@ import ../rules/tags { Tag }
 
 with test_tabs
 
-fn problems(tab: BrowserTab) -> List<Text> { tab.texts(css(".concerns b")) }
-
 // Opens the example without its one concern.
 fn open_clear() -> BrowserTab {
   tab = open_tab("/")
-  expect problems(tab) == ["Kept out by a tag that's taken: Barley."]
+  expect notices(tab) == ["Kept out by a tag that's taken: Barley."]
   expect tab.is_visible("1 to check")
   tab.click("Remove Barley")
-  expect problems(tab).is_empty()
+  expect notices(tab).is_empty()
   tab
 }
 
 test "a sample that runs out is named, and a smaller pool mends that" {
   tab = open_clear()
   enter(tab, "Volume of Herbarium moss", "5")
-  expect problems(tab) == [
+  expect notices(tab) == [
     "Not enough for a full share: Herbarium moss.",
     "Short of the wanted depth: Herbarium moss.",
   ]
 
   // A pool of 100 µL needs 11.25 µL of it.
   tab.click("Make 44 µL instead")
-  expect tab.value("Volume, µL") == "44" and problems(tab).is_empty()
+  expect tab.value("Volume, µL") == "44" and notices(tab).is_empty()
 }
 
 // The button, and then what's said beside it.
@@ -98,12 +96,12 @@ fn draw_short_plan(edit rng: random.Rng) -> Plan {
 
 // What the page shows now, in the words that an offer would use for it.
 fn as_offered(tab: BrowserTab, plan: Plan) -> Text {
-  var said = "That gives {tab.texts(css(".figures dd"))[3]}"
-  if problems(tab).any(it => it.starts_with("The pool comes to")) {
+  var said = "That gives {figures(tab)[3]}"
+  if notices(tab).any(it => it.starts_with("The pool comes to")) {
     said += ", which is more than 5% off the wanted {tidy(plan.goal.concentration)} nM"
   }
 
-  over = problems(tab).filter_map(it => it.strip_prefix("Over its share after three dilutions: "))
+  over = notices(tab).filter_map(it => it.strip_prefix("Over its share after three dilutions: "))
   names = over.first()?.strip_suffix(".") else return "{said}."
   "{said}. {names} would be over {if names.contains(" and ") { "their shares" } else { "its share" }}."
 }
@@ -130,14 +128,14 @@ test "what's said beside a smaller pool is just what the click gives" {
 test "a sample with just enough isn't said to run out" {
   tab = open_clear()
   enter(tab, "Volume of Herbarium moss", "11.2")
-  expect problems(tab).is_empty()
+  expect notices(tab).is_empty()
 }
 
 test "scarce samples and close tags are named" {
   tab = open_clear()
   enter(tab, "Volume of Maize", "0.99")
   enter(tab, "Tag of Tomato", "TCCGGATT")
-  expect problems(tab)
+  expect notices(tab)
     == ["Too little to pipette: Maize.", "Tags only a letter or two apart: Rice with Tomato."]
 }
 
@@ -145,7 +143,7 @@ test "samples in one well are named, and both stay in the pool" {
   tab = open_clear()
   enter(tab, "Well of Rice", "A01")
   enter(tab, "Well of Maize", "a 01")
-  expect problems(tab) == ["In the same well: Rice (A01) and Maize (a 01)."]
+  expect notices(tab) == ["In the same well: Rice (A01) and Maize (a 01)."]
   expect tab.is_checked("Pool Rice") and tab.is_checked("Pool Maize")
 }
 
@@ -155,7 +153,7 @@ test "a pool that can't reach its concentration says what it comes to" {
   enter(tab, "Concentration, nM", "20")
 
   // It's the example's 402.6 fmol, in 43.6 µL with no buffer.
-  expect problems(tab) == ["The pool comes to 9.23 nM, and not 20 nM."]
+  expect notices(tab) == ["The pool comes to 9.23 nM, and not 20 nM."]
 }
 
 // What the warning about concentration advises, after it has given the cause.
@@ -169,11 +167,11 @@ test "sub-pools are suggested if they're off, and would mend the concentration" 
 
   tab = open_tab("/")
   import_whole_plate(tab)
-  expect problems(tab) == ["The pool comes to 2.95 nM, and not 4 nM."]
+  expect notices(tab) == ["The pool comes to 2.95 nM, and not 4 nM."]
   expect remedies(tab)
     == ["Using sub-pools would bring it within 5%. A larger pool needs fewer dilutions."]
   tab.click("Use sub-pools")
-  expect problems(tab) == []
+  expect notices(tab) == []
 }
 
 test "sub-pools aren't suggested if they would only help, or are on" {
@@ -181,7 +179,7 @@ test "sub-pools aren't suggested if they would only help, or are on" {
   enter(tab, "Volume of Herbarium moss", "1")
   tab.click("Make 8 µL instead")
   for comes_to in ["2.45", "3.68"] {
-    expect problems(tab) == ["The pool comes to {comes_to} nM, and not 4 nM."]
+    expect notices(tab) == ["The pool comes to {comes_to} nM, and not 4 nM."]
     expect remedies(tab) == ["A larger pool needs fewer dilutions."]
     tab.click("Use sub-pools")
   }
@@ -203,13 +201,13 @@ test "a share that no dilution can reach is named" {
   tab = open_clear()
   enter(tab, "Genome size of Duckweed", "0.01")
   enter(tab, "Wanted depth of Duckweed", "0.01")
-  expect problems(tab) == ["Over its share after three dilutions: Duckweed."]
+  expect notices(tab) == ["Over its share after three dilutions: Duckweed."]
 }
 
 test "a long list of names is cut short" {
   tab = open_clear()
   enter(tab, "Usable, %", "10")
-  expect problems(tab)
+  expect notices(tab)
     == ["Short of the wanted depth: Arabidopsis, Rice, Tomato, Wild strawberry and 5 more."]
 }
 
@@ -227,14 +225,14 @@ fn import_close_tags(tab: BrowserTab) {
 test "a shortened warning opens to its whole list from the keyboard, and closes again" {
   tab = open_tab("/")
   import_close_tags(tab)
-  expect problems(tab) == [some_close]
+  expect notices(tab) == [some_close]
   tab.focus("Remove S")
   tab.press("tab")
   expect tab.is_focused("Show all 6") and tab.attribute("Show all 6", "aria-expanded") == "false"
   tab.press("enter")
-  expect problems(tab) == [all_close] and tab.attribute("Show fewer", "aria-expanded") == "true"
+  expect notices(tab) == [all_close] and tab.attribute("Show fewer", "aria-expanded") == "true"
   tab.press("space")
-  expect problems(tab) == [some_close]
+  expect notices(tab) == [some_close]
 }
 
 test "a warning opens and closes at a touch, and prints as it's shown" {
@@ -286,17 +284,17 @@ test "any warning can be opened to name every sample that it's about, and closed
   for count in [2, 5, 6, 11] {
     samples = List.filled_by(count, number => troubled(trouble, number))
     tab.store(:local, "plan", json.encode(plan_of([plain("Oat")] + samples)))
-    closed = problems(tab)
+    closed = notices(tab)
     expect tab.count(css(".concerns [aria-expanded]")) == closed.count(it => it.ends_with(" more."))
-    for at, problem in closed {
+    for at, notice in closed {
       toggle = css(".concerns li:nth-child({at + 1}) [aria-expanded]")
-      is_shortened = problem.ends_with(" more.")
+      is_shortened = notice.ends_with(" more.")
       if is_shortened { tab.click(toggle) }
-      opened = problems(tab)[at]
+      opened = notices(tab)[at]
       expect not opened.ends_with(" more.")
       if at == 0 { expect samples.all(it => opened.contains(it.name)) }
       if is_shortened { tab.click(toggle) }
-      expect problems(tab) == closed
+      expect notices(tab) == closed
     }
 
     expect not closed.is_empty()
@@ -308,5 +306,5 @@ test "a warning stays open, and the others closed, when one comes in above it" {
   enter(tab, "Usable, %", "10")
   tab.click("Show all 9")
   enter(tab, "Volume of Maize", "0.5")
-  expect problems(tab).size == 2 and problems(tab)[1].ends_with("Duckweed and Cassava.")
+  expect notices(tab).size == 2 and notices(tab)[1].ends_with("Duckweed and Cassava.")
 }

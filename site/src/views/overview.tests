@@ -1,9 +1,7 @@
-import test_tabs { BrowserTab, css, open_tab, wait }
-import ../driving { depths, enter, import_four, import_whole_plate }
+import test_tabs { css, open_tab, wait }
+import ../driving { depths, enter, figures, import_whole_plate, open_with_sub_pools }
 
 with test_tabs
-
-fn figures(tab: BrowserTab) -> List<Text> { tab.texts(css(".figures dd")) }
 
 test "the figures leave out a sample that isn't in the pool" {
   expect figures(open_tab("/")) == ["9 of 9", "81%", "79.4 Gb of 102 Gb", "100.6 µL at 4 nM"]
@@ -39,9 +37,7 @@ test "a band's tooltip has its share and its volume" {
 }
 
 test "a sub-pool is one part of the tube, and its samples' ribbons lead there" {
-  tab = open_tab("/")
-  import_four(tab, [400, 125, 250, 10])
-  tab.click("Use sub-pools")
+  tab = open_with_sub_pools([400, 125, 250, 10])
   expect [1, 2, 3].map(it => tab.attribute(css(".tube > :nth-child({it})"), "data-tip") else "")
     == [
       "Sub-pool 1: 1\u{a0}µL, with 2 samples",

@@ -15,7 +15,7 @@ fn open_on_phone() -> BrowserTab {
 }
 
 // Rice's boost and share, and Maize's depth.
-fn figures(tab: BrowserTab) -> List<Text> {
+fn rice_and_maize(tab: BrowserTab) -> List<Text> {
   [tab.texts(css(".boost small"))[1], shares(tab)[1], depths(tab)[4]]
 }
 
@@ -37,10 +37,10 @@ fn swipe_up(tab: BrowserTab, along: F64) {
 test "a swipe up from a slider scrolls the page, and changes nothing" {
   tab = open_on_phone()
   swipe_up(tab, each(0.86, 0.14))
-  expect figures(tab) == ["100%", "14.9%", "6.38×"] and tab.value(rice) == "10"
+  expect rice_and_maize(tab) == ["100%", "14.9%", "6.38×"] and tab.value(rice) == "10"
   expect tab.is_disabled("Undo")
   tab.reload()
-  expect figures(tab) == ["100%", "14.9%", "6.38×"]
+  expect rice_and_maize(tab) == ["100%", "14.9%", "6.38×"]
 }
 
 test "a change that was undone can be redone after a swipe" {
@@ -49,18 +49,18 @@ test "a change that was undone can be redone after a swipe" {
   tab.click("Undo")
   swipe_up(tab, 0.86)
   tab.click("Redo")
-  expect tab.value("Concentration of Rice") == "30" and figures(tab)[0] == "100%"
+  expect tab.value("Concentration of Rice") == "30" and rice_and_maize(tab)[0] == "100%"
 }
 
 test "a sideways drag by a finger shows as it goes, and is one step to undo" {
   tab = open_on_phone()
   _ = touch(tab, 0.5)
   tab.finger_move(rice, 0.86 * tab.bounding_box(rice).width, 8)
-  expect figures(tab) == ["250%", "30.4%", "5.30×"]
+  expect rice_and_maize(tab) == ["250%", "30.4%", "5.30×"]
   tab.finger_up()
-  expect figures(tab) == ["250%", "30.4%", "5.30×"]
+  expect rice_and_maize(tab) == ["250%", "30.4%", "5.30×"]
   tab.click("Undo")
-  expect figures(tab) == ["100%", "14.9%", "6.38×"] and tab.is_disabled("Undo")
+  expect rice_and_maize(tab) == ["100%", "14.9%", "6.38×"] and tab.is_disabled("Undo")
 }
 
 // A finger lands anywhere along a control, wobbles, and then goes up or down, at up to 45°.

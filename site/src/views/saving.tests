@@ -1,6 +1,6 @@
 import random
 import test_tabs { BrowserTab, css, open_tab, wait }
-import ../driving { depths, enter, save_as }
+import ../driving { depths, enter, pool_titles, save_as }
 import ../rules/shelf { read_shelf }
 import ./format { tidy }
 
@@ -40,7 +40,7 @@ test "each refused save says so, with its pool's name, until that's dismissed" {
   wait(1m)
   expect tab.texts(css(".toast")) == ["“Next” couldn't be saved on this device. ×"]
   tab.click("Compare")
-  expect tab.texts(css(".lane h3"))[3..] == ["One", "Next"]
+  expect pool_titles(tab)[3..] == ["One", "Next"]
 
   tab.set_storage_full(false)
   tab.click("Design")
@@ -48,7 +48,7 @@ test "each refused save says so, with its pool's name, until that's dismissed" {
   expect tab.is_visible("Saved “Next”.")
   tab.reload()
   tab.click("Compare")
-  expect tab.texts(css(".lane h3")).has("Next")
+  expect pool_titles(tab).has("Next")
 }
 
 test "Stet's own notice doesn't cover that message, and neither is printed" {
@@ -119,7 +119,7 @@ test "a new pool asks first whenever the design wouldn't be there after a reload
   did_ask = tab.is_visible("Replace the current design?")
   tab.reload()
   tab.click("Compare")
-  is_kept = tab.texts(css(".lane h3")).has("June") and not tab.is_visible("Not saved")
+  is_kept = pool_titles(tab).has("June") and not tab.is_visible("Not saved")
   expect did_ask or is_kept
   if not is_full { expect did_ask != is_kept }
 }

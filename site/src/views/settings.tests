@@ -1,16 +1,15 @@
 import test_tabs { BrowserTab, css, open_tab }
-import ../driving { depths, enter, import_four, import_whole_plate, lines, set_on_design }
+import ../driving { depths, enter, figures, import_whole_plate, lines, open_with_sub_pools }
+import ../driving { set_on_design }
 
 with test_tabs
 
 fn beside_checkbox(tab: BrowserTab) -> Text { tab.texts(css("#other-choice"))[0] }
 
-fn makes(tab: BrowserTab) -> Text { tab.texts(css(".figures dd"))[3] }
+fn makes(tab: BrowserTab) -> Text { figures(tab)[3] }
 
 fn open_sheet_for(nanomolar: [Int]) -> BrowserTab {
-  tab = open_tab("/")
-  import_four(tab, nanomolar)
-  tab.click("Use sub-pools")
+  tab = open_with_sub_pools(nanomolar)
   tab.click("Bench sheet")
   tab
 }
