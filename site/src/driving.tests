@@ -111,24 +111,6 @@ pub fn fills(tab: BrowserTab) -> List<Text> {
 
 pub fn ticked_volumes(tab: BrowserTab) -> List<Text> { tab.texts(css(".done > b")) }
 
-// The first sentence of each warning about ticks.
-pub fn tick_warnings(tab: BrowserTab) -> List<Text> {
-  tab.texts(css(".sheet .alert")).map(it => copy it.cut('.').0)
-}
-
-pub fn warning_of(count: Int) -> List<Text> {
-  if count == 0 {
-    []
-  } else {
-    ["The sheet has changed since you ticked {count.with_noun("step")}"]
-  }
-}
-
-pub fn clear_ticks_on(tab: BrowserTab) {
-  tab.click("Clear ticks")
-  tab.click("Clear")
-}
-
 // The pools under Compare, and then how many samples are deep enough in each.
 pub fn pool_titles(tab: BrowserTab) -> List<Text> { tab.texts(css(".lane h3")) }
 
