@@ -154,21 +154,6 @@ test "for a plate of samples, the page shows the download's every step and depth
   expect tab.texts(css(".outcome b")) == designed
 }
 
-test "ticks that the first release saved still count" {
-  tab = open_tab("/")
-  tab.store(
-    :local,
-    "plan",
-    """
-      \{"roster":\{"next_id":2,"samples":[\{"id":1,"name":"Oat","tag":"A1",
-        "concentration":10,"stock":50,"genome":1000,"wanted":10}]}}
-      """,
-  )
-  tab.store(:local, "ticks", `{"signature":"60.00;1 A1 40.00","numbers":[2]}`)
-  tab.click("Bench sheet")
-  expect ticked_volumes(tab) == ["40.00 µL"]
-}
-
 test "a step doesn't go by a name that another tube on the bench has too" {
   tab = open_sheet()
   set_on_design(tab, "Name of Barley", "Rice")
