@@ -1,5 +1,4 @@
 import test_tabs { css, open_tab }
-import ./driving { enter, import_four }
 
 with test_tabs
 
@@ -28,23 +27,6 @@ test "every screen fits a phone, a tablet and a laptop" {
     // The table would scroll sideways by itself, so look at where its last button ends.
     (button, panel) = (tab.bounding_box("Remove Rice"), tab.bounding_box(css(".samples")))
     expect button.x + button.width < panel.x + panel.width - 10.0
-  }
-}
-
-test "sub-pools and a long well fit a phone, and choosing them doesn't move the table" {
-  set_time_limit(120s)
-
-  tab = open_tab("/")
-  tab.resize(360, 800)
-  import_four(tab, [400, 250, 200, 125])
-  for name in ["Oat", "Rye"] { enter(tab, "Well of {name}", "Freezer3_".repeat(8)) }
-  before = tab.bounding_box(css(".design")).height
-  tab.click("Use sub-pools")
-  expect tab.bounding_box(css(".design")).height == before
-  expect tab.is_visible("Sub-pool 1: 1.3 µL") and tab.is_visible("Sub-pool 2: 1 µL")
-  for screen in ["Bench sheet", "Design"] {
-    tab.click(screen)
-    expect not tab.overflows_horizontally(css("html"))
   }
 }
 

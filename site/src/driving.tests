@@ -80,6 +80,17 @@ pub fn open_with_sub_pools(nanomolar: [Int]) -> BrowserTab {
   tab
 }
 
+// Opens a sheet whose sub-pool and dilutions need more buffer than the pipette holds.
+pub fn open_strong_four() -> BrowserTab {
+  tab = open_tab("/")
+  import_four(tab, [5_000, 5_000, 10_000, 10_000])
+  enter(tab, "Volume, µL", "20")
+  enter(tab, "Concentration, nM", "1")
+  tab.click("Use sub-pools")
+  set_on_design(tab, "Maximum, µL", "20")
+  tab
+}
+
 // The four figures at the top of the design.
 pub fn figures(tab: BrowserTab) -> List<Text> { tab.texts(css(".figures dd")) }
 

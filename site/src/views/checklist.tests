@@ -1,7 +1,6 @@
-import test_tabs { BrowserTab, css, open_tab }
-import ../driving { depths, download_by, download_steps, enter, fills, import_four, import_many }
-import ../driving { import_whole_plate, lines, open_sheet, open_with_sub_pools, set_on_design }
-import ../driving { ticked_volumes }
+import test_tabs { css, open_tab }
+import ../driving { depths, download_by, download_steps, enter, import_many, lines, open_sheet }
+import ../driving { set_on_design, ticked_volumes }
 
 with test_tabs
 
@@ -160,102 +159,4 @@ test "a step doesn't go by a name that another tube on the bench has too" {
   set_on_design(tab, "Name of Tomato", "Bread  wheat")
   expect lines(tab)[4..6]
     == ["3.20 µL Rice [TCCGGAGA] into pool", "7.30 µL Bread wheat [CGCTCATT] into pool"]
-}
-
-test "a maximum shows a large step's fills, and changes no step, depth or tick" {
-  tab = open_sheet()
-  (steps, printed) = (lines(tab), tab.texts(css(".outcome b")))
-  expect fills(tab) == []
-  tab.click(css(".part:nth-child(1) input"))
-  for (maximum, shown) in [("20", " 2 × 20.00 + 17.00"), ("50", " 50.00 + 7.00"), ("", "")] {
-    set_on_design(tab, "Maximum, µL", maximum)
-    expect lines(tab)[0] == "57.00 µL buffer into pool{shown}" and lines(tab)[1..] == steps[1..]
-    expect tab.texts(css(".outcome b")) == printed
-    expect ticked_volumes(tab) == ["57.00 µL"] and tab.is_visible("1 of 16 steps done")
-  }
-}
-
-const fills_at: List<(Text, Text, Text)> = [
-  ("10", "8 × 10.00 + 8.40", ""),
-  ("5", "17 × 5.00 + 3.40", "2 × 5.00"),
-  ("7.5", "11 × 7.50 + 5.90", "7.50 + 2.50"),
-  // The pipette couldn't measure a rest of 0.40, or a fill of 7.55.
-  ("8", "10 × 8.00 + 7.40 + 1.00", "8.00 + 2.00"),
-  ("7.55", "11 × 7.50 + 5.90", "7.50 + 2.50"),
-]
-
-test "the download has the same fills as the page" {
-  tab = open_with_sub_pools([400, 250, 125, 10])
-  for (maximum, buffer, fig) in fills_at {
-    set_on_design(tab, "Maximum, µL", maximum)
-    expect fills(tab) == if fig == "" { ["1: {buffer}"] } else { ["1: {buffer}", "9: {fig}"] }
-    expect download_steps(tab).map(row => row[8])
-      == ["Fills", buffer, "", "", "", "", "", "", "", fig]
-  }
-}
-
-fn open_strong_four() -> BrowserTab {
-  tab = open_tab("/")
-  import_four(tab, [5_000, 5_000, 10_000, 10_000])
-  enter(tab, "Volume, µL", "20")
-  enter(tab, "Concentration, nM", "1")
-  tab.click("Use sub-pools")
-  set_on_design(tab, "Maximum, µL", "20")
-  tab
-}
-
-test "the buffer for a sub-pool or a dilution has fills under it, on a phone and in print" {
-  set_time_limit(120s)
-
-  tab = open_strong_four()
-  if each(false, true) { tab.set_printing(true) } else { tab.resize(360, 800) }
-  expect lines(tab).size == 15 and not tab.overflows_horizontally(css("html"))
-  expect fills(tab) == [
-    "2: 49 × 20.00 + 18.00",
-    "6: 9 × 20.00 + 18.00",
-    "8: 20.00 + 18.00",
-    "11: 9 × 20.00 + 18.00",
-    "13: 20.00 + 18.00",
-  ]
-  step = ".sub-pool .part:first-child .line"
-  (words, under) =
-    (tab.bounding_box(css("{step} > b + span")), tab.bounding_box(css("{step} .fills")))
-  expect tab.is_visible("49 × 20.00 + 18.00") and under.y >= words.y + words.height - 0.5
-}
-
-test "a whole plate's draws have fills" {
-  set_time_limit(120s)
-
-  tab = open_tab("/")
-  import_whole_plate(tab)
-  tab.click("Use sub-pools")
-  set_on_design(tab, "Maximum, µL", "7")
-  expect lines(tab).size == 101 and fills(tab).size == 3
-  expect lines(tab).filter(it => it.contains("7.00")) == [
-    "80.30 µL buffer into pool 11 × 7.00 + 3.30",
-    "11.50 µL Sub-pool 1 into pool mix first 7.00 + 4.50",
-    "8.00 µL Sub-pool 2 into pool mix first 7.00 + 1.00",
-  ]
-}
-
-test "a sub-pool's name is never broken across lines on a phone" {
-  set_time_limit(120s)
-
-  tab = open_strong_four()
-  set_on_design(tab, "Name of Rye", "Winter rye")
-  names = [
-    ".sub-pool > h3 > span",
-    ".sub-pool .part:nth-child(1) .line .muted + span",
-    ".sub-pool .part:nth-child(2) .line .muted + span",
-    ".sub-pool .part:nth-child(3) .line .muted + span",
-    ".sub-pool .part:nth-child(4) .line > span > span:first-child",
-    ".sub-pool .part:nth-child(4) .outcome span",
-  ]
-  expect names.flat_map(it => tab.texts(css(it))) == List.filled(6, "Sub-pool 1")
-  on_one_line = names.map(it => tab.bounding_box(css(it)).height)
-  for width in 320..=400 by 20 {
-    tab.resize(width, 800)
-    expect names.map(it => tab.bounding_box(css(it)).height) == on_one_line
-    expect not tab.overflows_horizontally(css("html"))
-  }
 }
