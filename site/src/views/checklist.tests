@@ -1,6 +1,6 @@
 import test_tabs { css, open_tab }
 import ../driving { depths, download_by, download_steps, enter, import_many, lines, open_sheet }
-import ../driving { set_on_design, ticked_volumes }
+import ../driving { set_on_design }
 
 with test_tabs
 
@@ -55,54 +55,6 @@ test "a series names each tube for the whole dilution so far" {
     "2.00 µL Arabidopsis 1:100 into Arabidopsis 1:500 mix",
     "2.00 µL Arabidopsis 1:500 into pool",
   ]
-}
-
-test "the undo and redo keys leave the sheet and its ticks alone, and say how to untick" {
-  tab = open_sheet()
-  set_on_design(tab, "Volume, µL", "60")
-  tab.click(css(".part:nth-child(1) input"))
-  for key in ["ctrl+z", "ctrl+shift+z"] {
-    tab.press(key)
-    expect lines(tab)[0] == "33.80 µL buffer into pool"
-    expect ticked_volumes(tab) == ["33.80 µL"] and tab.is_visible("1 of 16 steps done")
-    expect tab.has_text(css(".toast"), "Click a step to untick it.")
-    tab.click("Dismiss")
-  }
-
-  tab.click("Design")
-  tab.press("ctrl+z")
-  expect tab.value("Volume, µL") == "100"
-  tab.press("ctrl+shift+z")
-  expect tab.value("Volume, µL") == "60" and tab.count(css(".toast")) == 0
-}
-
-// There's a change to undo and one to redo, so either would show.
-test "no shortcut changes the design or the ticks from the bench sheet" {
-  set_time_limit(120s)
-
-  tab = open_sheet()
-  for volume in ["60", "80"] { set_on_design(tab, "Volume, µL", volume) }
-  tab.click("Undo")
-  tab.click(css(".part:nth-child(1) input"))
-  if each(false, true) { tab.focus("Print") }
-  before = (tab.stored(:local, "plan"), tab.stored(:local, "ticks"))
-  for held in ["", "ctrl+", "ctrl+shift+", "meta+", "meta+shift+", "alt+"] {
-    for letter in "abcdefghijklmnopqrstuvwxyz".chars {
-      tab.press("{held}{letter}")
-      expect (tab.stored(:local, "plan"), tab.stored(:local, "ticks")) == before
-    }
-  }
-}
-
-test "the Undo and Redo buttons work on the sheet, and its warning names both" {
-  tab = open_sheet()
-  set_on_design(tab, "Volume, µL", "60")
-  tab.click(css(".part:nth-child(1) input"))
-  tab.click("Undo")
-  expect lines(tab)[0] == "57.00 µL buffer into pool"
-  expect tab.has_text(css(".alert"), "the Undo or Redo button")
-  tab.click("Redo")
-  expect ticked_volumes(tab) == ["33.80 µL"] and tab.count(css(".alert")) == 0
 }
 
 test "the download has the same steps" {

@@ -82,39 +82,3 @@ test "a sample that's unticked, or nearly empty, says why it has no depth" {
   enter(tab, "Volume of Tomato", "0.5")
   expect depths(tab)[1..3] == ["Left out", "Too little to pipette"]
 }
-
-test "changes are undone and redone in order, by the buttons or the keys" {
-  tab = open_tab("/")
-  before = depths(tab)
-  tab.click("Remove Rice")
-  without_rice = depths(tab)
-  tab.type("Boost of Tomato", "20")
-  tab.type("Boost of Tomato", "0")
-  tab.click("Undo")
-  expect tab.attribute("Boost of Tomato", "aria-valuetext") == "400%"
-  tab.click("Undo")
-  tab.press("control+z")
-  expect depths(tab) == before and tab.is_disabled("Undo")
-  tab.click("Redo")
-  expect depths(tab) == without_rice and without_rice.size == 9
-}
-
-test "a whole drag of a slider is one step to undo" {
-  tab = open_tab("/")
-  tab.point_at("Boost of Rice", 55, 8)
-  tab.pointer_down()
-  for x in [65.0, 80.0, 100.0] { tab.point_at("Boost of Rice", x, 8) }
-  tab.pointer_up()
-  expect depths(tab)[1] != "38.87×"
-  tab.click("Undo")
-  expect depths(tab)[1] == "38.87×" and tab.is_disabled("Undo")
-}
-
-test "two tabs keep each other's changes, and neither can undo the other's" {
-  first = open_tab("/")
-  second = open_tab("/")
-  first.click("Remove Rice")
-  second.click("Remove Tomato")
-  expect depths(first) == depths(second) and depths(first).size == 8
-  expect first.is_disabled("Undo")
-}

@@ -1,10 +1,21 @@
 import random
-import test_tabs { BrowserTab, css, open_blank_tab }
+import test_tabs { BrowserTab, css, open_blank_tab, open_tab }
 import ../driving { depths, enter, shares }
 
 with test_tabs
 
 const rice = "Boost of Rice"
+
+test "a whole drag of a slider is one step to undo" {
+  tab = open_tab("/")
+  tab.point_at("Boost of Rice", 55, 8)
+  tab.pointer_down()
+  for x in [65.0, 80.0, 100.0] { tab.point_at("Boost of Rice", x, 8) }
+  tab.pointer_up()
+  expect depths(tab)[1] != "38.87×"
+  tab.click("Undo")
+  expect depths(tab)[1] == "38.87×" and tab.is_disabled("Undo")
+}
 
 fn open_on_phone() -> BrowserTab {
   tab = open_blank_tab()
