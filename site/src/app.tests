@@ -1,4 +1,5 @@
 import test_tabs { css, open_tab }
+import ./driving { download_steps, import_lines, lines, notices }
 
 with test_tabs
 
@@ -11,6 +12,27 @@ test "a first visit shows the example's shares and depths" {
     "37.47×", "38.87×", "19.21×", "39.14×", "6.38×", "1.28×", "12.71×", "26.10×", "12.92×",
     "Same tag as Maize",
   ]
+}
+
+test "the pool in README.md comes out as it's shown there" {
+  tab = open_tab("/")
+  tab.click("New pool")
+  import_lines(tab, [
+    "Rice,UDI-1,20,30,400,30", "Maize,UDI-2,10,40,2300,10", "Duckweed,UDI-3,150,20,150,20",
+  ])
+  tab.click("Bench sheet")
+  expect notices(tab) == [] and tab.count(css(".alert")) == 0
+  expect lines(tab) == [
+    "68.70 µL buffer into pool",
+    "6.30 µL Rice into pool",
+    "24.20 µL Maize into pool",
+    "8.00 µL buffer into Duckweed 1:5 new tube",
+    "2.00 µL Duckweed into Duckweed 1:5 mix",
+    "1.10 µL Duckweed 1:5 into pool",
+  ]
+  expect tab.texts(css(".outcome b")) == ["80.12×", "26.76×", "55.96×"]
+  expect tab.texts(css(".result b")) == ["100.30 µL at 4.00 nM"]
+  expect download_steps(tab).size == 7 and tab.downloads()[0].name == "Untitled pool steps.csv"
 }
 
 test "every screen fits a phone, a tablet and a laptop" {

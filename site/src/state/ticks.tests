@@ -221,6 +221,41 @@ test "the warning counts the ticks of the sheet that was left, even if it wasn't
   expect tick_warnings(tab) == warning_of(3)
 }
 
+// One drag with the mouse. Each stop is a place along the slider, and the boost that shows there.
+fn drag_rice_through(tab: BrowserTab, stops: [(F64, Text)]) {
+  width = tab.bounding_box("Boost of Rice").width
+  for at, (along, boost) in stops {
+    tab.point_at("Boost of Rice", along * width, 8)
+    if at == 0 { tab.pointer_down() }
+    expect tab.attribute("Boost of Rice", "aria-valuetext") == boost
+  }
+
+  tab.pointer_up()
+}
+
+test "a ticked sheet that a drag only passes isn't the one that's warned of" {
+  tab = open_tab("/")
+  for (stop, count) in [("15", 2), ("10", 3)] {
+    tab.type("Boost of Rice", stop)
+    tab.click("Bench sheet")
+    tick(tab, count)
+    tab.click("Design")
+  }
+
+  is_one_drag = each(true, false)
+  if is_one_drag {
+    drag_rice_through(tab, [(0.5, "100%"), (0.7, "150%"), (0.86, "300%")])
+  } else {
+    for (stop, boost) in [("15", "150%"), ("18", "250%")] {
+      tab.type("Boost of Rice", stop)
+      expect tab.attribute("Boost of Rice", "aria-valuetext") == boost
+    }
+  }
+
+  tab.click("Bench sheet")
+  expect tick_warnings(tab) == warning_of(if is_one_drag { 3 } else { 2 })
+}
+
 test "a sheet with no steps warns too" {
   tab = open_sheet()
   tick(tab, 3)

@@ -1,5 +1,6 @@
 import test_tabs { BrowserTab, css, open_tab }
-import ../driving { depths, figures, headings, import_lines, import_many, paste_list, shares }
+import ../driving { depths, download_by, figures, headings, import_lines, import_many, paste_list }
+import ../driving { shares }
 
 with test_tabs
 
@@ -157,6 +158,27 @@ test "both indexes are read, and the preview names the columns that it ignores" 
   expect depths(tab) == ["510.00×", "510.00×"] and tab.value("Tag of Oat") == "ATTACTCG+TATAGCCT"
 }
 
+const mixed_units = """
+  Sample|Tag|nM|ng/µL|bp|Volume|Genome (Mb)|Genome (Gb)|Depth|Boost|In pool
+  Oat|A1|10|9.9|400|50|100||10|33|TRUE
+  Rye|A2||3.3|400|50|100|0.2|10||
+  Pea|A3|10|||50|100||10||N
+  """
+
+test "each line is read in its own units, and is exported in nM and Mb" {
+  tab = open_preview(mixed_units)
+  expect preview(tab) == ["Found 3 samples. The first is Oat: 50 µL at 10 nM, for 10× of 100 Mb."]
+  tab.click("Replace all")
+  expect tab.texts(css(".boost small"))[0] == "33%"
+  expect depths(tab) == ["145.07×", "437.46×", "Left out"]
+  expect download_by(tab, "Export").lines()[1..] == [
+    "Oat,A1,10.00,50.00,100.00,10.00,33,yes,",
+    "Rye,A2,12.50,50.00,200.00,10.00,100,yes,",
+    "Pea,A3,10.00,50.00,100.00,10.00,100,no,",
+  ]
+  expect tab.downloads()[0].name == "Example survey samples.csv"
+}
+
 test "a long heading that's ignored fits a phone" {
   tab = open_preview(two_indexes.replace("Note", "Freezer_shelf_".repeat(6)))
   tab.resize(360, 800)
@@ -179,6 +201,23 @@ test "a volume below 0 is refused, however little below" {
     oat_with("Volume", each("-1", "-0.001", "-1e-30")),
     "Line 2: Enter a volume from 0 to 10,000 µL.",
   )
+}
+
+const out_of_range = """
+  Sample,Tag,ng/µL,bp,Volume,Genome (Mb),Depth,Boost
+  Oat,A1,3.3,0,50,100,10,100
+  Rye,A2,3.3,400,1e30,100,10,100
+  Pea,A3,3.3,400,50,100,10,401
+  Fig,A4,3.3,400,50,100,0.004,100
+  """
+
+test "a number that's out of range once it's converted or rounded is refused" {
+  expect preview(open_preview(out_of_range)) == [
+    "Line 2: The concentration has to come to between 0.01 and 10,000 nM.",
+    "Line 3: The volume is too large.",
+    "Line 4: Enter a boost from 25 to 400%.",
+    "Line 5: Enter a depth from 0.01 to 100,000.",
+  ]
 }
 
 test "microliters are taken in each spelling, and so is a volume of 0" {

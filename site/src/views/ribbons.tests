@@ -50,6 +50,17 @@ test "a sub-pool is one part of the tube, and its samples' ribbons lead there" {
     and tab.count(css(".sub-pool.pointed")) == 1
 }
 
+test "two sub-pools have their own colors and tips, and each lights up its own samples" {
+  tab = open_with_sub_pools([400, 250, 200, 125])
+  parts = [1, 2].map(it => css(".tube > :nth-child({it})"))
+  expect parts.map(it => tab.attribute(it, "data-tip") else "")
+    == ["Sub-pool 1: 1.3\u{a0}µL, with 2 samples", "Sub-pool 2: 1\u{a0}µL, with 2 samples"]
+  styles = parts.map(it => tab.attribute(it, "style") else "")
+  expect styles[0].contains("--hue: -122;") and styles[1].contains("--hue: -259;")
+  tab.hover(parts[1])
+  expect tab.texts(css(".reads .pointed span")) == ["Oat", "Rye"]
+}
+
 test "a whole plate's tube has three parts" {
   set_time_limit(120s)
 

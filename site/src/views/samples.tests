@@ -1,5 +1,5 @@
 import test_tabs { css, open_tab, wait }
-import ../driving { depths, enter, shares }
+import ../driving { depths, enter, figures, notices, shares }
 import ../rules/tags { tag_rule }
 
 with test_tabs
@@ -57,6 +57,13 @@ test "pooling a sample takes out the one that has its tag" {
   expect tab.is_checked("Pool Barley") and not tab.is_checked("Pool Maize")
   expect tab.is_visible("Barley took the place of Maize, which has the same tag.")
   expect depths(tab)[4] == "Same tag as Barley"
+}
+
+test "a sample stays out, with no warning, once the one that had its tag is removed" {
+  tab = open_tab("/")
+  tab.click("Remove Maize")
+  expect depths(tab)[8] == "Left out" and not tab.is_checked("Pool Barley") and notices(tab) == []
+  expect figures(tab) == ["8 of 8", "69%", "67.9 Gb of 102 Gb", "99.9 µL at 4 nM"]
 }
 
 test "a sample leaves the pool for a tag that's taken, and returns with one that's free" {

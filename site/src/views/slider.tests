@@ -63,6 +63,15 @@ test "a change that was undone can be redone after a swipe" {
   expect tab.value("Concentration of Rice") == "30" and rice_and_maize(tab)[0] == "100%"
 }
 
+test "a tap sets a boost, and is one step to undo" {
+  tab = open_on_phone()
+  _ = touch(tab, 0.86)
+  tab.finger_up()
+  expect rice_and_maize(tab) == ["250%", "30.4%", "5.30×"]
+  tab.click("Undo")
+  expect rice_and_maize(tab) == ["100%", "14.9%", "6.38×"] and tab.is_disabled("Undo")
+}
+
 test "a sideways drag by a finger shows as it goes, and is one step to undo" {
   tab = open_on_phone()
   _ = touch(tab, 0.5)
