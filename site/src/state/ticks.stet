@@ -3,6 +3,7 @@ import json { Json }
 import storage
 import xxh
 import ../text/bench_sheet { sheet_of }
+import ../text/sheet_signature { signature_of }
 import ./bench
 
 // Ticks count only for the sheet that they were made on. On another, they would say that a volume
@@ -28,7 +29,7 @@ fn Ticks.turn_to(edit self, signature: Str) {
 live store = storage.slot("ticks", Ticks {})
 
 pub live sheet = sheet_of(bench.recipe, bench.plan)
-live signature = @sheet.signature()
+live signature = signature_of(@sheet)
 
 pub live done = Set.of(@store.value.made_on(@signature))
 pub live outdated_count = if @done.is_empty() { @store.value.numbers.size } else { 0 }

@@ -1,7 +1,6 @@
 // A recipe in words, for the page and for a spreadsheet.
-import csv
 import unicode
-import ../rules/fills { Fills, are_fills_for, fills_of, fills_text }
+import ../rules/fills { Fills, are_fills_for, fills_of }
 import ../rules/forecast { forecast, forecast_of }
 import ../rules/pipette { Pipette }
 import ../rules/plan { Plan, Run }
@@ -74,7 +73,7 @@ spec fn is_part_for(part: Part, portion: Portion, name: Str, first_number: Int) 
     and part.left_over.units == portion.sample.stock.units - taken_from(steps_of(portion), :tube(0))
 }
 
-spec fn lines_in(parts: [Part]) -> Int { parts.sum(part => part.lines.size) }
+pub spec fn lines_in(parts: [Part]) -> Int { parts.sum(part => part.lines.size) }
 
 // Whether the parts are these portions' own steps, which follow `before` others.
 spec fn are_parts_for(parts: [Part], portions: [Portion], before: Int, context: Context) -> Bool {
@@ -114,9 +113,9 @@ spec fn is_section_for(section: Section, tube: SubPool, before: Int, context: Co
     and section.draw.well == ""
 }
 
-spec fn Section.line_count(self) -> Int { @buffer.size + lines_in(@parts) + 1 }
+pub spec fn Section.line_count(self) -> Int { @buffer.size + lines_in(@parts) + 1 }
 
-spec fn section_lines(sections: [Section]) -> Int { sections.sum(it => it.line_count()) }
+pub spec fn section_lines(sections: [Section]) -> Int { sections.sum(it => it.line_count()) }
 
 spec fn Line.has_its_fills(self, pipette: Pipette) -> Bool { @fills == fills_of(@volume, pipette) }
 
@@ -367,126 +366,4 @@ fn label(portion: Portion, name: Str, vessel: Vessel) -> Text {
     :tube(0) => name
     :tube(count) => "{name} 1:{fold_of(portion.dilutions[..count]).with_commas()}"
   }
-}
-
-// Two sheets have the same signature if they move the same volumes between the same tubes. No tag
-// has a bracket in it.
-pub fn Sheet.signature(self) -> Text {
-  sections = @sections.map(it => "[{volumes(it.buffer)};{signature_of(it.parts)};{it.draw.volume}]")
-  "{volumes(@buffer)};{sections.join("")}{signature_of(@parts)}"
-}
-
-fn signature_of(parts: [Part]) -> Text {
-  parts.map(part => "{tube_of(part.sample)} {volumes(part.lines)}").join(";")
-}
-
-// Ticks that were saved before there were batches still have to match.
-fn tube_of(sample: Sample) -> Text {
-  batch = if sample.batch == 0 { "" } else { "{sample.batch}/" }
-  "{batch}{sample.id} {sample.tag.spelling}"
-}
-
-fn volumes(lines: [Line]) -> Text { lines.map(line => "{line.volume}").join(",") }
-
-pub fn Sheet.to_csv(self) -> Text {
-  var out = csv.Writer.for_people(',')
-  out.write_row([
-    "Step", "Volume (µL)", "From", "Into", "Note", "Tag", "Predicted depth", "Well", "Fills",
-  ])
-  for row in @rows() { out.write_row(row) }
-  out.take_text()
-}
-
-spec fn is_row_for(row: [Text], line: Line, tag: Str, depth: Str) -> Bool {
-  row.size == 9
-    and row[0] == "{line.number}"
-    and row[1] == "{line.volume}"
-    and row[2] == line.from
-    and row[3] == line.into
-    and row[4] == line.hint
-    and row[5] == tag
-    and row[6] == depth
-    and row[7] == line.well
-    and row[8] == fills_text(line.fills)
-}
-
-// Whether the rows from `start` on are for these lines, which aren't any one sample's.
-spec fn has_plain_rows(rows: [List<Text>], start: Int, lines: [Line]) -> Bool {
-  every at, line in lines {
-    0 <= start + at < rows.size and is_row_for(rows[start + at], line, "", "")
-  }
-}
-
-spec fn has_part_rows(rows: [List<Text>], start: Int, parts: [Part]) -> Bool {
-  every at, part in parts {
-    every i, line in part.lines {
-      row = start + lines_in(parts[..at]) + i
-      0 <= row < rows.size and is_row_for(rows[row], line, part.sample.tag.spelling, "{part.depth}")
-    }
-  }
-}
-
-spec fn has_section_rows(rows: [List<Text>], start: Int, section: Section) -> Bool {
-  last = start + section.line_count() - 1
-  has_plain_rows(rows, start, section.buffer)
-    and has_part_rows(rows, start + section.buffer.size, section.parts)
-    and 0 <= last < rows.size
-    and is_row_for(rows[last], section.draw, "", "")
-}
-
-// There's a row for each line, in order, and no other.
-fn Sheet.rows(self) -> List<List<Text>> {
-  claim result.size == @buffer.size + section_lines(@sections) + lines_in(@parts)
-  claim has_plain_rows(result, 0, @buffer)
-  claim every at, section in @sections {
-    has_section_rows(result, @buffer.size + section_lines(@sections[..at]), section)
-  }
-
-  claim has_part_rows(result, @buffer.size + section_lines(@sections), @parts)
-
-  var rows = @buffer.map(line => cells(line, "", ""))
-  for at, section in @sections {
-    invariant rows.size == @buffer.size + section_lines(@sections[..at])
-      and has_plain_rows(rows, 0, @buffer)
-    invariant every i in 0..at {
-      has_section_rows(rows, @buffer.size + section_lines(@sections[..i]), @sections[i])
-    }
-
-    rows.append(section.rows())
-  }
-
-  rows + part_rows(@parts)
-}
-
-fn Section.rows(self) -> List<List<Text>> {
-  claim result.size == @line_count() and has_section_rows(result, 0, self)
-
-  @buffer.map(line => cells(line, "", "")) + part_rows(@parts) + [cells(@draw, "", "")]
-}
-
-fn part_rows(parts: [Part]) -> List<List<Text>> {
-  claim result.size == lines_in(parts) and has_part_rows(result, 0, parts)
-
-  var rows = List<List<Text>>()
-  for part in parts {
-    rows.append(part.lines.map(line => cells(line, part.sample.tag.spelling, "{part.depth}")))
-  }
-
-  rows
-}
-
-fn cells(line: Line, tag: Str, depth: Str) -> List<Text> {
-  claim is_row_for(result, line, tag, depth)
-
-  [
-    "{line.number}",
-    "{line.volume}",
-    line.from,
-    line.into,
-    line.hint,
-    tag,
-    depth,
-    line.well,
-    fills_text(line.fills),
-  ]
 }

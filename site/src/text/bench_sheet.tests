@@ -1,8 +1,11 @@
+import csv
 import sim
 import ../rules/fixtures { Entry, four_at, plain, plan_of, plan_with, tag }
 import ../rules/pipette { Maximum }
 import ../rules/plan { Goal }
 import ../rules/roster { Name }
+import ./sheet_signature { signature_of }
+import ./steps_csv { rows_of, write_steps }
 
 fn sheet_for(plan: Plan) -> Sheet { sheet_of(Recipe.of(plan), plan) }
 
@@ -137,7 +140,7 @@ fn expect_sheet_is_true(plan: Plan) {
 
   // The samples that aren't in the pool are on the bench too.
   samples = used + plan.roster.samples.filter(it => not used.has(it))
-  all_rows = csv.rows(sheet.to_csv(), ',')
+  all_rows = csv.rows(write_steps(sheet), ',')
   rows = all_rows[1..]
   tubes = follow(rows, samples, plan.pipette)
   pool = tubes[samples.size + 1]
@@ -160,7 +163,7 @@ fn expect_sheet_is_true(plan: Plan) {
   // Each sample puts in the DNA that it would without sub-pools, and there are no more steps.
   without = Plan { ..plan, uses_sub_pools: false }
   portions = Recipe.of(without).portions
-  expect used.size == portions.size and rows.size <= sheet_for(without).rows().size
+  expect used.size == portions.size and rows.size <= rows_of(sheet_for(without)).size
   for it in portions {
     femtomoles = pool.dna[used.find(it.sample) else panic("it's on the sheet")]
     expect (femtomoles * 1e10 / F64(it.amount())).is_near(1.0, 1e-9)
@@ -256,7 +259,7 @@ fn mixed_four() -> Plan {
 }
 
 test "the sub-pools come after the pool's buffer, and before the other samples" {
-  expect sheet_for(mixed_four()).to_csv().lines() == [
+  expect write_steps(sheet_for(mixed_four())).lines() == [
     "Step,Volume (µL),From,Into,Note,Tag,Predicted depth,Well,Fills",
     "1,88.40,buffer,pool,,,,,",
     "2,1.70,buffer,Sub-pool 1,new tube,,,,",
@@ -282,7 +285,7 @@ test "a name that could mean a sub-pool gets its tag, unless the sheet has none"
   expect fig_as("Sub-pool moss", mixed_four()) == "Sub-pool moss"
 }
 
-fn without_wells(sheet: Sheet) -> List<Text> { sheet.rows().map(row => row[..7].join(",")) }
+fn without_wells(sheet: Sheet) -> List<Text> { rows_of(sheet).map(row => row[..7].join(",")) }
 
 test "a well changes no volume, depth or tick" (entries: List<Entry>, goal: Goal, well: Text) {
   var plan = plan_with(entries, Run {}, goal, Pipette {})
@@ -290,7 +293,8 @@ test "a well changes no volume, depth or tick" (entries: List<Entry>, goal: Goal
   before = sheet_for(plan)
   for sample in copy plan.roster.samples { plan.roster.update(Sample { ..sample, well }) }
   after = sheet_for(plan)
-  expect without_wells(after) == without_wells(before) and after.signature() == before.signature()
+  expect without_wells(after) == without_wells(before)
+    and signature_of(after) == signature_of(before)
 }
 
 fn with_maximum(plan: Plan, maximum: Maximum?) -> Plan {
@@ -305,7 +309,7 @@ test "buffer, a sub-pool's draw and a sample can all have fills" {
   samples.push(Sample { ..plain("Yam"), concentration: 1_000 })
   plan = with_maximum(Plan { ..plan_of(samples), uses_sub_pools: true }, 5)
   expect_sheet_is_true(plan)
-  filled = sheet_for(plan).rows().filter(row => row[8] != "")
+  filled = rows_of(sheet_for(plan)).filter(row => row[8] != "")
   expect filled.map(row => "{row[2]} into {row[3]}: {row[8]}") == [
     "buffer into pool: 13 × 5.00 + 4.60 + 1.00",
     "Sub-pool 1 into pool: 3 × 5.00 + 4.50",
@@ -314,7 +318,7 @@ test "buffer, a sub-pool's draw and a sample can all have fills" {
   ]
 }
 
-fn without_fills(sheet: Sheet) -> List<Text> { sheet.rows().map(row => row[..8].join(",")) }
+fn without_fills(sheet: Sheet) -> List<Text> { rows_of(sheet).map(row => row[..8].join(",")) }
 
 test "a maximum changes no volume, depth or tick" (
   entries: List<Entry>,
@@ -326,5 +330,6 @@ test "a maximum changes no volume, depth or tick" (
   before = sheet_for(with_maximum(plan, none))
   tightest = max(pipette.minimum, pipette.increment) * 5
   after = sheet_for(with_maximum(plan, each(pipette.maximum, tightest)))
-  expect without_fills(after) == without_fills(before) and after.signature() == before.signature()
+  expect without_fills(after) == without_fills(before)
+    and signature_of(after) == signature_of(before)
 }

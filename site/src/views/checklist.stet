@@ -6,6 +6,7 @@ import ../rules/pipette { Pipette }
 import ../state/bench
 import ../state/ticks
 import ../text/bench_sheet { Line, Part, Section }
+import ../text/steps_csv { write_steps }
 import ./download { download_csv }
 import ./format { bases, hue_of, tidy, times, title_of }
 import ./notices { Notices }
@@ -56,7 +57,7 @@ view Heading() {
     <div class="row screen-only">
       <button
         disabled={@is_empty}
-        on.click={download_csv("{title_of(bench.plan)} steps", ticks.sheet.to_csv())}
+        on.click={download_csv("{title_of(bench.plan)} steps", write_steps(ticks.sheet))}
       >
         <Icon name={icons.download}/>"Download CSV"
       </button>
