@@ -3,7 +3,7 @@
 import ../rules/forecast { Forecast }
 import ../rules/recipe { Recipe }
 import ../state/bench
-import ../text/bench_sheet { sub_pool_name }
+import ../text/tube_names { sub_pool_name }
 import ./format { hue_of, percent, tidy }
 
 // No screen has room for a label in less, and hundreds of hidden ones are slow to lay out.
