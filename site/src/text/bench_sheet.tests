@@ -135,8 +135,8 @@ fn follow(rows: [List<Text>], samples: [Sample], pipette: Pipette) -> List<Tube>
 
 fn expect_sheet_is_true(plan: Plan) {
   sheet = sheet_for(plan)
-  parts = sheet.sections.flat_map(it => it.parts) + sheet.parts
-  used = parts.map(part => part.sample)
+  by_sample = sheet.sub_pools.flat_map(it => it.samples) + sheet.others
+  used = by_sample.map(it => it.sample)
 
   // The samples that aren't in the pool are on the bench too.
   samples = used + plan.roster.samples.filter(it => not used.has(it))
@@ -147,16 +147,16 @@ fn expect_sheet_is_true(plan: Plan) {
   expect rows.size == sheet.line_count and pool.liquid == Recipe.of(plan).volume()
 
   megabases = F64(plan.run.million_reads * plan.run.read_length) * F64(plan.run.usable) / 100.0
-  for at, part in parts {
-    depth = megabases * pool.dna[at] / pool.dna.sum() / F64(part.sample.genome)
-    expect depth * (1.0 - 1e-9) - 0.01 < F64(part.depth) <= depth * (1.0 + 1e-9)
-    expect part.left_over == tubes[at].liquid
+  for at, steps in by_sample {
+    depth = megabases * pool.dna[at] / pool.dna.sum() / F64(steps.sample.genome)
+    expect depth * (1.0 - 1e-9) - 0.01 < F64(steps.depth) <= depth * (1.0 + 1e-9)
+    expect steps.left_over == tubes[at].liquid
 
-    own_rows = rows.filter(row => row[5] == part.sample.tag.spelling)
-    expect own_rows.map(row => row[6]) == List.filled(part.lines.size, "{part.depth}")
+    own_rows = rows.filter(row => row[5] == steps.sample.tag.spelling)
+    expect own_rows.map(row => row[6]) == List.filled(steps.lines.size, "{steps.depth}")
   }
 
-  for it in sheet.sections {
+  for it in sheet.sub_pools {
     expect it.left_over == tubes[find_tube(tubes, it.name)].liquid
   }
 
@@ -235,7 +235,7 @@ test "so it does with none to three dilutions, and a sample that runs out" {
     Sample { ..plain("Yam"), stock: 3.33 },
   ])
   plan.pipette = Pipette { increment: each(0.01, 0.05, 0.1) }
-  expect sheet_for(plan).parts.map(part => part.lines.size) == [1, 3, 5, 7, 1]
+  expect sheet_for(plan).others.map(it => it.lines.size) == [1, 3, 5, 7, 1]
   expect_sheet_is_true(plan)
 }
 
@@ -243,7 +243,7 @@ fn sources(names: [Name]) -> List<Text> {
   var samples = List<Sample>()
   for at, name in names { samples.push(Sample { ..plain("S{at}"), name }) }
   expect_sheet_is_true(plan_of(samples))
-  sheet_for(plan_of(samples)).parts.map(part => part.lines[0].from)
+  sheet_for(plan_of(samples)).others.map(it => it.lines[0].from)
 }
 
 test "a sample goes by its tag too, if its name could mean another tube" {
@@ -275,7 +275,7 @@ test "the sub-pools come after the pool's buffer, and before the other samples" 
 
 fn fig_as(name: Name, take plan: Plan) -> Text {
   plan.roster.update(Sample { ..plan.roster.samples[3], name })
-  (sheet_for(plan).parts.last() else panic("it has its own step")).lines[0].from
+  (sheet_for(plan).others.last() else panic("it has its own step")).lines[0].from
 }
 
 test "a name that could mean a sub-pool gets its tag, unless the sheet has none" {

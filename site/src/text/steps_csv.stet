@@ -1,7 +1,7 @@
 // The bench sheet as a spreadsheet has it.
 import csv
 import ../rules/fills { fills_text }
-import ./bench_sheet { Line, Part, Section, Sheet, lines_in, section_lines }
+import ./bench_sheet { Line, SampleSteps, Sheet, SubPoolSteps, lines_in, sub_pool_lines }
 
 part specs/steps_csv
 
@@ -16,46 +16,46 @@ pub fn write_steps(sheet: Sheet) -> Text {
 
 // There's a row for each line, in order, and no other.
 pub fn rows_of(sheet: Sheet) -> List<List<Text>> {
-  claim result.size == sheet.buffer.size + section_lines(sheet.sections) + lines_in(sheet.parts)
+  claim result.size == sheet.buffer.size + sub_pool_lines(sheet.sub_pools) + lines_in(sheet.others)
   claim has_plain_rows(result, 0, sheet.buffer)
-  claim every at, section in sheet.sections {
-    has_section_rows(result, sheet.buffer.size + section_lines(sheet.sections[..at]), section)
+  claim every at, steps in sheet.sub_pools {
+    has_sub_pool_rows(result, sheet.buffer.size + sub_pool_lines(sheet.sub_pools[..at]), steps)
   }
 
-  claim has_part_rows(result, sheet.buffer.size + section_lines(sheet.sections), sheet.parts)
+  claim has_sample_rows(result, sheet.buffer.size + sub_pool_lines(sheet.sub_pools), sheet.others)
 
   var rows = sheet.buffer.map(line => cells(line, "", ""))
-  for at, section in sheet.sections {
-    invariant rows.size == sheet.buffer.size + section_lines(sheet.sections[..at])
+  for at, steps in sheet.sub_pools {
+    invariant rows.size == sheet.buffer.size + sub_pool_lines(sheet.sub_pools[..at])
       and has_plain_rows(rows, 0, sheet.buffer)
     invariant every i in 0..at {
-      has_section_rows(
+      has_sub_pool_rows(
         rows,
-        sheet.buffer.size + section_lines(sheet.sections[..i]),
-        sheet.sections[i],
+        sheet.buffer.size + sub_pool_lines(sheet.sub_pools[..i]),
+        sheet.sub_pools[i],
       )
     }
 
-    rows.append(section_rows(section))
+    rows.append(sub_pool_rows(steps))
   }
 
-  rows + part_rows(sheet.parts)
+  rows + sample_rows(sheet.others)
 }
 
-fn section_rows(section: Section) -> List<List<Text>> {
-  claim result.size == section.line_count() and has_section_rows(result, 0, section)
+fn sub_pool_rows(steps: SubPoolSteps) -> List<List<Text>> {
+  claim result.size == steps.line_count() and has_sub_pool_rows(result, 0, steps)
 
-  section.buffer.map(line => cells(line, "", ""))
-    + part_rows(section.parts)
-    + [cells(section.draw, "", "")]
+  steps.buffer.map(line => cells(line, "", ""))
+    + sample_rows(steps.samples)
+    + [cells(steps.draw, "", "")]
 }
 
-fn part_rows(parts: [Part]) -> List<List<Text>> {
-  claim result.size == lines_in(parts) and has_part_rows(result, 0, parts)
+fn sample_rows(samples: [SampleSteps]) -> List<List<Text>> {
+  claim result.size == lines_in(samples) and has_sample_rows(result, 0, samples)
 
   var rows = List<List<Text>>()
-  for part in parts {
-    rows.append(part.lines.map(line => cells(line, part.sample.tag.spelling, "{part.depth}")))
+  for steps in samples {
+    rows.append(steps.lines.map(line => cells(line, steps.sample.tag.spelling, "{steps.depth}")))
   }
 
   rows

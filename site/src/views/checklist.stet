@@ -5,7 +5,7 @@ import ../rules/fills { fills_text }
 import ../rules/pipette { Pipette }
 import ../state/bench
 import ../state/ticks
-import ../text/bench_sheet { Line, Part, Section }
+import ../text/bench_sheet { Line, SampleSteps, SubPoolSteps }
 import ../text/steps_csv { write_steps }
 import ./download { download_csv }
 import ./format { bases, hue_of, tidy, times, title_of }
@@ -25,8 +25,8 @@ pub view Checklist() {
       <Progress/>
       <ol class="parts">
         if not ticks.sheet.buffer.is_empty() { <BufferPart lines={ticks.sheet.buffer}/> }
-        for section in ticks.sheet.sections { <SubPoolSteps section={section}/> }
-        for part in ticks.sheet.parts key part.sample.id { <SamplePart part={part}/> }
+        for steps in ticks.sheet.sub_pools { <SubPoolPart sub_pool={steps}/> }
+        for steps in ticks.sheet.others key steps.sample.id { <SamplePart steps={steps}/> }
       </ol>
       <p class="result">
         "Mix well. The pool is "
@@ -107,26 +107,26 @@ view Progress() {
   </div>
 }
 
-view SubPoolSteps(section: Section) {
+view SubPoolPart(sub_pool: SubPoolSteps) {
   <li class="sub-pool">
     <h3>
-      <span class="unbroken">{section.name}</span> <small class="muted">
-        "{section.parts.size.with_noun("sample")}, undiluted"
+      <span class="unbroken">{sub_pool.name}</span> <small class="muted">
+        "{sub_pool.samples.size.with_noun("sample")}, undiluted"
       </small>
     </h3>
     <ol class="parts">
-      if not section.buffer.is_empty() {
-        <BufferPart lines={section.buffer} sub_pool={section.name}/>
+      if not sub_pool.buffer.is_empty() {
+        <BufferPart lines={sub_pool.buffer} sub_pool={sub_pool.name}/>
       }
-      for part in section.parts key part.sample.id {
-        <SamplePart part={part} sub_pool={section.name}/>
+      for steps in sub_pool.samples key steps.sample.id {
+        <SamplePart steps={steps} sub_pool={sub_pool.name}/>
       }
       <li class="part">
         <h3>"Into the pool"</h3>
-        <Lines lines={[section.draw]} sub_pool={section.name}/>
+        <Lines lines={[sub_pool.draw]} sub_pool={sub_pool.name}/>
         <p class="outcome">
           <small>
-            "{section.left_over} µL left in " <span class="unbroken">{section.name}</span>
+            "{sub_pool.left_over} µL left in " <span class="unbroken">{sub_pool.name}</span>
           </small>
         </p>
       </li>
@@ -141,17 +141,17 @@ view BufferPart(lines: [Line], sub_pool: Str = "") {
   </li>
 }
 
-view SamplePart(part: Part, sub_pool: Str = "") {
-  <li class="part hued" style.--hue={hue_of(part.sample.id)}>
+view SamplePart(steps: SampleSteps, sub_pool: Str = "") {
+  <li class="part hued" style.--hue={hue_of(steps.sample.id)}>
     <h3>
       <span class="dot"></span>
-      <span>{part.sample.name} <small class="tag">{part.sample.tag.spelling}</small></span>
+      <span>{steps.sample.name} <small class="tag">{steps.sample.tag.spelling}</small></span>
     </h3>
-    <Lines lines={part.lines} sub_pool={sub_pool}/>
+    <Lines lines={steps.lines} sub_pool={sub_pool}/>
     <p class="outcome">
-      <b class.danger={part.depth < part.sample.wanted}>{times(part.depth)}</b>
-      " for {tidy(part.sample.wanted)}× wanted"
-      <small>"{part.left_over} µL left over"</small>
+      <b class.danger={steps.depth < steps.sample.wanted}>{times(steps.depth)}</b>
+      " for {tidy(steps.sample.wanted)}× wanted"
+      <small>"{steps.left_over} µL left over"</small>
     </p>
   </li>
 }

@@ -12,20 +12,25 @@ spec fn are_steps_of(lines: [Line], portion: Portion, name: Str, first_number: I
   }
 }
 
-spec fn is_part_for(part: Part, portion: Portion, name: Str, first_number: Int) -> Bool {
-  part.sample == portion.sample
-    and are_steps_of(part.lines, portion, name, first_number)
-    and part.left_over.units == portion.sample.stock.units - taken_from(steps_of(portion), :tube(0))
+// Whether these are a portion's own steps, which follow `before` others.
+spec fn are_own_steps(steps: SampleSteps, portion: Portion, before: Int, context: Context) -> Bool {
+  steps.sample == portion.sample
+    and are_steps_of(steps.lines, portion, context.names.of(portion.sample), before + 1)
+    and steps.left_over.units
+      == portion.sample.stock.units - taken_from(steps_of(portion), :tube(0))
+    and steps.depth == context.depth_of(portion)
 }
 
-pub spec fn lines_in(parts: [Part]) -> Int { parts.sum(part => part.lines.size) }
+pub spec fn lines_in(samples: [SampleSteps]) -> Int { samples.sum(it => it.lines.size) }
 
-// Whether the parts are these portions' own steps, which follow `before` others.
-spec fn are_parts_for(parts: [Part], portions: [Portion], before: Int, context: Context) -> Bool {
-  parts.size == portions.size and every at, part in parts {
-    first_number = before + lines_in(parts[..at]) + 1
-    is_part_for(part, portions[at], context.names.of(portions[at].sample), first_number)
-      and part.depth == context.depth_of(portions[at])
+spec fn all_have_own_steps(
+  samples: [SampleSteps],
+  portions: [Portion],
+  before: Int,
+  context: Context,
+) -> Bool {
+  samples.size == portions.size and every at, steps in samples {
+    are_own_steps(steps, portions[at], before + lines_in(samples[..at]), context)
   }
 }
 
@@ -33,34 +38,47 @@ spec fn Line.moves(self, number: Int, volume: Microliters, from: Str, into: Str)
   @number == number and @volume == volume and @from == from and @into == into
 }
 
-// Whether a part has just one step, which puts a portion's volume in a sub-pool, undiluted.
-spec fn is_put_in(part: Part, portion: Portion, into: Str, number: Int, context: Context) -> Bool {
-  part.sample == portion.sample
-    and part.lines.size == 1
-    and part.lines[0].moves(number, portion.volume, context.names.of(portion.sample), into)
-    and part.lines[0].well == portion.sample.well
-    and part.left_over.units == portion.sample.stock.units - portion.volume.units
-    and part.depth == context.depth_of(portion)
+// Whether a sample has just one step, which puts a portion's volume in a sub-pool, undiluted.
+spec fn is_put_in(
+  steps: SampleSteps,
+  portion: Portion,
+  into: Str,
+  number: Int,
+  context: Context,
+) -> Bool {
+  steps.sample == portion.sample
+    and steps.lines.size == 1
+    and steps.lines[0].moves(number, portion.volume, context.names.of(portion.sample), into)
+    and steps.lines[0].well == portion.sample.well
+    and steps.left_over.units == portion.sample.stock.units - portion.volume.units
+    and steps.depth == context.depth_of(portion)
 }
 
-// Whether a section has a sub-pool's very volumes, and ends with its draw.
-spec fn is_section_for(section: Section, tube: SubPool, before: Int, context: Context) -> Bool {
-  first = before + section.buffer.size + 1
-  section.buffer.size == (if tube.buffer == 0 { 0 } else { 1 })
-    and section.buffer.all(
-      it => it.moves(before + 1, tube.buffer, "buffer", section.name) and it.well == ""
+// Whether the steps have a sub-pool's very volumes, and end with its draw.
+spec fn are_sub_pool_steps(
+  steps: SubPoolSteps,
+  tube: SubPool,
+  before: Int,
+  context: Context,
+) -> Bool {
+  first = before + steps.buffer.size + 1
+  steps.buffer.size == (if tube.buffer == 0 { 0 } else { 1 })
+    and steps.buffer.all(
+      it => it.moves(before + 1, tube.buffer, "buffer", steps.name) and it.well == ""
     )
-    and section.parts.size == tube.portions.size
-    and (every at, part in section.parts {
-      is_put_in(part, tube.portions[at], section.name, first + at, context)
+    and steps.samples.size == tube.portions.size
+    and (every at, it in steps.samples {
+      is_put_in(it, tube.portions[at], steps.name, first + at, context)
     })
-    and section.draw.moves(first + section.parts.size, tube.draw, section.name, "pool")
-    and section.draw.well == ""
+    and steps.draw.moves(first + steps.samples.size, tube.draw, steps.name, "pool")
+    and steps.draw.well == ""
 }
 
-pub spec fn Section.line_count(self) -> Int { @buffer.size + lines_in(@parts) + 1 }
+pub spec fn SubPoolSteps.line_count(self) -> Int { @buffer.size + lines_in(@samples) + 1 }
 
-pub spec fn section_lines(sections: [Section]) -> Int { sections.sum(it => it.line_count()) }
+pub spec fn sub_pool_lines(sub_pools: [SubPoolSteps]) -> Int {
+  sub_pools.sum(it => it.line_count())
+}
 
 spec fn Line.has_its_fills(self, pipette: Pipette) -> Bool { @fills == fills_of(@volume, pipette) }
 
@@ -72,16 +90,16 @@ spec fn Line.is_doable(self, pipette: Pipette) -> Bool {
 
 // Nothing that's printed is too little or too much to pipette, or leaves a tube with less than
 // nothing.
-spec fn Part.is_doable(self, pipette: Pipette) -> Bool {
+spec fn SampleSteps.is_doable(self, pipette: Pipette) -> Bool {
   @left_over >= 0 and @lines.all(line => line.is_doable(pipette))
 }
 
 spec fn liquid_in(lines: [Line]) -> Int { lines.sum(line => line.volume.units) }
 
-spec fn Section.is_doable(self, pipette: Pipette) -> Bool {
-  held = liquid_in(@buffer) + @parts.sum(part => liquid_in(part.lines))
+spec fn SubPoolSteps.is_doable(self, pipette: Pipette) -> Bool {
+  held = liquid_in(@buffer) + @samples.sum(it => liquid_in(it.lines))
   @buffer.all(line => line.is_doable(pipette))
-    and @parts.all(part => part.is_doable(pipette))
+    and @samples.all(it => it.is_doable(pipette))
     and @draw.is_doable(pipette)
     and 0 < @left_over.units == held - @draw.volume.units
 }

@@ -20,19 +20,20 @@ spec fn has_plain_rows(rows: [List<Text>], start: Int, lines: [Line]) -> Bool {
   }
 }
 
-spec fn has_part_rows(rows: [List<Text>], start: Int, parts: [Part]) -> Bool {
-  every at, part in parts {
-    every i, line in part.lines {
-      row = start + lines_in(parts[..at]) + i
-      0 <= row < rows.size and is_row_for(rows[row], line, part.sample.tag.spelling, "{part.depth}")
+spec fn has_sample_rows(rows: [List<Text>], start: Int, samples: [SampleSteps]) -> Bool {
+  every at, steps in samples {
+    every i, line in steps.lines {
+      row = start + lines_in(samples[..at]) + i
+      0 <= row < rows.size
+        and is_row_for(rows[row], line, steps.sample.tag.spelling, "{steps.depth}")
     }
   }
 }
 
-spec fn has_section_rows(rows: [List<Text>], start: Int, section: Section) -> Bool {
-  last = start + section.line_count() - 1
-  has_plain_rows(rows, start, section.buffer)
-    and has_part_rows(rows, start + section.buffer.size, section.parts)
+spec fn has_sub_pool_rows(rows: [List<Text>], start: Int, steps: SubPoolSteps) -> Bool {
+  last = start + steps.line_count() - 1
+  has_plain_rows(rows, start, steps.buffer)
+    and has_sample_rows(rows, start + steps.buffer.size, steps.samples)
     and 0 <= last < rows.size
-    and is_row_for(rows[last], section.draw, "", "")
+    and is_row_for(rows[last], steps.draw, "", "")
 }
