@@ -11,6 +11,8 @@ import ../rules/roster { Roster, Sample }
 import ../rules/summary { summarize }
 import ../rules/tags { Tag }
 import ../rules/units { Boost }
+import ../text/bench_sheet { sheet_of }
+import ../text/sheet_signature { signature_of }
 import ./ticks
 
 var history = undo.History<Plan>.new(max_steps: 200)
@@ -34,6 +36,8 @@ pub live recipe = Recipe.of(@plan)
 pub live forecasts = forecast(@recipe, @plan.run)
 pub live summary = summarize(@plan, @forecasts)
 pub live concerns = concerns_of(@plan, @recipe, @forecasts)
+pub live sheet = sheet_of(@recipe, @plan)
+pub live signature = signature_of(@sheet)
 pub live is_unreadable = @store.is_unreadable
 pub live can_undo = @history.can_undo()
 pub live can_redo = @history.can_redo()
@@ -47,7 +51,7 @@ fn forget_history() {
 fn begin_change() {
   @dragged = none
   @previewed = none
-  ticks.leave_sheet()
+  ticks.leave_sheet(() => @signature)
 }
 
 pub fn change(make_change: pure fn(edit Plan)) {

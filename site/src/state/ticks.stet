@@ -1,14 +1,12 @@
-// Which steps of the bench sheet have been done.
+// Which steps have been done, on each bench sheet. A sheet is known by its signature, since on any
+// other its ticks would say that a volume had been pipetted when it hadn't.
 import json { Json }
 import storage
 import xxh
-import ../text/bench_sheet { sheet_of }
-import ../text/sheet_signature { signature_of }
-import ./bench
 
-// Ticks count only for the sheet that they were made on. On another, they would say that a volume
-// had been pipetted when it hadn't. `signature` and `numbers` are for the last sheet that was
-// ticked, cleared or left with ticks, and `earlier` has the others' numbers.
+// `signature` and `numbers` are the latest sheet and its ticks, and `earlier` has the other sheets'
+// ticks. The latest is the last one that was ticked, cleared or left with ticks, so it's also the
+// one to warn of on a sheet that has none.
 data Ticks { signature: Text = "", numbers: List<Int> = [], earlier: Map<Text, List<Int>> = Map() }
 Ticks is Json
 
@@ -19,7 +17,7 @@ fn Ticks.made_on(self, signature: Str) -> List<Int> {
   if signature == @signature { @numbers } else { @earlier.get(key_for(signature)) else [] }
 }
 
-fn Ticks.turn_to(edit self, signature: Str) {
+fn Ticks.make_latest(edit self, signature: Str) {
   if signature == @signature { return }
   if not @numbers.is_empty() { @earlier[key_for(@signature)] = @numbers }
   @numbers = @earlier.swap_remove(key_for(signature)) else []
@@ -28,34 +26,38 @@ fn Ticks.turn_to(edit self, signature: Str) {
 
 live store = storage.slot("ticks", Ticks {})
 
-pub live sheet = sheet_of(bench.recipe, bench.plan)
-live signature = signature_of(@sheet)
+// What one sheet shows. `done` has the numbers of its own ticked steps. If there are none, it warns
+// of the `left_behind` ticks that the latest sheet has.
+pub data Marks { done: Set<Int>, left_behind: Size }
 
-pub live done = Set.of(@store.value.made_on(@signature))
-pub live outdated_count = if @done.is_empty() { @store.value.numbers.size } else { 0 }
-
-fn change(make_change: pure fn(edit List<Int>)) {
-  shown = copy @signature
-  @store.change(it => {
-    it.turn_to(shown)
-    make_change(edit it.numbers)
-  })
+pub fn marks_on(signature: Str) -> Marks {
+  done = Set.of(@store.value.made_on(signature))
+  Marks { done, left_behind: if done.is_empty() { @store.value.numbers.size } else { 0 } }
 }
 
-// If the sheet has ticks, they're the ones to warn of once the design has changed.
-pub fn leave_sheet() {
-  // A long sheet takes a while to work out, so that's left until there's one that it could be.
+// The design is about to change, so if its sheet has ticks, that becomes the one to warn of. A long
+// sheet takes a while to work out, so its signature is only asked for when it's needed.
+pub fn leave_sheet(get_signature: fn() -> Text) {
+  // With no earlier ticks, this sheet either has none or is the latest already.
   if @store.value.earlier.is_empty() { return }
-  if @signature != @store.value.signature and not @done.is_empty() {
-    change(_ => {})
+
+  signature = get_signature()
+  if signature != @store.value.signature and not @store.value.made_on(signature).is_empty() {
+    @store.change(it => it.make_latest(signature))
   }
 }
 
-pub fn set_done(number: Int, is_done: Bool) {
-  change(numbers => {
-    numbers.retain(other => other != number)
-    if is_done { numbers.push(number) }
+pub fn set_done(signature: Str, number: Int, is_done: Bool) {
+  @store.change(it => {
+    it.make_latest(signature)
+    it.numbers.retain(other => other != number)
+    if is_done { it.numbers.push(number) }
   })
 }
 
-pub fn clear() { change(numbers => numbers.clear()) }
+pub fn clear(signature: Str) {
+  @store.change(it => {
+    it.make_latest(signature)
+    it.numbers.clear()
+  })
+}

@@ -11,22 +11,24 @@ import ./download { download_csv }
 import ./format { bases, hue_of, tidy, times, title_of }
 import ./notices { Notices }
 
+live marks = ticks.marks_on(bench.signature)
+
 pub view Checklist() {
   <section class="panel sheet">
     <Heading/>
     <Notices/>
     <ChangeWarning/>
     if bench.recipe.portions.is_empty() {
-      if ticks.outdated_count > 0 { <p class="screen-only"><ClearButton/></p> }
+      if @marks.left_behind > 0 { <p class="screen-only"><ClearButton/></p> }
       <p class="empty">
         "There's nothing to pipette yet. Put some samples in the pool, under Design."
       </p>
     } else {
       <Progress/>
       <ol class="parts">
-        if not ticks.sheet.buffer.is_empty() { <BufferPart lines={ticks.sheet.buffer}/> }
-        for steps in ticks.sheet.sub_pools { <SubPoolPart sub_pool={steps}/> }
-        for steps in ticks.sheet.others key steps.sample.id { <SamplePart steps={steps}/> }
+        if not bench.sheet.buffer.is_empty() { <BufferPart lines={bench.sheet.buffer}/> }
+        for steps in bench.sheet.sub_pools { <SubPoolPart sub_pool={steps}/> }
+        for steps in bench.sheet.others key steps.sample.id { <SamplePart steps={steps}/> }
       </ol>
       <p class="result">
         "Mix well. The pool is "
@@ -57,7 +59,7 @@ view Heading() {
     <div class="row screen-only">
       <button
         disabled={@is_empty}
-        on.click={download_csv("{title_of(bench.plan)} steps", write_steps(ticks.sheet))}
+        on.click={download_csv("{title_of(bench.plan)} steps", write_steps(bench.sheet))}
       >
         <Icon name={icons.download}/>"Download CSV"
       </button>
@@ -71,13 +73,15 @@ view Heading() {
 action clear_ticks() {
   skip if running
 
-  if await dialog.confirm("Clear this sheet's ticks?", accept: "Clear") { ticks.clear() }
+  if await dialog.confirm("Clear this sheet's ticks?", accept: "Clear") {
+    ticks.clear(bench.signature)
+  }
 }
 
 view ChangeWarning() {
-  if ticks.outdated_count > 0 {
+  if @marks.left_behind > 0 {
     <p class="alert warning screen-only" role="alert">
-      "The sheet has changed since you ticked {ticks.outdated_count.with_noun("step")}. "
+      "The sheet has changed since you ticked {@marks.left_behind.with_noun("step")}. "
       "If you're partway through that pool, go back to it with the Undo or Redo button, and the ticks will come back."
     </p>
   }
@@ -86,7 +90,7 @@ view ChangeWarning() {
 view ClearButton() {
   <button
     class="ghost small"
-    disabled={ticks.done.size + ticks.outdated_count == 0}
+    disabled={@marks.done.size + @marks.left_behind == 0}
     on.click={clear_ticks()}
   >
     "Clear ticks"
@@ -97,11 +101,11 @@ view Progress() {
   <div class="progress screen-only">
     <progress
       aria-label="Steps done"
-      value={ticks.done.size}
-      max={ticks.sheet.line_count}
+      value={@marks.done.size}
+      max={bench.sheet.line_count}
     ></progress>
     <span role="status">
-      "{ticks.done.size} of {ticks.sheet.line_count.with_noun("step")} done"
+      "{@marks.done.size} of {bench.sheet.line_count.with_noun("step")} done"
     </span>
     <ClearButton/>
   </div>
@@ -161,11 +165,11 @@ view SamplePart(steps: SampleSteps, sub_pool: Str = "") {
 view Lines(lines: [Line], sub_pool: Str) {
   <div class="lines">
     for line in lines {
-      <label class="line" class.done={ticks.done.has(line.number)}>
+      <label class="line" class.done={@marks.done.has(line.number)}>
         <input
           type="checkbox"
-          checked={ticks.done.has(line.number)}
-          on.change={ticks.set_done(line.number, checked)}
+          checked={@marks.done.has(line.number)}
+          on.change={ticks.set_done(bench.signature, line.number, checked)}
         />
         <b>"{line.volume} µL"</b>
         <span>
