@@ -149,6 +149,13 @@ pub fn Roster.update(edit self, sample: Sample) {
   @samples[at] = Sample { ..sample, is_pooled: sample.is_pooled and not is_blocked }
 }
 
+// Another tab may have removed the sample, and then nothing happens.
+pub fn Roster.change(edit self, id: Int, make_change: pure fn(edit Sample)) {
+  var sample = @find(id) else return
+  make_change(edit sample)
+  @update(sample)
+}
+
 // Puts a sample in the pool, and takes out whichever had its tag.
 pub fn Roster.swap_in(edit self, id: Int) {
   claim @samples.size == old @samples.size

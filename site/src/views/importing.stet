@@ -3,7 +3,7 @@ import browser
 import uploads
 import widgets/dialog
 import ../rules/roster { Sample }
-import ../state/bench
+import ../state/samples
 import ../text/sample_list { Reading, read_samples }
 import ./format { bases, tidy }
 import ./show_all { ShowAll }
@@ -34,7 +34,7 @@ pub view ImportDialog(on.close) {
   }
 
   fn finish(replaces: Bool) {
-    bench.import_samples(@reading.samples, replaces)
+    samples.import_all(@reading.samples, replaces)
     on.close()
   }
 

@@ -7,7 +7,7 @@ import ../rules/roster { Name, Sample }
 import ../rules/tags { Tag, tag_rule }
 import ../rules/units { Concentration, GenomeSize, Stock, WantedDepth, molarity, molarity_rule }
 import ../species
-import ../state/bench
+import ../state/samples
 import ../text/numbers { Problem, read_number, refuse_thousands_point }
 import ./format { tidy }
 
@@ -68,7 +68,7 @@ pub view NewSample(on.close) {
       return
     }
 
-    bench.add_sample(sample)
+    samples.add(sample)
     on.close()
   }
 

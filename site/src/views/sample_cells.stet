@@ -9,6 +9,7 @@ import ../rules/roster { Name, Sample }
 import ../rules/tags { Tag, tag_rule }
 import ../rules/units { Boost, Concentration, Depth, GenomeSize, Stock, WantedDepth }
 import ../state/bench
+import ../state/samples
 import ./format { hue_of, percent }
 import ./gauge { Gauge, NoDepth }
 import ./number_field { NumberField }
@@ -78,31 +79,31 @@ pub view Cell(row: Row, field: Str) {
       aria-label="Well of {row.name}"
       spellcheck="false"
       value={row.well}
-      on.change={bench.change_sample(row.id, it => it.well = unicode.trim(value))}
+      on.change={samples.change(row.id, it => it.well = unicode.trim(value))}
     />
     "concentration" => <NumberField
       class="number"
       aria-label="Concentration of {row.name}"
       number={row.concentration}
-      on.enter={bench.change_sample(row.id, it => it.concentration = value)}
+      on.enter={samples.change(row.id, it => it.concentration = value)}
     />
     "stock" => <NumberField
       class="number"
       aria-label="Volume of {row.name}"
       number={row.stock}
-      on.enter={bench.change_sample(row.id, it => it.stock = value)}
+      on.enter={samples.change(row.id, it => it.stock = value)}
     />
     "genome" => <NumberField
       class="number long"
       aria-label="Genome size of {row.name}"
       number={row.genome}
-      on.enter={bench.change_sample(row.id, it => it.genome = value)}
+      on.enter={samples.change(row.id, it => it.genome = value)}
     />
     "wanted" => <NumberField
       class="number"
       aria-label="Wanted depth of {row.name}"
       number={row.wanted}
-      on.enter={bench.change_sample(row.id, it => it.wanted = value)}
+      on.enter={samples.change(row.id, it => it.wanted = value)}
     />
     "boost" => <BoostSlider row={row}/>
     "share" => if row.share is some(share) { <span class="share">{percent(share)}</span> }
@@ -110,7 +111,7 @@ pub view Cell(row: Row, field: Str) {
     else => <button
       class="ghost icon small"
       aria-label="Remove {row.name}"
-      on.click={bench.remove_sample(row.id)}
+      on.click={samples.remove(row.id)}
     >
       <Icon name={icons.x}/>
     </button>
@@ -119,7 +120,7 @@ pub view Cell(row: Row, field: Str) {
 
 fn rename(id: Int, typed: Str) {
   if Name.of(typed.trim()) is some(name) {
-    bench.change_sample(id, it => it.name = copy name)
+    samples.change(id, it => it.name = copy name)
   } else {
     toasts.show("A sample needs a name.", kind: :warning)
   }
@@ -127,7 +128,7 @@ fn rename(id: Int, typed: Str) {
 
 fn retag(id: Int, typed: Str) {
   if Tag.parse(typed) is some(tag) {
-    bench.retag(id, tag)
+    samples.retag(id, tag)
   } else {
     toasts.show(tag_rule, kind: :warning)
   }
@@ -136,9 +137,9 @@ fn retag(id: Int, typed: Str) {
 view NameCell(row: Row) {
   fn set_pooled(is_pooled: Bool) {
     if is_pooled {
-      bench.put_in_pool(row.id)
+      samples.put_in_pool(row.id)
     } else {
-      bench.change_sample(row.id, it => it.is_pooled = false)
+      samples.change(row.id, it => it.is_pooled = false)
     }
   }
 
