@@ -5,90 +5,98 @@ import ../rules/roster { Name, Sample }
 import ../rules/tags { Tag, tag_rule }
 import ../rules/units { Boost, Concentration, GenomeSize, Microliters, Stock, WantedDepth }
 import ../rules/units { molarity, molarity_rule }
+import ./columns { Column, Units, column_for, read_headings, units_among }
 import ./numbers { Problem, read_number, refuse_thousands_point, with_point }
-
-// A heading is matched by its ASCII letters and digits alone, with u for µ, so "Volume (µL)" is
-// "volumeul". A concentration or a genome size has to name its unit, since a wrong guess would go
-// unnoticed.
-table Column | heading: Str    | spellings: Str {
-  name       | "Sample"        | "sample name samplename sampleid library"
-  tag        | "Tag"           | "tag index index1 index1i7 barcode i7"
-  second_tag | "Index 2"       | "index2 index2i5 i5"
-  nanomolar  | "Conc. (nM)"    | "nm concnm concentrationnm molaritynm"
-  nanograms  | "Conc. (ng/µL)" | "ngul concngul concentrationngul"
-  length     | "Fragment (bp)" | "bp fragmentbp fragmentsbp fragmentsizebp sizebp lengthbp"
-  stock      | "Volume (µL)"   | "volume volumeul haveul"
-  megabases  | "Genome (Mb)"   | "genomemb genomesizemb"
-  gigabases  | "Genome (Gb)"   | "genomegb genomesizegb"
-  wanted     | "Depth"         | "depth depthx wanteddepth want coverage"
-  boost      | "Boost (%)"     | "boost"
-  is_pooled  | "In pool"       | "inpool"
-  well       | "Well"          | "well"
-}
 
 // `ignored` has the headings of the columns that no sample was read from, apart from blank ones.
 pub data Reading { samples: List<Sample> = [], problems: List<Text> = [], ignored: List<Text> = [] }
+
+// `line` is where the row begins in the text.
+data Row { line: Size, cells: List<Text> }
+
+// A list, divided into cells. `columns` has one for each heading, and `rows` has no blank ones.
+data Grid {
+  separator: csv.Separator,
+  headings: List<Text> = [],
+  columns: List<Column?> = [],
+  rows: List<Row> = [],
+}
 
 // One row's cells, by their columns. Blank ones are left out.
 type Cells = Map<Column, Text>
 
 pub fn read_samples(text: Str) -> Reading {
-  var reading = Reading {}
-  _ = read_into(edit reading, text) catch e {
-    reading.problems.push(match e {
+  grid = grid_in(text) catch e {
+    message = match e {
       Problem(problem) => problem.message
       csv.ParseError(error) => "This can't be read as a table: {error}"
-    })
+    }
+
+    return Reading { problems: [message] }
   }
 
-  reading
-}
-
-fn read_into(edit reading: Reading, text: Str) {
-  separator = separator_of(text)
-  repaired = csv.repair(text, separator)
-  var reader = csv.reader(repaired, separator)
-  if not reader.next() { return }
-  refuse_swallowed_lines(reader.row, separator)
-  headings = copy reader.row
-  columns = read_headings(headings)
-  var rows = List<(Size, List<Text>)>()
-  while reader.next() {
-    if reader.row.any(cell => not cell.is_blank()) { rows.push((reader.line, reader.row)) }
-  }
-
-  has_commas = rows.any(((_, row)) => has_decimal_comma(row, columns))
-  var used = Set<Column>()
-  for (line, row) in rows {
-    sample = {
-      refuse_swallowed_lines(row, separator)
-      cells = cells_of(row, columns)
-      refuse_unclear_points(cells, has_commas)
-      for column in Column.all {
-        if column.is_read_from(cells) { used.add(column) }
-      }
-
-      read_sample(cells)
-    } catch problem {
-      reading.problems.push("Line {line}: {problem.message}")
+  has_commas = grid.rows.any(row => has_decimal_comma(row.cells, grid.columns))
+  var samples = List<Sample>(), problems = List<Text>(), units_used = List<Units>()
+  for row in grid.rows {
+    (sample, units) = grid.read_row(row, has_commas) catch problem {
+      problems.push("Line {row.line}: {problem.message}")
       continue
     }
 
-    reading.samples.push(sample)
+    samples.push(sample)
+    units_used.push(units)
   }
 
-  for at, heading in headings {
-    is_used = columns[at] is some(column) and used.has(column)
-    name = unicode.trim(heading)
-    if not is_used and not name.is_empty() { reading.ignored.push(name) }
-  }
+  Reading { samples, problems, ignored: grid.ignored_headings(units_used) }
 }
 
-// The headings decide, since a line with the wrong number of cells can mislead the guess. That only
-// breaks a tie.
+fn grid_in(text: Str) -> Grid {
+  separator = separator_of(text)
+  repaired = csv.repair(text, separator)
+  var reader = csv.reader(repaired, separator)
+  if not reader.next() { return Grid { separator } }
+  refuse_swallowed_lines(reader.row, separator)
+  var grid = Grid { separator, headings: reader.row, columns: read_headings(reader.row) }
+  while reader.next() {
+    if reader.row.any(cell => not cell.is_blank()) {
+      grid.rows.push(Row { line: reader.line, cells: reader.row })
+    }
+  }
+
+  grid
+}
+
+fn Grid.read_row(self, row: Row, has_commas: Bool) -> (Sample, Units) {
+  refuse_swallowed_lines(row.cells, @separator)
+  cells = cells_of(row.cells, @columns)
+  refuse_unclear_points(cells, has_commas)
+  units = units_among(cells.keys())
+  (read_sample(cells, units), units)
+}
+
+fn Grid.ignored_headings(self, units_used: [Units]) -> List<Text> {
+  var ignored = List<Text>()
+  for at, heading in @headings {
+    is_read = @columns[at] is some(column) and units_used.any(it => not it.passes_over(column))
+    name = unicode.trim(heading)
+    if not is_read and not name.is_empty() { ignored.push(name) }
+  }
+
+  ignored
+}
+
+const separators: List<csv.Separator> = [',', '\t', ';', '|']
+
+// It's the one that finds the most headings. A line with the wrong number of cells can mislead the
+// guess, so that only wins a tie.
 fn separator_of(text: Str) -> csv.Separator {
-  separators: List<csv.Separator> = [csv.guess_separator(text), ',', '\t', ';', '|']
-  separators.max_by(it => known_headings(text, it)) else panic("there are five")
+  var best = csv.guess_separator(text), most = known_headings(text, best)
+  for separator in separators {
+    count = known_headings(text, separator)
+    if count > most { (best, most) = (separator, count) }
+  }
+
+  best
 }
 
 fn known_headings(text: Str, separator: csv.Separator) -> Int {
@@ -105,8 +113,6 @@ fn refuse_swallowed_lines(row: [Text], separator: csv.Separator) {
     fail Problem { message: "A quote mark here runs on into the next line. Remove it." }
   }
 }
-
-fn Column.is_number(self) -> Bool { self is not :name | :tag | :second_tag | :is_pooled | :well }
 
 fn has_decimal_comma(row: [Text], columns: [Column?]) -> Bool {
   for at, cell in row {
@@ -128,39 +134,6 @@ fn refuse_unclear_points(cells: Cells, has_commas: Bool) {
   }
 }
 
-fn column_for(heading: Str) -> Column? {
-  // name_key makes the micro sign a Greek mu.
-  spelled = unicode.name_key(heading).replace("\u{3bc}", "u").replace("ℓ", "l").replace("㎕", "ul")
-  key = spelled.bytes.filter(byte => byte is 'a'..='z' | '0'..='9').utf8_lossy()
-
-  // A volume with no unit is in µL, but what was left out here may be a unit, such as ㎖.
-  if key == "volume" and not spelled.is_ascii() { return none }
-  Column.all.first_where(column => column.spellings.words().list().has(key))
-}
-
-fn read_headings(headings: [Text]) -> List<Column?> {
-  columns = headings.map(heading => column_for(heading))
-  found = columns.filter_map(column => column)
-  if found.first_where(column => found.count(other => other == column) > 1) is some(twice) {
-    fail Problem { message: "Two columns could be “{twice.heading}”. Remove or rename one." }
-  }
-
-  needed: List<Column> = [
-    :name,
-    :tag,
-    if found.has(:nanograms) and not found.has(:nanomolar) { :length } else { :nanomolar },
-    :stock,
-    if found.has(:gigabases) { :gigabases } else { :megabases },
-    :wanted,
-  ]
-  missing = needed.filter(column => not found.has(column)).map(column => "“{column.heading}”")
-  if not missing.is_empty() {
-    fail Problem { message: "The first line needs a heading for {missing.join(", ")}." }
-  }
-
-  columns
-}
-
 fn cells_of(row: [Text], columns: [Column?]) -> Cells {
   // A comma in a number, or a cell that's left out, moves the rest into the wrong columns.
   if row.size != columns.size {
@@ -177,23 +150,14 @@ fn cells_of(row: [Text], columns: [Column?]) -> Cells {
   cells
 }
 
-// A line can give a concentration or a genome size in two units, and then only one is read.
-fn Column.is_read_from(self, cells: Cells) -> Bool {
-  match self {
-    :nanograms | :length => cells.has(:nanograms) and not cells.has(:nanomolar)
-    :megabases => not cells.has(:gigabases)
-    else => true
-  }
-}
-
 // A spreadsheet's numbers may have more places than a field takes, so they're rounded first.
-fn read_sample(cells: Cells) -> Sample {
+fn read_sample(cells: Cells, units: Units) -> Sample {
   Sample {
     name: Name.of(text_in(cells, :name)) else panic("blank cells are left out"),
     tag: read_tag(cells),
-    concentration: read_concentration(cells),
+    concentration: read_concentration(cells, units),
     stock: read_stock(cells),
-    genome: read_number<GenomeSize>(megabases_in(cells).to_fixed(2)),
+    genome: read_number<GenomeSize>(megabases_in(cells, units).to_fixed(2)),
     wanted: read_number<WantedDepth>(number_in(cells, :wanted).to_fixed(2)),
     boost: if cells.has(:boost) {
       read_number<Boost>(number_in(cells, :boost).to_fixed(0))
@@ -220,8 +184,8 @@ fn read_tag(cells: Cells) -> Tag {
   Tag.parse(spelling) else fail Problem { message: tag_rule }
 }
 
-fn read_concentration(cells: Cells) -> Concentration {
-  if not Column.nanograms.is_read_from(cells) {
+fn read_concentration(cells: Cells, units: Units) -> Concentration {
+  if not units.in_nanograms {
     return read_number<Concentration>(number_in(cells, :nanomolar).to_fixed(2))
   }
 
@@ -236,11 +200,11 @@ fn read_stock(cells: Cells) -> Stock {
   read_number<Stock>(volume.text())
 }
 
-fn megabases_in(cells: Cells) -> F64 {
-  if Column.megabases.is_read_from(cells) {
-    number_in(cells, :megabases)
-  } else {
+fn megabases_in(cells: Cells, units: Units) -> F64 {
+  if units.in_gigabases {
     1000.0 * number_in(cells, :gigabases)
+  } else {
+    number_in(cells, :megabases)
   }
 }
 
