@@ -165,6 +165,9 @@ fn one_starts_other(a: [u8], b: [u8]) -> Bool {
 
 // Whether the machine couldn't tell the two apart. It compares each index only as far as the
 // shorter one goes, so a single index also clashes with a pair that begins with it.
+//
+// A saved Roster is checked by this as it's read. If it's to find more clashes, give Roster a new
+// version, and keep today's rule for the old one, as the two functions below are kept.
 pub fn Tag.clashes_with(self, other: Tag) -> Bool {
   spec indexes_agree = agree(@first, other.first) and agree(@second, other.second)
   claim if @letters == other.letters { result }
@@ -183,6 +186,9 @@ pub fn Tag.clashes_with(self, other: Tag) -> Bool {
 }
 
 // This is the whole rule for sequences, but misses a name that's written in two ways.
+//
+// Don't change what it answers: it's also the rule that a saved RosterV2 is checked by. One more
+// clash could make a pool that someone has saved unreadable.
 pub fn Tag.clashes_by_letters(self, other: Tag) -> Bool {
   @clashes_when_joined(other)
     or (@is_sequence
@@ -192,6 +198,9 @@ pub fn Tag.clashes_by_letters(self, other: Tag) -> Bool {
 }
 
 // This ignores where a pair is divided, since that may have been typed in the wrong place.
+//
+// Don't change what it answers: it's also the rule that a saved RosterV1 is checked by, and part of
+// RosterV2's. One more clash could make a pool that someone has saved unreadable.
 pub fn Tag.clashes_when_joined(self, other: Tag) -> Bool {
   if @is_sequence and other.is_sequence {
     one_starts_other(@letters, other.letters)
