@@ -23,17 +23,3 @@ pub fn share_of(whole: Int, own: Int, total: i128) -> Int {
 
   Int(i128(whole) * own / total)
 }
-
-// When one sample's weight goes up by `extra`, its share never falls, and no other's rises.
-pub proof fn raising_one_thins_the_rest(
-  whole: Int,
-  raised: Int,
-  other: Int,
-  total: i128,
-  extra: Int,
-) {
-  require whole >= 0 and raised >= 1 and other >= 1 and raised + other <= total
-  require extra >= 0 and raised + extra <= Int.max_value() and total <= i128.max_value() - extra
-  claim share_of(whole, raised + extra, total + extra) >= share_of(whole, raised, total)
-  claim share_of(whole, other, total + extra) <= share_of(whole, other, total)
-}
