@@ -5,6 +5,8 @@ import ./plan { Plan }
 import ./recipe { Recipe }
 import ./units { Microliters }
 
+part proofs/fills
+
 // `count` fills, each of the same `volume`.
 pub data Fills { count: Int, volume: Microliters }
 
@@ -71,16 +73,4 @@ pub fn fills_text(fills: [Fills]) -> Text {
   fills
     .map(it => if it.count == 1 { "{it.volume}" } else { "{it.count} × {it.volume}" })
     .join(" + ")
-}
-
-// A maximum changes how a step is done, and never what goes in the pool.
-pub proof fn the_maximum_changes_no_volume_or_depth(plan: Plan) {
-  spec unlimited = Plan { ..plan, pipette: Pipette { ..plan.pipette, maximum: none } }
-  claim if Recipe.of(plan) returns a and Recipe.of(unlimited) returns b {
-    a.portions == b.portions
-      and a.sub_pools == b.sub_pools
-      and a.others == b.others
-      and a.buffer == b.buffer
-      and forecast(a, plan.run) == forecast(b, plan.run)
-  }
 }

@@ -6,6 +6,8 @@ import ./recipe { Recipe, total_amount }
 import ./roster { Sample }
 import ./units { Depth }
 
+part proofs/forecast
+
 pub const highest_yield = 120
 
 // What a run really gives, as a percentage of what was expected.
@@ -79,20 +81,4 @@ pub fn forecast(recipe: Recipe, run: Run) -> List<Forecast> {
 
 spec fn bases_promised(forecasts: [Forecast], percent: Yield) -> Int {
   forecasts.sum(it => it.depth_at(percent).units * it.sample.genome.units)
-}
-
-proof fn promised_within_share(forecasts: [Forecast], output: Int, total: i128, percent: Yield) {
-  require every it in forecasts { it.output == output and it.total == total }
-  claim bases_promised(forecasts, percent) * total
-    <= output * percent * forecasts.sum(it => it.amount)
-
-  if forecasts.size > 0 {
-    promised_within_share(forecasts[..forecasts.size - 1], output, total, percent)
-  }
-}
-
-// A run that gives less never makes a sample deeper.
-pub proof fn less_yield_is_never_deeper(it: Forecast, lower: Yield, higher: Yield) {
-  require lower <= higher
-  claim it.depth_at(lower) <= it.depth_at(higher)
 }

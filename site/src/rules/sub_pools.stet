@@ -149,32 +149,8 @@ pub fn outside(portions: [Portion], sub_pools: [SubPool]) -> List<Portion> {
   portions.filter(portion => sub_pools.all(it => fold_to_share(portion) != it.fold))
 }
 
-// Whatever is added up, no portion is missed, and none is counted twice.
-pub proof fn each_goes_in_once(sub_pools: [SubPool], portions: [Portion], f: fn(Portion) -> Int) {
-  require are_sorted_into(sub_pools, portions)
-  claim portions.sum(f)
-    == sub_pools.sum(tube => tube.portions.sum(f))
-      + portions.filter(it => is_outside(it, sub_pools)).sum(f)
-
-  if sub_pools.size > 0 {
-    each_goes_in_once(sub_pools[..sub_pools.size - 1], portions, f)
-    the_last_takes_its_own(sub_pools, portions, f)
-  } else {
-    filter_all(portions, it => is_outside(it, sub_pools))
-  }
-}
-
 // Whether the draw takes just this much of a sample's DNA, going only by the volumes.
 pub spec fn SubPool.delivers(self, portion: Portion, amount: Int) -> Bool {
   put_in = portion.sample.concentration.units * 1_000_000 * portion.volume.units
   amount * (@buffer.units + @portions.sum(it => it.volume.units)) == put_in * @draw.units
-}
-
-// A sub-pool gives the pool as much of a sample as its own dilutions would have.
-pub proof fn the_draw_has_the_same_dna(tube: SubPool, portion: Portion, amount: Int) {
-  require qualifies_for(portion) == tube.fold and portion.delivers(amount)
-  claim tube.delivers(portion, amount)
-
-  folds_are_whole(portion.dilutions)
-  prove amount * tube.fold == portion.sample.concentration.units * 1_000_000 * portion.volume.units
 }

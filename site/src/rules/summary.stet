@@ -3,6 +3,8 @@ import ./forecast { Forecast, Yield }
 import ./plan { Plan }
 import ./units { Megabases }
 
+part proofs/summary
+
 // `pooled` counts a sample that's too scarce to pipette, which never reaches its depth.
 // `thresholds` has the lowest yield that's enough, for each sample that has one.
 pub data Summary { pooled: Size, thresholds: List<Yield>, wanted: Megabases, usable: Megabases }
@@ -31,17 +33,6 @@ pub fn summarize(plan: Plan, forecasts: [Forecast]) -> Summary {
     thresholds,
     wanted: pooled.sum(it => it.genome.mul(it.wanted, :half_up) else panic("both are limited")),
     usable: Megabases.units(plan.run.output()),
-  }
-}
-
-proof fn thresholds_count_depths(forecasts: [Forecast], percent: Yield) {
-  require every it in forecasts { it.lowest_yield() returns _ }
-  claim forecasts.filter_map(it => it.lowest_yield()).count(it => it <= percent)
-    == deep_enough(forecasts, percent)
-
-  if forecasts.last() is some(last) {
-    thresholds_count_depths(forecasts[..forecasts.size - 1], percent)
-    prove last.is_enough_at(percent) == (last.lowest_yield() is some(lowest) and lowest <= percent)
   }
 }
 
