@@ -174,6 +174,7 @@ fn own_steps_of_all(portions: [Portion], before: Int, context: Context) -> List<
   var samples = List<SampleSteps>(), count = before
   for at, portion in portions {
     invariant samples.size == at and count == before + lines_in(samples)
+    invariant lines_in(samples) == portions[..at].sum(it => 2 * it.dilutions.size + 1)
 
     steps = own_steps(portion, count, context)
     count += steps.lines.size
