@@ -27,15 +27,21 @@ pub data Band { key id: Int, name: Text, share: Text, tip: Text, reads: Span, pl
 
 pub data Drawing { bands: List<Band>, layers: List<Layer> }
 
-// The reads are in the table's order, and the tube's layers are in the bench sheet's.
+// The reads are in the table's order. The tube's layers are in the bench sheet's, so the sub-pools
+// come first, and each other sample's layer follows the last.
 pub fn drawing_of(recipe: Recipe, forecasts: [Forecast]) -> Drawing {
-  tube = lay_out_tube(recipe)
-  var drawing = Drawing { bands: [], layers: tube.sub_pools }, reads = Span {}
+  pool_volume = F64(recipe.volume())
+  (sub_pool_layers, places) = lay_out_sub_pools(recipe.sub_pools, pool_volume)
+  var drawing = Drawing { bands: [], layers: sub_pool_layers }, reads = Span {}
   for at, portion in recipe.portions {
     (id, name) = (portion.sample.id, portion.sample.name)
-    place = tube.places.get(id) else panic("every portion goes in the tube")
+    place = places.get(id) else Place {
+      layer: :sample(id),
+      span: top_of(drawing.layers).next(F64(portion.volume) / pool_volume),
+    }
+
     (share, volume) = (percent(forecasts[at].share()), tidy(portion.volume))
-    tip = "{name}: {share} of the reads, from {volume}\u{a0}µL{route_of(portion, place)}"
+    tip = tip_of(portion, share, volume, place)
     reads = reads.next(forecasts[at].share())
     drawing.bands.push(Band { id, name, share, tip, reads, place })
     if place.layer is :sample(_) {
@@ -46,43 +52,37 @@ pub fn drawing_of(recipe: Recipe, forecasts: [Forecast]) -> Drawing {
   drawing
 }
 
-// How a sample's tip ends, if it doesn't go straight into the pool.
-fn route_of(portion: Portion, place: Place) -> Text {
-  match place.layer {
-    :sub_pool(at) => " in {sub_pool_name(at)}"
-    :sample(_) => if portion.dilutions.is_empty() { "" } else { " of its dilution" }
-  }
-}
+fn top_of(layers: [Layer]) -> Span { layers.last()?.span else Span {} }
 
-// `places` has every sample in the pool, by its id.
-data Tube { sub_pools: List<Layer> = [], places: Map<Int, Place> = Map() }
-
-fn lay_out_tube(recipe: Recipe) -> Tube {
-  pool_volume = F64(recipe.volume())
-  var tube = Tube {}, liquid = Span {}
-  for at, sub_pool in recipe.sub_pools {
-    var span = liquid
+// Gives their layers, and the place of each sample that's in one, by its id.
+fn lay_out_sub_pools(sub_pools: [SubPool], pool_volume: F64) -> (List<Layer>, Map<Int, Place>) {
+  var layers = List<Layer>(), places = Map<Int, Place>()
+  for at, sub_pool in sub_pools {
+    var span = top_of(layers)
     for it in sub_pool.portions {
       span = span.next(F64(it.volume) / F64(sub_pool.fold) / pool_volume)
-      tube.places[it.sample.id] = Place { layer: :sub_pool(at), span }
+      places[it.sample.id] = Place { layer: :sub_pool(at), span }
     }
 
-    liquid = liquid.next(F64(sub_pool.draw) / pool_volume)
-    tube.sub_pools.push(layer_of(sub_pool, at, liquid))
+    layers.push(layer_of(sub_pool, at, top_of(layers).next(F64(sub_pool.draw) / pool_volume)))
   }
 
-  for it in recipe.others {
-    liquid = liquid.next(F64(it.volume) / pool_volume)
-    tube.places[it.sample.id] = Place { layer: :sample(it.sample.id), span: liquid }
-  }
-
-  tube
+  (layers, places)
 }
 
 fn layer_of(sub_pool: SubPool, at: Size, span: Span) -> Layer {
   (name, volume) = (sub_pool_name(at), tidy(sub_pool.draw))
   tip = "{name}: {volume}\u{a0}µL, with {sub_pool.portions.size.with_noun("sample")}"
   Layer { subject: :sub_pool(at), name, volume, tip, span }
+}
+
+fn tip_of(portion: Portion, share: Str, volume: Str, place: Place) -> Text {
+  route = match place.layer {
+    :sub_pool(at) => " in {sub_pool_name(at)}"
+    :sample(_) => if portion.dilutions.is_empty() { "" } else { " of its dilution" }
+  }
+
+  "{portion.sample.name}: {share} of the reads, from {volume}\u{a0}µL{route}"
 }
 
 // The sub-pools go round the hues the other way from the samples.
@@ -95,5 +95,9 @@ pub fn Subject.hue(self) -> Int {
 
 // Pointing at a sub-pool lights up all of its samples.
 pub fn Band.is_lit_by(self, pointed: Subject?) -> Bool {
-  pointed is some(subject) and (subject == :sample(@id) or subject == @place.layer)
+  match pointed {
+    some(:sample(id)) => id == @id
+    some(:sub_pool(at)) => @place.layer is :sub_pool(own) and own == at
+    none => false
+  }
 }
