@@ -1,5 +1,5 @@
-// A boost's slider, between being pressed and let go. Either way, a whole drag is one change. A
-// mouse's is saved as it goes, and a finger's is only shown until the finger is lifted.
+// Dragging a boost's slider. A whole drag is one change. A mouse's is saved as it goes, and a
+// finger's is only shown until the finger is lifted.
 part of bench
 
 // The sample whose boost was the last change, while its slider is still held.
